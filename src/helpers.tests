@@ -1,8 +1,44 @@
 // What the tests of several modules share.
 
 import time { Date }
+import ./deadlines { FilingRule, NoticeRule, Rules }
+import ./job { Job }
+import ./money { Amount }
+import ./records { Event, Hire, Milestone, NoticeEntry, Records, WorkEntry }
 
 // Returns a day of 2026, given as in "03-15". March 1 is a Sunday.
 pub fn day(month_and_day: Str) -> Date {
   Date.parse("2026-{month_and_day}") else panic("a test names a real day")
 }
+
+// Notice is due in 20 days, and a lien 90 days after completion.
+pub fn usual_rules() -> Rules {
+  Rules {
+    notice: NoticeRule { days: 20, if_late: :reaches_back },
+    filing: FilingRule { days: 90, after: :completion },
+  }
+}
+
+// The owner hired a builder and a painter. The builder hired a lumber yard and a plumber, who buys
+// from a pipe shop.
+pub fn usual_parties() -> List<Hire> {
+  [
+    Hire { name: "builder", hired_by: "owner" },
+    Hire { name: "lumber", hired_by: "builder" },
+    Hire { name: "plumber", hired_by: "builder" },
+    Hire { name: "pipes", hired_by: "plumber" },
+    Hire { name: "painter", hired_by: "owner" },
+  ]
+}
+
+pub fn job_with(history: List<Event>, rules: Rules = usual_rules()) -> Job {
+  Job(Records { rules, parties: usual_parties(), history })
+}
+
+pub fn work(date: Str, party: Str, amount: Amount, includes: Amount? = 0) -> Event {
+  :work(WorkEntry { date: day(date), party, amount, includes })
+}
+
+pub fn notice(date: Str, party: Str) -> Event { :notice(NoticeEntry { date: day(date), party }) }
+pub fn completion(date: Str) -> Event { :completion(Milestone { date: day(date) }) }
+pub fn completion_notice(date: Str) -> Event { :completion_notice(Milestone { date: day(date) }) }

@@ -1,0 +1,143 @@
+// A job whose records have been checked, and sorted out by party.
+
+import json
+import time { Date }
+import ./deadlines { Completion, Rules }
+import ./money { Amount, Usd }
+import ./problems { Problem, Reason }
+import ./records { Event, Hire, Records, WorkEntry, owner }
+
+pub type Job {
+  pub readonly rules: Rules,
+  // Each party comes after the one that hired it.
+  pub readonly parties: List<Party> = [],
+  // Oldest first.
+  pub readonly work: List<Work> = [],
+  party_by_name: Map<Text, Size> = Map(),
+  completions: List<Date> = [],
+  completion_notices: List<Date> = [],
+}
+
+pub data Party {
+  name: Text,
+  // The positions of the contractors above it, from the one that the owner hired down to its hirer.
+  above: List<Size>,
+  needs_notice: Bool,
+  first_notice: Date? = none,
+  // All that it could claim for, oldest first: its own work, and that of everyone below it.
+  work: List<Work> = [],
+}
+
+// One party's own labor, materials and markup. `id` is its position in the job's work.
+pub data Work { id: Size, date: Date, amount: Amount }
+
+// A work entry, with its position in the history and its party's position in the job.
+data Bill { at: Size, party: Size, date: Date, own: Amount, includes: Amount }
+
+pub fn Party.is_direct(self) -> Bool { @above.is_empty() }
+
+// Reads a job file. A misspelled field is refused, since skipping it could hide a claim.
+pub fn Job.from_json(source: [u8]) -> Job { Job(json.decode_strict<Records>(source)) }
+
+// Fails with a Problem if the records don't fit together.
+pub fn Job.new(records: Records) -> Job {
+  var job = Job { rules: records.rules }
+  for at, hire in records.parties {
+    job.add_party(hire) catch reason { fail Problem { place: :party(at), reason } }
+  }
+
+  var bills = List<Bill>()
+  for at, event in records.history {
+    job.add_event(at, event, edit bills) catch reason { fail Problem { place: :event(at), reason } }
+  }
+
+  job.add_work(bills)
+  for at, event in records.history {
+    if event is :completion_notice(notice) and job.completions.all(date => date > notice.date) {
+      fail Problem { place: :event(at), reason: :notice_before_completion }
+    }
+  }
+
+  job
+}
+
+// Returns none while the job is under way. Work that follows a completion reopens the job.
+pub fn Job.completion(self, today: Date) -> Completion? {
+  claim if result is some(done) {
+    done.date <= today and every work in @work { not done.date < work.date <= today }
+  }
+
+  date = try @completions.filter(each => each <= today).max()
+  if @work.any(work => date < work.date <= today) { return none }
+  Completion { date, noticed: @completion_notices.filter(each => date <= each <= today).min() }
+}
+
+fn Job.add_party(edit self, hire: Hire) {
+  if hire.name == owner or @party_by_name.has(hire.name) { fail Reason.name_is_taken(hire.name) }
+
+  var above = List<Size>()
+  if hire.hired_by != owner {
+    hirer = @party_by_name.get(hire.hired_by) else fail Reason.unknown_hirer(hire.hired_by)
+    above = @parties[hirer].above + [hirer]
+  }
+
+  needs_notice = hire.needs_notice else (not above.is_empty())
+  @party_by_name[hire.name] = @parties.size
+  @parties.push(Party { name: hire.name, above, needs_notice })
+}
+
+fn Job.find_party(self, name: Str) -> Size {
+  @party_by_name.get(name) else fail Reason.unknown_party(name)
+}
+
+// Work goes to `bills`, to be added once it can be put in order.
+fn Job.add_event(edit self, at: Size, event: Event, edit bills: List<Bill>) {
+  match event {
+    :work(entry) | :delivery(entry) => bills.push(@bill(at, entry))
+    :notice(notice) => {
+      edit party = @parties[@find_party(notice.party)]
+      if notice.date <= (party.first_notice else notice.date) { party.first_notice = notice.date }
+    }
+    :completion(milestone) => @completions.push(milestone.date)
+    :completion_notice(milestone) => @completion_notices.push(milestone.date)
+  }
+}
+
+fn Job.bill(self, at: Size, entry: WorkEntry) -> Bill {
+  party = @find_party(entry.party)
+  if entry.includes is none and @parties.any(other => other.above.last() == party) {
+    fail Reason.includes_is_missing(entry.party)
+  }
+
+  includes = entry.includes else 0
+  if includes > entry.amount { fail Reason.includes_exceeds_amount }
+  Bill { at, party, date: entry.date, own: entry.amount - includes, includes }
+}
+
+// Gives each piece of work to the party that did it, and to every contractor above that party.
+fn Job.add_work(edit self, take bills: List<Bill>) {
+  // On one day, a supplier's work comes before its contractor's, whose bill may include it. The
+  // rest of the key keeps the order of the history from mattering.
+  bills.sort_by(bill => (bill.date, -@parties[bill.party].above.size, bill.party, bill.own))
+
+  // For each party, the work of those below it that its bills haven't included yet.
+  var unbilled = List<Usd>.filled(@parties.size, 0), total = Usd(0)
+  for id, bill in bills {
+    total = total.checked_add(bill.own)
+      else fail Problem { place: :event(bill.at), reason: :too_much_work }
+
+    excess = bill.includes - unbilled[bill.party]
+    if excess > 0 {
+      fail Problem { place: :event(bill.at), reason: :includes_unrecorded_work(excess) }
+    }
+
+    work = Work { id, date: bill.date, amount: bill.own }
+    @work.push(work)
+    @parties[bill.party].work.push(work)
+    unbilled[bill.party] -= bill.includes
+    for contractor in copy @parties[bill.party].above {
+      @parties[contractor].work.push(work)
+      unbilled[contractor] += work.amount
+    }
+  }
+}

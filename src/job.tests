@@ -1,0 +1,102 @@
+import ./helpers { completion, completion_notice, day, job_with, notice, usual_rules, work }
+
+// Returns why this history is refused.
+fn refusal(history: List<Event>) -> Text {
+  _ = job_with(history) catch problem { return "{problem}" }
+  "accepted"
+}
+
+fn hiring_refusal(hires: [(Str, Str)]) -> Text {
+  parties = hires.map(((name, hired_by)) => Hire { name, hired_by })
+  _ = Job(Records { rules: usual_rules(), parties, history: [] }) catch e { return "{e}" }
+  "accepted"
+}
+
+const sample = `
+  {
+    "rules": {"filing": {"days": 90, "after": "last_work"}},
+    "parties": [{"name": "Oak", "hired_by": "owner", "needs_notice": true}],
+    "history": [{"type": "delivery", "date": "2026-03-02", "party": "Oak", "amount": 12.5}]
+  }
+  `
+
+test "a job is read from JSON" {
+  job = Job.from_json(sample)
+  expect job.parties[0].needs_notice
+  expect job.work == [Work { id: 0, date: day("03-02"), amount: 12.50 }]
+}
+
+test "a file with a bad value or a misspelled field is refused" {
+  (good, bad) = each(
+    ("12.5", "-1"),
+    ("12.5", "12.505"),
+    ("03-02", "02-30"),
+    ("90", "-1"),
+    ("needs_notice", "need_notice"),
+    ("delivery", "gift"),
+    (`"Oak"`, `" "`),
+    (`"Oak"`, `"O\u001bak"`),
+  )
+  expect Job.from_json(sample.replace(good, bad)) fails json.Error { .. }
+}
+
+test "work belongs to whoever did it and to everyone above, less what a bill passes on" {
+  job = job_with([work("03-09", "plumber", 900, includes: 300), work("03-02", "pipes", 300)])
+  amounts = job.parties.map(party => party.work.map(each => each.amount))
+  expect "{amounts}" == "[[300.00, 600.00], [], [300.00, 600.00], [300.00], []]"
+}
+
+test "a party has a name of its own, and is listed after its hirer" {
+  expect hiring_refusal([("owner", "owner")]) == `parties[0]: the name "owner" is already in use`
+  expect hiring_refusal([("a", "owner"), ("a", "owner")])
+    == `parties[1]: the name "a" is already in use`
+  expect hiring_refusal([("a", "b"), ("b", "a")])
+    == `parties[0]: "b" is neither "owner" nor a party that's listed earlier`
+}
+
+test "an event names a party" {
+  expect refusal([each(work("03-02", "roofer", 1), notice("03-02", "roofer"))])
+    == `history[0]: "roofer" isn't one of the parties`
+}
+
+test "a contractor's bill includes only work that's entered below it, and only once" {
+  lumber = work("03-02", "lumber", 80)
+  expect refusal([work("03-02", "builder", 80, includes: 80), lumber]) == "accepted"
+  expect refusal([work("03-02", "builder", 90, includes: none)]).contains("hired others")
+  expect refusal([lumber, work("03-02", "builder", 70, includes: 80)])
+    == `history[1]: "includes" is more than "amount"`
+  expect refusal([lumber, work("03-01", "builder", 90, includes: 80)]).contains("$80.00 more")
+  expect refusal([lumber, work("03-02", "plumber", 90, includes: 80)]).contains("$80.00 more")
+
+  twice = [work("03-03", "builder", 90, includes: 50), work("03-04", "builder", 90, includes: 50)]
+  expect refusal([lumber] + twice)
+    == `history[2]: "includes" is $20.00 more than the unbilled work of those below, by that date`
+}
+
+test "work that can't be added up is refused" {
+  most = work("03-02", "lumber", Usd.units(Int.max_value()))
+  expect refusal([most]) == "accepted"
+  expect refusal([most, work("03-03", "painter", 0.01)])
+    == "history[1]: the work adds up to more than can be counted"
+}
+
+test "a notice of completion follows a completion" {
+  expect refusal([completion_notice("04-01"), completion("04-01")]) == "accepted"
+  expect refusal([completion_notice("04-01"), completion("04-02")])
+    == "history[0]: there's no completion on or before this notice of completion"
+}
+
+test "later work reopens the job, and the old notice of completion no longer counts" {
+  job = job_with([
+    work("04-01", "painter", 5),
+    completion("04-01"),
+    completion_notice("04-03"),
+    work("04-10", "painter", 5),
+    completion("04-12"),
+  ])
+  expect job.completion(day("03-31")) is none
+  expect job.completion(day("04-02")) == Completion { date: day("04-01") }
+  expect job.completion(day("04-03")) == Completion { date: day("04-01"), noticed: day("04-03") }
+  expect job.completion(day("04-10")) is none
+  expect job.completion(day("04-12")) == Completion { date: day("04-12") }
+}

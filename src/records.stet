@@ -1,0 +1,49 @@
+// What the homeowner supplies, in the shape of a job file. `Job.new` checks that it fits together.
+
+import json { Json }
+import time { Date }
+import ./deadlines { Rules }
+import ./money { Amount }
+
+// The name by which the records refer to the homeowner.
+pub const owner: Str = "owner"
+
+// The history can be in any order.
+pub data Records { rules: Rules, parties: List<Hire>, history: List<Event> }
+
+pub data Hire {
+  name: Name,
+  // The owner, or a party that's earlier in the list.
+  hired_by: Name,
+  // By default, everyone has to give notice except those whom the owner hired.
+  needs_notice: Bool? = none,
+}
+
+pub type Name = Text where is_printable(it), "must be a printable name"
+
+pub type Event =
+  | work(WorkEntry)
+  | delivery(WorkEntry)           // This counts just as work does.
+  | notice(NoticeEntry)           // A party told the owner that it's on the job.
+  | completion(Milestone)         // The whole job was finished.
+  | completion_notice(Milestone)  // The owner recorded a notice of that.
+
+pub data WorkEntry {
+  // The last day of the work, and not the day of its bill.
+  date: Date,
+  party: Name,
+  amount: Amount,
+  // How much of `amount` passes on work that's entered under those below this party. A party that
+  // hired others has to say, or a bill that's copied whole would be counted, and paid, twice.
+  includes: Amount? = none,
+}
+
+pub data NoticeEntry { date: Date, party: Name }
+pub data Milestone { date: Date }
+
+Records is Json
+Event is Json { tag = :member("type") }
+
+fn is_printable(name: Str) -> Bool {
+  not name.is_blank() and not name.chars.any(char => char.is_unsafe_to_print())
+}
