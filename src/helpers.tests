@@ -5,6 +5,7 @@ import ./deadlines { FilingRule, NoticeRule, Rules }
 import ./job { Job }
 import ./money { Amount }
 import ./records { Event, Hire, Milestone, NoticeEntry, Records, WorkEntry }
+import ./standing { Standing }
 
 // Returns a day of 2026, given as in "03-15". March 1 is a Sunday.
 pub fn day(month_and_day: Str) -> Date {
@@ -42,3 +43,14 @@ pub fn work(date: Str, party: Str, amount: Amount, includes: Amount? = 0) -> Eve
 pub fn notice(date: Str, party: Str) -> Event { :notice(NoticeEntry { date: day(date), party }) }
 pub fn completion(date: Str) -> Event { :completion(Milestone { date: day(date) }) }
 pub fn completion_notice(date: Str) -> Event { :completion_notice(Milestone { date: day(date) }) }
+
+// Sums up a day, as in "builder 80, lumber 80: 80", which ends with the total exposure.
+pub fn claims(job: Job, date: Str) -> Text {
+  standing = Standing(job, day(date))
+  parts = standing.accounts
+    .filter(account => account.claimable() > 0)
+    .map(account => "{account.name} {short(account.claimable())}")
+  "{parts.join(", ")}: {short(standing.exposure)}"
+}
+
+pub fn short(amount: Amount) -> Text { amount.text().without_trailing_zeros() }

@@ -36,6 +36,14 @@ data Bill { at: Size, party: Size, date: Date, own: Amount, includes: Amount }
 
 pub fn Party.is_direct(self) -> Bool { @above.is_empty() }
 
+pub fn Party.has_given_notice(self, today: Date) -> Bool {
+  @first_notice is some(given) and given <= today
+}
+
+pub fn Party.work_through(self, today: Date) -> [Work] {
+  @work[..@work.partition_point(work => work.date <= today)]
+}
+
 // Reads a job file. A misspelled field is refused, since skipping it could hide a claim.
 pub fn Job.from_json(source: [u8]) -> Job { Job(json.decode_strict<Records>(source)) }
 

@@ -1,0 +1,85 @@
+// What one party could file for on a given day, piece by piece.
+
+import time { Date }
+import ./deadlines { Completion, Rules, has_passed }
+import ./job { Party, Work }
+import ./money { Amount }
+
+pub data Account {
+  name: Text,
+  // The positions of the contractors above it, from the top down.
+  above: List<Size>,
+  // Oldest first.
+  lines: List<Line>,
+  // The last day to file, if its clock has started.
+  filing_deadline: Date?,
+  // If it has a claim but hasn't given notice, the last day on which a notice would keep all of it.
+  notice_due: Date?,
+}
+
+// What has become of a party's right to one piece of work.
+pub data Line { work: Work, lapse: Lapse? }
+
+pub type Lapse = missed_notice | expired
+
+pub fn Line.claimable(self) -> Amount {
+  if @lapse is none { @work.amount } else { 0 }
+}
+
+// The most that the party could file for.
+pub fn Account.claimable(self) -> Amount { @lines.sum(line => line.claimable()) }
+
+pub fn Account.worked(self) -> Amount { @lines.sum(line => line.work.amount) }
+
+pub fn Account.lapsed(self, lapse: Lapse) -> Amount {
+  @lines.sum(line => if line.lapse == lapse { line.work.amount } else { 0 })
+}
+
+// `work` is the party's work up to today.
+pub fn Account.new(
+  party: Party,
+  work: [Work],
+  rules: Rules,
+  completion: Completion?,
+  today: Date,
+) -> Account {
+  filing_deadline = work.last()
+      .map(last => rules.filing_deadline(party.is_direct(), last.date, completion))
+    else none
+
+  var lines = List<Line>(), notice_due: Date? = none
+  for each in work {
+    notice_deadline = if party.needs_notice {
+      rules.notice_deadline(work[0].date, each.date)
+    } else {
+      none
+    }
+
+    lapse = lapse_of(notice_deadline, party.first_notice, filing_deadline, today)
+    line = Line { work: each, lapse }
+    if notice_due is none and line.claimable() > 0 and not party.has_given_notice(today) {
+      notice_due = notice_deadline
+    }
+
+    lines.push(line)
+  }
+
+  Account { name: party.name, above: party.above, lines, filing_deadline, notice_due }
+}
+
+// Says why it's too late to file for a piece of work, if it is.
+fn lapse_of(notice_deadline: Date?, noticed: Date?, filing_deadline: Date?, today: Date) -> Lapse? {
+  // Nobody is too late while they still have time, or if they gave notice in time.
+  claim (result == :missed_notice)
+    == (notice_deadline is some(last_day)
+      and today > last_day
+      and not (noticed is some(given) and given <= last_day))
+  claim if result is not some(:missed_notice) {
+    (result == :expired) == (filing_deadline is some(last_day) and today > last_day)
+  }
+
+  // A party that hasn't given notice yet could still give it today.
+  notice_day = if noticed is some(given) and given <= today { given } else { today }
+  if has_passed(notice_deadline, notice_day) { return :missed_notice }
+  if has_passed(filing_deadline, today) { :expired } else { none }
+}

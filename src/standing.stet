@@ -1,0 +1,27 @@
+// Where a job stands at the end of one day.
+
+import time { Date }
+import ./accounts { Account }
+import ./deadlines { Completion }
+import ./exposure { exposure_by_work }
+import ./job { Job }
+import ./money { Amount }
+
+pub data Standing {
+  date: Date,
+  completion: Completion?,
+  // One for each party, in the job's order.
+  accounts: List<Account>,
+  // The most that liens could come to, with each piece of work counted once.
+  exposure: Amount,
+}
+
+// Anything in the history that's dated after `today` is ignored.
+pub fn Standing.new(job: Job, today: Date) -> Standing {
+  completion = job.completion(today)
+  accounts = job.parties.map(
+    party => Account(party, party.work_through(today), job.rules, completion, today)
+  )
+  exposure = exposure_by_work(accounts, job.work.size).sum()
+  Standing { date: today, completion, accounts, exposure }
+}
