@@ -18,37 +18,41 @@ pub data Account {
 }
 
 // What has become of a party's right to one piece of work.
-pub data Line { work: Work, lapse: Lapse? }
+pub data Line { work: Work, paid: Amount, lapse: Lapse? } where paid <= work.amount
 
 pub type Lapse = missed_notice | expired
 
+pub fn Line.unpaid(self) -> Amount { @work.amount - @paid }
+
 pub fn Line.claimable(self) -> Amount {
-  if @lapse is none { @work.amount } else { 0 }
+  if @lapse is none { @unpaid() } else { 0 }
 }
 
 // The most that the party could file for.
 pub fn Account.claimable(self) -> Amount { @lines.sum(line => line.claimable()) }
 
 pub fn Account.worked(self) -> Amount { @lines.sum(line => line.work.amount) }
+pub fn Account.paid(self) -> Amount { @lines.sum(line => line.paid) }
 
 pub fn Account.lapsed(self, lapse: Lapse) -> Amount {
-  @lines.sum(line => if line.lapse == lapse { line.work.amount } else { 0 })
+  @lines.sum(line => if line.lapse == lapse { line.unpaid() } else { 0 })
 }
 
-// `work` is the party's work up to today.
+// `paid` has an amount for each piece of the party's work up to today.
 pub fn Account.new(
   party: Party,
-  work: [Work],
+  paid: [Amount],
   rules: Rules,
   completion: Completion?,
   today: Date,
 ) -> Account {
+  work = party.work_through(today)
   filing_deadline = work.last()
       .map(last => rules.filing_deadline(party.is_direct(), last.date, completion))
     else none
 
   var lines = List<Line>(), notice_due: Date? = none
-  for each in work {
+  for at, each in work {
     notice_deadline = if party.needs_notice {
       rules.notice_deadline(work[0].date, each.date)
     } else {
@@ -56,7 +60,7 @@ pub fn Account.new(
     }
 
     lapse = lapse_of(notice_deadline, party.first_notice, filing_deadline, today)
-    line = Line { work: each, lapse }
+    line = Line { work: each, paid: paid[at], lapse }
     if notice_due is none and line.claimable() > 0 and not party.has_given_notice(today) {
       notice_due = notice_deadline
     }

@@ -4,7 +4,7 @@ import time { Date }
 import ./deadlines { FilingRule, NoticeRule, Rules }
 import ./job { Job }
 import ./money { Amount }
-import ./records { Event, Hire, Milestone, NoticeEntry, Records, WorkEntry }
+import ./records { Event, Hire, Milestone, Name, NoticeEntry, PaymentEntry, Records, WorkEntry }
 import ./standing { Standing }
 
 // Returns a day of 2026, given as in "03-15". March 1 is a Sunday.
@@ -38,6 +38,31 @@ pub fn job_with(history: List<Event>, rules: Rules = usual_rules()) -> Job {
 
 pub fn work(date: Str, party: Str, amount: Amount, includes: Amount? = 0) -> Event {
   :work(WorkEntry { date: day(date), party, amount, includes })
+}
+
+// The payment's id is its payee and its date, as in "lumber 03-15".
+pub fn payment(
+  date: Str,
+  to: Str,
+  amount: Amount,
+  from: Name? = none,
+  cleared: Str? = none,
+  bounced: Str? = none,
+) -> Event {
+  :payment(PaymentEntry {
+    id: "{to} {date}",
+    date: day(date),
+    from,
+    to,
+    amount,
+    cleared: cleared.map(each => day(each)),
+    bounced: bounced.map(each => day(each)),
+  })
+}
+
+// A payment that clears on the day it's made.
+pub fn cash(date: Str, to: Str, amount: Amount, from: Name? = none) -> Event {
+  payment(date, to, amount, from, cleared: date)
 }
 
 pub fn notice(date: Str, party: Str) -> Event { :notice(NoticeEntry { date: day(date), party }) }

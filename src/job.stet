@@ -4,8 +4,9 @@ import json
 import time { Date }
 import ./deadlines { Completion, Rules }
 import ./money { Amount, Usd }
+import ./payments { Payment }
 import ./problems { Problem, Reason }
-import ./records { Event, Hire, Records, WorkEntry, owner }
+import ./records { Event, Hire, Name, PaymentEntry, Records, WorkEntry, owner }
 
 pub type Job {
   pub readonly rules: Rules,
@@ -14,6 +15,8 @@ pub type Job {
   // Oldest first.
   pub readonly work: List<Work> = [],
   party_by_name: Map<Text, Size> = Map(),
+  // Each payment, with the position of its payee.
+  payment_by_id: Map<Text, (Size, Payment)> = Map(),
   completions: List<Date> = [],
   completion_notices: List<Date> = [],
 }
@@ -26,6 +29,8 @@ pub data Party {
   first_notice: Date? = none,
   // All that it could claim for, oldest first: its own work, and that of everyone below it.
   work: List<Work> = [],
+  // The payments to it, oldest first.
+  payments: List<Payment> = [],
 }
 
 // One party's own labor, materials and markup. `id` is its position in the job's work.
@@ -35,6 +40,9 @@ pub data Work { id: Size, date: Date, amount: Amount }
 data Bill { at: Size, party: Size, date: Date, own: Amount, includes: Amount }
 
 pub fn Party.is_direct(self) -> Bool { @above.is_empty() }
+
+// Counts down the chain of hiring from the owner, whose level is 0.
+pub fn Party.level(self) -> Size { @above.size + 1 }
 
 pub fn Party.has_given_notice(self, today: Date) -> Bool {
   @first_notice is some(given) and given <= today
@@ -60,6 +68,10 @@ pub fn Job.new(records: Records) -> Job {
   }
 
   job.add_work(bills)
+  for edit party in job.parties {
+    party.payments.sort_by(payment => (payment.date, payment.id[..]))
+  }
+
   for at, event in records.history {
     if event is :completion_notice(notice) and job.completions.all(date => date > notice.date) {
       fail Problem { place: :event(at), reason: :notice_before_completion }
@@ -106,9 +118,38 @@ fn Job.add_event(edit self, at: Size, event: Event, edit bills: List<Bill>) {
       edit party = @parties[@find_party(notice.party)]
       if notice.date <= (party.first_notice else notice.date) { party.first_notice = notice.date }
     }
+    :payment(entry) => @add_payment(entry)
     :completion(milestone) => @completions.push(milestone.date)
     :completion_notice(milestone) => @completion_notices.push(milestone.date)
   }
+}
+
+fn Job.add_payment(edit self, entry: PaymentEntry) {
+  if @payment_by_id.has(entry.id) { fail Reason.payment_id_is_taken(entry.id) }
+  dates = [some(entry.date), entry.cleared, entry.bounced].filter_map(date => date)
+  if not dates.is_sorted() { fail Reason.payment_dates_out_of_order }
+
+  payee = @find_party(entry.to)
+  payment = Payment {
+    id: entry.id,
+    date: entry.date,
+    amount: entry.amount,
+    payer_level: @payer_level(entry.from, @parties[payee]),
+    cleared: entry.cleared,
+    bounced: entry.bounced,
+  }
+
+  @payment_by_id[entry.id] = (payee, payment)
+  @parties[payee].payments.push(payment)
+}
+
+fn Job.payer_level(self, payer: Name?, payee: Party) -> Size {
+  name = payer else return payee.level() - 1
+  if name == owner { return 0 }
+
+  contractor = @find_party(name)
+  if not payee.above.has(contractor) { fail Reason.payer_is_not_above(name) }
+  @parties[contractor].level()
 }
 
 fn Job.bill(self, at: Size, entry: WorkEntry) -> Bill {
@@ -126,7 +167,7 @@ fn Job.bill(self, at: Size, entry: WorkEntry) -> Bill {
 fn Job.add_work(edit self, take bills: List<Bill>) {
   // On one day, a supplier's work comes before its contractor's, whose bill may include it. The
   // rest of the key keeps the order of the history from mattering.
-  bills.sort_by(bill => (bill.date, -@parties[bill.party].above.size, bill.party, bill.own))
+  bills.sort_by(bill => (bill.date, -@parties[bill.party].level(), bill.party, bill.own))
 
   // For each party, the work of those below it that its bills haven't included yet.
   var unbilled = List<Usd>.filled(@parties.size, 0), total = Usd(0)

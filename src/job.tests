@@ -1,4 +1,6 @@
-import ./helpers { completion, completion_notice, day, job_with, notice, usual_rules, work }
+import ./helpers {
+  cash, completion, completion_notice, day, job_with, notice, payment, usual_rules, work,
+}
 
 // Returns why this history is refused.
 fn refusal(history: List<Event>) -> Text {
@@ -55,8 +57,14 @@ test "a party has a name of its own, and is listed after its hirer" {
 }
 
 test "an event names a party" {
-  expect refusal([each(work("03-02", "roofer", 1), notice("03-02", "roofer"))])
-    == `history[0]: "roofer" isn't one of the parties`
+  expect refusal([
+    each(
+      work("03-02", "roofer", 1),
+      notice("03-02", "roofer"),
+      cash("03-02", "roofer", 1),
+      cash("03-02", "lumber", 1, from: "roofer"),
+    ),
+  ]) == `history[0]: "roofer" isn't one of the parties`
 }
 
 test "a contractor's bill includes only work that's entered below it, and only once" {
@@ -99,4 +107,18 @@ test "later work reopens the job, and the old notice of completion no longer cou
   expect job.completion(day("04-03")) == Completion { date: day("04-01"), noticed: day("04-03") }
   expect job.completion(day("04-10")) is none
   expect job.completion(day("04-12")) == Completion { date: day("04-12") }
+}
+
+test "a payment has an id of its own, dates in order, and a payer above its payee" {
+  expect refusal([cash("03-02", "pipes", 1), cash("03-02", "pipes", 2)])
+    == `history[1]: another payment has the id "pipes 03-02"`
+
+  (cleared, bounced) =
+    each((some("03-01"), none), (none, some("03-01")), (some("03-04"), some("03-03")))
+  expect refusal([payment("03-02", "pipes", 1, none, cleared, bounced)])
+    == `history[0]: "date", "cleared" and "bounced" have to be in that order`
+
+  expect refusal([cash("03-02", "pipes", 1, from: "builder")]) == "accepted"
+  expect refusal([cash("03-02", "plumber", 1, from: "pipes")])
+    == `history[0]: "pipes" is neither "owner" nor a contractor above the payee`
 }

@@ -15,6 +15,9 @@ pub type Reason =
   | includes_unrecorded_work(Amount)
   | too_much_work
   | notice_before_completion
+  | payment_id_is_taken(Text)
+  | payer_is_not_above(Text)
+  | payment_dates_out_of_order
 
 pub Problem is Shown {
   fn text(self) -> Text {
@@ -36,5 +39,8 @@ fn Reason.message(self) -> Text {
       "\"includes\" is {dollars(excess)} more than the unbilled work of those below, by that date"
     :too_much_work => "the work adds up to more than can be counted"
     :notice_before_completion => "there's no completion on or before this notice of completion"
+    :payment_id_is_taken(id) => "another payment has the id \"{id}\""
+    :payer_is_not_above(name) => "\"{name}\" is neither \"owner\" nor a contractor above the payee"
+    :payment_dates_out_of_order => "\"date\", \"cleared\" and \"bounced\" have to be in that order"
   }
 }

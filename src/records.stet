@@ -23,8 +23,9 @@ pub type Name = Text where is_printable(it), "must be a printable name"
 
 pub type Event =
   | work(WorkEntry)
-  | delivery(WorkEntry)           // This counts just as work does.
-  | notice(NoticeEntry)           // A party told the owner that it's on the job.
+  | delivery(WorkEntry)  // This counts just as work does.
+  | notice(NoticeEntry)  // A party told the owner that it's on the job.
+  | payment(PaymentEntry)
   | completion(Milestone)         // The whole job was finished.
   | completion_notice(Milestone)  // The owner recorded a notice of that.
 
@@ -40,6 +41,18 @@ pub data WorkEntry {
 
 pub data NoticeEntry { date: Date, party: Name }
 pub data Milestone { date: Date }
+
+pub data PaymentEntry {
+  // Anything that tells it from the job's other payments, such as a check number.
+  id: Name,
+  date: Date,
+  // The payee's hirer by default. It can be anyone above that too, as it is for a joint check.
+  from: Name? = none,
+  to: Name,
+  amount: Amount,
+  cleared: Date? = none,
+  bounced: Date? = none,
+}
 
 Records is Json
 Event is Json { tag = :member("type") }

@@ -6,6 +6,7 @@ import ./deadlines { Completion }
 import ./exposure { exposure_by_work }
 import ./job { Job }
 import ./money { Amount }
+import ./payments { paid_amounts }
 
 pub data Standing {
   date: Date,
@@ -19,8 +20,10 @@ pub data Standing {
 // Anything in the history that's dated after `today` is ignored.
 pub fn Standing.new(job: Job, today: Date) -> Standing {
   completion = job.completion(today)
-  accounts = job.parties.map(
-    party => Account(party, party.work_through(today), job.rules, completion, today)
+  paid = paid_amounts(job, today, [:cleared])
+  accounts = List.filled_by(
+    job.parties.size,
+    at => Account(job.parties[at], paid[at], job.rules, completion, today),
   )
   exposure = exposure_by_work(accounts, job.work.size).sum()
   Standing { date: today, completion, accounts, exposure }
