@@ -4,6 +4,7 @@ import time { Date }
 import ./deadlines { Completion, Rules, has_passed }
 import ./job { Party, Work }
 import ./money { Amount }
+import ./waivers { Debt, Waiver, waived_amounts }
 
 pub data Account {
   name: Text,
@@ -18,14 +19,16 @@ pub data Account {
 }
 
 // What has become of a party's right to one piece of work.
-pub data Line { work: Work, paid: Amount, lapse: Lapse? } where paid <= work.amount
+pub data Line { work: Work, paid: Amount, waived: Amount, lapse: Lapse? }
+  where waived <= work.amount - paid
 
 pub type Lapse = missed_notice | expired
 
-pub fn Line.unpaid(self) -> Amount { @work.amount - @paid }
+// What has been neither paid nor waived.
+fn Line.rest(self) -> Amount { @work.amount - @paid - @waived }
 
 pub fn Line.claimable(self) -> Amount {
-  if @lapse is none { @unpaid() } else { 0 }
+  if @lapse is none { @rest() } else { 0 }
 }
 
 // The most that the party could file for.
@@ -33,9 +36,17 @@ pub fn Account.claimable(self) -> Amount { @lines.sum(line => line.claimable()) 
 
 pub fn Account.worked(self) -> Amount { @lines.sum(line => line.work.amount) }
 pub fn Account.paid(self) -> Amount { @lines.sum(line => line.paid) }
+pub fn Account.waived(self) -> Amount { @lines.sum(line => line.waived) }
 
 pub fn Account.lapsed(self, lapse: Lapse) -> Amount {
-  @lines.sum(line => if line.lapse == lapse { line.unpaid() } else { 0 })
+  @lines.sum(line => if line.lapse == lapse { line.rest() } else { 0 })
+}
+
+// Nothing is shown as waived unless one of these waivers is in effect and reaches its date.
+pub spec fn Account.respects(self, waivers: [Waiver], today: Date) -> Bool {
+  every line in @lines {
+    line.waived == 0 or any waiver in waivers { waiver.may_release(line.work.date, today) }
+  }
 }
 
 // `paid` has an amount for each piece of the party's work up to today.
@@ -46,7 +57,15 @@ pub fn Account.new(
   completion: Completion?,
   today: Date,
 ) -> Account {
+  claim result.respects(party.waivers, today)
+
   work = party.work_through(today)
+  debts = List.filled_by(work.size, at => Debt {
+    date: work[at].date,
+    amount: work[at].amount - paid[at],
+  })
+
+  waived = waived_amounts(party.waivers, debts, today)
   filing_deadline = work.last()
       .map(last => rules.filing_deadline(party.is_direct(), last.date, completion))
     else none
@@ -60,7 +79,7 @@ pub fn Account.new(
     }
 
     lapse = lapse_of(notice_deadline, party.first_notice, filing_deadline, today)
-    line = Line { work: each, paid: paid[at], lapse }
+    line = Line { work: each, paid: paid[at], waived: waived[at], lapse }
     if notice_due is none and line.claimable() > 0 and not party.has_given_notice(today) {
       notice_due = notice_deadline
     }

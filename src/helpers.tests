@@ -4,7 +4,9 @@ import time { Date }
 import ./deadlines { FilingRule, NoticeRule, Rules }
 import ./job { Job }
 import ./money { Amount }
-import ./records { Event, Hire, Milestone, Name, NoticeEntry, PaymentEntry, Records, WorkEntry }
+import ./records {
+  Event, Hire, Milestone, Name, NoticeEntry, PaymentEntry, Records, WaiverEntry, WorkEntry,
+}
 import ./standing { Standing }
 
 // Returns a day of 2026, given as in "03-15". March 1 is a Sunday.
@@ -63,6 +65,19 @@ pub fn payment(
 // A payment that clears on the day it's made.
 pub fn cash(date: Str, to: Str, amount: Amount, from: Name? = none) -> Event {
   payment(date, to, amount, from, cleared: date)
+}
+
+pub fn unconditional(date: Str, party: Str, through: Str, except: Amount = 0) -> Event {
+  :unconditional_waiver(WaiverEntry { date: day(date), party, through: day(through), except })
+}
+
+pub fn conditional(date: Str, party: Str, through: Str, payment_id: Name?) -> Event {
+  :conditional_waiver(WaiverEntry {
+    date: day(date),
+    party,
+    through: day(through),
+    payment: payment_id,
+  })
 }
 
 pub fn notice(date: Str, party: Str) -> Event { :notice(NoticeEntry { date: day(date), party }) }

@@ -6,7 +6,8 @@ import ./deadlines { Completion, Rules }
 import ./money { Amount, Usd }
 import ./payments { Payment }
 import ./problems { Problem, Reason }
-import ./records { Event, Hire, Name, PaymentEntry, Records, WorkEntry, owner }
+import ./records { Event, Hire, Name, PaymentEntry, Records, WaiverEntry, WorkEntry, owner }
+import ./waivers { Condition, Waiver }
 
 pub type Job {
   pub readonly rules: Rules,
@@ -31,6 +32,7 @@ pub data Party {
   work: List<Work> = [],
   // The payments to it, oldest first.
   payments: List<Payment> = [],
+  waivers: List<Waiver> = [],
 }
 
 // One party's own labor, materials and markup. `id` is its position in the job's work.
@@ -73,9 +75,7 @@ pub fn Job.new(records: Records) -> Job {
   }
 
   for at, event in records.history {
-    if event is :completion_notice(notice) and job.completions.all(date => date > notice.date) {
-      fail Problem { place: :event(at), reason: :notice_before_completion }
-    }
+    job.add_dependent_event(event) catch reason { fail Problem { place: :event(at), reason } }
   }
 
   job
@@ -120,8 +120,43 @@ fn Job.add_event(edit self, at: Size, event: Event, edit bills: List<Bill>) {
     }
     :payment(entry) => @add_payment(entry)
     :completion(milestone) => @completions.push(milestone.date)
-    :completion_notice(milestone) => @completion_notices.push(milestone.date)
+    :completion_notice(_) | :conditional_waiver(_) | :unconditional_waiver(_) => {}
   }
+}
+
+// These events refer to others, which may come later in the history, so they're added last.
+fn Job.add_dependent_event(edit self, event: Event) {
+  match event {
+    :completion_notice(notice) => {
+      if @completions.all(date => date > notice.date) { fail Reason.notice_before_completion }
+      @completion_notices.push(notice.date)
+    }
+    :conditional_waiver(entry) => @add_waiver(entry, @condition(entry))
+    :unconditional_waiver(entry) => {
+      if entry.payment is not none { fail Reason.unconditional_waiver_has_payment }
+      @add_waiver(entry, :unconditional)
+    }
+    :work(_) | :delivery(_) | :notice(_) | :payment(_) | :completion(_) => {}
+  }
+}
+
+fn Job.add_waiver(edit self, entry: WaiverEntry, condition: Condition) {
+  waiver = Waiver { signed: entry.date, through: entry.through, except: entry.except, condition }
+  @parties[@find_party(entry.party)].waivers.push(waiver)
+}
+
+// The payment has to reach the signer, as its payee or as a contractor between payer and payee.
+// Otherwise a mistyped id could release a party that was never paid.
+fn Job.condition(self, entry: WaiverEntry) -> Condition {
+  id = entry.payment else return :on_future_payment
+  (payee, payment) = @payment_by_id.get(id) else fail Reason.unknown_payment(id)
+
+  signer = @find_party(entry.party)
+  if signer != payee and not @parties[payee].above[payment.payer_level..].has(signer) {
+    fail Reason.payment_is_for_another_party(id)
+  }
+
+  :on_payment(payment)
 }
 
 fn Job.add_payment(edit self, entry: PaymentEntry) {

@@ -1,5 +1,6 @@
 import ./helpers {
-  cash, completion, completion_notice, day, job_with, notice, payment, usual_rules, work,
+  cash, completion, completion_notice, conditional, day, job_with, notice, payment, usual_rules,
+  work,
 }
 
 // Returns why this history is refused.
@@ -121,4 +122,20 @@ test "a payment has an id of its own, dates in order, and a payer above its paye
   expect refusal([cash("03-02", "pipes", 1, from: "builder")]) == "accepted"
   expect refusal([cash("03-02", "plumber", 1, from: "pipes")])
     == `history[0]: "pipes" is neither "owner" nor a contractor above the payee`
+}
+
+test "a conditional waiver names a payment that reaches its signer" {
+  cheque = cash("03-02", "pipes", 1, from: "builder")
+  expect refusal([conditional("03-02", each("pipes", "plumber"), "03-02", "pipes 03-02"), cheque])
+    == "accepted"
+  expect refusal([conditional("03-02", each("builder", "lumber"), "03-02", "pipes 03-02"), cheque])
+    == `history[0]: the payment "pipes 03-02" doesn't pay the party that signed`
+  expect refusal([conditional("03-02", "pipes", "03-02", "7")])
+    == `history[0]: no payment has the id "7"`
+}
+
+test "an unconditional waiver names no payment" {
+  entry = WaiverEntry { date: day("03-02"), party: "pipes", through: day("03-02"), payment: "7" }
+  expect refusal([:unconditional_waiver(entry)])
+    == `history[0]: an unconditional waiver can't wait for a "payment"`
 }

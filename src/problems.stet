@@ -18,6 +18,9 @@ pub type Reason =
   | payment_id_is_taken(Text)
   | payer_is_not_above(Text)
   | payment_dates_out_of_order
+  | unknown_payment(Text)
+  | payment_is_for_another_party(Text)
+  | unconditional_waiver_has_payment
 
 pub Problem is Shown {
   fn text(self) -> Text {
@@ -42,5 +45,8 @@ fn Reason.message(self) -> Text {
     :payment_id_is_taken(id) => "another payment has the id \"{id}\""
     :payer_is_not_above(name) => "\"{name}\" is neither \"owner\" nor a contractor above the payee"
     :payment_dates_out_of_order => "\"date\", \"cleared\" and \"bounced\" have to be in that order"
+    :unknown_payment(id) => "no payment has the id \"{id}\""
+    :payment_is_for_another_party(id) => "the payment \"{id}\" doesn't pay the party that signed"
+    :unconditional_waiver_has_payment => "an unconditional waiver can't wait for a \"payment\""
   }
 }

@@ -26,6 +26,8 @@ pub type Event =
   | delivery(WorkEntry)  // This counts just as work does.
   | notice(NoticeEntry)  // A party told the owner that it's on the job.
   | payment(PaymentEntry)
+  | conditional_waiver(WaiverEntry)
+  | unconditional_waiver(WaiverEntry)
   | completion(Milestone)         // The whole job was finished.
   | completion_notice(Milestone)  // The owner recorded a notice of that.
 
@@ -52,6 +54,17 @@ pub data PaymentEntry {
   amount: Amount,
   cleared: Date? = none,
   bounced: Date? = none,
+}
+
+pub data WaiverEntry {
+  // The day that it was signed.
+  date: Date,
+  party: Name,
+  through: Date,
+  // How much of the unpaid work it leaves out, such as retention.
+  except: Amount = 0,
+  // The id of the payment that a conditional waiver waits for, once that has been made.
+  payment: Name? = none,
 }
 
 Records is Json

@@ -19,6 +19,9 @@ pub data Standing {
 
 // Anything in the history that's dated after `today` is ignored.
 pub fn Standing.new(job: Job, today: Date) -> Standing {
+  claim result.accounts.size == job.parties.size
+  claim every at, party in job.parties { result.accounts[at].respects(party.waivers, today) }
+
   completion = job.completion(today)
   paid = paid_amounts(job, today, [:cleared])
   accounts = List.filled_by(

@@ -1,0 +1,102 @@
+// Signed waivers, and how much of a party's unpaid work they release.
+
+import time { Date }
+import ./money { Amount }
+import ./payments { Payment }
+
+pub data Waiver {
+  signed: Date,
+  through: Date,
+  // How much the signer keeps its right to, such as retention.
+  except: Amount,
+  condition: Condition,
+}
+
+pub type Condition =
+  | unconditional
+  | on_payment(Payment)
+  | on_future_payment  // It's conditional, and its payment isn't in the history yet.
+
+// The unpaid part of one piece of work.
+pub data Debt { date: Date, amount: Amount }
+
+pub fn Waiver.is_in_effect(self, today: Date) -> Bool {
+  @signed <= today and match @condition {
+    :unconditional => true
+    :on_payment(payment) => payment.status(today) is :cleared
+    :on_future_payment => false
+  }
+}
+
+// Nobody waives work in advance, so a stated date that's after the signing doesn't help.
+pub fn Waiver.covers(self, worked: Date) -> Bool { worked <= @through and worked <= @signed }
+
+// What has to be true for a waiver to release work that was done on `worked`. It's written apart
+// from the two functions above, so that the claims check them.
+pub spec fn Waiver.may_release(self, worked: Date, today: Date) -> Bool {
+  (@condition is :unconditional
+      or (@condition is :on_payment(payment) and payment.has_cleared(today)))
+    and @through >= worked
+    and today >= @signed >= worked
+}
+
+// Returns how much of each debt is waived. The debts are oldest first.
+pub fn waived_amounts(waivers: [Waiver], debts: [Debt], today: Date) -> List<Amount> {
+  claim result.size == debts.size
+  claim every at, debt in debts { result[at] <= debt.amount }
+
+  // No work is released before a waiver's payment clears, or beyond its stated date.
+  claim every at, debt in debts {
+    result[at] == 0 or any waiver in waivers { waiver.may_release(debt.date, today) }
+  }
+
+  // A waiver that excepts nothing releases all that it may.
+  claim every waiver in waivers {
+    every at, debt in debts {
+      if waiver.except == 0 and waiver.may_release(debt.date, today) { result[at] == debt.amount }
+    }
+  }
+
+  var waived = List<Amount>.filled(debts.size, 0)
+  for next, waiver in waivers {
+    invariant waived.size == debts.size and every at, debt in debts { waived[at] <= debt.amount }
+    invariant every earlier in waivers[..next] {
+      every at, debt in debts {
+        if earlier.except == 0 and earlier.may_release(debt.date, today) {
+          waived[at] == debt.amount
+        }
+      }
+    }
+
+    if not waiver.is_in_effect(today) { continue }
+    waiver.release(debts, edit waived)
+  }
+
+  waived
+}
+
+// Raises each waived amount to what this waiver releases. What it excepts is the newest of the
+// debts that it covers, since those are the last to be paid.
+fn Waiver.release(self, debts: [Debt], edit waived: List<Amount>) {
+  require waived.size == debts.size
+
+  claim waived.size == debts.size
+  claim every at, debt in debts { @is_applied(debt, (old waived)[at], waived[at]) }
+
+  var left_to_keep = @except
+  for at, debt in reverse debts {
+    invariant waived.size == debts.size and 0 <= left_to_keep <= @except
+    invariant every i in 0..at { waived[i] == (old waived)[i] }
+    invariant every i in at..debts.size { @is_applied(debts[i], (old waived)[i], waived[i]) }
+
+    if not @covers(debt.date) { continue }
+    kept = min(left_to_keep, debt.amount)
+    left_to_keep -= kept
+    waived[at] = max(waived[at], debt.amount - kept)
+  }
+}
+
+spec fn Waiver.is_applied(self, debt: Debt, before: Amount, after: Amount) -> Bool {
+  if not @covers(debt.date) { return after == before }
+  max(before, debt.amount - @except) <= after <= max(before, debt.amount)
+}

@@ -1,0 +1,78 @@
+import ./helpers { cash, claims, conditional, job_with, payment, unconditional, work }
+
+test "a conditional waiver takes effect when its payment clears, and ends if that bounces" {
+  job = job_with([
+    work("03-02", "painter", 100),
+    conditional("03-03", "painter", "03-02", "painter 03-04"),
+    payment("03-04", "painter", 90, cleared: "03-06", bounced: "03-09"),
+  ])
+  expect claims(job, each("03-03", "03-05", "03-09")) == "painter 100: 100"
+  expect claims(job, each("03-06", "03-08")) == ": 0"
+}
+
+test "another payment doesn't put a conditional waiver into effect" {
+  job = job_with([
+    work("03-02", "painter", 100),
+    conditional("03-03", "painter", "03-02", each(none, some("painter 03-04"))),
+    payment("03-04", "painter", 90),
+    cash("03-05", "painter", 10),
+  ])
+  expect claims(job, "12-31") == "painter 90: 90"
+}
+
+test "an unconditional waiver takes effect when it's signed, paid or not" {
+  job = job_with([work("03-02", "painter", 100), unconditional("03-05", "painter", "03-02")])
+  expect claims(job, "03-04") == "painter 100: 100"
+  expect claims(job, "03-05") == ": 0"
+}
+
+test "a waiver covers no work after its stated date, or after it was signed" {
+  (signed, through) = each(("03-09", "03-02"), ("03-02", "03-09"))
+  job = job_with([
+    work("03-02", "painter", 100),
+    work("03-03", "painter", 7),
+    unconditional(signed, "painter", through),
+  ])
+  expect claims(job, "03-10") == "painter 7: 7"
+}
+
+test "a waiver gives up only the signer's own right" {
+  lumber = work("03-02", "lumber", 80)
+  expect claims(job_with([lumber, unconditional("03-03", "builder", "03-02")]), "03-03")
+    == "lumber 80: 80"
+  expect claims(job_with([lumber, unconditional("03-03", "lumber", "03-02")]), "03-03")
+    == "builder 80: 80"
+}
+
+test "work that's both paid and waived is taken off only once" {
+  job = job_with([
+    work("03-02", "painter", 100),
+    cash("03-03", "painter", 100),
+    unconditional("03-03", "painter", "03-02"),
+    work("03-04", "painter", 40),
+  ])
+  expect claims(job, "03-04") == "painter 40: 40"
+}
+
+test "retention that a waiver excepts can be claimed until it's paid" {
+  job = job_with([
+    work("03-02", "builder", 100),
+    work("03-03", "lumber", 80),
+    cash("03-04", "lumber", 80, from: "owner"),
+    cash("03-04", "builder", 90),
+    unconditional("03-05", "builder", "03-03", except: 10),
+    cash("03-09", "builder", 10),
+  ])
+  expect claims(job, "03-05") == "builder 10: 10"
+  expect claims(job, "03-09") == ": 0"
+}
+
+test "a later waiver doesn't bring back what an earlier one released" {
+  job = job_with([
+    work("03-02", "painter", 100),
+    work("03-04", "painter", 5),
+    unconditional("03-03", "painter", "03-02"),
+    unconditional("03-05", "painter", "03-04", except: 50),
+  ])
+  expect claims(job, "03-05") == "painter 5: 5"
+}
