@@ -28,6 +28,15 @@ pub fn Waiver.is_in_effect(self, today: Date) -> Bool {
   }
 }
 
+// Whether it has been signed, and will take effect when a payment clears.
+pub fn Waiver.is_waiting(self, today: Date) -> Bool {
+  @signed <= today and match @condition {
+    :unconditional => false
+    :on_payment(payment) => payment.status(today) is :unsent | :pending
+    :on_future_payment => true
+  }
+}
+
 // Nobody waives work in advance, so a stated date that's after the signing doesn't help.
 pub fn Waiver.covers(self, worked: Date) -> Bool { worked <= @through and worked <= @signed }
 

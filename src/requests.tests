@@ -1,0 +1,62 @@
+import ./helpers {
+  cash, completion, conditional, day, job_with, payment, short, unconditional, work,
+}
+import ./records { Event }
+
+fn to_collect(history: List<Event>, date: Str) -> List<Text> {
+  waivers_to_collect(job_with(history), day(date))
+    .map(request => "{request.party} {request.kind.name} {request.through} {short(request.amount)}")
+}
+
+test "paid work needs an unconditional waiver, and unpaid work a conditional one" {
+  history = [work("03-02", "lumber", 80), work("03-04", "lumber", 5), cash("03-05", "lumber", 82)]
+  expect to_collect(history, "03-05") == [
+    "builder conditional 2026-03-04 85",
+    "lumber unconditional 2026-03-02 80",
+    "lumber conditional 2026-03-04 3",
+  ]
+}
+
+test "no unconditional waiver is asked for a day whose work is partly unpaid" {
+  history = [work("03-02", "painter", 5), work("03-02", "painter", 80), cash("03-05", "painter", 5)]
+  expect to_collect(history, "03-05") == ["painter conditional 2026-03-02 80"]
+}
+
+test "a conditional waiver is waited for, then done with, and asked for again after a bounce" {
+  history = [
+    work("03-02", "painter", 80),
+    conditional("03-03", "painter", "03-02", "painter 03-04"),
+    payment("03-04", "painter", 80, cleared: "03-06", bounced: "03-09"),
+  ]
+  expect to_collect(history, each("03-02", "03-09")) == ["painter conditional 2026-03-02 80"]
+  expect to_collect(history, each("03-03", "03-05")) == ["painter already_signed 2026-03-02 80"]
+  expect to_collect(history, "03-06").is_empty()
+}
+
+test "a signed waiver that stops short of the last work isn't enough" {
+  history = [
+    work("03-02", "painter", 80),
+    conditional("03-03", "painter", "03-02", none),
+    work("03-04", "painter", 5),
+  ]
+  expect to_collect(history, "03-03") == ["painter already_signed 2026-03-02 80"]
+  expect to_collect(history, "03-04") == ["painter conditional 2026-03-04 85"]
+}
+
+test "retention needs a waiver of its own" {
+  history = [
+    work("03-02", "painter", 50),
+    work("03-03", "painter", 50),
+    cash("03-04", "painter", 90),
+    unconditional("03-04", "painter", "03-03", except: 10),
+    cash("03-09", "painter", 10),
+  ]
+  expect to_collect(history, "03-04") == ["painter conditional 2026-03-03 10"]
+  expect to_collect(history, "03-09") == ["painter unconditional 2026-03-03 100"]
+}
+
+test "nothing is asked of a party that's too late to file" {
+  history = [work("03-03", "lumber", 80), cash("03-04", "lumber", 80), completion("04-01")]
+  expect to_collect(history, "03-24") == ["builder conditional 2026-03-03 80"]
+  expect to_collect(history, "07-01").is_empty()
+}
