@@ -20,5 +20,6 @@ SPEC.md is a brief, and lien law differs from place to place. These are the answ
 3. Work claimed by both a supplier and the contractor above it counts once in my total exposure.
 4. Paying my contractor, or getting its waiver, never hides a supplier who is still unpaid.
 5. Nobody is shown as too late to file while they still have time.
-6. I'm never told that the final payment is safe while someone under my contractor could still file.
+6. I'm never told that the final payment is safe while someone listed under my contractor could
+   still file.
 7. Everyone who could still file is on my list of waivers.

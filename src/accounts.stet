@@ -42,6 +42,10 @@ pub fn Account.lapsed(self, lapse: Lapse) -> Amount {
   @lines.sum(line => if line.lapse == lapse { line.rest() } else { 0 })
 }
 
+pub spec fn Account.is_too_late_on(self, day: Date) -> Bool {
+  @filing_deadline is some(last_day) and day > last_day
+}
+
 // Nothing is shown as waived unless one of these waivers is in effect and reaches its date.
 pub spec fn Account.respects(self, waivers: [Waiver], today: Date) -> Bool {
   every line in @lines {

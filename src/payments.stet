@@ -33,12 +33,12 @@ pub spec fn Payment.has_cleared(self, today: Date) -> Bool {
 // The part of a payment that went to one piece of work.
 data Credit { payer_level: Size, amount: Amount }
 
-// Returns, for each party, how much it has been paid for each piece of its work up to today. Only
-// payments that have one of the `counted` statuses are applied.
+// Returns, for each party, how much it has been paid for each piece of its work up to today. It
+// applies the payments that `is_counted` picks.
 //
 // A payment that skips a level, as a joint check does, also pays the contractors in between for the
 // same work. No payment ever counts for anyone below its payee.
-pub fn paid_amounts(job: Job, today: Date, counted: [Status]) -> List<List<Amount>> {
+pub fn paid_amounts(job: Job, today: Date, is_counted: fn(Payment) -> Bool) -> List<List<Amount>> {
   var credits = List<List<Credit>>.filled(job.work.size, [])
   var paid_by_party = List<List<Amount>>.filled(job.parties.size, [])
 
@@ -48,7 +48,7 @@ pub fn paid_amounts(job: Job, today: Date, counted: [Status]) -> List<List<Amoun
     var paid = work.map(each => paid_from_above(credits[each.id], party.level()))
     var oldest_unpaid: Size = 0
     for payment in party.payments {
-      if not counted.has(payment.status(today)) { continue }
+      if not is_counted(payment) { continue }
       apply(payment, work, edit oldest_unpaid, edit paid, edit credits)
     }
 

@@ -23,7 +23,7 @@ pub fn Standing.new(job: Job, today: Date) -> Standing {
   claim every at, party in job.parties { result.accounts[at].respects(party.waivers, today) }
 
   completion = job.completion(today)
-  paid = paid_amounts(job, today, [:cleared])
+  paid = paid_amounts(job, today, payment => payment.status(today) is :cleared)
   accounts = List.filled_by(
     job.parties.size,
     at => Account(job.parties[at], paid[at], job.rules, completion, today),

@@ -1,0 +1,101 @@
+// When the final payment to each of the owner's contractors can safely go out.
+
+import time { Date }
+import ./accounts { Account }
+import ./exposure { exposure_by_work }
+import ./job { Job }
+import ./money { Amount }
+import ./payments { Payment, paid_amounts }
+import ./standing { Standing }
+
+pub data FinalPayment {
+  contractor: Text,
+  // What's left to pay once the owner's payments so far have cleared. A waiver or a deadline
+  // ends the right to a lien, but not the debt.
+  balance: Amount,
+  // How much those that haven't cleared yet will take off the contractor's account.
+  uncleared: Amount,
+  verdict: Verdict,
+}
+
+// The contractor's own claim is never a reason to wait, since the final payment settles it.
+pub type Verdict = safe | job_is_unfinished | wait(Risk)
+
+pub data Risk {
+  // Those below the contractor who could still file.
+  parties: List<Text>,
+  // Their claims, with each piece of work counted once.
+  exposure: Amount,
+  // The first day on which all of them will be too late, if the calendar has one.
+  safe_from: Date?,
+}
+
+// Returns one for each party that the owner hired.
+pub fn final_payments(job: Job, today: Date) -> List<FinalPayment> {
+  standing = Standing(job, today)
+  paid_in_the_end = paid_amounts(job, today, payment => reduces_balance(payment, today))
+
+  var payments = List<FinalPayment>()
+  for at, account in standing.accounts {
+    if not job.parties[at].is_direct() { continue }
+
+    paid = paid_in_the_end[at].sum()
+    payments.push(FinalPayment {
+      contractor: account.name,
+      balance: account.worked() - paid,
+      uncleared: paid - account.paid(),
+      verdict: verdict(standing, at, job.work.size),
+    })
+  }
+
+  payments
+}
+
+// The owner mustn't pay again what she has already sent.
+fn reduces_balance(payment: Payment, today: Date) -> Bool {
+  match payment.status(today) {
+    :cleared => true
+    :pending => payment.payer_level == 0
+    :unsent | :bounced => false
+  }
+}
+
+fn verdict(standing: Standing, contractor: Size, work_count: Size) -> Verdict {
+  // It's safe just when the job is finished and nobody below the contractor could still file.
+  claim (result is :safe)
+    == (standing.completion is not none
+      and every account in standing.accounts { not threatens(account, contractor) })
+
+  // The day that's promised comes after the deadline of everyone who could.
+  claim if result is :wait(risk) and risk.safe_from is some(day) {
+    every account in standing.accounts {
+      if threatens(account, contractor) { account.is_too_late_on(day) }
+    }
+  }
+
+  if standing.completion is none { return :job_is_unfinished }
+
+  claimants =
+    standing.accounts.filter(account => account.above.has(contractor) and account.claimable() > 0)
+  if claimants.is_empty() { return :safe }
+
+  :wait(Risk {
+    parties: claimants.map(account => account.name),
+    exposure: exposure_by_work(claimants, work_count).sum(),
+    safe_from: day_after_deadlines(claimants),
+  })
+}
+
+// This goes by the filing deadlines alone, since a party that hasn't given notice may yet do so.
+fn day_after_deadlines(accounts: [Account]) -> Date? {
+  claim if result is some(day) {
+    every account in accounts { account.is_too_late_on(day) }
+  }
+
+  if accounts.any(account => account.filing_deadline is none) { return none }
+  (try accounts.filter_map(account => account.filing_deadline).max()).plus_days(1)
+}
+
+spec fn threatens(account: Account, contractor: Size) -> Bool {
+  account.above.has(contractor) and any line in account.lines { line.claimable() > 0 }
+}

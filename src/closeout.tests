@@ -1,0 +1,79 @@
+import ./deadlines { FilingRule, Rules }
+import ./helpers {
+  cash, completion, conditional, day, job_with, notice, payment, unconditional, work,
+}
+import ./records { Event }
+
+// The lumber yard gave notice, and has until June 30 to file.
+fn finished_job(more: List<Event>) -> Job {
+  job_with(
+    more + [
+      work("03-02", "lumber", 80),
+      notice("03-02", "lumber"),
+      work("04-01", "builder", 200, includes: 80),
+      completion("04-01"),
+    ]
+  )
+}
+
+fn to_builder(job: Job, date: Str) -> FinalPayment { final_payments(job, day(date))[0] }
+
+test "the final payment waits for the job to finish, and then for an unpaid supplier" {
+  job = finished_job([])
+  expect to_builder(job, "03-31").verdict == :job_is_unfinished
+  expect to_builder(job, each("04-01", "06-30")).verdict
+    == :wait(Risk { parties: ["lumber"], exposure: 80, safe_from: day("07-01") })
+  expect to_builder(job, "07-01")
+    == FinalPayment { contractor: "builder", balance: 200, uncleared: 0, verdict: :safe }
+}
+
+test "one contractor's supplier doesn't hold up another contractor" {
+  payments = final_payments(finished_job([work("03-02", "painter", 7)]), day("04-01"))
+  expect payments[1..]
+    == [FinalPayment { contractor: "painter", balance: 7, uncleared: 0, verdict: :safe }]
+}
+
+test "a supplier's waiver makes it safe, but the contractor's doesn't" {
+  expect to_builder(finished_job([unconditional("04-02", "lumber", "04-01")]), "04-02").verdict
+    is :safe
+  expect to_builder(finished_job([unconditional("04-02", "builder", "04-01")]), "04-02").verdict
+    is :wait(_)
+}
+
+test "a joint check makes it safe once it clears, and comes off the balance" {
+  job = finished_job([
+    conditional("04-02", "lumber", "04-01", "lumber 04-02"),
+    payment("04-02", "lumber", 80, from: "owner", cleared: "04-06"),
+    cash("04-02", "builder", 20),
+  ])
+  expect to_builder(job, "04-05")
+    is FinalPayment { balance: 100, uncleared: 80, verdict: :wait(_), .. }
+  expect to_builder(job, "04-06") is FinalPayment { balance: 100, uncleared: 0, verdict: :safe, .. }
+}
+
+test "it waits for the last deadline at any depth, and for a notice that could still come" {
+  job = job_with(
+    [work("03-03", "lumber", 80), work("03-10", "pipes", 30), completion("03-10")],
+    Rules { ..helpers.usual_rules(), filing: FilingRule { days: 90, after: :last_work } },
+  )
+  expect to_builder(job, "03-23").verdict == :wait(Risk {
+    parties: ["lumber", "plumber", "pipes"],
+    exposure: 110,
+    safe_from: day("06-09"),
+  })
+
+  expect to_builder(job, "03-31").verdict is :safe
+}
+
+test "no day is promised if a deadline never comes" {
+  job = job_with([work("03-03", "lumber", 80), completion("03-10")], Rules {
+    filing: FilingRule { days: 9_999_999, after: :completion },
+  })
+
+  expect to_builder(job, "03-10").verdict is :wait(Risk { safe_from: none, .. })
+}
+
+test "the contractor's own uncleared check doesn't raise the balance" {
+  job = finished_job([payment("04-02", "lumber", 80), cash("04-03", "lumber", 80, from: "owner")])
+  expect to_builder(job, "04-03") is FinalPayment { balance: 120, uncleared: 0, .. }
+}
