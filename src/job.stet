@@ -15,6 +15,8 @@ pub type Job {
   pub readonly parties: List<Party> = [],
   // Oldest first.
   pub readonly work: List<Work> = [],
+  // The days on which anything happened, in order.
+  pub readonly event_dates: List<Date>,
   party_by_name: Map<Text, Size> = Map(),
   // Each payment, with the position of its payee.
   payment_by_id: Map<Text, (Size, Payment)> = Map(),
@@ -59,7 +61,10 @@ pub fn Job.from_json(source: [u8]) -> Job { Job(json.decode_strict<Records>(sour
 
 // Fails with a Problem if the records don't fit together.
 pub fn Job.new(records: Records) -> Job {
-  var job = Job { rules: records.rules }
+  var event_dates = records.history.flat_map(event => event.dates()).sorted()
+  event_dates.dedup()
+
+  var job = Job { rules: records.rules, event_dates }
   for at, hire in records.parties {
     job.add_party(hire) catch reason { fail Problem { place: :party(at), reason } }
   }
@@ -161,8 +166,7 @@ fn Job.condition(self, entry: WaiverEntry) -> Condition {
 
 fn Job.add_payment(edit self, entry: PaymentEntry) {
   if @payment_by_id.has(entry.id) { fail Reason.payment_id_is_taken(entry.id) }
-  dates = [some(entry.date), entry.cleared, entry.bounced].filter_map(date => date)
-  if not dates.is_sorted() { fail Reason.payment_dates_out_of_order }
+  if not entry.dates().is_sorted() { fail Reason.payment_dates_out_of_order }
 
   payee = @find_party(entry.to)
   payment = Payment {

@@ -70,6 +70,21 @@ pub data WaiverEntry {
 Records is Json
 Event is Json { tag = :member("type") }
 
+// The days on which it can change a claim.
+pub fn Event.dates(self) -> List<Date> {
+  match self {
+    :work(entry) | :delivery(entry) => [entry.date]
+    :notice(entry) => [entry.date]
+    :payment(entry) => entry.dates()
+    :conditional_waiver(entry) | :unconditional_waiver(entry) => [entry.date]
+    :completion(milestone) | :completion_notice(milestone) => [milestone.date]
+  }
+}
+
+pub fn PaymentEntry.dates(self) -> List<Date> {
+  [some(@date), @cleared, @bounced].filter_map(date => date)
+}
+
 fn is_printable(name: Str) -> Bool {
   not name.is_blank() and not name.chars.any(char => char.is_unsafe_to_print())
 }

@@ -1,0 +1,40 @@
+import ./helpers { cash, completion, conditional, day, job_with, payment, short, work }
+import ./records { Event }
+
+fn story(history: List<Event>, last: Str) -> List<Text> {
+  timeline(job_with(history), day(last)).flat_map(each => each.changes.map(change => {
+    causes = change.causes.map(cause => cause.name).join("+")
+    "{each.date} {change.party} {short(change.after)} {causes}: {short(each.exposure)}"
+  }))
+}
+
+test "a job with no history has no timeline" { expect story([], "12-31").is_empty() }
+
+test "rights arise, shrink and expire, even on days when nothing happens" {
+  history = [work("03-03", "lumber", 80), cash("03-09", "builder", 30), completion("04-01")]
+  expect story(history, "12-31") == [
+    "2026-03-03 builder 80 work: 80",
+    "2026-03-03 lumber 80 work: 80",
+    "2026-03-09 builder 50 paid: 80",
+    "2026-03-24 lumber 0 missed_notice: 50",
+    "2026-07-01 builder 0 expired: 0",
+  ]
+  expect story(history, "03-24").size == 4 and story(history, "03-23").size == 3
+}
+
+test "a bounced check and later work bring a right back" {
+  history = [
+    work("03-02", "painter", 100),
+    conditional("03-03", "painter", "03-02", "painter 03-04"),
+    payment("03-04", "painter", 90, cleared: "03-06", bounced: "03-09"),
+    completion("04-01"),
+    work("08-03", "painter", 1),
+  ]
+  expect story(history, "12-31") == [
+    "2026-03-02 painter 100 work: 100",
+    "2026-03-06 painter 0 paid+waived: 0",
+    "2026-03-09 painter 100 unpaid+unwaived: 100",
+    "2026-07-01 painter 0 expired: 0",
+    "2026-08-03 painter 101 work+revived: 101",
+  ]
+}
