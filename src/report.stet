@@ -1,0 +1,116 @@
+// Puts the library's answers into words for the homeowner.
+
+import time { Date }
+import unicode
+import ./accounts { Account }
+import ./closeout { FinalPayment, Risk, final_payments }
+import ./job { Job }
+import ./money { dollars }
+import ./requests { Request, waivers_to_collect }
+import ./standing { Standing }
+import ./timeline { timeline }
+
+pub fn status_report(job: Job, today: Date) -> Text {
+  standing = Standing(job, today)
+  [
+    "Exposure on {today}: {dollars(standing.exposure)}, counting each piece of work once\n",
+    section("Who could still file", claimants_table(standing.accounts)),
+    section("Where the rest went", accounts_table(standing.accounts)),
+    section("Waivers to collect", requests_table(waivers_to_collect(job, today))),
+    section("Final payment", final_payments(job, today).map(each => advice(each)).join("")),
+    "This covers only the parties that you listed. Before you pay, check that no lien is on record.\n",
+  ].join("\n")
+}
+
+pub fn timeline_report(job: Job, last: Date) -> Text {
+  var rows: List<List<Text>> = [["Date", "Party", "Change", "Could file", "Why", "Exposure"]]
+  for day in timeline(job, last) {
+    for at, change in day.changes {
+      sign = if change.after > change.before { "+" } else { "-" }
+      rows.push([
+        if at == 0 { "{day.date}" } else { "" },
+        change.party,
+        "{sign}{dollars((change.after - change.before).abs())}",
+        dollars(change.after),
+        change.causes.map(cause => cause.text).join(", "),
+        if at == day.changes.size - 1 { dollars(day.exposure) } else { "" },
+      ])
+    }
+  }
+
+  if rows.size == 1 { return "Nobody had a claim on any day through {last}.\n" }
+  unicode.format_table(rows, [:left, :left, :right, :right, :left, :right])
+}
+
+fn section(title: Str, body: Str) -> Text {
+  if body.is_empty() { return "{title}\n  None.\n" }
+  "{title}\n" + body.lines().map(line => "  {line}\n").join("")
+}
+
+fn claimants_table(accounts: [Account]) -> Text {
+  rows: List<List<Text>> = accounts
+    .filter(account => account.claimable() > 0)
+    .map(account => [account.name, dollars(account.claimable()), time_left(account)])
+  unicode.format_table(rows, [:left, :right, :left])
+}
+
+fn time_left(account: Account) -> Text {
+  filing = if account.filing_deadline is some(day) { "through {day}" } else { "no deadline yet" }
+  due = account.notice_due else return filing
+  "{filing}, but has to give notice by {due} to keep it all"
+}
+
+fn accounts_table(accounts: [Account]) -> Text {
+  var rows: List<List<Text>> = [["Party", "Work", "Paid", "Waived", "No notice", "Expired"]]
+  for account in accounts {
+    amounts = [
+      account.worked(),
+      account.paid(),
+      account.waived(),
+      account.lapsed(:missed_notice),
+      account.lapsed(:expired),
+    ]
+    rows.push(
+      [account.name] + amounts.map(amount => if amount == 0 { "-" } else { dollars(amount) })
+    )
+  }
+
+  unicode.format_table(rows, [:left, :right, :right, :right, :right, :right])
+}
+
+fn requests_table(requests: [Request]) -> Text {
+  unicode.format_table(requests.map(request => [request.party, request_text(request)]), [])
+}
+
+fn request_text(request: Request) -> Text {
+  amount = dollars(request.amount)
+  match request.kind {
+    :unconditional => "unconditional, through {request.through}, for {amount} already paid"
+    :conditional => "conditional, through {request.through}, in exchange for {amount}"
+    :already_signed => "already signed, but {amount} stays open until its payment clears"
+  }
+}
+
+fn advice(payment: FinalPayment) -> Text {
+  var text = "{payment.contractor}: {dollars(payment.balance)} left to pay"
+  if payment.uncleared > 0 {
+    text += ", if the {dollars(payment.uncleared)} that you sent clears"
+  }
+
+  verdict = match payment.verdict {
+    :safe if payment.balance == 0 => "Nobody under them could still file."
+    :safe => "Safe to pay now. Nobody under them could still file."
+    :job_is_unfinished => "Not safe yet. No completion is recorded since the last work."
+    :wait(risk) => warning(risk)
+  }
+
+  text + "\n" + verdict.lines().map(line => "  {line}\n").join("")
+}
+
+fn warning(risk: Risk) -> Text {
+  when = if risk.safe_from is some(day) { "on {day}, or sooner " } else { "" }
+  """
+    Not safe yet. {risk.parties.join(", ")} could still file for {dollars(risk.exposure)}.
+    It will be safe {when}once they're paid or their waivers take effect.
+    """
+}
