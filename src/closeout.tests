@@ -1,6 +1,6 @@
 import ./deadlines { FilingRule, Rules }
 import ./helpers {
-  cash, completion, conditional, day, job_with, notice, payment, unconditional, work,
+  cash, completion, conditional, day, job_with, notice, payment, unconditional, usual_rules, work,
 }
 import ./records { Event }
 
@@ -54,7 +54,7 @@ test "a joint check makes it safe once it clears, and comes off the balance" {
 test "it waits for the last deadline at any depth, and for a notice that could still come" {
   job = job_with(
     [work("03-03", "lumber", 80), work("03-10", "pipes", 30), completion("03-10")],
-    Rules { ..helpers.usual_rules(), filing: FilingRule { days: 90, after: :last_work } },
+    Rules { ..usual_rules(), filing: FilingRule { days: 90, after: :last_work } },
   )
   expect to_builder(job, "03-23").verdict == :wait(Risk {
     parties: ["lumber", "plumber", "pipes"],

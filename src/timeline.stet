@@ -6,7 +6,8 @@ import ./job { Job }
 import ./money { Amount }
 import ./standing { Standing }
 
-// A day on which some party's claim changed, with the total exposure at its end.
+// A day on which a claim or the total exposure changed. The exposure can change by itself, when a
+// claim moves onto or off work that others claim too.
 pub data Day { date: Date, changes: List<Change>, exposure: Amount }
 
 pub data Change { party: Text, before: Amount, after: Amount, causes: List<Cause> }
@@ -35,7 +36,7 @@ pub fn timeline(job: Job, last: Date) -> List<Day> {
       if change(before[at], account) is some(found) { changes.push(found) }
     }
 
-    if not changes.is_empty() {
+    if not changes.is_empty() or standing.exposure != (days.last()?.exposure else 0) {
       days.push(Day { date, changes, exposure: standing.exposure })
     }
 

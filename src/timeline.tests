@@ -1,5 +1,8 @@
-import ./helpers { cash, completion, conditional, day, job_with, payment, short, work }
+import ./helpers {
+  cash, completion, conditional, day, job_with, payment, short, unconditional, work,
+}
 import ./records { Event }
+import ./report { timeline_report }
 
 fn story(history: List<Event>, last: Str) -> List<Text> {
   timeline(job_with(history), day(last)).flat_map(each => each.changes.map(change => {
@@ -37,4 +40,19 @@ test "a bounced check and later work bring a right back" {
     "2026-07-01 painter 0 expired: 0",
     "2026-08-03 painter 101 work+revived: 101",
   ]
+}
+
+test "a day is shown when the exposure changes though no claim does" {
+  // The builder keeps its right to one dollar, which moves from the pipes to the lumber on March 3.
+  job = job_with([
+    work("03-02", "lumber", 1),
+    work("03-02", "pipes", 1),
+    payment("03-01", "lumber", 1, from: "owner", cleared: "03-02", bounced: "03-03"),
+    cash("03-02", "lumber", 1),
+    unconditional("03-02", "builder", "03-02", except: 1),
+  ])
+  days = timeline(job, day("03-03"))
+  expect days[0].exposure == 1
+  expect days[1..] == [Day { date: day("03-03"), changes: [], exposure: 2 }]
+  expect timeline_report(job, day("03-03")).contains("the overlap changed")
 }

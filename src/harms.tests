@@ -1,0 +1,91 @@
+// What must never happen to the homeowner, tried on generated jobs.
+
+import ./closeout { final_payments }
+import ./helpers { job_with }
+import ./money { Usd }
+import ./records { PaymentEntry }
+import ./requests { waivers_to_collect }
+import ./standing { Standing }
+import ./stories { Day, Story, Who, date_of, last_day, last_event_day }
+import ./timeline { timeline }
+
+test "exposure hides no claim, and is never more than the work or the claims" (
+  story: Story,
+  today: Day,
+) {
+  standing = Standing(story.job(), date_of(today))
+  expect standing.accounts.all(account => account.claimable() <= standing.exposure)
+  expect standing.exposure <= standing.accounts.sum(account => account.claimable())
+  expect standing.exposure <= Usd(story.work.sum(each => each.dollars))
+}
+
+test "the contractor's payments and waivers change nothing for anyone else" (
+  story: Story,
+  today: Day,
+) {
+  without = Story {
+    ..story,
+    checks: story.checks.filter(each => each.to != :builder),
+    waivers: story.waivers.filter(each => each.who != :builder),
+  }
+
+  expect Standing(story.job(), date_of(today)).accounts[1..]
+    == Standing(without.job(), date_of(today)).accounts[1..]
+}
+
+// Long deadlines keep some rights alive past the story's last event.
+test "after a final payment that was called safe, nobody can ever file" (story: Story, extra: Day) {
+  var rules = story.law.rules()
+  rules.filing.days += extra * 3
+  job = job_with(story.history(), rules)
+
+  var today = date_of(last_event_day)
+  if final_payments(job, today)[0].verdict is :wait(risk) {
+    today = risk.safe_from else panic("a finished job has deadlines")
+  }
+
+  advice = final_payments(job, today)[0]
+  if advice.verdict is :job_is_unfinished { return }
+  expect advice.verdict is :safe
+
+  // The story's uncleared checks never will clear, so she makes up for them.
+  amount = advice.balance + advice.uncleared
+  last = PaymentEntry { id: "last", date: today, to: "builder", amount, cleared: today }
+  paid_job = job_with(story.history() + [:payment(last)], rules)
+  for later in today.through(date_of(60)) {
+    standing = Standing(paid_job, later)
+    expect standing.exposure == standing.accounts[Int(Who.painter)].claimable()
+  }
+}
+
+test "everyone who could file is on the list of waivers" (story: Story, today: Day) {
+  job = story.job()
+  listed = waivers_to_collect(job, date_of(today)).filter(request => request.kind != :unconditional)
+  claimants = Standing(job, date_of(today)).accounts.filter(account => account.claimable() > 0)
+  expect listed.map(request => (request.party, request.amount))
+    == claimants.map(account => (account.name, account.claimable()))
+}
+
+test "the timeline misses no change" (story: Story) {
+  job = story.job()
+  days = timeline(job, date_of(last_day))
+  var claims = Map.of(job.parties, party => (party.name, Usd(0))), exposure = Usd(0)
+  for today in date_of(0).through(date_of(last_day)) {
+    if days.first_where(day => day.date == today) is some(day) {
+      exposure = day.exposure
+      for change in day.changes {
+        expect change.before == claims.get(change.party)
+        claims[change.party] = change.after
+      }
+    }
+
+    standing = Standing(job, today)
+    expect standing.accounts.map(account => account.claimable()) == claims.values()
+    expect standing.exposure == exposure
+  }
+}
+
+test "the order of the history doesn't matter" (story: Story, today: Day) {
+  backward = job_with(story.history().reversed(), story.law.rules())
+  expect Standing(backward, date_of(today)) == Standing(story.job(), date_of(today))
+}
