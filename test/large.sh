@@ -1,0 +1,33 @@
+#!/bin/sh
+# Runs a job that's far larger than any home's: 100 suppliers and 12,000 events over three years.
+set -eu
+
+# In each of 36 months, each supplier delivers $100.01 of goods, is paid $100 and signs a waiver
+# that excepts $1. The builder is never paid.
+awk 'BEGIN {
+  print "{\"rules\": {\"filing\": {\"days\": 90, \"after\": \"completion\"}},"
+  print "\"parties\": [{\"name\": \"builder\", \"hired_by\": \"owner\"}"
+  for (s = 0; s < 100; s++) printf ",{\"name\": \"s%d\", \"hired_by\": \"builder\"}\n", s
+  print "], \"history\": [{\"type\": \"completion\", \"date\": \"2026-12-31\"}"
+  for (m = 0; m < 36; m++) for (s = 0; s < 100; s++) {
+    date = sprintf("\"%d-%02d-%02d\"", 2024 + int(m / 12), 1 + m % 12, 1 + s % 28)
+    party = "\"s" s "\""
+    id = "\"" m "-" s "\""
+    event("delivery", date, "\"party\": " party ", \"amount\": 100.01")
+    event("payment", date, "\"id\": " id ", \"to\": " party ", \"amount\": 100, \"cleared\": " date)
+    event("conditional_waiver", date,
+      "\"party\": " party ", \"through\": " date ", \"except\": 1, \"payment\": " id)
+    if (m % 3 == 0) event("notice", date, "\"party\": " party)
+  }
+  print "]}"
+}
+function event(type, date, rest) { printf ",{\"type\": \"%s\", \"date\": %s, %s}\n", type, date, rest }
+' > job.json
+
+"$PROGRAM" job.json --on 2027-01-04 > report
+grep -qF 'Exposure on 2027-01-04: $360,036.00' report
+grep -qF 'could still file for $36.00.' report
+grep -qF 'It will be safe on 2027-04-01' report
+
+"$PROGRAM" job.json --on 2027-12-31 --timeline > timeline
+tail -n 1 timeline | grep -q 's99 .* expired  *\$0\.00$'
