@@ -23,3 +23,30 @@ SPEC.md is a brief, and lien law differs from place to place. These are the answ
 6. I'm never told that the final payment is safe while someone listed under my contractor could
    still file.
 7. Everyone who could still file is on my list of waivers.
+
+## Other rules
+- A report is for the end of its day, and ignores anything that's dated later.
+- A party that hasn't given notice counts as able to file for as long as a notice would be in time.
+- A contractor's work, for its claim and for its deadlines, includes that of everyone below it, even
+  before it has billed for that.
+- A contractor's bills can't include more than the work that's entered below it by their dates.
+- Work after a completion reopens the job, and voids any notice of that completion, until there's a
+  new one. Where the clock runs from the last work, new work revives all that's unpaid.
+- A late notice of completion is ignored, and a timely one never lengthens a deadline.
+- A payment counts from the day it clears until the day it bounces. A check that's presented again
+  is a new payment.
+- On one day, a supplier's work is paid for before its contractor's. Payments to one party are
+  applied by date, and then by id. What's left over is a deposit on later work.
+- A payment that skips a contractor also pays that contractor for the same work. If the contractor
+  was already paid for it, that money moves to its other work.
+- A conditional waiver's payment has to reach its signer. It needn't be as large as the work waived.
+- What a waiver excepts is the newest of the unpaid work that it covers.
+- Paid work needs an unconditional waiver, unless one that's in effect covers it or the right has
+  lapsed. Once retention is paid, a waiver that excepted it is no longer enough.
+- Each party that the owner hired has a final payment of its own. None is safe until the whole job
+  is finished. Its balance counts unpaid work even if that's waived or expired, and takes off the
+  owner's uncleared payments.
+- The day that's promised for a final payment supposes that missing notices will come in time, so a
+  later report may show an earlier one.
+- Names have to match exactly, and "owner" is taken. A supplier with two hirers is listed twice,
+  under two names.
