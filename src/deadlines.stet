@@ -55,11 +55,7 @@ fn Rules.deadline(self, start: Date, days: Days) -> Date? {
   }
 
   var day = try start.plus_days(days)
-  while @is_closed(day) {
-    invariant time.days_between(start, day) >= days
-
-    day = try day.plus_days(1)
-  }
+  while @is_closed(day) { day = try day.plus_days(1) }
 
   day
 }

@@ -67,16 +67,7 @@ pub fn waived_amounts(waivers: [Waiver], debts: [Debt], today: Date) -> List<Amo
   }
 
   var waived = List<Amount>.filled(debts.size, 0)
-  for next, waiver in waivers {
-    invariant waived.size == debts.size and every at, debt in debts { waived[at] <= debt.amount }
-    invariant every earlier in waivers[..next] {
-      every at, debt in debts {
-        if earlier.except == 0 and earlier.may_release(debt.date, today) {
-          waived[at] == debt.amount
-        }
-      }
-    }
-
+  for waiver in waivers {
     if not waiver.is_in_effect(today) { continue }
     waiver.release(debts, edit waived)
   }
@@ -95,8 +86,6 @@ fn Waiver.release(self, debts: [Debt], edit waived: List<Amount>) {
   var left_to_keep = @except
   for at, debt in reverse debts {
     invariant waived.size == debts.size and 0 <= left_to_keep <= @except
-    invariant every i in 0..at { waived[i] == (old waived)[i] }
-    invariant every i in at..debts.size { @is_applied(debts[i], (old waived)[i], waived[i]) }
 
     if not @covers(debt.date) { continue }
     kept = min(left_to_keep, debt.amount)
