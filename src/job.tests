@@ -82,6 +82,13 @@ test "a contractor's bill includes only work that's entered below it, and only o
     == `history[2]: "includes" is $20.00 more than the unbilled work of those below, by that date`
 }
 
+test "what a subcontractor's bill passes on can be included just once by the contractor above" {
+  below = [work("03-02", "pipes", 3000), work("03-03", "plumber", 9000, includes: 3000)]
+  expect refusal(below + [work("03-04", "builder", 20_000, includes: 9000)]) == "accepted"
+  expect refusal(below + [work("03-04", "builder", 20_000, includes: 12_000)])
+    == `history[2]: "includes" is $3,000.00 more than the unbilled work of those below, by that date`
+}
+
 test "work that can't be added up is refused" {
   most = work("03-02", "lumber", Usd.units(Int.max_value()))
   expect refusal([most]) == "accepted"

@@ -43,6 +43,16 @@ test "a signed waiver that stops short of the last work isn't enough" {
   expect to_collect(history, "03-04") == ["painter conditional 2026-03-04 85"]
 }
 
+test "a waiver that was signed before the last work isn't enough, whatever date it states" {
+  history = [
+    work("03-02", "painter", 80),
+    conditional("03-05", "painter", "03-31", none),
+    work("03-09", "painter", 5),
+  ]
+  expect to_collect(history, "03-08") == ["painter already_signed 2026-03-02 80"]
+  expect to_collect(history, "03-09") == ["painter conditional 2026-03-09 85"]
+}
+
 test "retention needs a waiver of its own" {
   history = [
     work("03-02", "painter", 50),
