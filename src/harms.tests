@@ -1,9 +1,9 @@
 // What must never happen to the homeowner, tried on generated jobs.
 
 import ./closeout { final_payments }
-import ./helpers { job_with }
+import ./job { Job }
 import ./money { Usd }
-import ./records { PaymentEntry }
+import ./records { PaymentEntry, Records }
 import ./requests { waivers_to_collect }
 import ./standing { Standing }
 import ./stories { Day, Story, Who, date_of, last_day, last_event_day }
@@ -19,42 +19,51 @@ test "exposure hides no claim, and is never more than the work or the claims" (
   expect standing.exposure <= Usd(story.work.sum(each => each.dollars))
 }
 
-test "the contractor's payments and waivers change nothing for anyone else" (
+test "a contractor's payments and waivers change nothing for anyone who isn't above it" (
   story: Story,
   today: Day,
 ) {
-  without = Story {
-    ..story,
-    checks: story.checks.filter(each => each.to != :builder),
-    waivers: story.waivers.filter(each => each.who != :builder),
-  }
+  accounts = Standing(story.job(), date_of(today)).accounts
+  for contractor in Who.all {
+    without = Story {
+      ..story,
+      checks: story.checks.filter(each => each.to != contractor),
+      waivers: story.waivers.filter(each => each.who != contractor),
+      promises: story.promises.filter(each => each.who != contractor),
+    }
 
-  expect Standing(story.job(), date_of(today)).accounts[1..]
-    == Standing(without.job(), date_of(today)).accounts[1..]
+    for at, account in Standing(without.job(), date_of(today)).accounts {
+      if not story.chain(contractor).has(Who.all[at]) { expect account == accounts[at] }
+    }
+  }
 }
 
 // Long deadlines keep some rights alive past the story's last event.
 test "after a final payment that was called safe, nobody can ever file" (story: Story, extra: Day) {
-  var rules = story.law.rules()
-  rules.filing.days += extra * 3
-  job = job_with(story.history(), rules)
+  var records = story.records()
+  records.rules.filing.days += extra * 3
+  job = Job(records)
 
-  var today = date_of(last_event_day)
-  if final_payments(job, today)[0].verdict is :wait(risk) {
-    today = risk.safe_from else panic("a finished job has deadlines")
-  }
+  for at, contractor in Who.all.filter(who => story.is_direct(who)) {
+    var today = date_of(last_event_day)
+    if final_payments(job, today)[at].verdict is :wait(risk) {
+      today = risk.safe_from else panic("a finished job has deadlines")
+    }
 
-  advice = final_payments(job, today)[0]
-  if advice.verdict is :job_is_unfinished { return }
-  expect advice.verdict is :safe
+    advice = final_payments(job, today)[at]
+    if advice.verdict is :job_is_unfinished { return }
+    expect advice.verdict is :safe
 
-  // The story's uncleared checks never will clear, so she makes up for them.
-  amount = advice.balance + advice.uncleared
-  last = PaymentEntry { id: "last", date: today, to: "builder", amount, cleared: today }
-  paid_job = job_with(story.history() + [:payment(last)], rules)
-  for later in today.through(date_of(60)) {
-    standing = Standing(paid_job, later)
-    expect standing.exposure == standing.accounts[Int(Who.painter)].claimable()
+    // The story's uncleared checks never will clear, so she makes up for them.
+    amount = advice.balance + advice.uncleared
+    last = PaymentEntry { id: "last", date: today, to: contractor.name, amount, cleared: today }
+    paid_job = Job(Records { ..records, history: records.history + [:payment(last)] })
+    others = Who.all.filter(who => not story.chain(who).has(contractor))
+    for later in today.through(date_of(60)) {
+      standing = Standing(paid_job, later)
+      expect Who.all.all(who => others.has(who) or standing.accounts[Int(who)].claimable() == 0)
+      expect standing.exposure <= others.sum(who => standing.accounts[Int(who)].claimable())
+    }
   }
 }
 
@@ -86,6 +95,7 @@ test "the timeline misses no change" (story: Story) {
 }
 
 test "the order of the history doesn't matter" (story: Story, today: Day) {
-  backward = job_with(story.history().reversed(), story.law.rules())
+  records = story.records()
+  backward = Job(Records { ..records, history: records.history.reversed() })
   expect Standing(backward, date_of(today)) == Standing(story.job(), date_of(today))
 }

@@ -1,12 +1,15 @@
 // Compares the library with a slow model that follows every single dollar of work, and counts
 // deadlines on its fingers. The model calls none of the library's code.
 
+import ./job { Job }
 import ./money { Usd }
+import ./problems { Problem }
 import ./standing { Standing }
 import ./stories { Check, Law, Release, Story, Who, date_of, last_day }
 
-// `labor` is its position among the story's work, oldest first.
-data Dollar { labor: Int, who: Who, day: Int, paid_to: List<Who> = [] }
+// `labor` is its position among the story's work, oldest first. `earned_by` has whoever did it, and
+// the contractors above them.
+data Dollar { labor: Int, earned_by: List<Who>, day: Int, paid_to: List<Who> = [] }
 
 fn has_cleared(cheque: Check, today: Int) -> Bool {
   (cheque.cleared() else last_day + 1) <= today < (cheque.bounced() else last_day + 1)
@@ -14,19 +17,24 @@ fn has_cleared(cheque: Check, today: Int) -> Bool {
 
 fn dollars_of_work(story: Story, today: Int) -> List<Dollar> {
   var dollars = List<Dollar>()
-  work =
-    story.work.sorted_by(each => (each.day, -each.who.chain().size, Int(each.who), each.dollars))
+  work = story.work.sorted_by(
+    each => (each.day, -story.chain(each.who).size, Int(each.who), each.dollars)
+  )
   for labor, each in work {
     if each.day <= today {
-      dollars.grow_by(each.dollars, Dollar { labor, who: each.who, day: each.day })
+      dollars.grow_by(each.dollars, Dollar {
+        labor,
+        earned_by: story.chain(each.who),
+        day: each.day,
+      })
     }
   }
 
-  for cheque in story.checks.sorted_by(each => (-each.to.chain().size, each.day)) {
+  for cheque in story.checks.sorted_by(each => (-story.chain(each.to).size, each.day)) {
     if not has_cleared(cheque, today) { continue }
     for _ in 0..cheque.dollars {
       at = dollars.find_where(dollar => is_owed_to(dollar, cheque.to)) else break
-      dollars[at].paid_to += cheque.reaches()
+      dollars[at].paid_to += story.reached_by(cheque)
     }
   }
 
@@ -34,12 +42,12 @@ fn dollars_of_work(story: Story, today: Int) -> List<Dollar> {
 }
 
 fn is_owed_to(dollar: Dollar, who: Who) -> Bool {
-  dollar.who.chain().has(who) and not dollar.paid_to.has(who)
+  dollar.earned_by.has(who) and not dollar.paid_to.has(who)
 }
 
 fn waivers_in_effect(story: Story, who: Who, today: Int) -> List<Release> {
   conditional = story.checks
-    .filter(cheque => has_cleared(cheque, today) and cheque.reaches().has(who))
+    .filter(cheque => has_cleared(cheque, today) and story.reached_by(cheque).has(who))
     .filter_map(cheque => cheque.waiver)
   (story.waivers + conditional).filter(waiver => waiver.who == who and waiver.signed <= today)
 }
@@ -52,13 +60,13 @@ fn due(law: Law, start: Int, days: Int) -> Int {
 
 fn days_worked(story: Story, who: Who, today: Int) -> List<Int> {
   story.work
-    .filter(each => each.who.chain().has(who) and each.day <= today)
+    .filter(each => story.chain(each.who).has(who) and each.day <= today)
     .map(each => Int(each.day))
 }
 
 fn missed_notice(story: Story, who: Who, worked: Int, today: Int) -> Bool {
   (days, if_late) = story.law.notice else return false
-  if who.chain().size == 1 { return false }
+  if not (story.terms[Int(who)].needs_notice else (not story.is_direct(who))) { return false }
 
   start = if if_late is :forfeits {
     days_worked(story, who, today).min() else worked
@@ -81,7 +89,7 @@ fn has_expired(story: Story, who: Who, today: Int) -> Bool {
   if law.filing_after is :completion and today > due(law, done, law.filing_days) { return true }
 
   (within_days, direct_days, other_days) = law.completion_notice else return false
-  days = if who.chain().size == 1 { direct_days } else { other_days }
+  days = if story.is_direct(who) { direct_days } else { other_days }
   story.completions
     .filter_map(((day, delay)) => delay.map(later => day + later))
     .any(
@@ -117,5 +125,15 @@ test "every claim, and the total exposure, match the model on every day" (story:
     standing = Standing(job, date_of(today))
     for at, account in standing.accounts { expect account.claimable() == Usd(claimed[at].size) }
     expect standing.exposure == Usd(exposure)
+  }
+}
+
+test "a job is refused just when a party's bills include more than was done below it" (
+  story: Story,
+) {
+  if Who.all.any(who => story.overstates(who)) {
+    expect Job(story.records_as_told()) fails Problem { reason: :includes_unrecorded_work(_), .. }
+  } else {
+    expect Job(story.records_as_told()) succeeds
   }
 }

@@ -2,13 +2,15 @@
 
 import time { Date }
 import ./deadlines { CompletionNoticeRule, FilingClock, FilingRule, LateNotice, NoticeRule, Rules }
-import ./helpers { day, job_with }
+import ./helpers { day }
 import ./job { Job }
 import ./money { Usd }
-import ./records { Event, Milestone, NoticeEntry, PaymentEntry, WaiverEntry, WorkEntry }
+import ./records {
+  Event, Hire, Milestone, NoticeEntry, PaymentEntry, Records, WaiverEntry, WorkEntry, owner,
+}
 
-// The parties of `usual_parties`, in the same order.
-pub type Who = builder | lumber | plumber | pipes | painter
+// The parties, in the order that they're listed. Each story says who hired them.
+pub type Who = ash | birch | cedar | elm | fir
 
 // Day 0 is a Sunday.
 pub type Day = Int where 0 <= it <= 9
@@ -17,11 +19,15 @@ pub type Dollars = Int where 0 <= it <= 6
 
 pub data Story {
   law: Law,
+  // One for each party.
+  terms: [Terms; 5],
   work: List<Labor>,
   notices: List<(Who, Day)>,
   checks: List<Check>,
-  // These are unconditional. A conditional one comes with its check.
+  // These are unconditional. A conditional one comes with its check, or is among the promises.
   waivers: List<Release>,
+  // Conditional waivers that name no payment.
+  promises: List<Release>,
   // Each is a day, and how much later a notice of it was recorded.
   completions: List<(Day, Delay?)>,
 }
@@ -36,7 +42,12 @@ pub data Law {
   holiday: Day,
 }
 
-pub data Labor { who: Who, day: Day, dollars: Dollars }
+// `passes_over` counts the parties that are listed between this one and its hirer. It wraps around
+// after the owner, so that every tree of five parties can come up.
+pub data Terms { passes_over: Delay, needs_notice: Bool? }
+
+// The bill is for the party's own `dollars`, and for what it `includes` of others' work.
+pub data Labor { who: Who, day: Day, dollars: Dollars, includes: Dollars, is_delivery: Bool }
 pub data Release { who: Who, signed: Day, through: Day, except: Dollars }
 
 pub data Check {
@@ -52,15 +63,20 @@ pub data Check {
 }
 
 // Returns the party and the contractors above it, from the bottom up.
-pub fn Who.chain(self) -> List<Who> {
-  match self {
-    :builder | :painter => [self]
-    :lumber | :plumber => [self, :builder]
-    :pipes => [:pipes, :plumber, :builder]
-  }
+pub fn Story.chain(self, who: Who) -> List<Who> {
+  at = Int(who)
+  hirer = Who.all.get(at - 1 - @terms[at].passes_over % (at + 1)) else return [who]
+  [who] + @chain(hirer)
 }
 
-pub fn Check.reaches(self) -> List<Who> { copy @to.chain().first_items(@skips + 1) }
+pub fn Story.is_direct(self, who: Who) -> Bool { @chain(who).size == 1 }
+pub fn Story.is_below(self, who: Who, contractor: Who) -> Bool { @chain(who)[1..].has(contractor) }
+
+// Returns those whom a check pays, from its payee up.
+pub fn Story.reached_by(self, cheque: Check) -> List<Who> {
+  copy @chain(cheque.to).first_items(cheque.skips + 1)
+}
+
 pub fn Check.cleared(self) -> Int? { @day + (try @clears_after) }
 pub fn Check.bounced(self) -> Int? { (@cleared() else @day) + (try @bounces_after) }
 
@@ -72,9 +88,44 @@ pub fn date_of(number: Int) -> Date {
   day("03-01").plus_days(number) else panic("a story's days are few")
 }
 
-pub fn Story.job(self) -> Job { job_with(@history(), @law.rules()) }
+// Whether, by some day, the party's bills include more than those below it have done.
+pub fn Story.overstates(self, who: Who) -> Bool {
+  @work.any(
+    bill => bill.who == who
+      and @work
+          .filter(each => each.day <= bill.day and each.who == who)
+          .sum(each => Int(each.includes))
+        > @work
+          .filter(each => each.day <= bill.day and @is_below(each.who, who))
+          .sum(each => Int(each.dollars))
+  )
+}
 
-pub fn Law.rules(self) -> Rules {
+pub fn Story.job(self) -> Job { Job(@records()) }
+
+// What the bills include is cut down until the job can be accepted.
+pub fn Story.records(self) -> Records {
+  var story = copy self
+  for at, labor in @work {
+    while story.work[at].includes > 0 and story.overstates(labor.who) {
+      story.work[at].includes -= 1
+    }
+  }
+
+  story.records_as_told()
+}
+
+pub fn Story.records_as_told(self) -> Records {
+  parties = Who.all.map(who => Hire {
+    name: who.name,
+    hired_by: @chain(who).get(1)?.name else owner,
+    needs_notice: @terms[Int(who)].needs_notice,
+  })
+
+  Records { rules: @law.rules(), parties, history: @history() }
+}
+
+fn Law.rules(self) -> Rules {
   Rules {
     notice: @notice.map(((days, if_late)) => NoticeRule { days, if_late }),
     filing: FilingRule { days: @filing_days, after: @filing_after },
@@ -90,15 +141,17 @@ pub fn Law.rules(self) -> Rules {
   }
 }
 
-pub fn Story.history(self) -> List<Event> {
+fn Story.history(self) -> List<Event> {
   var events = List<Event>()
   for labor in @work {
-    events.push(:work(WorkEntry {
+    entry = WorkEntry {
       date: date_of(labor.day),
       party: labor.who.name,
-      amount: Usd(labor.dollars),
-      includes: 0,
-    }))
+      amount: Usd(labor.dollars + labor.includes),
+      includes: Usd(labor.includes),
+    }
+
+    events.push(if labor.is_delivery { :delivery(entry) } else { :work(entry) })
   }
 
   for (who, given) in @notices {
@@ -106,10 +159,11 @@ pub fn Story.history(self) -> List<Event> {
   }
 
   for waiver in @waivers { events.push(:unconditional_waiver(waiver.entry())) }
+  for waiver in @promises { events.push(:conditional_waiver(waiver.entry())) }
   for at, each in @checks {
     id = at.zero_pad(6)
-    events.push(:payment(each.entry(id)))
-    if each.waiver is some(waiver) and each.reaches().has(waiver.who) {
+    events.push(:payment(@payment(each, id)))
+    if each.waiver is some(waiver) and @reached_by(each).has(waiver.who) {
       events.push(:conditional_waiver(WaiverEntry { ..waiver.entry(), payment: id }))
     }
   }
@@ -133,14 +187,16 @@ fn Release.entry(self) -> WaiverEntry {
   }
 }
 
-fn Check.entry(self, id: Str) -> PaymentEntry {
+fn Story.payment(self, cheque: Check, id: Str) -> PaymentEntry {
+  payer = @chain(cheque.to).get(cheque.skips + 1)?.name else owner
   PaymentEntry {
     id,
-    date: date_of(@day),
-    from: @to.chain().get(@skips + 1)?.name else "owner",
-    to: @to.name,
-    amount: Usd(@dollars),
-    cleared: @cleared().map(number => date_of(number)),
-    bounced: @bounced().map(number => date_of(number)),
+    date: date_of(cheque.day),
+    // The hirer's checks name their payer on odd days, and leave it to the default on even ones.
+    from: if cheque.skips == 0 and cheque.day % 2 == 0 { none } else { payer },
+    to: cheque.to.name,
+    amount: Usd(cheque.dollars),
+    cleared: cheque.cleared().map(number => date_of(number)),
+    bounced: cheque.bounced().map(number => date_of(number)),
   }
 }
