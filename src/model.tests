@@ -64,67 +64,136 @@ fn days_worked(story: Story, who: Who, today: Int) -> List<Int> {
     .map(each => Int(each.day))
 }
 
-fn missed_notice(story: Story, who: Who, worked: Int, today: Int) -> Bool {
-  (days, if_late) = story.law.notice else return false
-  if not (story.terms[Int(who)].needs_notice else (not story.is_direct(who))) { return false }
+fn notice_deadline(story: Story, who: Who, worked: Int, today: Int) -> Int? {
+  (days, if_late) = try story.law.notice
+  if not (story.terms[Int(who)].needs_notice else (not story.is_direct(who))) { return none }
 
-  start = if if_late is :forfeits {
-    days_worked(story, who, today).min() else worked
-  } else {
-    worked
+  start = if if_late is :forfeits { try days_worked(story, who, today).min() } else { worked }
+  due(story.law, start, days)
+}
+
+fn has_given_notice(story: Story, who: Who, by_day: Int) -> Bool {
+  story.notices.any(((sender, given)) => sender == who and given <= by_day)
+}
+
+fn missed_notice(story: Story, who: Who, worked: Int, today: Int) -> Bool {
+  last = notice_deadline(story, who, worked, today) else return false
+  today > last and not has_given_notice(story, who, last)
+}
+
+fn finished_on(story: Story, today: Int) -> Int? {
+  done = try story.completions.map(each => Int(each.0)).filter(day => day <= today).max()
+  if story.work.any(each => done < each.day <= today) { none } else { done }
+}
+
+// The earliest of all the deadlines that apply.
+fn filing_deadline(story: Story, who: Who, today: Int) -> Int? {
+  law = story.law
+  last_work = try days_worked(story, who, today).max()
+
+  var deadlines = List<Int>()
+  if law.filing_after is :last_work { deadlines.push(due(law, last_work, law.filing_days)) }
+
+  done = finished_on(story, today) else return deadlines.min()
+  if law.filing_after is :completion { deadlines.push(due(law, done, law.filing_days)) }
+
+  (within_days, direct_days, other_days) = law.completion_notice else return deadlines.min()
+  for noticed in story.completions.filter_map(((day, delay)) => delay.map(later => day + later)) {
+    if done <= noticed <= min(today, due(law, done, within_days)) {
+      deadlines.push(due(law, noticed, if story.is_direct(who) { direct_days } else { other_days }))
+    }
   }
 
-  last = due(story.law, start, days)
-  today > last and not story.notices.any(((sender, given)) => sender == who and given <= last)
+  deadlines.min()
 }
 
 fn has_expired(story: Story, who: Who, today: Int) -> Bool {
-  law = story.law
-  last_work = days_worked(story, who, today).max() else return false
-  if law.filing_after is :last_work and today > due(law, last_work, law.filing_days) { return true }
-
-  done =
-    story.completions.map(each => Int(each.0)).filter(day => day <= today).max() else return false
-  if story.work.any(each => done < each.day <= today) { return false }
-  if law.filing_after is :completion and today > due(law, done, law.filing_days) { return true }
-
-  (within_days, direct_days, other_days) = law.completion_notice else return false
-  days = if story.is_direct(who) { direct_days } else { other_days }
-  story.completions
-    .filter_map(((day, delay)) => delay.map(later => day + later))
-    .any(
-      noticed => done <= noticed <= due(law, done, within_days) and today > due(law, noticed, days)
-    )
+  today > (filing_deadline(story, who, today) else today)
 }
 
-fn claimed_dollars(story: Story, dollars: [Dollar], who: Who, today: Int) -> List<Dollar> {
-  if has_expired(story, who, today) { return [] }
+// Where each dollar that a party has earned stands at the end of a day.
+data Piles {
+  paid: List<Dollar> = [],
+  waived: List<Dollar> = [],
+  missed_notice: List<Dollar> = [],
+  expired: List<Dollar> = [],
+  claimed: List<Dollar> = [],
+}
 
+fn sort_dollars(story: Story, dollars: [Dollar], who: Who, today: Int) -> Piles {
   owed = dollars.filter(dollar => is_owed_to(dollar, who))
-  waived = waivers_in_effect(story, who, today).map(
-    waiver => owed.count(dollar => dollar.day <= min(waiver.through, waiver.signed)) - waiver.except
-  )
-  owed[(waived + [0]).max() else 0..].filter(
-    dollar => not missed_notice(story, who, dollar.day, today)
-  )
+  released = waivers_in_effect(story, who, today)
+    .map(waiver => owed.count(dollar => waiver.reaches(dollar.day)) - waiver.except)
+
+  var piles = Piles { paid: dollars.filter(dollar => dollar.paid_to.has(who)) }
+  is_late = has_expired(story, who, today)
+  for at, dollar in owed {
+    if released.any(count => at < count) {
+      piles.waived.push(dollar)
+    } else if missed_notice(story, who, dollar.day, today) {
+      piles.missed_notice.push(dollar)
+    } else if is_late {
+      piles.expired.push(dollar)
+    } else {
+      piles.claimed.push(dollar)
+    }
+  }
+
+  piles
 }
 
-test "every claim, and the total exposure, match the model on every day" (story: Story) {
+fn Release.reaches(self, worked: Int) -> Bool { worked <= min(@through, @signed) }
+
+// One for each party.
+fn all_piles(story: Story, today: Int) -> List<Piles> {
+  dollars = dollars_of_work(story, today)
+  Who.all.map(who => sort_dollars(story, dollars, who, today))
+}
+
+fn exposure(story: Story, parties: [Piles]) -> Usd {
+  var total = 0
+  for labor in 0..story.work.size {
+    claims = parties.map(piles => piles.claimed.count(dollar => dollar.labor == labor))
+    total += claims.max() else 0
+  }
+
+  Usd(total)
+}
+
+test "every claim, where the rest went, and the exposure match the model on every day" (
+  story: Story,
+) {
   job = story.job()
   for today in 0..=last_day {
-    dollars = dollars_of_work(story, today)
-    claimed = Who.all.map(who => claimed_dollars(story, dollars, who, today))
-    var exposure = 0
-    for labor in 0..story.work.size {
-      exposure += claimed
-          .map(some_dollars => some_dollars.count(dollar => dollar.labor == labor))
-          .max()
-        else 0
-    }
-
     standing = Standing(job, date_of(today))
-    for at, account in standing.accounts { expect account.claimable() == Usd(claimed[at].size) }
-    expect standing.exposure == Usd(exposure)
+    parties = all_piles(story, today)
+    expect standing.exposure == exposure(story, parties)
+    for at, piles in parties {
+      account = standing.accounts[at]
+      expect account.claimable() == Usd(piles.claimed.size)
+      expect account.paid() == Usd(piles.paid.size)
+      expect account.waived() == Usd(piles.waived.size)
+      expect account.lapsed(:missed_notice) == Usd(piles.missed_notice.size)
+      expect account.lapsed(:expired) == Usd(piles.expired.size)
+    }
+  }
+}
+
+test "the deadlines that are shown match the model on every day" (story: Story) {
+  job = story.job()
+  for today in 0..=last_day {
+    accounts = Standing(job, date_of(today)).accounts
+    for at, piles in all_piles(story, today) {
+      who = Who.all[at]
+      expect accounts[at].filing_deadline
+        == filing_deadline(story, who, today).map(day => date_of(day))
+
+      notice_due = piles.claimed
+        .filter(_ => not has_given_notice(story, who, today))
+        .filter_map(dollar => notice_deadline(story, who, dollar.day, today))
+        .min()
+      expect accounts[at].notice_due == notice_due.map(day => date_of(day))
+    }
   }
 }
 
