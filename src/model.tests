@@ -1,6 +1,7 @@
 // Compares the library with a slow model that follows every single dollar of work, and counts
 // deadlines on its fingers. The model calls none of the library's code.
 
+import ./closeout { FinalPayment, Risk, Verdict, final_payments }
 import ./job { Job }
 import ./money { Usd }
 import ./problems { Problem }
@@ -194,6 +195,53 @@ test "the deadlines that are shown match the model on every day" (story: Story) 
         .min()
       expect accounts[at].notice_due == notice_due.map(day => date_of(day))
     }
+  }
+}
+
+fn final_payment(story: Story, contractor: Who, today: Int) -> FinalPayment {
+  // The same story, but with each check that the owner has sent cleared, unless it has bounced.
+  var hoped = copy story
+  for edit cheque in hoped.checks {
+    is_owners = story.reached_by(cheque) == story.chain(cheque.to)
+    if is_owners and today < (cheque.bounced() else last_day + 1) {
+      cheque.clears_after = 0
+      cheque.bounces_after = none
+    }
+  }
+
+  owed = dollars_of_work(story, today).count(dollar => is_owed_to(dollar, contractor))
+  balance = dollars_of_work(hoped, today).count(dollar => is_owed_to(dollar, contractor))
+  FinalPayment {
+    contractor: contractor.name,
+    balance: Usd(balance),
+    uncleared: Usd(owed - balance),
+    verdict: verdict(story, contractor, today),
+  }
+}
+
+fn verdict(story: Story, contractor: Who, today: Int) -> Verdict {
+  if finished_on(story, today) is none { return :job_is_unfinished }
+
+  parties = all_piles(story, today)
+  claimants = Who.all.filter(
+    who => story.is_below(who, contractor) and not parties[Int(who)].claimed.is_empty()
+  )
+  if claimants.is_empty() { return :safe }
+
+  last_deadline = claimants.filter_map(who => filing_deadline(story, who, today)).max()
+  :wait(Risk {
+    parties: claimants.map(who => who.name),
+    exposure: exposure(story, claimants.map(who => parties[Int(who)])),
+    safe_from: last_deadline.map(day => date_of(day + 1)),
+  })
+}
+
+test "each final payment's balance and verdict match the model on every day" (story: Story) {
+  job = story.job()
+  contractors = Who.all.filter(who => story.is_direct(who))
+  for today in 0..=last_day {
+    expect final_payments(job, date_of(today))
+      == contractors.map(who => final_payment(story, who, today))
   }
 }
 
