@@ -5,6 +5,7 @@ import ./closeout { FinalPayment, Risk, Verdict, final_payments }
 import ./job { Job }
 import ./money { Usd }
 import ./problems { Problem }
+import ./requests { Request, waivers_to_collect }
 import ./standing { Standing }
 import ./stories { Check, Law, Release, Story, Who, date_of, last_day }
 
@@ -195,6 +196,62 @@ test "the deadlines that are shown match the model on every day" (story: Story) 
         .min()
       expect accounts[at].notice_due == notice_due.map(day => date_of(day))
     }
+  }
+}
+
+fn request_for_paid_work(story: Story, piles: Piles, who: Who, today: Int) -> Request? {
+  if has_expired(story, who, today) { return none }
+
+  // A waiver that excepts retention is no longer enough once all that it reaches has been paid.
+  unpaid = piles.waived + piles.missed_notice + piles.expired + piles.claimed
+  proofs = waivers_in_effect(story, who, today)
+    .filter(waiver => waiver.except == 0 or unpaid.any(dollar => waiver.reaches(dollar.day)))
+  days = piles.paid
+    .map(dollar => dollar.day)
+    .filter(day => unpaid.all(dollar => day < dollar.day))
+    .filter(day => not missed_notice(story, who, day, today))
+    .filter(day => not proofs.any(waiver => waiver.reaches(day)))
+  Request {
+    party: who.name,
+    kind: :unconditional,
+    through: date_of(try days.max()),
+    amount: Usd(days.size),
+  }
+}
+
+fn request_for_claim(story: Story, piles: Piles, who: Who, today: Int) -> Request? {
+  if piles.claimed.is_empty() { return none }
+
+  not_yet_cleared = story.checks
+    .filter(cheque => [cheque.cleared(), cheque.bounced()].all(day => today < (day else today + 1)))
+    .filter(cheque => story.reached_by(cheque).has(who))
+    .filter_map(cheque => cheque.waiver)
+  days = days_worked(story, who, today)
+  is_signed = (story.promises + not_yet_cleared).any(
+    waiver => waiver.who == who
+      and waiver.signed <= today
+      and waiver.except == 0
+      and days.all(day => waiver.reaches(day))
+  )
+  Request {
+    party: who.name,
+    kind: if is_signed { :already_signed } else { :conditional },
+    through: date_of(try days.max()),
+    amount: Usd(piles.claimed.size),
+  }
+}
+
+test "the waivers to collect match the model on every day" (story: Story) {
+  job = story.job()
+  for today in 0..=last_day {
+    parties = all_piles(story, today)
+    requests = Who.all.flat_map(
+      who => [
+        request_for_paid_work(story, parties[Int(who)], who, today),
+        request_for_claim(story, parties[Int(who)], who, today),
+      ].filter_map(request => request)
+    )
+    expect waivers_to_collect(job, date_of(today)) == requests
   }
 }
 

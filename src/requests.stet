@@ -55,14 +55,10 @@ fn request_for_paid_work(account: Account, waivers: [Waiver], today: Date) -> Re
     }
   }
 
-  // A waiver that excepts some retention will do only until that has been paid too.
-  has_claim = account.claimable() > 0
-  proofs =
-    waivers.filter(waiver => waiver.is_in_effect(today) and (has_claim or waiver.except == 0))
-
   unpaid_dates =
     account.lines.filter(line => line.paid < line.work.amount).map(line => line.work.date)
   first_unpaid = unpaid_dates.min()
+  proofs = waivers.filter(waiver => is_proof(waiver, first_unpaid, today))
   unproven = account.lines.filter(
     line => is_before(line.work.date, first_unpaid) and needs_proof(line, proofs)
   )
@@ -73,6 +69,13 @@ fn request_for_paid_work(account: Account, waivers: [Waiver], today: Date) -> Re
     through,
     amount: unproven.sum(line => line.paid),
   }
+}
+
+// A waiver that excepts some retention will do only until that has been paid too. Unpaid work that
+// it doesn't cover is no part of that retention.
+fn is_proof(waiver: Waiver, first_unpaid: Date?, today: Date) -> Bool {
+  waiver.is_in_effect(today)
+    and (waiver.except == 0 or (first_unpaid is some(date) and waiver.covers(date)))
 }
 
 fn is_before(date: Date, limit: Date?) -> Bool { date < (limit else return true) }

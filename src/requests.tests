@@ -63,6 +63,10 @@ test "retention needs a waiver of its own" {
   ]
   expect to_collect(history, "03-04") == ["painter conditional 2026-03-03 10"]
   expect to_collect(history, "03-09") == ["painter unconditional 2026-03-03 100"]
+
+  // Later work doesn't make the old waiver enough again.
+  expect to_collect(history + [work("03-10", "painter", 5)], "03-10")
+    == ["painter unconditional 2026-03-03 100", "painter conditional 2026-03-10 5"]
 }
 
 test "nothing is asked of a party that's too late to file" {
