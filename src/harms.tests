@@ -1,9 +1,11 @@
 // What must never happen to the homeowner, tried on generated jobs.
 
+import time { Date }
 import ./closeout { final_payments }
 import ./job { Job }
 import ./money { Usd }
-import ./records { PaymentEntry, Records }
+import ./records { Event, PaymentEntry, Records }
+import ./report { status_report }
 import ./requests { waivers_to_collect }
 import ./standing { Standing }
 import ./stories { Day, Story, Who, date_of, last_day, last_event_day }
@@ -75,7 +77,7 @@ test "everyone who could file is on the list of waivers" (story: Story, today: D
     == claimants.map(account => (account.name, account.claimable()))
 }
 
-test "the timeline misses no change" (story: Story) {
+test "the timeline misses no change, and gives a cause for each" (story: Story) {
   job = story.job()
   days = timeline(job, date_of(last_day))
   var claims = Map.of(job.parties, party => (party.name, Usd(0))), exposure = Usd(0)
@@ -84,6 +86,7 @@ test "the timeline misses no change" (story: Story) {
       exposure = day.exposure
       for change in day.changes {
         expect change.before == claims.get(change.party)
+        expect not change.causes.is_empty()
         claims[change.party] = change.after
       }
     }
@@ -98,4 +101,31 @@ test "the order of the history doesn't matter" (story: Story, today: Day) {
   records = story.records()
   backward = Job(Records { ..records, history: records.history.reversed() })
   expect Standing(backward, date_of(today)) == Standing(story.job(), date_of(today))
+}
+
+// The history as the owner knew it at the end of a day.
+fn known_by(history: [Event], today: Date) -> List<Event> {
+  var events = history.filter(event => event.dates()[0] <= today)
+  sent = events.filter_map(event => if event is :payment(entry) { some(entry.id) } else { none })
+  for edit event in events {
+    if edit event is :payment(entry) {
+      if entry.cleared is some(date) and date > today { entry.cleared = none }
+      if entry.bounced is some(date) and date > today { entry.bounced = none }
+    }
+
+    if edit event is :conditional_waiver(entry) {
+      if entry.payment is some(id) and not sent.has(id) { entry.payment = none }
+    }
+  }
+
+  events
+}
+
+test "nothing that happens later changes a day's report" (story: Story) {
+  records = story.records()
+  job = Job(records)
+  for today in date_of(0).through(date_of(last_event_day)) {
+    known = Job(Records { ..records, history: known_by(records.history, today) })
+    expect status_report(known, today) == status_report(job, today)
+  }
 }

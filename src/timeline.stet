@@ -16,6 +16,7 @@ pub table Cause | text: Str {
   work          | "new work"
   paid          | "paid"
   unpaid        | "payment undone"
+  moved         | "payment moved to other work"
   waived        | "waived"
   unwaived      | "waiver undone"
   missed_notice | "missed notice"
@@ -77,10 +78,16 @@ fn Cause.explains(self, before: Account, after: Account) -> Bool {
     :work => after.worked() > before.worked()
     :paid => after.paid() > before.paid()
     :unpaid => after.paid() < before.paid()
+    :moved => after.paid() == before.paid() and has_moved_payments(before, after)
     :waived => not rose and after.waived() > before.waived()
     :unwaived => rose and after.waived() < before.waived() and after.paid() <= before.paid()
     :missed_notice => not rose and after.lapsed(:missed_notice) > before.lapsed(:missed_notice)
     :expired => not rose and after.lapsed(:expired) > before.lapsed(:expired)
     :revived => rose and after.lapsed(:expired) < before.lapsed(:expired)
   }
+}
+
+// `after` has the same work as `before`, and perhaps some that's newer.
+fn has_moved_payments(before: Account, after: Account) -> Bool {
+  before.lines.map(line => line.paid) != after.lines[..before.lines.size].map(line => line.paid)
 }

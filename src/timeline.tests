@@ -42,6 +42,17 @@ test "a bounced check and later work bring a right back" {
   ]
 }
 
+test "a claim that rises because a payment moved to lapsed work says so" {
+  // The check that replaces the bounced one goes to the plumber's oldest work, which has lapsed.
+  history = [
+    work("03-02", "plumber", 10),
+    work("03-20", "pipes", 10),
+    payment("03-21", "pipes", 10, from: "builder", cleared: "03-21", bounced: "03-26"),
+    cash("03-26", "plumber", 10),
+  ]
+  expect story(history, "03-26").has("2026-03-26 plumber 10 moved: 20")
+}
+
 test "a day is shown when the exposure changes though no claim does" {
   // The builder keeps its right to one dollar, which moves from the pipes to the lumber on March 3.
   job = job_with([
