@@ -37,6 +37,46 @@ Rules is Json
 // When the job was finished, and when the owner recorded a notice of that.
 pub data Completion { date: Date, noticed: Date? = none }
 
+// Whether the time to act is over by `today`. It lasts through the first open day that's at least
+// `days` after `start`. This and the next two state the rules apart from the code that counts.
+spec fn Rules.has_run_out(self, start: Date, days: Days, today: Date) -> Bool {
+  any day: Date {
+    time.days_between(start, day) >= days and @is_open(day) and day < today
+  }
+}
+
+spec fn Rules.is_open(self, day: Date) -> Bool {
+  not @holidays.has(day) and (day.weekday() <= 5 or not @weekends_extend)
+}
+
+pub spec fn Rules.is_too_late_for_notice(
+  self,
+  first_work: Date,
+  worked: Date,
+  today: Date,
+) -> Bool {
+  @notice is some(rule)
+    and @has_run_out(if rule.if_late is :forfeits { first_work } else { worked }, rule.days, today)
+}
+
+pub spec fn Rules.is_too_late_to_file(
+  self,
+  is_direct: Bool,
+  last_work: Date,
+  completion: Completion?,
+  today: Date,
+) -> Bool {
+  (@filing.after is :last_work and @has_run_out(last_work, @filing.days, today))
+    or (@filing.after is :completion
+      and completion is some(done)
+      and @has_run_out(done.date, @filing.days, today))
+    or (@completion_notice is some(rule)
+      and completion is some(done)
+      and done.noticed is some(noticed)
+      and not @has_run_out(done.date, rule.within_days, noticed)
+      and @has_run_out(noticed, if is_direct { rule.direct_days } else { rule.other_days }, today))
+}
+
 pub fn has_passed(deadline: Date?, today: Date) -> Bool {
   // The day of the deadline is still in time.
   claim result == (deadline is some(last_day) and today > last_day)
@@ -54,8 +94,17 @@ fn Rules.deadline(self, start: Date, days: Days) -> Date? {
     time.days_between(start, last_day) >= days and not @is_closed(last_day)
   }
 
+  claim every today: Date {
+    has_passed(result, today) == @has_run_out(start, days, today)
+  }
+
   var day = try start.plus_days(days)
-  while @is_closed(day) { day = try day.plus_days(1) }
+  while @is_closed(day) {
+    invariant time.days_between(start, day) >= days
+    invariant not @has_run_out(start, days, day)
+
+    day = try day.plus_days(1)
+  }
 
   day
 }
@@ -67,6 +116,10 @@ pub fn Rules.notice_deadline(self, first_work: Date, worked: Date) -> Date? {
     @notice is some(rule)
       and time.days_between(if rule.if_late is :forfeits { first_work } else { worked }, last_day)
         >= rule.days
+  }
+
+  claim every today: Date {
+    has_passed(result, today) == @is_too_late_for_notice(first_work, worked, today)
   }
 
   rule = try @notice
@@ -93,6 +146,10 @@ pub fn Rules.filing_deadline(
         and completion?.noticed is some(noticed)
         and time.days_between(noticed, last_day)
           >= if is_direct { rule.direct_days } else { rule.other_days })
+  }
+
+  claim every today: Date {
+    has_passed(result, today) == @is_too_late_to_file(is_direct, last_work, completion, today)
   }
 
   usual = match @filing.after {
