@@ -23,6 +23,25 @@ pub type Job {
   completions: List<Date> = [],
   completion_notices: List<Date> = [],
 }
+  // Whoever is above a party's contractor is above the party too.
+  claim every at, party in @parties {
+    every depth, contractor in party.above {
+      contractor < at and @parties[contractor].above == party.above[..depth]
+    }
+  }
+  claim every id, work in @work { work.id == id and work.party < @parties.size }
+  claim is_in_order(@work) and every party in @parties { is_in_order(party.work) }
+  // A party can claim for its own work and that of everyone below it, and for nothing else.
+  claim every at, party in @parties {
+    every work in @work {
+      if is_within(@parties, work.party, at) { party.work.has(work) }
+    }
+  }
+  claim every at, party in @parties {
+    every work in party.work {
+      @work.get(work.id) == work and is_within(@parties, work.party, at)
+    }
+  }
 
 pub data Party {
   name: Text,
@@ -37,11 +56,25 @@ pub data Party {
   waivers: List<Waiver> = [],
 }
 
-// One party's own labor, materials and markup. `id` is its position in the job's work.
-pub data Work { id: Size, date: Date, amount: Amount }
+// One party's own labor, materials and markup. `id` is its position in the job's work, and `party`
+// is the position of whoever did it.
+pub data Work { id: Size, party: Size, date: Date, amount: Amount }
 
 // A work entry, with its position in the history and its party's position in the job.
 data Bill { at: Size, party: Size, date: Date, own: Amount, includes: Amount }
+
+// Whether `party` is the contractor itself, or is below it.
+pub spec fn is_within(parties: [Party], party: Int, contractor: Size) -> Bool {
+  party == contractor or (parties.get(party) is some(found) and found.above.has(contractor))
+}
+
+pub spec fn is_in_order(work: [Work]) -> Bool {
+  every later in 0..work.size {
+    every earlier in 0..later {
+      work[earlier].id < work[later].id and work[earlier].date <= work[later].date
+    }
+  }
+}
 
 pub fn Party.is_direct(self) -> Bool { @above.is_empty() }
 
@@ -53,6 +86,8 @@ pub fn Party.has_given_notice(self, today: Date) -> Bool {
 }
 
 pub fn Party.work_through(self, today: Date) -> [Work] {
+  claim if is_in_order(@work) { result == @work.filter(work => work.date <= today) }
+
   @work[..@work.partition_point(work => work.date <= today)]
 }
 
@@ -92,9 +127,27 @@ pub fn Job.completion(self, today: Date) -> Completion? {
     done.date <= today and every work in @work { not done.date < work.date <= today }
   }
 
+  claim (result is not none) == any date in @completions { @is_finished_since(date, today) }
+  claim if result is some(done) {
+    @completions.has(done.date) and every date in @completions { not done.date < date <= today }
+  }
+
+  claim if result is some(done) {
+    (if done.noticed is some(noticed) {
+      @completion_notices.has(noticed) and done.date <= noticed <= today
+    })
+      and every date in @completion_notices {
+        if done.date <= date <= today { done.noticed is some(noticed) and noticed <= date }
+      }
+  }
+
   date = try @completions.filter(each => each <= today).max()
   if @work.any(work => date < work.date <= today) { return none }
   Completion { date, noticed: @completion_notices.filter(each => date <= each <= today).min() }
+}
+
+spec fn Job.is_finished_since(self, date: Date, today: Date) -> Bool {
+  date <= today and every work in @work { not date < work.date <= today }
 }
 
 fn Job.add_party(edit self, hire: Hire) {
@@ -204,6 +257,8 @@ fn Job.bill(self, at: Size, entry: WorkEntry) -> Bill {
 
 // Gives each piece of work to the party that did it, and to every contractor above that party.
 fn Job.add_work(edit self, take bills: List<Bill>) {
+  proved require @work.is_empty()
+
   // On one day, a supplier's work comes before its contractor's, whose bill may include it. The
   // rest of the key keeps the order of the history from mattering.
   bills.sort_by(bill => (bill.date, -@parties[bill.party].level(), bill.party, bill.own))
@@ -211,6 +266,8 @@ fn Job.add_work(edit self, take bills: List<Bill>) {
   // For each party, the work of those below it that its bills haven't included yet.
   var unbilled = List<Usd>.filled(@parties.size, 0), total = Usd(0)
   for id, bill in bills {
+    invariant @work.size == id and every at, work in @work { work.date == bills[at].date }
+
     total = total.checked_add(bill.own)
       else fail Problem { place: :event(bill.at), reason: :too_much_work }
 
@@ -219,13 +276,41 @@ fn Job.add_work(edit self, take bills: List<Bill>) {
       fail Problem { place: :event(bill.at), reason: :includes_unrecorded_work(excess) }
     }
 
-    work = Work { id, date: bill.date, amount: bill.own }
-    @work.push(work)
-    @parties[bill.party].work.push(work)
+    @push_work(Work { id, party: bill.party, date: bill.date, amount: bill.own })
     unbilled[bill.party] -= bill.includes
-    for contractor in copy @parties[bill.party].above {
-      @parties[contractor].work.push(work)
-      unbilled[contractor] += work.amount
-    }
+    for contractor in @parties[bill.party].above { unbilled[contractor] += bill.own }
   }
+}
+
+fn Job.push_work(edit self, work: Work) {
+  proved require work.id == @work.size and every earlier in @work { earlier.date <= work.date }
+
+  claim @work == old @work + [work]
+  claim @parties.size == (old @parties).size
+  claim every at, party in @parties { party == Party { ..(old @parties)[at], work: party.work } }
+
+  earners = @parties[work.party].above + [work.party]
+  prove every i in 0..earners.size {
+    every j in 0..i { earners[j] < earners[i] }
+  }
+
+  for done, earner in earners {
+    invariant @parties.size == (old @parties).size
+    invariant every at, party in @parties {
+      party == Party { ..(old @parties)[at], work: party.work }
+    }
+
+    invariant every at, party in @parties {
+      party.work
+        == if earners[..done].has(at) {
+          (old @parties)[at].work + [work]
+        } else {
+          (old @parties)[at].work
+        }
+    }
+
+    @parties[earner].work.push(work)
+  }
+
+  @work.push(work)
 }

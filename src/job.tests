@@ -26,7 +26,7 @@ const sample = `
 test "a job is read from JSON" {
   job = Job.from_json(sample)
   expect job.parties[0].needs_notice
-  expect job.work == [Work { id: 0, date: day("03-02"), amount: 12.50 }]
+  expect job.work == [Work { id: 0, party: 0, date: day("03-02"), amount: 12.50 }]
 }
 
 test "a file with a bad value or a misspelled field is refused" {
