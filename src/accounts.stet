@@ -53,6 +53,45 @@ pub spec fn Account.respects(self, waivers: [Waiver], today: Date) -> Bool {
   }
 }
 
+// Work is shown as lapsed just when the time for its notice, or the time to file, has run out. The
+// deadline that's shown is the last day of that time.
+pub spec fn Account.keeps_time(
+  self,
+  party: Party,
+  rules: Rules,
+  completion: Completion?,
+  today: Date,
+) -> Bool {
+  last = @lines.last() else return @filing_deadline is none
+  first_work = @lines[0].work.date
+  (every day: Date {
+    @is_too_late_on(day)
+      == rules.is_too_late_to_file(party.above.is_empty(), last.work.date, completion, day)
+  })
+    and every line in @lines {
+      if missed_notice(party, rules, first_work, line.work.date, today) {
+        line.lapse == :missed_notice
+      } else if @is_too_late_on(today) {
+        line.lapse == :expired
+      } else {
+        line.lapse is none
+      }
+    }
+}
+
+spec fn missed_notice(
+  party: Party,
+  rules: Rules,
+  first_work: Date,
+  worked: Date,
+  today: Date,
+) -> Bool {
+  party.needs_notice
+    and rules.is_too_late_for_notice(first_work, worked, today)
+    and not (party.first_notice is some(given)
+      and not rules.is_too_late_for_notice(first_work, worked, given))
+}
+
 // `paid` has an amount for each piece of the party's work up to today.
 pub fn Account.new(
   party: Party,
@@ -61,7 +100,14 @@ pub fn Account.new(
   completion: Completion?,
   today: Date,
 ) -> Account {
+  claim result.name == party.name and result.above == party.above
+  claim result.lines.size == party.work_through(today).size
+  claim every at, line in result.lines {
+    line.work == party.work_through(today)[at] and line.paid == paid[at]
+  }
+
   claim result.respects(party.waivers, today)
+  claim result.keeps_time(party, rules, completion, today)
 
   work = party.work_through(today)
   debts = List.filled_by(work.size, at => Debt {

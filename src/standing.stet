@@ -20,7 +20,23 @@ pub data Standing {
 // Anything in the history that's dated after `today` is ignored.
 pub fn Standing.new(job: Job, today: Date) -> Standing {
   claim result.accounts.size == job.parties.size
+  claim result.date == today and result.completion == job.completion(today)
+
+  // Each party has a line for all the work so far that it could claim for, oldest first.
+  claim every at, party in job.parties {
+    account = result.accounts[at]
+    account.name == party.name
+      and account.above == party.above
+      and account.lines.map(line => line.work) == party.work.filter(work => work.date <= today)
+  }
+
+  // Only a party's own waivers count against it, once they're in effect and as far as they reach.
   claim every at, party in job.parties { result.accounts[at].respects(party.waivers, today) }
+
+  // Nobody is shown as too late while they still have time.
+  claim every at, party in job.parties {
+    result.accounts[at].keeps_time(party, job.rules, job.completion(today), today)
+  }
 
   completion = job.completion(today)
   paid = paid_amounts(job, today, payment => payment.status(today) is :cleared)
