@@ -28,6 +28,10 @@ pub type Lapse = missed_notice | expired
 fn Line.rest(self) -> Amount { @work.amount - @paid - @waived }
 
 pub fn Line.claimable(self) -> Amount {
+  // Nothing but a payment, a waiver or a deadline takes a right away.
+  claim result + @paid + @waived == @work.amount or @lapse is not none
+  claim if @lapse is not none { result == 0 }
+
   if @lapse is none { @rest() } else { 0 }
 }
 

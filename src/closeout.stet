@@ -2,7 +2,7 @@
 
 import time { Date }
 import ./accounts { Account }
-import ./exposure { exposure_by_work }
+import ./exposure { total_exposure }
 import ./job { Job }
 import ./money { Amount }
 import ./payments { Payment, paid_amounts }
@@ -81,7 +81,7 @@ fn verdict(standing: Standing, contractor: Size, work_count: Size) -> Verdict {
 
   :wait(Risk {
     parties: claimants.map(account => account.name),
-    exposure: exposure_by_work(claimants, work_count).sum(),
+    exposure: total_exposure(claimants, work_count),
     safe_from: day_after_deadlines(claimants),
   })
 }

@@ -1,12 +1,63 @@
 // Adds up the parties' claims without counting any work twice.
 
-import ./accounts { Account }
+import ./accounts { Account, Line }
+import ./job { is_in_order }
 import ./money { Amount }
+
+// The most that liens by these parties could come to.
+pub fn total_exposure(accounts: [Account], work_count: Size) -> Amount {
+  // Each piece of work counts once, at the largest claim on it.
+  claim result == range_list(0, work_count).sum(id => largest_claim(accounts, id))
+
+  // Counting it once hides nobody's claim.
+  claim every account in accounts {
+    if is_in_order(account.lines.map(line => line.work)) {
+      account.lines.sum(line => line.claimable()) <= result
+    }
+  }
+
+  largest = exposure_by_work(accounts, work_count)
+  prove every id, amount in largest { amount == largest_claim(accounts, id) }
+  prove every account in accounts {
+    if is_in_order(account.lines.map(line => line.work)) {
+      account.lines.sum(line => line.claimable()) <= largest.sum()
+    }
+  } by {
+    fits_under(account.lines, largest)
+  }
+
+  largest.sum()
+}
+
+pub spec fn largest_claim(accounts: [Account], id: Int) -> Amount {
+  claim every account in accounts {
+    every line in account.lines {
+      if line.work.id == id { line.claimable() <= result }
+    }
+  }
+
+  claim result == 0 or is_claimed(accounts, id, result)
+
+  last = accounts.last() else return 0
+  on_it = last.lines.filter(line => line.work.id == id).map(line => line.claimable()).max() else 0
+  max(on_it, largest_claim(accounts[..accounts.size - 1], id))
+}
+
+proof fn fits_under(lines: [Line], largest: [Amount]) {
+  require is_in_order(lines.map(line => line.work))
+  require every line in lines {
+    line.work.id < largest.size and line.claimable() <= largest[line.work.id]
+  }
+
+  claim lines.sum(line => line.claimable()) <= largest.sum()
+
+  if lines.last() is some(last) { fits_under(lines[..lines.size - 1], largest[..last.work.id]) }
+}
 
 // Returns how much of each piece of work the property is exposed to, by the work's id. Paying the
 // largest claim on a piece settles the others, since what goes to a supplier counts for the
 // contractors above it.
-pub fn exposure_by_work(accounts: [Account], work_count: Size) -> List<Amount> {
+fn exposure_by_work(accounts: [Account], work_count: Size) -> List<Amount> {
   claim result.size == work_count
 
   // No claim is left out.

@@ -3,7 +3,7 @@
 import time { Date }
 import ./accounts { Account }
 import ./deadlines { Completion }
-import ./exposure { exposure_by_work }
+import ./exposure { largest_claim, total_exposure }
 import ./job { Job }
 import ./money { Amount }
 import ./payments { paid_amounts }
@@ -38,12 +38,32 @@ pub fn Standing.new(job: Job, today: Date) -> Standing {
     result.accounts[at].keeps_time(party, job.rules, job.completion(today), today)
   }
 
+  // Each piece of work counts once, at the largest claim on it. So the total hides nobody's claim,
+  // and is never more than the work that has been done.
+  claim result.exposure
+    == range_list(0, job.work.size).sum(id => largest_claim(result.accounts, id))
+  claim every account in result.accounts {
+    account.lines.sum(line => line.claimable()) <= result.exposure
+  }
+
+  claim result.exposure <= job.work.sum(work => if work.date <= today { work.amount } else { 0 })
+
   completion = job.completion(today)
   paid = paid_amounts(job, today, payment => payment.status(today) is :cleared)
   accounts = List.filled_by(
     job.parties.size,
     at => Account(job.parties[at], paid[at], job.rules, completion, today),
   )
-  exposure = exposure_by_work(accounts, job.work.size).sum()
+  exposure = total_exposure(accounts, job.work.size)
+  prove every account in accounts {
+    every line in account.lines {
+      job.work.get(line.work.id) == line.work and line.work.date <= today
+    }
+  }
+
+  prove every id, work in job.work {
+    largest_claim(accounts, id) <= if work.date <= today { work.amount } else { 0 }
+  }
+
   Standing { date: today, completion, accounts, exposure }
 }
