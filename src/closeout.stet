@@ -32,6 +32,15 @@ pub data Risk {
 
 // Returns one for each party that the owner hired.
 pub fn final_payments(job: Job, today: Date) -> List<FinalPayment> {
+  spec on_the_day = Standing(job, today)
+  claim result.map(payment => payment.contractor)
+    == job.parties.filter(party => party.above.is_empty()).map(party => party.name)
+  claim every payment in result {
+    every at, party in job.parties {
+      if party.name == payment.contractor { payment.verdict.is_right(on_the_day, at) }
+    }
+  }
+
   standing = Standing(job, today)
   paid_in_the_end = paid_amounts(job, today, payment => reduces_balance(payment, today))
 
@@ -61,17 +70,7 @@ fn reduces_balance(payment: Payment, today: Date) -> Bool {
 }
 
 fn verdict(standing: Standing, contractor: Size, work_count: Size) -> Verdict {
-  // It's safe just when the job is finished and nobody below the contractor could still file.
-  claim (result is :safe)
-    == (standing.completion is not none
-      and every account in standing.accounts { not threatens(account, contractor) })
-
-  // The day that's promised comes after the deadline of everyone who could.
-  claim if result is :wait(risk) and risk.safe_from is some(day) {
-    every account in standing.accounts {
-      if threatens(account, contractor) { account.is_too_late_on(day) }
-    }
-  }
+  claim result.is_right(standing, contractor)
 
   if standing.completion is none { return :job_is_unfinished }
 
@@ -94,6 +93,24 @@ fn day_after_deadlines(accounts: [Account]) -> Date? {
 
   if accounts.any(account => account.filing_deadline is none) { return none }
   (try accounts.filter_map(account => account.filing_deadline).max()).plus_days(1)
+}
+
+spec fn Verdict.is_right(self, standing: Standing, contractor: Size) -> Bool {
+  match self {
+    :job_is_unfinished => standing.completion is none
+    // It's safe just when the job is finished and nobody below the contractor could still file.
+    :safe => standing.completion is not none
+      and every account in standing.accounts { not threatens(account, contractor) }
+    // Everyone who could is named, and the day that's promised comes after all of their deadlines.
+    :wait(risk) => standing.completion is not none
+      and (any account in standing.accounts { threatens(account, contractor) })
+      and every account in standing.accounts {
+        if threatens(account, contractor) {
+          risk.parties.has(account.name)
+            and if risk.safe_from is some(day) { account.is_too_late_on(day) }
+        }
+      }
+  }
 }
 
 spec fn threatens(account: Account, contractor: Size) -> Bool {

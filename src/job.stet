@@ -23,6 +23,8 @@ pub type Job {
   completions: List<Date> = [],
   completion_notices: List<Date> = [],
 }
+  // No two parties have the same name.
+  claim every at, party in @parties { @party_by_name.get(party.name) == at }
   // Whoever is above a party's contractor is above the party too.
   claim every at, party in @parties {
     every depth, contractor in party.above {
