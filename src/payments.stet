@@ -30,6 +30,11 @@ pub spec fn Payment.has_cleared(self, today: Date) -> Bool {
     and not (@bounced is some(bounced) and today >= bounced)
 }
 
+pub spec fn Payment.may_yet_clear(self, today: Date) -> Bool {
+  not (@cleared is some(cleared) and today >= cleared)
+    and not (@bounced is some(bounced) and today >= bounced)
+}
+
 // The part of a payment that went to one piece of work.
 data Credit { payer_level: Size, amount: Amount }
 

@@ -16,8 +16,21 @@ pub type Kind =
 
 // In the order of the job's parties.
 pub fn waivers_to_collect(job: Job, today: Date) -> List<Request> {
+  spec accounts = Standing(job, today).accounts
+
+  // Everyone who could still file is listed.
+  claim every account in accounts { is_listed_if_open(account, result) }
+
+  claim every request in result {
+    any at, party in job.parties {
+      request.party == party.name and request.is_right(accounts[at], party.waivers, today)
+    }
+  }
+
   var requests = List<Request>()
   for at, account in Standing(job, today).accounts {
+    invariant every earlier in accounts[..at] { is_listed_if_open(earlier, requests) }
+
     waivers = job.parties[at].waivers
     if request_for_paid_work(account, waivers, today) is some(request) { requests.push(request) }
     if request_for_claim(account, waivers, today) is some(request) { requests.push(request) }
@@ -26,13 +39,36 @@ pub fn waivers_to_collect(job: Job, today: Date) -> List<Request> {
   requests
 }
 
+spec fn is_listed_if_open(account: Account, requests: [Request]) -> Bool {
+  (every line in account.lines { line.claimable() == 0 }) or any request in requests {
+    request.party == account.name and request.kind is not :unconditional
+  }
+}
+
+spec fn Request.is_right(self, account: Account, waivers: [Waiver], today: Date) -> Bool {
+  // Nobody is asked to give up work that they haven't been paid for.
+  if @kind is :unconditional {
+    return every line in account.lines {
+      if line.work.date <= @through { line.paid == line.work.amount }
+    }
+  }
+
+  // A claim is listed whole. It's called already signed just when clearing a payment would end it.
+  is_signed = any waiver in waivers {
+    every line in account.lines { waiver.will_release(line.work.date, today) }
+  }
+
+  @amount == account.lines.sum(line => line.claimable())
+    and (every line in account.lines { line.work.date <= @through })
+    and (@kind is :already_signed) == is_signed
+}
+
 fn request_for_claim(account: Account, waivers: [Waiver], today: Date) -> Request? {
-  // Everyone who could still file is listed, for their whole claim and all of their work.
-  claim (result is not none) == (account.claimable() > 0)
+  claim (result is not none) == any line in account.lines { line.claimable() > 0 }
   claim if result is some(request) {
-    request.kind is not :unconditional
-      and request.amount == account.claimable()
-      and every line in account.lines { line.work.date <= request.through }
+    request.party == account.name
+      and request.kind is not :unconditional
+      and request.is_right(account, waivers, today)
   }
 
   amount = account.claimable()
@@ -48,11 +84,10 @@ fn request_for_claim(account: Account, waivers: [Waiver], today: Date) -> Reques
 
 // A payment shrinks a right by itself, but a waiver is the homeowner's proof of it.
 fn request_for_paid_work(account: Account, waivers: [Waiver], today: Date) -> Request? {
-  // Nobody is asked to give up work that they haven't been paid for.
   claim if result is some(request) {
-    every line in account.lines {
-      if line.work.date <= request.through { line.paid == line.work.amount }
-    }
+    request.party == account.name
+      and request.kind is :unconditional
+      and request.is_right(account, waivers, today)
   }
 
   unpaid_dates =

@@ -49,6 +49,15 @@ pub spec fn Waiver.may_release(self, worked: Date, today: Date) -> Bool {
     and today >= @signed >= worked
 }
 
+// Whether all that's missing, for it to release the whole of that work, is that a payment clears.
+pub spec fn Waiver.will_release(self, worked: Date, today: Date) -> Bool {
+  (@condition is :on_future_payment
+      or (@condition is :on_payment(payment) and payment.may_yet_clear(today)))
+    and @except == 0
+    and @through >= worked
+    and today >= @signed >= worked
+}
+
 // Returns how much of each debt is waived. The debts are oldest first.
 pub fn waived_amounts(waivers: [Waiver], debts: [Debt], today: Date) -> List<Amount> {
   claim result.size == debts.size
