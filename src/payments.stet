@@ -1,8 +1,10 @@
 // Payments, and which work they pay for.
 
+part proofs/payments
+
 import time { Date }
-import ./job { Job, Work }
-import ./money { Amount }
+import ./job { Job, Party, Work, is_in_order }
+import ./money { Amount, Usd }
 
 pub data Payment {
   id: Text,
@@ -35,6 +37,43 @@ pub spec fn Payment.may_yet_clear(self, today: Date) -> Bool {
     and not (@bounced is some(bounced) and today >= bounced)
 }
 
+// Whether `paid` is a fair total for the party at `at`, given the payments that count. It has all
+// of its own, as far as its work goes. Beyond those it has only what went past it to those below
+// it, so what a contractor is paid can never come off a supplier's claim.
+pub spec fn is_accounted_for(
+  paid: Usd,
+  job: Job,
+  at: Int,
+  today: Date,
+  is_counted: fn(Payment) -> Bool,
+) -> Bool {
+  party = job.parties.get(at) else return false
+  own = total(party.payments, is_counted)
+  worked = party.work_through(today).sum(work => work.amount)
+  min(own, worked) <= paid <= own + sent_past(job.parties, at, is_counted)
+}
+
+spec fn total(payments: [Payment], is_counted: fn(Payment) -> Bool) -> Usd {
+  payments.sum(payment => if is_counted(payment) { payment.amount } else { 0 })
+}
+
+// What those above a contractor have paid directly to those below it.
+spec fn sent_past(parties: [Party], contractor: Int, is_counted: fn(Payment) -> Bool) -> Usd {
+  parties.sum(payee => if payee.above.find(contractor) is some(depth) {
+    total_from_above(payee.payments, depth + 1, is_counted)
+  } else {
+    0
+  })
+}
+
+spec fn total_from_above(payments: [Payment], level: Int, is_counted: fn(Payment) -> Bool) -> Usd {
+  payments.sum(payment => if is_counted(payment) { payment.amount_from_above(level) } else { 0 })
+}
+
+spec fn Payment.amount_from_above(self, level: Int) -> Usd {
+  if @payer_level < level { @amount } else { 0 }
+}
+
 // The part of a payment that went to one piece of work.
 data Credit { payer_level: Size, amount: Amount }
 
@@ -44,23 +83,82 @@ data Credit { payer_level: Size, amount: Amount }
 // A payment that skips a level, as a joint check does, also pays the contractors in between for the
 // same work. No payment ever counts for anyone below its payee.
 pub fn paid_amounts(job: Job, today: Date, is_counted: fn(Payment) -> Bool) -> List<List<Amount>> {
+  claim result.size == job.parties.size
+  claim every at, party in job.parties { result[at].size == party.work_through(today).size }
+  claim every at, paid in result { is_accounted_for(paid.sum(), job, at, today, is_counted) }
+
   var credits = List<List<Credit>>.filled(job.work.size, [])
   var paid_by_party = List<List<Amount>>.filled(job.parties.size, [])
 
   // In reverse, each party comes after everyone below it, whose credits it may share.
   for at, party in reverse job.parties {
-    work = party.work_through(today)
-    var paid = work.map(each => paid_from_above(credits[each.id], party.level()))
-    var oldest_unpaid: Size = 0
-    for payment in party.payments {
-      if not is_counted(payment) { continue }
-      apply(payment, work, edit oldest_unpaid, edit paid, edit credits)
+    invariant credits.size == job.work.size and paid_by_party.size == job.parties.size
+    invariant every done in at..job.parties.size {
+      paid_by_party[done].size == job.parties[done].work_through(today).size
     }
 
-    paid_by_party[at] = paid
+    invariant every done in at..job.parties.size {
+      is_accounted_for(paid_by_party[done].sum(), job, done, today, is_counted)
+    }
+
+    invariant every waiting in 0..at {
+      credit_for(job.parties[waiting], credits) <= sent_past(job.parties[at..], waiting, is_counted)
+    }
+
+    spec before = credits
+    paid_by_party[at] = pay(party, today, is_counted, edit credits)
+    prove every waiting in 0..at {
+      credit_for(job.parties[waiting], credits)
+        <= credit_for(job.parties[waiting], before) + sent_past([party], waiting, is_counted)
+    } by {
+      reaches_only_those_above(job, at, waiting, before, credits, is_counted)
+    }
   }
 
   paid_by_party
+}
+
+// Returns how much the party has been paid for each piece of its work up to today.
+fn pay(
+  party: Party,
+  today: Date,
+  is_counted: fn(Payment) -> Bool,
+  edit credits: List<List<Credit>>,
+) -> List<Amount> {
+  spec own = total(party.payments, is_counted)
+  claim result.size == party.work_through(today).size
+  claim result.sum() >= min(own, party.work_through(today).sum(work => work.amount))
+  claim result.sum() <= own + credit_for(party, old credits)
+  claim changes_only(party.work, old credits, credits)
+  claim every level: Size {
+    adds_at_most(total_from_above(party.payments, level, is_counted), level, old credits, credits)
+  }
+
+  work = party.work_through(today)
+  var paid = work.map(each => paid_from_above(credits[each.id], party.level()))
+  var oldest_unpaid: Size = 0
+  prove paid.sum() == credit_on_all(work, credits, party.above.size + 1)
+  prove paid.sum() <= credit_for(party, credits)
+  for at, payment in party.payments {
+    invariant paid.size == work.size and is_paid_up_to(oldest_unpaid, work, paid)
+    invariant paid.sum() >= total(party.payments[..at], is_counted) or oldest_unpaid >= work.size
+    invariant paid.sum() <= total(party.payments[..at], is_counted) + credit_for(party, old credits)
+    invariant changes_only(party.work, old credits, credits)
+    invariant every level: Size {
+      adds_at_most(
+        total_from_above(party.payments[..at], level, is_counted),
+        level,
+        old credits,
+        credits,
+      )
+    }
+
+    if not is_counted(payment) { continue }
+    apply(payment, work, edit oldest_unpaid, edit paid, edit credits)
+  }
+
+  prove if oldest_unpaid >= work.size { paid == work.map(each => each.amount) }
+  paid
 }
 
 fn paid_from_above(credits: [Credit], level: Size) -> Amount {
@@ -76,12 +174,38 @@ fn apply(
   edit paid: List<Amount>,
   edit credits: List<List<Credit>>,
 ) {
+  proved require paid.size == work.size and is_paid_up_to(next, work, paid)
+
+  claim paid.size == work.size and is_paid_up_to(next, work, paid) and next >= old next
+  claim paid.sum() <= (old paid).sum() + payment.amount
+  claim paid.sum() == (old paid).sum() + payment.amount or next >= work.size
+  claim changes_only(work, old credits, credits)
+  claim every level: Size {
+    adds_at_most(payment.amount_from_above(level), level, old credits, credits)
+  }
+
   var left = payment.amount
   while left > 0 and next < work.size {
+    invariant paid.size == work.size and is_paid_up_to(next, work, paid) and next >= old next
+    invariant paid.sum() + left == (old paid).sum() + payment.amount
+    invariant changes_only(work, old credits, credits)
+    invariant every level: Size {
+      adds_at_most(
+        if payment.payer_level < level { payment.amount - left } else { 0 },
+        level,
+        old credits,
+        credits,
+      )
+    }
+
     amount = min(left, work[next].amount - paid[next])
     paid[next] += amount
     left -= amount
-    credits[work[next].id].push(Credit { payer_level: payment.payer_level, amount })
+
+    spec before = credits
+    credit = Credit { payer_level: payment.payer_level, amount }
+    credits[work[next].id].push(credit)
+    proof one_more_credit(credit, work[next].id, before, credits)
     if paid[next] == work[next].amount { next += 1 }
   }
 }

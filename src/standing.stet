@@ -4,9 +4,9 @@ import time { Date }
 import ./accounts { Account }
 import ./deadlines { Completion }
 import ./exposure { largest_claim, total_exposure }
-import ./job { Job }
+import ./job { Job, is_in_order }
 import ./money { Amount }
-import ./payments { paid_amounts }
+import ./payments { is_accounted_for, paid_amounts }
 
 pub data Standing {
   date: Date,
@@ -28,6 +28,17 @@ pub fn Standing.new(job: Job, today: Date) -> Standing {
     account.name == party.name
       and account.above == party.above
       and account.lines.map(line => line.work) == party.work.filter(work => work.date <= today)
+  }
+
+  // Only cleared payments that reach a party come off its claim.
+  claim every at, account in result.accounts {
+    is_accounted_for(
+      account.lines.sum(line => line.paid),
+      job,
+      at,
+      today,
+      payment => payment.status(today) is :cleared,
+    )
   }
 
   // Only a party's own waivers count against it, once they're in effect and as far as they reach.
@@ -54,6 +65,9 @@ pub fn Standing.new(job: Job, today: Date) -> Standing {
     job.parties.size,
     at => Account(job.parties[at], paid[at], job.rules, completion, today),
   )
+  prove every at, account in accounts { account.lines.map(line => line.paid) == paid[at] }
+  prove every at, account in accounts { account.lines.sum(line => line.paid) == paid[at].sum() }
+  prove every account in accounts { is_in_order(account.lines.map(line => line.work)) }
   exposure = total_exposure(accounts, job.work.size)
   prove every account in accounts {
     every line in account.lines {

@@ -1,0 +1,138 @@
+// Why no party is credited with money that didn't reach it. A credit is on one piece of work, so it
+// counts at most once for any party, and only for those who share that work with the payee.
+
+part of payments
+
+spec fn is_paid_up_to(next: Int, work: [Work], paid: [Amount]) -> Bool {
+  every at, each in work { at >= next or paid.get(at) == each.amount }
+}
+
+// What those above `level` have paid for one piece of work.
+spec fn credit_on(id: Int, credits: [List<Credit>], level: Int) -> Usd {
+  claim result >= 0
+
+  if id < 0 or id >= credits.size { return 0 }
+  credits[id].sum(credit => if credit.payer_level < level { credit.amount } else { 0 })
+}
+
+spec fn credit_on_all(work: [Work], credits: [List<Credit>], level: Int) -> Usd {
+  work.sum(each => credit_on(each.id, credits, level))
+}
+
+spec fn credit_for(party: Party, credits: [List<Credit>]) -> Usd {
+  credit_on_all(party.work, credits, party.above.size + 1)
+}
+
+spec fn changes_only(work: [Work], before: [List<Credit>], after: [List<Credit>]) -> Bool {
+  after.size == before.size and every id, credits in after {
+    credits == before[id] or any each in work { each.id == id }
+  }
+}
+
+// Whatever work a party at `level` has, its credit has grown by no more than `amount`.
+spec fn adds_at_most(
+  amount: Usd,
+  level: Int,
+  before: [List<Credit>],
+  after: [List<Credit>],
+) -> Bool {
+  every work: List<Work> {
+    if is_in_order(work) {
+      credit_on_all(work, after, level) <= credit_on_all(work, before, level) + amount
+    }
+  }
+}
+
+proof fn one_more_credit(credit: Credit, id: Int, before: [List<Credit>], after: [List<Credit>]) {
+  require 0 <= id < before.size and after == before.with_item_at(id, before[id] + [credit])
+
+  claim every level: Size {
+    adds_at_most(if credit.payer_level < level { credit.amount } else { 0 }, level, before, after)
+  }
+
+  prove every level: Size {
+    every work: List<Work> {
+      if is_in_order(work) {
+        credit_on_all(work, after, level)
+          <= credit_on_all(work, before, level)
+            + if credit.payer_level < level { credit.amount } else { 0 }
+      }
+    }
+  } by {
+    counts_once(credit, id, before, after, work, level)
+  }
+}
+
+proof fn counts_once(
+  credit: Credit,
+  id: Int,
+  before: [List<Credit>],
+  after: [List<Credit>],
+  work: [Work],
+  level: Int,
+) {
+  require 0 <= id < before.size and after.size == before.size
+  require every at, on_it in after {
+    on_it == if at == id { before[at] + [credit] } else { before[at] }
+  }
+
+  claim if is_in_order(work) {
+    credit_on_all(work, after, level)
+      <= credit_on_all(work, before, level)
+        + if credit.payer_level < level { credit.amount } else { 0 }
+  }
+
+  if not is_in_order(work) { return }
+  last = work.last() else return
+  rest = work[..work.size - 1]
+  counts_once(credit, id, before, after, rest, level)
+  prove if last.id == id {
+    credit_on_all(rest, after, level) == credit_on_all(rest, before, level)
+  }
+}
+
+// A party that's listed before the payee shares work with it only if it's above the payee.
+proof fn reaches_only_those_above(
+  job: Job,
+  at: Size,
+  earlier: Size,
+  before: [List<Credit>],
+  after: [List<Credit>],
+  is_counted: fn(Payment) -> Bool,
+) {
+  require earlier < at < job.parties.size and changes_only(job.parties[at].work, before, after)
+  require every level: Size {
+    adds_at_most(
+      total_from_above(job.parties[at].payments, level, is_counted),
+      level,
+      before,
+      after,
+    )
+  }
+
+  claim credit_for(job.parties[earlier], after)
+    <= credit_for(job.parties[earlier], before) + sent_past([job.parties[at]], earlier, is_counted)
+
+  payee = job.parties[at]
+  other = job.parties[earlier]
+  if payee.above.find(earlier) is some(depth) {
+    prove depth == other.above.size
+    prove adds_at_most(
+      total_from_above(payee.payments, depth + 1, is_counted),
+      depth + 1,
+      before,
+      after,
+    )
+  } else {
+    prove every one in payee.work {
+      every another in other.work { one.id != another.id }
+    }
+
+    prove every work in other.work {
+      credit_on(work.id, after, other.above.size + 1)
+        == credit_on(work.id, before, other.above.size + 1)
+    }
+
+    prove credit_for(other, after) == credit_for(other, before)
+  }
+}
