@@ -1,5 +1,7 @@
 // A job whose records have been checked, and sorted out by party.
 
+part matching
+
 import json
 import time { Date }
 import ./deadlines { Completion, Rules }
@@ -25,6 +27,7 @@ pub type Job {
 }
   // No two parties have the same name.
   claim every at, party in @parties { @party_by_name.get(party.name) == at }
+  claim every name, at in @party_by_name { at < @parties.size and @parties[at].name == name }
   // Whoever is above a party's contractor is above the party too.
   claim every at, party in @parties {
     every depth, contractor in party.above {
@@ -98,28 +101,30 @@ pub fn Job.from_json(source: [u8]) -> Job { Job(json.decode_strict<Records>(sour
 
 // Fails with a Problem if the records don't fit together.
 pub fn Job.new(records: Records) -> Job {
+  claim if succeeds { result.rules == records.rules }
+  claim if succeeds { result.has_parties(records.parties) }
+  claim if succeeds { result.has_payments(records.history) }
+  claim if succeeds { result.has_notices(records.history) }
+  claim if succeeds { result.has_only_waivers_from(records.history) }
+  claim if succeeds { result.has_only_completions_from(records.history) }
+
   var event_dates = records.history.flat_map(event => event.dates()).sorted()
   event_dates.dedup()
 
   var job = Job { rules: records.rules, event_dates }
   for at, hire in records.parties {
+    invariant job.has_parties(records.parties[..at])
+
     job.add_party(hire) catch reason { fail Problem { place: :party(at), reason } }
   }
 
-  var bills = List<Bill>()
-  for at, event in records.history {
-    job.add_event(at, event, edit bills) catch reason { fail Problem { place: :event(at), reason } }
-  }
-
+  bills = job.add_events(records.history)
   job.add_work(bills)
   for edit party in job.parties {
     party.payments.sort_by(payment => (payment.date, payment.id[..]))
   }
 
-  for at, event in records.history {
-    job.add_dependent_event(event) catch reason { fail Problem { place: :event(at), reason } }
-  }
-
+  job.add_dependent_events(records.history)
   job
 }
 
@@ -170,7 +175,35 @@ fn Job.find_party(self, name: Str) -> Size {
   @party_by_name.get(name) else fail Reason.unknown_party(name)
 }
 
-// Work goes to `bills`, to be added once it can be put in order.
+// Returns the work, to be added once it can be put in order.
+fn Job.add_events(edit self, history: [Event]) -> List<Bill> {
+  proved require @has_payments([])
+    and @payment_by_id.is_empty()
+    and @has_only_completions_from(history)
+
+  claim if succeeds { @has_payments(history) and @finds_payments_in(history) }
+  claim if succeeds {
+    @has_notices(history) and @has_only_completions_from(history)
+  }
+
+  var bills = List<Bill>()
+  for at, event in history {
+    invariant @keeps_hires(old self)
+    invariant every position, party in @parties {
+      party.waivers == (old @parties)[position].waivers
+    }
+
+    invariant @has_payments(history[..at])
+    invariant @finds_payments_in(history)
+    invariant @has_notices(history[..at])
+    invariant @has_only_completions_from(history)
+
+    @add_event(at, event, edit bills) catch reason { fail Problem { place: :event(at), reason } }
+  }
+
+  bills
+}
+
 fn Job.add_event(edit self, at: Size, event: Event, edit bills: List<Bill>) {
   match event {
     :work(entry) | :delivery(entry) => bills.push(@bill(at, entry))
@@ -185,6 +218,25 @@ fn Job.add_event(edit self, at: Size, event: Event, edit bills: List<Bill>) {
 }
 
 // These events refer to others, which may come later in the history, so they're added last.
+fn Job.add_dependent_events(edit self, history: [Event]) {
+  proved require @finds_payments_in(history)
+    and @has_only_waivers_from(history)
+    and @has_only_completions_from(history)
+
+  claim @has_only_waivers_from(history) and @has_only_completions_from(history)
+
+  for at, event in history {
+    invariant @parties.size == (old @parties).size
+    invariant every position, party in @parties {
+      party == Party { ..(old @parties)[position], waivers: party.waivers }
+    }
+
+    invariant @has_only_waivers_from(history) and @has_only_completions_from(history)
+
+    @add_dependent_event(event) catch reason { fail Problem { place: :event(at), reason } }
+  }
+}
+
 fn Job.add_dependent_event(edit self, event: Event) {
   match event {
     :completion_notice(notice) => {
@@ -260,6 +312,9 @@ fn Job.bill(self, at: Size, entry: WorkEntry) -> Bill {
 // Gives each piece of work to the party that did it, and to every contractor above that party.
 fn Job.add_work(edit self, take bills: List<Bill>) {
   proved require @work.is_empty()
+
+  claim @parties.size == (old @parties).size
+  claim every at, party in @parties { party == Party { ..(old @parties)[at], work: party.work } }
 
   // On one day, a supplier's work comes before its contractor's, whose bill may include it. The
   // rest of the key keeps the order of the history from mattering.

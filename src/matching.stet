@@ -1,0 +1,104 @@
+// What it means for a job to match its records. `Job.new` claims all of these.
+
+part of job
+
+// Each party is under the one that hired it, and has to give notice if its record says so.
+spec fn Job.has_parties(self, hires: [Hire]) -> Bool {
+  @parties.size == hires.size and every at, hire in hires {
+    party = @parties[at]
+    party.name == hire.name
+      and party.needs_notice == (hire.needs_notice else (hire.hired_by != owner))
+      and if party.above.last() is some(hirer) {
+        @parties[hirer].name == hire.hired_by
+      } else {
+        hire.hired_by == owner
+      }
+  }
+}
+
+// Each waiver was signed by that party, with those dates, and waits for the payment that it names.
+spec fn Job.has_only_waivers_from(self, history: [Event]) -> Bool {
+  every party in @parties {
+    every waiver in party.waivers {
+      any event in history { is_waiver(event, party.name, waiver, history) }
+    }
+  }
+}
+
+spec fn is_waiver(event: Event, signer: Str, waiver: Waiver, history: [Event]) -> Bool {
+  match event {
+    :unconditional_waiver(entry) =>
+      has_terms(entry, signer, waiver) and waiver.condition is :unconditional
+    :conditional_waiver(entry) => has_terms(entry, signer, waiver) and match waiver.condition {
+      :unconditional => false
+      :on_future_payment => entry.payment is none
+      :on_payment(payment) => entry.payment == payment.id
+        and any other in history { is_payment(other, payment) }
+    }
+    else => false
+  }
+}
+
+spec fn has_terms(entry: WaiverEntry, signer: Str, waiver: Waiver) -> Bool {
+  entry.party == signer
+    and entry.date == waiver.signed
+    and entry.through == waiver.through
+    and entry.except == waiver.except
+}
+
+// Each party has the payments that were made to it, and no others.
+spec fn Job.has_payments(self, history: [Event]) -> Bool {
+  every party in @parties {
+    party.payments.size == history.count(event => pays(event, party.name))
+      and every payment in party.payments {
+        any event in history { pays(event, party.name) and is_payment(event, payment) }
+      }
+  }
+}
+
+spec fn pays(event: Event, payee: Str) -> Bool { event is :payment(entry) and entry.to == payee }
+
+spec fn is_payment(event: Event, payment: Payment) -> Bool {
+  event is :payment(entry)
+    and entry.id == payment.id
+    and entry.date == payment.date
+    and entry.amount == payment.amount
+    and entry.cleared == payment.cleared
+    and entry.bounced == payment.bounced
+}
+
+// No notice is overlooked.
+spec fn Job.has_notices(self, history: [Event]) -> Bool {
+  every party in @parties {
+    every event in history {
+      if event is :notice(entry) and entry.party == party.name {
+        party.first_notice is some(first) and first <= entry.date
+      }
+    }
+  }
+}
+
+// No clock starts from a day that isn't in the history.
+spec fn Job.has_only_completions_from(self, history: [Event]) -> Bool {
+  (every date in @completions {
+    any event in history { event is :completion(entry) and entry.date == date }
+  })
+    and every date in @completion_notices {
+      any event in history { event is :completion_notice(entry) and entry.date == date }
+    }
+}
+
+// The rest are only for the proof.
+spec fn Job.keeps_hires(self, before: Job) -> Bool {
+  @parties.size == before.parties.size and every at, party in before.parties {
+    @parties[at].name == party.name
+      and @parties[at].above == party.above
+      and @parties[at].needs_notice == party.needs_notice
+  }
+}
+
+spec fn Job.finds_payments_in(self, history: [Event]) -> Bool {
+  every id, found in @payment_by_id {
+    found.1.id == id and any event in history { is_payment(event, found.1) }
+  }
+}
