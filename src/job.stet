@@ -103,6 +103,8 @@ pub fn Job.from_json(source: [u8]) -> Job { Job(json.decode_strict<Records>(sour
 pub fn Job.new(records: Records) -> Job {
   claim if succeeds { result.rules == records.rules }
   claim if succeeds { result.has_parties(records.parties) }
+  claim if succeeds { result.has_work(records.history) }
+  claim if succeeds { result.backs_what_is_included(records.history) }
   claim if succeeds { result.has_payments(records.history) }
   claim if succeeds { result.has_notices(records.history) }
   claim if succeeds { result.has_only_waivers_from(records.history) }
@@ -186,8 +188,11 @@ fn Job.add_events(edit self, history: [Event]) -> List<Bill> {
     @has_notices(history) and @has_only_completions_from(history)
   }
 
+  claim if succeeds { @has_bills(result, history) }
+
   var bills = List<Bill>()
   for at, event in history {
+    invariant @has_bills(bills, history[..at])
     invariant @keeps_hires(old self)
     invariant every position, party in @parties {
       party.waivers == (old @parties)[position].waivers
@@ -316,6 +321,22 @@ fn Job.add_work(edit self, take bills: List<Bill>) {
   claim @parties.size == (old @parties).size
   claim every at, party in @parties { party == Party { ..(old @parties)[at], work: party.work } }
 
+  claim if succeeds {
+    @work.sum(work => work.amount) == (old bills).sum(bill => bill.own)
+  }
+
+  claim if succeeds {
+    every bill in old bills {
+      any work in @work {
+        work.party == bill.party and work.date == bill.date and work.amount == bill.own
+      }
+    }
+  }
+
+  claim if succeeds {
+    every at, _ in @parties { included_by(at, old bills) <= @work_below(at) }
+  }
+
   // On one day, a supplier's work comes before its contractor's, whose bill may include it. The
   // rest of the key keeps the order of the history from mattering.
   bills.sort_by(bill => (bill.date, -@parties[bill.party].level(), bill.party, bill.own))
@@ -323,7 +344,14 @@ fn Job.add_work(edit self, take bills: List<Bill>) {
   // For each party, the work of those below it that its bills haven't included yet.
   var unbilled = List<Usd>.filled(@parties.size, 0), total = Usd(0)
   for id, bill in bills {
-    invariant @work.size == id and every at, work in @work { work.date == bills[at].date }
+    invariant @work.size == id and every at, work in @work {
+      work.date == bills[at].date and work.party == bills[at].party and work.amount == bills[at].own
+    }
+
+    invariant @work.sum(work => work.amount) == bills[..id].sum(bill => bill.own)
+    invariant unbilled.size == @parties.size and every at, left in unbilled {
+      0 <= left and left + included_by(at, bills[..id]) == @work_below(at)
+    }
 
     total = total.checked_add(bill.own)
       else fail Problem { place: :event(bill.at), reason: :too_much_work }
@@ -335,7 +363,15 @@ fn Job.add_work(edit self, take bills: List<Bill>) {
 
     @push_work(Work { id, party: bill.party, date: bill.date, amount: bill.own })
     unbilled[bill.party] -= bill.includes
-    for contractor in @parties[bill.party].above { unbilled[contractor] += bill.own }
+    spec before = unbilled
+    above = @parties[bill.party].above
+    for done, contractor in above {
+      invariant unbilled.size == before.size and every at, left in unbilled {
+        left == before[at] + if above[..done].has(at) { bill.own } else { 0 }
+      }
+
+      unbilled[contractor] += bill.own
+    }
   }
 }
 

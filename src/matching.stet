@@ -16,6 +16,51 @@ spec fn Job.has_parties(self, hires: [Hire]) -> Bool {
   }
 }
 
+// Each piece of work is there once, under whoever did it, less what its bill passes on.
+spec fn Job.has_work(self, history: [Event]) -> Bool {
+  @work.sum(work => work.amount) == history.sum(event => own_amount(event))
+    and every event in history {
+      if work_entry(event) is some(entry) {
+        any work in @work {
+          @parties[work.party].name == entry.party
+            and work.date == entry.date
+            and work.amount == own_amount(event)
+        }
+      }
+    }
+}
+
+// A party's bills pass on no more than those below it have done, so no work vanishes that way.
+spec fn Job.backs_what_is_included(self, history: [Event]) -> Bool {
+  every at, party in @parties {
+    history.sum(event => included_amount(event, party.name)) <= @work_below(at)
+  }
+}
+
+spec fn Job.work_below(self, contractor: Int) -> Usd {
+  @work.sum(work => if @parties.get(work.party) is some(party) and party.above.has(contractor) {
+    work.amount
+  } else {
+    0
+  })
+}
+
+spec fn work_entry(event: Event) -> WorkEntry? {
+  match event {
+    :work(entry) | :delivery(entry) => entry
+    else => none
+  }
+}
+
+spec fn own_amount(event: Event) -> Usd {
+  entry = work_entry(event) else return 0
+  entry.amount - (entry.includes else 0)
+}
+
+spec fn included_amount(event: Event, party: Str) -> Usd {
+  if work_entry(event) is some(entry) and entry.party == party { entry.includes else 0 } else { 0 }
+}
+
 // Each waiver was signed by that party, with those dates, and waits for the payment that it names.
 spec fn Job.has_only_waivers_from(self, history: [Event]) -> Bool {
   every party in @parties {
@@ -101,4 +146,24 @@ spec fn Job.finds_payments_in(self, history: [Event]) -> Bool {
   every id, found in @payment_by_id {
     found.1.id == id and any event in history { is_payment(event, found.1) }
   }
+}
+
+spec fn included_by(party: Int, bills: [Bill]) -> Usd {
+  bills.sum(bill => if bill.party == party { bill.includes } else { 0 })
+}
+
+spec fn Job.has_bills(self, bills: [Bill], history: [Event]) -> Bool {
+  bills.sum(bill => bill.own) == history.sum(event => own_amount(event))
+    and (every at, party in @parties {
+      included_by(at, bills) == history.sum(event => included_amount(event, party.name))
+    })
+    and every event in history {
+      if work_entry(event) is some(entry) {
+        any bill in bills {
+          @party_by_name.get(entry.party) == bill.party
+            and bill.date == entry.date
+            and bill.own == own_amount(event)
+        }
+      }
+    }
 }
