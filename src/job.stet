@@ -201,7 +201,6 @@ fn Job.add_events(edit self, history: [Event]) -> List<Bill> {
     invariant @has_payments(history[..at])
     invariant @finds_payments_in(history)
     invariant @has_notices(history[..at])
-    invariant @has_only_completions_from(history)
 
     @add_event(at, event, edit bills) catch reason { fail Problem { place: :event(at), reason } }
   }
@@ -231,13 +230,6 @@ fn Job.add_dependent_events(edit self, history: [Event]) {
   claim @has_only_waivers_from(history) and @has_only_completions_from(history)
 
   for at, event in history {
-    invariant @parties.size == (old @parties).size
-    invariant every position, party in @parties {
-      party == Party { ..(old @parties)[position], waivers: party.waivers }
-    }
-
-    invariant @has_only_waivers_from(history) and @has_only_completions_from(history)
-
     @add_dependent_event(event) catch reason { fail Problem { place: :event(at), reason } }
   }
 }
@@ -388,7 +380,6 @@ fn Job.push_work(edit self, work: Work) {
   }
 
   for done, earner in earners {
-    invariant @parties.size == (old @parties).size
     invariant every at, party in @parties {
       party == Party { ..(old @parties)[at], work: party.work }
     }

@@ -92,11 +92,6 @@ pub fn paid_amounts(job: Job, today: Date, is_counted: fn(Payment) -> Bool) -> L
 
   // In reverse, each party comes after everyone below it, whose credits it may share.
   for at, party in reverse job.parties {
-    invariant credits.size == job.work.size and paid_by_party.size == job.parties.size
-    invariant every done in at..job.parties.size {
-      paid_by_party[done].size == job.parties[done].work_through(today).size
-    }
-
     invariant every done in at..job.parties.size {
       is_accounted_for(paid_by_party[done].sum(), job, done, today, is_counted)
     }
@@ -186,9 +181,7 @@ fn apply(
 
   var left = payment.amount
   while left > 0 and next < work.size {
-    invariant paid.size == work.size and is_paid_up_to(next, work, paid) and next >= old next
     invariant paid.sum() + left == (old paid).sum() + payment.amount
-    invariant changes_only(work, old credits, credits)
     invariant every level: Size {
       adds_at_most(
         if payment.payer_level < level { payment.amount - left } else { 0 },

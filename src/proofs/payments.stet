@@ -49,46 +49,6 @@ proof fn one_more_credit(credit: Credit, id: Int, before: [List<Credit>], after:
   claim every level: Size {
     adds_at_most(if credit.payer_level < level { credit.amount } else { 0 }, level, before, after)
   }
-
-  prove every level: Size {
-    every work: List<Work> {
-      if is_in_order(work) {
-        credit_on_all(work, after, level)
-          <= credit_on_all(work, before, level)
-            + if credit.payer_level < level { credit.amount } else { 0 }
-      }
-    }
-  } by {
-    counts_once(credit, id, before, after, work, level)
-  }
-}
-
-proof fn counts_once(
-  credit: Credit,
-  id: Int,
-  before: [List<Credit>],
-  after: [List<Credit>],
-  work: [Work],
-  level: Int,
-) {
-  require 0 <= id < before.size and after.size == before.size
-  require every at, on_it in after {
-    on_it == if at == id { before[at] + [credit] } else { before[at] }
-  }
-
-  claim if is_in_order(work) {
-    credit_on_all(work, after, level)
-      <= credit_on_all(work, before, level)
-        + if credit.payer_level < level { credit.amount } else { 0 }
-  }
-
-  if not is_in_order(work) { return }
-  last = work.last() else return
-  rest = work[..work.size - 1]
-  counts_once(credit, id, before, after, rest, level)
-  prove if last.id == id {
-    credit_on_all(rest, after, level) == credit_on_all(rest, before, level)
-  }
 }
 
 // A party that's listed before the payee shares work with it only if it's above the payee.
@@ -115,24 +75,9 @@ proof fn reaches_only_those_above(
 
   payee = job.parties[at]
   other = job.parties[earlier]
-  if payee.above.find(earlier) is some(depth) {
-    prove depth == other.above.size
-    prove adds_at_most(
-      total_from_above(payee.payments, depth + 1, is_counted),
-      depth + 1,
-      before,
-      after,
-    )
-  } else {
+  if not payee.above.has(earlier) {
     prove every one in payee.work {
       every another in other.work { one.id != another.id }
     }
-
-    prove every work in other.work {
-      credit_on(work.id, after, other.above.size + 1)
-        == credit_on(work.id, before, other.above.size + 1)
-    }
-
-    prove credit_for(other, after) == credit_for(other, before)
   }
 }
