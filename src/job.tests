@@ -71,7 +71,9 @@ test "an event names a party" {
 test "a contractor's bill includes only work that's entered below it, and only once" {
   lumber = work("03-02", "lumber", 80)
   expect refusal([work("03-02", "builder", 80, includes: 80), lumber]) == "accepted"
-  expect refusal([work("03-02", "builder", 90, includes: none)]).contains("hired others")
+  expect refusal([work("03-02", each("builder", "plumber"), 90, includes: none)])
+    .contains("hired others")
+  expect refusal([work("03-02", each("pipes", "painter"), 90, includes: none)]) == "accepted"
   expect refusal([lumber, work("03-02", "builder", 70, includes: 80)])
     == `history[1]: "includes" is more than "amount"`
   expect refusal([lumber, work("03-01", "builder", 90, includes: 80)]).contains("$80.00 more")
