@@ -107,6 +107,7 @@ pub fn Job.new(records: Records) -> Job {
   claim if succeeds { result.backs_what_is_included(records.history) }
   claim if succeeds { result.has_payments(records.history) }
   claim if succeeds { result.has_notices(records.history) }
+  claim if succeeds { result.has_completions(records.history) }
   claim if succeeds { result.has_only_waivers_from(records.history) }
   claim if succeeds { result.has_only_completions_from(records.history) }
 
@@ -188,7 +189,7 @@ fn Job.add_events(edit self, history: [Event]) -> List<Bill> {
     @has_notices(history) and @has_only_completions_from(history)
   }
 
-  claim if succeeds { @has_bills(result, history) }
+  claim if succeeds { @has_completions(history) and @has_bills(result, history) }
 
   var bills = List<Bill>()
   for at, event in history {

@@ -95,6 +95,11 @@ spec fn has_terms(entry: WaiverEntry, signer: Str, waiver: Waiver) -> Bool {
 spec fn Job.has_payments(self, history: [Event]) -> Bool {
   every party in @parties {
     party.payments.size == history.count(event => pays(event, party.name))
+      and (every event in history {
+        if pays(event, party.name) {
+          any payment in party.payments { is_payment(event, payment) }
+        }
+      })
       and every payment in party.payments {
         any event in history { pays(event, party.name) and is_payment(event, payment) }
       }
@@ -120,6 +125,13 @@ spec fn Job.has_notices(self, history: [Event]) -> Bool {
         party.first_notice is some(first) and first <= entry.date
       }
     }
+  }
+}
+
+// No completion is overlooked, which would leave a clock running from an earlier one.
+spec fn Job.has_completions(self, history: [Event]) -> Bool {
+  every event in history {
+    if event is :completion(entry) { @completions.has(entry.date) }
   }
 }
 
