@@ -33,6 +33,22 @@ test "the words change as the job goes on" with scenarios {
   })
 }
 
+test "the advice doesn't offer a payment of nothing, or promise a day that never comes"
+    with scenarios {
+  with_tool(() => {
+    paid_off = cottage.replace(
+      `"to": "Oak Builders", "amount": 40000`,
+      `"to": "Oak Builders", "amount": 71000`,
+    )
+    expect run_command("- --on 2026-08-01", paid_off).stdout
+      .contains("$0.00 left to pay\n    Nobody under them could still file.\n")
+
+    endless = cottage.replace(`"days": 90`, `"days": 9999999`)
+    expect run_command("- --on 2026-06-30", endless).stdout
+      .contains("It will be safe once they're paid or their waivers take effect.")
+  })
+}
+
 test "the default day is the local date" with scenarios {
   with_tool(() => {
     for (setting, offset) in [("WEST12", -12h), ("EAST-12", 12h)] {

@@ -16,7 +16,7 @@ spec fn Job.has_parties(self, hires: [Hire]) -> Bool {
   }
 }
 
-// Each piece of work is there once, under whoever did it, less what its bill passes on.
+// Each entry is there, under whoever did it, less what its bill passes on, and the totals agree.
 spec fn Job.has_work(self, history: [Event]) -> Bool {
   @work.sum(work => work.amount) == history.sum(event => own_amount(event))
     and every event in history {
