@@ -7,7 +7,7 @@ import ./money { Usd }
 import ./problems { Problem }
 import ./requests { Request, waivers_to_collect }
 import ./standing { Standing }
-import ./stories { Check, Law, Release, Story, Who, date_of, last_day }
+import ./stories { Check, Day, Labor, Law, Release, Story, Who, date_of, last_day }
 
 // `labor` is its position among the story's work, oldest first. `earned_by` has whoever did it, and
 // the contractors above them.
@@ -310,4 +310,22 @@ test "a job is refused just when a party's bills include more than was done belo
   } else {
     expect Job(story.records_as_told()) succeeds
   }
+}
+
+// Most stories overstate several bills at once, so this one goes right up to one party's limit.
+test "a party can include the last dollar that was done below it, and no more" (
+  story: Story,
+  who: Who,
+  day: Day,
+) {
+  var told = story.with_honest_bills()
+  while not told.overstates(who) {
+    told.work.push(Labor { who, day, dollars: 0, includes: 6, is_delivery: false })
+  }
+
+  while told.overstates(who) { told.work[told.work.size - 1].includes -= 1 }
+  expect Job(told.records_as_told()) succeeds
+
+  told.work.push(Labor { who, day, dollars: 0, includes: 1, is_delivery: false })
+  expect Job(told.records_as_told()) fails Problem { reason: :includes_unrecorded_work(1), .. }
 }

@@ -103,8 +103,10 @@ pub fn Story.overstates(self, who: Who) -> Bool {
 
 pub fn Story.job(self) -> Job { Job(@records()) }
 
-// What the bills include is cut down until the job can be accepted.
-pub fn Story.records(self) -> Records {
+pub fn Story.records(self) -> Records { @with_honest_bills().records_as_told() }
+
+// Cuts down what the bills include until the job can be accepted.
+pub fn Story.with_honest_bills(self) -> Story {
   var story = copy self
   for at, labor in @work {
     while story.work[at].includes > 0 and story.overstates(labor.who) {
@@ -112,7 +114,7 @@ pub fn Story.records(self) -> Records {
     }
   }
 
-  story.records_as_told()
+  story
 }
 
 pub fn Story.records_as_told(self) -> Records {
