@@ -42,7 +42,8 @@ SPEC.md is a brief, and lien law differs from place to place. These are the answ
 - A conditional waiver's payment has to reach its signer. It needn't be as large as the work waived.
 - What a waiver excepts is the newest of the unpaid work that it covers.
 - Paid work needs an unconditional waiver, unless one that's in effect covers it or the right has
-  lapsed. Once retention is paid, a waiver that excepted it is no longer enough.
+  lapsed. Once retention is paid, a waiver that excepted it is no longer enough, even if there's
+  newer work that's unpaid.
 - Each party that the owner hired has a final payment of its own. None is safe until the whole job
   is finished. Its balance counts unpaid work even if that's waived or expired, and takes off the
   owner's uncleared payments.
