@@ -194,13 +194,7 @@ fn Job.add_events(edit self, history: [Event]) -> List<Bill> {
   var bills = List<Bill>()
   for at, event in history {
     invariant @has_bills(bills, history[..at])
-    invariant @keeps_hires(old self)
-    invariant every position, party in @parties {
-      party.waivers == (old @parties)[position].waivers
-    }
 
-    invariant @has_payments(history[..at])
-    invariant @finds_payments_in(history)
     invariant @has_notices(history[..at])
 
     @add_event(at, event, edit bills) catch reason { fail Problem { place: :event(at), reason } }

@@ -146,14 +146,6 @@ spec fn Job.has_only_completions_from(self, history: [Event]) -> Bool {
 }
 
 // The rest are only for the proof.
-spec fn Job.keeps_hires(self, before: Job) -> Bool {
-  @parties.size == before.parties.size and every at, party in before.parties {
-    @parties[at].name == party.name
-      and @parties[at].above == party.above
-      and @parties[at].needs_notice == party.needs_notice
-  }
-}
-
 spec fn Job.finds_payments_in(self, history: [Event]) -> Bool {
   every id, found in @payment_by_id {
     found.1.id == id and any event in history { is_payment(event, found.1) }
