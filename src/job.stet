@@ -193,6 +193,8 @@ fn Job.add_events(edit self, history: [Event]) -> List<Bill> {
 
   var bills = List<Bill>()
   for at, event in history {
+    // The job so far matches the events so far.
+    invariant @has_payments(history[..at])
     invariant @has_bills(bills, history[..at])
 
     invariant @has_notices(history[..at])
