@@ -42,6 +42,40 @@ test "a bounced check and later work bring a right back" {
   ]
 }
 
+test "new work doesn't hide a waiver or a missed notice of the same day" {
+  deliveries = [work("03-03", "lumber", 3000), work("03-24", "lumber", 5000)]
+  expect story(deliveries, "03-24").has("2026-03-24 lumber 5000 work+missed_notice: 8000")
+
+  waived = [
+    work("03-03", "painter", 3000),
+    work("04-01", "painter", 5000),
+    unconditional("04-01", "painter", "03-31"),
+  ]
+  expect story(waived, "04-01").has("2026-04-01 painter 5000 work+waived: 5000")
+}
+
+test "a right that lapses is shown even if one of the same size arises that day" {
+  weekly = ["03-03", "03-10", "03-17", "03-24"].map(date => work(date, "lumber", 500))
+  expect story(weekly, "03-24").has("2026-03-24 lumber 1500 work+missed_notice: 2000")
+}
+
+test "a payment for lapsed work isn't given as the reason that a claim changed" {
+  late = [
+    work("03-03", "lumber", 3000),
+    work("04-01", "lumber", 5000),
+    cash("04-01", "lumber", 3000),
+  ]
+  expect story(late, "04-01").has("2026-04-01 lumber 5000 work: 8000")
+
+  bounced = [
+    work("03-02", "plumber", 1500),
+    work("03-20", "pipes", 1000),
+    payment("03-21", "pipes", 1000, from: "builder", cleared: "03-21", bounced: "03-26"),
+    cash("03-26", "plumber", 1500),
+  ]
+  expect story(bounced, "03-26").has("2026-03-26 plumber 1000 unpaid: 2500")
+}
+
 test "a claim that rises because a payment moved to lapsed work says so" {
   // The check that replaces the bounced one goes to the plumber's oldest work, which has lapsed.
   history = [
