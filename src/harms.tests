@@ -97,6 +97,20 @@ test "the timeline misses no change, and gives a cause for each" (story: Story) 
   }
 }
 
+test "a claim never rises for a reason that could only lower it, or the other way around" (
+  story: Story,
+) {
+  for change in timeline(story.job(), date_of(last_day)).flat_map(day => day.changes) {
+    if change.after > change.before {
+      expect change.causes.any(cause => cause is :work | :unpaid | :moved | :unwaived | :revived)
+    } else if change.after < change.before {
+      expect change.causes.any(
+        cause => cause is :paid | :moved | :waived | :missed_notice | :expired
+      )
+    }
+  }
+}
+
 test "the order of the history doesn't matter" (story: Story, today: Day) {
   records = story.records()
   backward = Job(Records { ..records, history: records.history.reversed() })

@@ -8,6 +8,7 @@ import ./problems { Problem }
 import ./requests { Request, waivers_to_collect }
 import ./standing { Standing }
 import ./stories { Check, Day, Labor, Law, Release, Story, Who, date_of, last_day }
+import ./timeline { Cause, timeline }
 
 // `labor` is its position among the story's work, oldest first. `earned_by` has whoever did it, and
 // the contractors above them.
@@ -299,6 +300,48 @@ test "each final payment's balance and verdict match the model on every day" (st
   for today in 0..=last_day {
     expect final_payments(job, date_of(today))
       == contractors.map(who => final_payment(story, who, today))
+  }
+}
+
+// The dollars of a pile that belong to one piece of work.
+fn share(pile: [Dollar], labor: Int) -> Int { pile.count(dollar => dollar.labor == labor) }
+
+// Returns what changed the party's right to any piece of work overnight, or none if nothing did.
+fn causes(story: Story, who: Who, today: Int) -> List<Cause>? {
+  dollars = dollars_of_work(story, today)
+  was = sort_dollars(story, dollars_of_work(story, today - 1), who, today - 1)
+  now = sort_dollars(story, dollars, who, today)
+  changed = List
+    .filled_by(story.work.size, labor => labor)
+    .filter(labor => share(was.claimed, labor) != share(now.claimed, labor))
+  if changed.is_empty() { return none }
+
+  still_waived = sort_dollars(story, dollars, who, today - 1).waived
+  gained = changed.any(labor => share(now.paid, labor) > share(was.paid, labor))
+  lost = changed.any(labor => share(now.paid, labor) < share(was.paid, labor))
+  Cause.all.filter(cause => match cause {
+    :work => now.claimed.any(dollar => dollar.day == today)
+    :paid => gained and now.paid.size != was.paid.size
+    :unpaid => lost and now.paid.size != was.paid.size
+    :moved => (gained or lost) and now.paid.size == was.paid.size
+    :waived => changed.any(labor => share(now.waived, labor) > share(still_waived, labor))
+    :unwaived => changed.any(
+      labor => [was.waived, still_waived].all(pile => share(now.waived, labor) < share(pile, labor))
+    )
+    :missed_notice => now.missed_notice.any(dollar => share(was.claimed, dollar.labor) > 0)
+    :expired => now.expired.any(dollar => share(was.claimed, dollar.labor) > 0)
+    :revived => has_expired(story, who, today - 1) and now.claimed.any(dollar => dollar.day < today)
+  })
+}
+
+test "the timeline has each day that a right changed, with all of its causes and no others" (
+  story: Story,
+) {
+  days = timeline(story.job(), date_of(last_day))
+  for today in 0..=last_day {
+    changes = days.filter(day => day.date == date_of(today)).flat_map(day => day.changes)
+    expect changes.map(change => (change.party, change.causes))
+      == Who.all.filter_map(who => causes(story, who, today).map(found => (Text(who.name), found)))
   }
 }
 
