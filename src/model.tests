@@ -303,34 +303,43 @@ test "each final payment's balance and verdict match the model on every day" (st
   }
 }
 
-// The dollars of a pile that belong to one piece of work.
-fn share(pile: [Dollar], labor: Int) -> Int { pile.count(dollar => dollar.labor == labor) }
+// Counts the dollars of a pile that are for the same piece of work as this one.
+fn Dollar.share(self, pile: [Dollar]) -> Int { pile.count(dollar => dollar.labor == @labor) }
 
 // Returns what changed the party's right to any piece of work overnight, or none if nothing did.
 fn causes(story: Story, who: Who, today: Int) -> List<Cause>? {
   dollars = dollars_of_work(story, today)
   was = sort_dollars(story, dollars_of_work(story, today - 1), who, today - 1)
   now = sort_dollars(story, dollars, who, today)
-  changed = List
-    .filled_by(story.work.size, labor => labor)
-    .filter(labor => share(was.claimed, labor) != share(now.claimed, labor))
-  if changed.is_empty() { return none }
+  if was.claimed.map(dollar => dollar.labor) == now.claimed.map(dollar => dollar.labor) {
+    return none
+  }
 
+  // Payments and waivers are causes only where there's still time to file.
+  is_late = has_expired(story, who, today)
   still_waived = sort_dollars(story, dollars, who, today - 1).waived
-  gained = changed.any(labor => share(now.paid, labor) > share(was.paid, labor))
-  lost = changed.any(labor => share(now.paid, labor) < share(was.paid, labor))
+  live = dollars
+    .filter(
+      dollar => dollar.share(was.claimed) != dollar.share(now.claimed)
+        or dollar.share(still_waived) != dollar.share(now.waived)
+    )
+    .filter(dollar => not is_late and not missed_notice(story, who, dollar.day, today))
+
+  gained = live.any(dollar => dollar.share(now.paid) > dollar.share(was.paid))
+  lost = live.any(dollar => dollar.share(now.paid) < dollar.share(was.paid))
   Cause.all.filter(cause => match cause {
-    :work => now.claimed.any(dollar => dollar.day == today)
+    :work => live.any(dollar => dollar.day == today)
     :paid => gained and now.paid.size != was.paid.size
     :unpaid => lost and now.paid.size != was.paid.size
     :moved => (gained or lost) and now.paid.size == was.paid.size
-    :waived => changed.any(labor => share(now.waived, labor) > share(still_waived, labor))
-    :unwaived => changed.any(
-      labor => [was.waived, still_waived].all(pile => share(now.waived, labor) < share(pile, labor))
+    :waived => live.any(dollar => dollar.share(now.waived) > dollar.share(still_waived))
+    :unwaived => live.any(
+      dollar => dollar.share(now.waived) < min(dollar.share(was.waived), dollar.share(still_waived))
     )
-    :missed_notice => now.missed_notice.any(dollar => share(was.claimed, dollar.labor) > 0)
-    :expired => now.expired.any(dollar => share(was.claimed, dollar.labor) > 0)
-    :revived => has_expired(story, who, today - 1) and now.claimed.any(dollar => dollar.day < today)
+    :missed_notice => was.claimed.any(dollar => missed_notice(story, who, dollar.day, today))
+    :expired =>
+      is_late and was.claimed.any(dollar => not missed_notice(story, who, dollar.day, today))
+    :revived => has_expired(story, who, today - 1) and live.any(dollar => dollar.day < today)
   })
 }
 

@@ -25,12 +25,15 @@ pub fn status_report(job: Job, today: Date) -> Text {
 pub fn timeline_report(job: Job, last: Date) -> Text {
   var rows: List<List<Text>> = [["Date", "Party", "Change", "Could file", "Why", "Exposure"]]
   for day in timeline(job, last) {
-    if day.changes.is_empty() {
-      rows.push(["{day.date}", "", "", "", "the overlap changed", dollars(day.exposure)])
-    }
-
     for at, change in day.changes {
-      sign = if change.after > change.before { "+" } else { "-" }
+      sign = if change.after > change.before {
+        "+"
+      } else if change.after < change.before {
+        "-"
+      } else {
+        ""
+      }
+
       rows.push([
         if at == 0 { "{day.date}" } else { "" },
         change.party,

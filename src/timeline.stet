@@ -1,15 +1,16 @@
 // How each party's right arose, shrank and expired, day by day.
 
 import time { Date }
-import ./accounts { Account }
+import ./accounts { Account, Line }
 import ./job { Job }
 import ./money { Amount }
 import ./standing { Standing }
+import ./waivers { Debt, Waiver, waived_amounts }
 
-// A day on which a claim or the total exposure changed. The exposure can change by itself, when a
-// claim moves onto or off work that others claim too.
+// A day on which someone's right to a piece of work changed.
 pub data Day { date: Date, changes: List<Change>, exposure: Amount }
 
+// `before` and `after` are equal if one right arose as another of the same size ended.
 pub data Change { party: Text, before: Amount, after: Amount, causes: List<Cause> }
 
 pub table Cause | text: Str {
@@ -34,10 +35,12 @@ pub fn timeline(job: Job, last: Date) -> List<Day> {
     standing = Standing(job, date)
     var changes = List<Change>()
     for at, account in standing.accounts {
-      if change(before[at], account) is some(found) { changes.push(found) }
+      if change(before[at], account, job.parties[at].waivers, date) is some(found) {
+        changes.push(found)
+      }
     }
 
-    if not changes.is_empty() or standing.exposure != (days.last()?.exposure else 0) {
+    if not changes.is_empty() {
       days.push(Day { date, changes, exposure: standing.exposure })
     }
 
@@ -60,34 +63,59 @@ fn next_day_of_interest(job: Job, standing: Standing) -> Date? {
   dates.filter(date => date > standing.date).min()
 }
 
-fn change(before: Account, after: Account) -> Change? {
-  if before.claimable() == after.claimable() { return none }
+// It goes piece by piece, since in a party's totals one change can hide another. `after` has the
+// same work as `before`, and perhaps some that's newer.
+fn change(before: Account, after: Account, waivers: [Waiver], today: Date) -> Change? {
+  positions = List.filled_by(after.lines.size, at => at)
+  if not positions.any(at => has_changed(before.lines.get(at), after.lines[at])) { return none }
+
+  // A waiver releases only what's unpaid, so a payment changes what's waived too. This is what
+  // would be waived now if no waiver had taken effect or come undone.
+  debts =
+    after.lines.map(line => Debt { date: line.work.date, amount: line.work.amount - line.paid })
+  still_waived = today.plus_days(-1).map(yesterday => waived_amounts(waivers, debts, yesterday))
+    else List<Amount>.filled(debts.size, 0)
+
+  is_paid_the_same = after.paid() == before.paid()
+  found = positions.flat_map(
+    at => causes(before.lines.get(at), after.lines[at], still_waived[at], is_paid_the_same)
+  )
   Change {
     party: after.name,
     before: before.claimable(),
     after: after.claimable(),
-    causes: Cause.all.filter(cause => cause.explains(before, after)),
+    causes: Cause.all.filter(cause => found.has(cause)),
   }
 }
 
-// Paying for work that was waived, or had lapsed, moves it out of those totals. So a fall in one of
-// them is only a cause if the claim rose.
-fn Cause.explains(self, before: Account, after: Account) -> Bool {
-  rose = after.claimable() > before.claimable()
-  match self {
-    :work => after.worked() > before.worked()
-    :paid => after.paid() > before.paid()
-    :unpaid => after.paid() < before.paid()
-    :moved => after.paid() == before.paid() and has_moved_payments(before, after)
-    :waived => not rose and after.waived() > before.waived()
-    :unwaived => rose and after.waived() < before.waived() and after.paid() <= before.paid()
-    :missed_notice => not rose and after.lapsed(:missed_notice) > before.lapsed(:missed_notice)
-    :expired => not rose and after.lapsed(:expired) > before.lapsed(:expired)
-    :revived => rose and after.lapsed(:expired) < before.lapsed(:expired)
-  }
+fn has_changed(before: read Line?, after: Line) -> Bool {
+  after.claimable() != (before?.claimable() else 0)
 }
 
-// `after` has the same work as `before`, and perhaps some that's newer.
-fn has_moved_payments(before: Account, after: Account) -> Bool {
-  before.lines.map(line => line.paid) != after.lines[..before.lines.size].map(line => line.paid)
+// Says what changed the right to one piece of work. `before` is none if the work is new.
+fn causes(
+  before: read Line?,
+  after: Line,
+  still_waived: Amount,
+  is_paid_the_same: Bool,
+) -> List<Cause> {
+  // Time ran out before the day began, so nothing that happened since is a reason.
+  if after.lapse is some(lapse) {
+    if not has_changed(before, after) { return [] }
+    return [if lapse is :expired { Cause.expired } else { Cause.missed_notice }]
+  }
+
+  if not has_changed(before, after) and after.waived == still_waived { return [] }
+
+  was_paid = before?.paid else 0
+  Cause.all.filter(cause => match cause {
+    :work => before is none
+    :paid => not is_paid_the_same and after.paid > was_paid
+    :unpaid => not is_paid_the_same and after.paid < was_paid
+    :moved => is_paid_the_same and after.paid != was_paid
+    :waived => after.waived > still_waived
+    :unwaived => after.waived < min(before?.waived else 0, still_waived)
+    :revived => before?.lapse == :expired
+    :missed_notice | :expired => false
+  })
 }

@@ -76,6 +76,32 @@ test "a payment for lapsed work isn't given as the reason that a claim changed" 
   expect story(bounced, "03-26").has("2026-03-26 plumber 1000 unpaid: 2500")
 }
 
+test "a right that has run out of time isn't put down to what happens the next day" {
+  late = [work("03-03", "painter", 80), completion("04-01"), cash("07-01", "painter", 80)]
+  expect story(late, "07-01").last() == "2026-07-01 painter 0 expired: 0"
+
+  // The bounce moves what the waiver excepts from the builder's own work to the lumber.
+  bounced = [
+    work("03-02", "builder", 10),
+    work("03-03", "lumber", 10),
+    unconditional("03-03", "builder", "03-03", except: 10),
+    payment("03-04", "lumber", 10, from: "owner", cleared: "03-04", bounced: "07-01"),
+    completion("04-01"),
+  ]
+  expect story(bounced, "07-01").last() == "2026-07-01 builder 0 expired: 0"
+}
+
+test "a waiver is named even if all that it released came unpaid on the same day" {
+  history = [
+    work("03-02", "builder", 10),
+    work("03-03", "lumber", 10),
+    unconditional("03-03", "builder", "03-03", except: 10),
+    payment("03-04", "lumber", 10, from: "owner", cleared: "03-04", bounced: "03-09"),
+    unconditional("03-09", "builder", "03-03"),
+  ]
+  expect story(history, "03-09").has("2026-03-09 builder 0 unpaid+waived: 10")
+}
+
 test "a claim that rises because a payment moved to lapsed work says so" {
   // The check that replaces the bounced one goes to the plumber's oldest work, which has lapsed.
   history = [
@@ -87,7 +113,7 @@ test "a claim that rises because a payment moved to lapsed work says so" {
   expect story(history, "03-26").has("2026-03-26 plumber 10 moved: 20")
 }
 
-test "a day is shown when the exposure changes though no claim does" {
+test "a day is shown when the exposure changes though no party's total does" {
   // The builder keeps its right to one dollar, which moves from the pipes to the lumber on March 3.
   job = job_with([
     work("03-02", "lumber", 1),
@@ -98,6 +124,8 @@ test "a day is shown when the exposure changes though no claim does" {
   ])
   days = timeline(job, day("03-03"))
   expect days[0].exposure == 1
-  expect days[1..] == [Day { date: day("03-03"), changes: [], exposure: 2 }]
-  expect timeline_report(job, day("03-03")).contains("the overlap changed")
+  undone = Change { party: "builder", before: 1, after: 1, causes: [:unpaid] }
+  expect days[1..] == [Day { date: day("03-03"), changes: [undone], exposure: 2 }]
+  expect timeline_report(job, day("03-03"))
+    .ends_with("2026-03-03  builder   $0.00       $1.00  payment undone     $2.00\n")
 }
