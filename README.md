@@ -99,15 +99,16 @@ Proved:
 - **The job matches your records.** Each party is under its hirer. No work, payment, party's notice
   or completion is left out, the work adds up to the same total, and no payment, waiver, completion
   or notice of completion is made up. A party's bills never include more than was done below it.
-  Only tested: that this work was done by each bill's date, who made each payment, that no waiver or
-  notice of completion is left out, that no party's notice is made up, and which records are
-  refused.
+  Only tested: that this work was done by each bill's date, that a repeated work entry keeps its
+  party and date, who made each payment, that no waiver or notice of completion is left out, that no
+  party's notice is made up, and which records are refused.
 - **Everyone has all of their work:** their own so far, and that of everyone below them. Each piece
   stays claimable until it's paid, waived or too late.
 - **A waiver waits for its payment, and stops at its date.** Work is shown as waived only if that
   party signed a waiver on or after the day of the work, whose stated date reaches the work, and
-  which is unconditional or names a payment that has cleared and not bounced. How much a waiver
-  releases, after what it excepts, is only tested.
+  which is unconditional or names a payment that has cleared and not bounced. That payment can be
+  of any size. That it reached the signer is only tested, and so is how much a waiver releases after
+  what it excepts.
 - **Paying a contractor never hides a supplier.** A party is credited with its own cleared payments,
   as far as its work goes. Beyond those it gets no more than was paid past it, from above, to those
   below it. Which work a payment goes to, and that a joint check does pay those in between, are only
@@ -119,21 +120,21 @@ Proved:
   is the last day of that time. The day that's shown for giving notice is only tested.
 - **A final payment is safe just when** the job is finished and nobody under that contractor has a
   claim. If it has to wait for them, they're all named, and any day that's promised is after all of
-  their filing deadlines. The balance, the amount at risk, and that a day is promised and is the
-  first such day, are only tested.
+  their filing deadlines. The balance, the amount at risk, that nobody else is named, and that a day
+  is promised and is the first such day, are only tested.
 - **Everyone who could still file is on the list of waivers,** for their whole claim. It says
   "already signed" just when a waiver that's waiting for its payment would release all of their
-  work. An unconditional waiver is never asked for over unpaid work. Which paid work needs one is
-  only tested.
+  work. An unconditional waiver is never asked for over unpaid work. Which paid work needs one, and
+  that a conditional waiver is asked for no further than the last work, are only tested.
 
 Only tested, besides those: reading the JSON, the timeline, the printed reports and the command.
 
 The tests generate small jobs of five parties, with any chain of hiring. On each day of each job
-they compare the claims, the exposure, the deadlines, the waivers to collect and the final payments
-with a model that follows each dollar. The model and the claims share this project's reading of the
-brief, and neither was checked against a statute. Those jobs also test that a contractor's payments
-and waivers change nothing for anyone who isn't above it, that nobody can file after a final payment
-that was called safe, and that later events never change a day's report.
+they compare the claims, the exposure, the deadlines, the waivers to collect, the final payments and
+the timeline's causes with a model that follows each dollar. The model and the claims share this
+project's reading of the brief, and neither was checked against a statute. Those jobs also test that
+a contractor's payments and waivers change nothing for anyone who isn't above it, that nobody can
+file after a final payment that was called safe, and that later events never change a day's report.
 
 Checked at run time: no piece of work is paid and waived for more than it's worth, and no amount is
 negative or overflows.
