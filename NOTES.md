@@ -3,10 +3,29 @@
 ## Open questions
 SPEC.md is a brief, and lien law differs from place to place. These are the answers for now.
 
+- **Should a conditional waiver's payment have to match it?** Any cleared payment that reaches the
+  signer will do. So if a waiver for $8,000 names last month's $100 check by mistake, all of it is
+  released and the final payment is called safe. A waiver could state its amount instead.
+- **Should a report warn of entries that are dated later?** It ignores them without a word. A
+  delivery that's typed as 2062 for 2026 leaves the final payment looking safe.
+- **Does a supplier's delivery start its hirer's time for notice?** Yes. Where a late notice
+  forfeits, $300 of pipe that's delivered 18 days before the plumber's own work can forfeit all of
+  its $9,000, though it gave notice 5 days after that work. The law may count from its own start.
+- **Is work that a contractor never billed for owed to it?** Yes. If she learns of an $8,000
+  supplier after a $20,000 final bill, and doesn't raise that bill's `includes`, she's told that
+  $28,000 is left to pay. The balance could stop at what was billed, or show the rest apart.
+- **Who bears it when a supplier is paid twice?** Whoever wrote the later check. If the builder's
+  older check clears after her $8,000 joint check, hers stops counting and her balance goes back up
+  by $8,000. No report shows money that was paid beyond the work, here or in any overpayment.
 - **How do we know that two parties claim the same work?** By who hired whom. Each piece of work is
   entered once, under whoever did it, and every contractor above them can claim it too.
 - **Which work does a payment pay for?** The payee's oldest unpaid work. A payment can't name an
-  invoice. If it was meant for newer work, the claims can overlap more or less than is shown.
+  invoice. If it was meant for newer work, the claims can overlap more or less than is shown, so the
+  exposure can be too high or too low. Paying a builder's $10,000 bill that doesn't yet include an
+  older $8,000 delivery shows $16,000 and not $8,000. And paying a supplier just what it could file
+  for doesn't end its claim if it has older work that's waived or lapsed but unpaid.
+- **Is what a waiver excepts a running total?** Yes. Two monthly waivers that each except $1,000
+  leave $1,000 open, and not $2,000.
 - **Does a payment shrink a right without a waiver?** Yes, once it clears. The waiver is still listed
   as one to collect, but the final payment doesn't wait for it.
 - **Can a waiver cover work done after it was signed?** No, even if its stated date is later. Many
@@ -32,6 +51,7 @@ SPEC.md is a brief, and lien law differs from place to place. These are the answ
 - A contractor's bills can't include more than the work that's entered below it by their dates.
 - Work after a completion reopens the job, and voids any notice of that completion, until there's a
   new one. Where the clock runs from the last work, new work revives all that's unpaid.
+- The latest completion is the one that counts, even if no work came after an earlier one.
 - A late notice of completion is ignored, and a timely one never lengthens a deadline.
 - A payment counts from the day it clears until the day it bounces. A check that's presented again
   is a new payment.
@@ -42,12 +62,14 @@ SPEC.md is a brief, and lien law differs from place to place. These are the answ
 - A conditional waiver's payment has to reach its signer. It needn't be as large as the work waived.
 - What a waiver excepts is the newest of the unpaid work that it covers.
 - Paid work needs an unconditional waiver, unless one that's in effect covers it or the right has
-  lapsed. Once retention is paid, a waiver that excepted it is no longer enough, even if there's
-  newer work that's unpaid.
+  lapsed. It's asked for only once all of the party's work through that day is paid. Once retention
+  is paid, a waiver that excepted it is no longer enough, even if there's newer work that's unpaid.
 - Each party that the owner hired has a final payment of its own. None is safe until the whole job
   is finished. Its balance counts unpaid work even if that's waived or expired, and takes off the
   owner's uncleared payments.
 - The day that's promised for a final payment supposes that missing notices will come in time, so a
   later report may show an earlier one.
+- The timeline has a row whenever a party's claim on any piece of work changes, even if the day's
+  changes add up to $0.00. A right that's paid or waived after its last day shows there as lapsed.
 - Names have to match exactly, and "owner" is taken. A supplier with two hirers is listed twice,
   under two names.

@@ -61,7 +61,7 @@ Each event has a `type` and a `date`. They can be in any order.
 | `work`, `delivery` | `party` and `amount`. Date it by the last day of the work, and not by the bill. A party that hired others also needs `includes`: how much of the amount is their work, which you've entered under their names. |
 | `notice` | `party` |
 | `payment` | `id`, `to`, `amount`, and the dates when it `cleared`? and `bounced`?. It's `from`? the payee's hirer, unless you name someone higher. Enter a joint check as from `owner` to the supplier. |
-| `conditional_waiver` | `party`, the date that it runs `through`, an amount that it leaves out as `except`?, and the id of its `payment`?, without which it never takes effect. |
+| `conditional_waiver` | `party`, the date that it runs `through`, all that it leaves out as `except`? (earlier retention too), and the id of its `payment`?, without which it never takes effect. |
 | `unconditional_waiver` | `party`, `through` and `except`? |
 | `completion`, `completion_notice` | None |
 
