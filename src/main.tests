@@ -82,3 +82,16 @@ test "a damaged file is refused or reported on, with no panic" (position: u16, n
   expect status_report(job, last).starts_with("Exposure on 9999-12-31")
   expect timeline_report(job, last).starts_with("Date")
 }
+
+test "an amount on an unconditional waiver is a mistake in the job" with scenarios {
+  with_tool(() => {
+    job = cottage.replace(
+      `"type": "completion_notice",`,
+      `"type": "unconditional_waiver", "party": "Bay Pipe", "through": "2026-06-01", "amount": 8000,`,
+    )
+    expect run_command("- --on 2026-07-06", job) == CommandResult {
+      exit_code: 1,
+      stderr: "liens: history[13]: an unconditional waiver can't have an \"amount\"\n",
+    }
+  })
+}

@@ -1,0 +1,91 @@
+// Whole reports, on a job where Ridge Lumber supplies Oak Builders.
+
+import ./helpers { day }
+
+const rules_and_parties = `
+  "rules": {
+    "notice": {"days": 20, "if_late": "reaches_back"},
+    "filing": {"days": 90, "after": "completion"}
+  },
+  "parties": [
+    {"name": "Oak Builders", "hired_by": "owner"},
+    {"name": "Ridge Lumber", "hired_by": "Oak Builders"}
+  ]
+  `
+
+fn report_on_july_6(history: Str) -> Text {
+  status_report(Job.from_json("\{{rules_and_parties}, \"history\": [{history}]}"), day("07-06"))
+}
+
+test "an old $100 check doesn't put a waiver for $8,000 into effect" {
+  history = `
+    {"type": "delivery", "date": "2026-06-01", "party": "Ridge Lumber", "amount": 8000},
+    {"type": "notice", "date": "2026-06-03", "party": "Ridge Lumber"},
+    {"type": "work", "date": "2026-06-26", "party": "Oak Builders",
+      "amount": 20000, "includes": 8000},
+    {"type": "completion", "date": "2026-06-26"},
+    {"type": "payment", "id": "oak-12", "date": "2026-05-01",
+      "to": "Ridge Lumber", "amount": 100, "cleared": "2026-05-04"},
+    {"type": "conditional_waiver", "date": "2026-06-29", "party": "Ridge Lumber",
+      "through": "2026-06-01", "amount": 8000, "payment": "oak-12"}
+    `
+  expect report_on_july_6(history) == """
+    Exposure on 2026-07-06: $20,000.00, counting each piece of work once
+
+    Who could still file
+      Oak Builders  $20,000.00  through 2026-09-24
+      Ridge Lumber   $7,900.00  through 2026-09-24
+
+    Where the rest went
+      Party               Work     Paid  Waived  No notice  Expired
+      Oak Builders  $20,000.00        -       -          -        -
+      Ridge Lumber   $8,000.00  $100.00       -          -        -
+
+    Waivers to collect
+      Oak Builders  conditional, through 2026-06-26, in exchange for $20,000.00
+      Ridge Lumber  conditional, through 2026-06-01, in exchange for $7,900.00
+
+    Final payment
+      Oak Builders: $20,000.00 left to pay
+        Not safe yet. Ridge Lumber could still file for $7,900.00.
+        It will be safe on 2026-09-25, or sooner once they're paid or their waivers take effect.
+
+    This covers only the parties that you listed. Before you pay, check that no lien is on record.
+
+    """
+}
+
+test "a check for a waiver's amount will do, even if that's less than the work" {
+  history = `
+    {"type": "delivery", "date": "2026-06-01", "party": "Ridge Lumber", "amount": 8000},
+    {"type": "notice", "date": "2026-06-03", "party": "Ridge Lumber"},
+    {"type": "work", "date": "2026-06-26", "party": "Oak Builders",
+      "amount": 20000, "includes": 8000},
+    {"type": "completion", "date": "2026-06-26"},
+    {"type": "payment", "id": "oak-31", "date": "2026-06-29",
+      "to": "Ridge Lumber", "amount": 7500, "cleared": "2026-07-01"},
+    {"type": "conditional_waiver", "date": "2026-06-29", "party": "Ridge Lumber",
+      "through": "2026-07-31", "amount": 7500, "payment": "oak-31"}
+    `
+  expect report_on_july_6(history) == """
+    Exposure on 2026-07-06: $20,000.00, counting each piece of work once
+
+    Who could still file
+      Oak Builders  $20,000.00  through 2026-09-24
+
+    Where the rest went
+      Party               Work       Paid   Waived  No notice  Expired
+      Oak Builders  $20,000.00          -        -          -        -
+      Ridge Lumber   $8,000.00  $7,500.00  $500.00          -        -
+
+    Waivers to collect
+      Oak Builders  conditional, through 2026-06-26, in exchange for $20,000.00
+
+    Final payment
+      Oak Builders: $20,000.00 left to pay
+        Safe to pay now. Nobody under them could still file.
+
+    This covers only the parties that you listed. Before you pay, check that no lien is on record.
+
+    """
+}
