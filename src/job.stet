@@ -247,7 +247,14 @@ fn Job.add_dependent_event(edit self, event: Event) {
 }
 
 fn Job.add_waiver(edit self, entry: WaiverEntry, condition: Condition) {
-  waiver = Waiver { signed: entry.date, through: entry.through, except: entry.except, condition }
+  waiver = Waiver {
+    signed: entry.date,
+    through: entry.through,
+    except: entry.except,
+    amount: entry.amount,
+    condition,
+  }
+
   @parties[@find_party(entry.party)].waivers.push(waiver)
 }
 

@@ -61,7 +61,7 @@ spec fn included_amount(event: Event, party: Str) -> Usd {
   if work_entry(event) is some(entry) and entry.party == party { entry.includes else 0 } else { 0 }
 }
 
-// Each waiver was signed by that party, with those dates, and waits for the payment that it names.
+// Each waiver was signed by that party, on those terms, and waits for the payment that it names.
 spec fn Job.has_only_waivers_from(self, history: [Event]) -> Bool {
   every party in @parties {
     every waiver in party.waivers {
@@ -72,8 +72,9 @@ spec fn Job.has_only_waivers_from(self, history: [Event]) -> Bool {
 
 spec fn is_waiver(event: Event, signer: Str, waiver: Waiver, history: [Event]) -> Bool {
   match event {
-    :unconditional_waiver(entry) =>
-      has_terms(entry, signer, waiver) and waiver.condition is :unconditional
+    :unconditional_waiver(entry) => has_terms(entry, signer, waiver)
+      and waiver.condition is :unconditional
+      and waiver.amount is none
     :conditional_waiver(entry) => has_terms(entry, signer, waiver) and match waiver.condition {
       :unconditional => false
       :on_future_payment => entry.payment is none
@@ -89,6 +90,7 @@ spec fn has_terms(entry: WaiverEntry, signer: Str, waiver: Waiver) -> Bool {
     and entry.date == waiver.signed
     and entry.through == waiver.through
     and entry.except == waiver.except
+    and entry.amount == waiver.amount
 }
 
 // Each party has the payments that were made to it, and no others.

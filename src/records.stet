@@ -63,6 +63,8 @@ pub data WaiverEntry {
   through: Date,
   // How much of the unpaid work it leaves out, such as retention.
   except: Amount = 0,
+  // The sum that's printed on a conditional waiver. A smaller payment won't put it into effect.
+  amount: Amount? = none,
   // The id of the payment that a conditional waiver waits for, once that has been made.
   payment: Name? = none,
 }

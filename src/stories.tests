@@ -48,7 +48,9 @@ pub data Terms { passes_over: Delay, needs_notice: Bool? }
 
 // The bill is for the party's own `dollars`, and for what it `includes` of others' work.
 pub data Labor { who: Who, day: Day, dollars: Dollars, includes: Dollars, is_delivery: Bool }
-pub data Release { who: Who, signed: Day, through: Day, except: Dollars }
+
+// `amount` is left out of the job if the waiver is unconditional.
+pub data Release { who: Who, signed: Day, through: Day, except: Dollars, amount: Dollars? }
 
 pub data Check {
   to: Who,
@@ -160,7 +162,10 @@ fn Story.history(self) -> List<Event> {
     events.push(:notice(NoticeEntry { date: date_of(given), party: who.name }))
   }
 
-  for waiver in @waivers { events.push(:unconditional_waiver(waiver.entry())) }
+  for waiver in @waivers {
+    events.push(:unconditional_waiver(WaiverEntry { ..waiver.entry(), amount: none }))
+  }
+
   for waiver in @promises { events.push(:conditional_waiver(waiver.entry())) }
   for at, each in @checks {
     id = at.zero_pad(6)
@@ -186,6 +191,7 @@ fn Release.entry(self) -> WaiverEntry {
     party: @who.name,
     through: date_of(@through),
     except: Usd(@except),
+    amount: @amount.map(dollars => Usd(dollars)),
   }
 }
 

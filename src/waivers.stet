@@ -9,6 +9,8 @@ pub data Waiver {
   through: Date,
   // How much the signer keeps its right to, such as retention.
   except: Amount,
+  // The least that its payment can be, if it says.
+  amount: Amount?,
   condition: Condition,
 }
 
@@ -44,18 +46,27 @@ pub fn Waiver.covers(self, worked: Date) -> Bool { worked <= @through and worked
 // from the two functions above, so that the claims check them.
 pub spec fn Waiver.may_release(self, worked: Date, today: Date) -> Bool {
   (@condition is :unconditional
-      or (@condition is :on_payment(payment) and payment.has_cleared(today)))
+      or (@condition is :on_payment(payment)
+        and payment.has_cleared(today)
+        and @asks_at_most(payment.amount)))
     and @through >= worked
     and today >= @signed >= worked
 }
 
 // Whether all that's missing, for it to release the whole of that work, is that a payment clears.
+// A payment that's dated later is no part of today's report, and so neither is its size.
 pub spec fn Waiver.will_release(self, worked: Date, today: Date) -> Bool {
   (@condition is :on_future_payment
-      or (@condition is :on_payment(payment) and payment.may_yet_clear(today)))
+      or (@condition is :on_payment(payment)
+        and payment.may_yet_clear(today)
+        and (payment.date > today or @asks_at_most(payment.amount))))
     and @except == 0
     and @through >= worked
     and today >= @signed >= worked
+}
+
+spec fn Waiver.asks_at_most(self, paid: Amount) -> Bool {
+  if @amount is some(stated) { stated <= paid } else { true }
 }
 
 // Returns how much of each debt is waived. The debts are oldest first.
