@@ -3,9 +3,8 @@
 ## Open questions
 SPEC.md is a brief, and lien law differs from place to place. These are the answers for now.
 
-- **Should a conditional waiver's payment have to match it?** Any cleared payment that reaches the
-  signer will do. So if a waiver for $8,000 names last month's $100 check by mistake, all of it is
-  released and the final payment is called safe. A waiver could state its amount instead.
+- **Is a waiver "already signed" if it names too small a check that's dated later?** Yes, until that
+  check's date, since a later entry mustn't change a day's report. It releases nothing either way.
 - **Should a report warn of entries that are dated later?** It ignores them without a word. A
   delivery that's typed as 2062 for 2026 leaves the final payment looking safe.
 - **Does a supplier's delivery start its hirer's time for notice?** Yes. Where a late notice
@@ -42,6 +41,8 @@ SPEC.md is a brief, and lien law differs from place to place. These are the answ
 6. I'm never told that the final payment is safe while someone listed under my contractor could
    still file.
 7. Everyone who could still file is on my list of waivers.
+8. A waiver that states an amount releases nothing until its payment, of at least that much, has
+   cleared.
 
 ## Other rules
 - A report is for the end of its day, and ignores anything that's dated later.
@@ -60,6 +61,7 @@ SPEC.md is a brief, and lien law differs from place to place. These are the answ
 - A payment that skips a contractor also pays that contractor for the same work. If the contractor
   was already paid for it, that money moves to its other work.
 - A conditional waiver's payment has to reach its signer. It needn't be as large as the work waived.
+  Other payments don't count toward the waiver's `amount`.
 - What a waiver excepts is the newest of the unpaid work that it covers.
 - Paid work needs an unconditional waiver, unless one that's in effect covers it or the right has
   lapsed. It's asked for only once all of the party's work through that day is paid. Once retention

@@ -61,9 +61,14 @@ Each event has a `type` and a `date`. They can be in any order.
 | `work`, `delivery` | `party` and `amount`. Date it by the last day of the work, and not by the bill. A party that hired others also needs `includes`: how much of the amount is their work, which you've entered under their names. |
 | `notice` | `party` |
 | `payment` | `id`, `to`, `amount`, and the dates when it `cleared`? and `bounced`?. It's `from`? the payee's hirer, unless you name someone higher. Enter a joint check as from `owner` to the supplier. |
-| `conditional_waiver` | `party`, the date that it runs `through`, all that it leaves out as `except`? (earlier retention too), and the id of its `payment`?, without which it never takes effect. |
+| `conditional_waiver` | `party`, the date that it runs `through`, all that it leaves out as `except`? (earlier retention too), the `amount`? that's printed on it, and the id of its `payment`?, without which it never takes effect. If that payment is less than `amount`, the payment counts, but the waiver never takes effect and isn't "already signed". |
 | `unconditional_waiver` | `party`, `through` and `except`? |
 | `completion`, `completion_notice` | None |
+
+## Its limits
+
+- **A conditional waiver with no `amount` takes effect on any cleared payment** that it names,
+  however small. So always enter the amount.
 
 [NOTES.md](NOTES.md) has the finer rules, and the questions that the brief left open.
 
@@ -106,9 +111,9 @@ Proved:
   stays claimable until it's paid, waived or too late.
 - **A waiver waits for its payment, and stops at its date.** Work is shown as waived only if that
   party signed a waiver on or after the day of the work, whose stated date reaches the work, and
-  which is unconditional or names a payment that has cleared and not bounced. That payment can be
-  of any size. That it reached the signer is only tested, and so is how much a waiver releases after
-  what it excepts.
+  which is unconditional or names a payment that has cleared and not bounced. That payment is at
+  least the waiver's `amount`, if it states one. That it reached the signer is only tested, and so
+  is how much a waiver releases after what it excepts.
 - **Paying a contractor never hides a supplier.** A party is credited with its own cleared payments,
   as far as its work goes. Beyond those it gets no more than was paid past it, from above, to those
   below it. Which work a payment goes to, and that a joint check does pay those in between, are only

@@ -15,10 +15,10 @@
     {"type": "delivery", "date": "2026-03-09", "party": "Ridge Lumber", "amount": 14200},
     {"type": "notice", "date": "2026-03-16", "party": "Ridge Lumber"},
     {"type": "work", "date": "2026-03-31", "party": "Oak Builders", "amount": 40000, "includes": 14200},
-    {"type": "conditional_waiver", "date": "2026-04-02", "party": "Oak Builders", "through": "2026-03-31", "payment": "1041"},
+    {"type": "conditional_waiver", "date": "2026-04-02", "party": "Oak Builders", "through": "2026-03-31", "amount": 40000, "payment": "1041"},
     {"type": "payment", "id": "1041", "date": "2026-04-03", "to": "Oak Builders", "amount": 40000, "cleared": "2026-04-07"},
     {"type": "payment", "id": "oak-77", "date": "2026-04-20", "to": "Ridge Lumber", "amount": 14200, "cleared": "2026-04-22", "bounced": "2026-04-27"},
-    {"type": "conditional_waiver", "date": "2026-04-20", "party": "Ridge Lumber", "through": "2026-03-31", "payment": "oak-77"},
+    {"type": "conditional_waiver", "date": "2026-04-20", "party": "Ridge Lumber", "through": "2026-03-31", "amount": 14200, "payment": "oak-77"},
     {"type": "delivery", "date": "2026-05-05", "party": "Bay Pipe", "amount": 2350.75},
     {"type": "work", "date": "2026-05-15", "party": "Vega Plumbing", "amount": 9000, "includes": 2350.75},
     {"type": "notice", "date": "2026-05-18", "party": "Vega Plumbing"},

@@ -71,11 +71,18 @@ pub fn unconditional(date: Str, party: Str, through: Str, except: Amount = 0) ->
   :unconditional_waiver(WaiverEntry { date: day(date), party, through: day(through), except })
 }
 
-pub fn conditional(date: Str, party: Str, through: Str, payment_id: Name?) -> Event {
+pub fn conditional(
+  date: Str,
+  party: Str,
+  through: Str,
+  payment_id: Name?,
+  amount: Amount? = none,
+) -> Event {
   :conditional_waiver(WaiverEntry {
     date: day(date),
     party,
     through: day(through),
+    amount,
     payment: payment_id,
   })
 }

@@ -240,6 +240,7 @@ fn Job.add_dependent_event(edit self, event: Event) {
     :conditional_waiver(entry) => @add_waiver(entry, @condition(entry))
     :unconditional_waiver(entry) => {
       if entry.payment is not none { fail Reason.unconditional_waiver_has_payment }
+      if entry.amount is not none { fail Reason.unconditional_waiver_has_amount }
       @add_waiver(entry, :unconditional)
     }
     :work(_) | :delivery(_) | :notice(_) | :payment(_) | :completion(_) => {}

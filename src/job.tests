@@ -148,3 +148,9 @@ test "an unconditional waiver names no payment" {
   expect refusal([:unconditional_waiver(entry)])
     == `history[0]: an unconditional waiver can't wait for a "payment"`
 }
+
+test "an unconditional waiver states no amount, even 0" {
+  entry = WaiverEntry { date: day("03-02"), party: "pipes", through: day("03-02"), amount: 0 }
+  expect refusal([:unconditional_waiver(entry)])
+    == `history[0]: an unconditional waiver can't have an "amount"`
+}

@@ -21,6 +21,7 @@ pub type Reason =
   | unknown_payment(Text)
   | payment_is_for_another_party(Text)
   | unconditional_waiver_has_payment
+  | unconditional_waiver_has_amount
 
 pub Problem is Shown {
   fn text(self) -> Text {
@@ -48,5 +49,6 @@ fn Reason.message(self) -> Text {
     :unknown_payment(id) => "no payment has the id \"{id}\""
     :payment_is_for_another_party(id) => "the payment \"{id}\" doesn't pay the party that signed"
     :unconditional_waiver_has_payment => "an unconditional waiver can't wait for a \"payment\""
+    :unconditional_waiver_has_amount => "an unconditional waiver can't have an \"amount\""
   }
 }

@@ -33,6 +33,17 @@ test "a conditional waiver is waited for, then done with, and asked for again af
   expect to_collect(history, "03-06").is_empty()
 }
 
+test "a waiver stops counting as signed on the day that too small a check is sent" {
+  history = [
+    work("03-02", "painter", 80),
+    conditional("03-03", "painter", "03-02", "painter 03-04", amount: 80),
+    payment("03-04", "painter", 79.99, cleared: "03-06"),
+  ]
+  expect to_collect(history, "03-03") == ["painter already_signed 2026-03-02 80"]
+  expect to_collect(history, "03-04") == ["painter conditional 2026-03-02 80"]
+  expect to_collect(history, "03-06") == ["painter conditional 2026-03-02 0.01"]
+}
+
 test "a signed waiver that stops short of the last work isn't enough" {
   history = [
     work("03-02", "painter", 80),

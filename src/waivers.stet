@@ -25,7 +25,7 @@ pub data Debt { date: Date, amount: Amount }
 pub fn Waiver.is_in_effect(self, today: Date) -> Bool {
   @signed <= today and match @condition {
     :unconditional => true
-    :on_payment(payment) => payment.status(today) is :cleared
+    :on_payment(payment) => payment.status(today) is :cleared and @is_met_by(payment)
     :on_future_payment => false
   }
 }
@@ -34,16 +34,22 @@ pub fn Waiver.is_in_effect(self, today: Date) -> Bool {
 pub fn Waiver.is_waiting(self, today: Date) -> Bool {
   @signed <= today and match @condition {
     :unconditional => false
-    :on_payment(payment) => payment.status(today) is :unsent | :pending
+    :on_payment(payment) => match payment.status(today) {
+      :unsent => true  // Whatever its size, a later entry mustn't change today's report.
+      :pending => @is_met_by(payment)
+      :cleared | :bounced => false
+    }
     :on_future_payment => true
   }
 }
+
+fn Waiver.is_met_by(self, payment: Payment) -> Bool { payment.amount >= (@amount else 0) }
 
 // Nobody waives work in advance, so a stated date that's after the signing doesn't help.
 pub fn Waiver.covers(self, worked: Date) -> Bool { worked <= @through and worked <= @signed }
 
 // What has to be true for a waiver to release work that was done on `worked`. It's written apart
-// from the two functions above, so that the claims check them.
+// from the functions above, so that the claims check them.
 pub spec fn Waiver.may_release(self, worked: Date, today: Date) -> Bool {
   (@condition is :unconditional
       or (@condition is :on_payment(payment)

@@ -20,6 +20,18 @@ test "another payment doesn't put a conditional waiver into effect" {
   expect claims(job, "12-31") == "painter 90: 90"
 }
 
+test "a waiver that states an amount needs that much from its own payment" {
+  (stated, left) =
+    each((Amount(89.99), ": 0"), (Amount(90), ": 0"), (Amount(90.01), "painter 5: 5"))
+  job = job_with([
+    work("03-02", "painter", 100),
+    conditional("03-03", "painter", "03-02", "painter 03-04", amount: stated),
+    cash("03-04", "painter", 90),
+    cash("03-05", "painter", 5),
+  ])
+  expect claims(job, "03-05") == left
+}
+
 test "an unconditional waiver takes effect when it's signed, paid or not" {
   job = job_with([work("03-02", "painter", 100), unconditional("03-05", "painter", "03-02")])
   expect claims(job, "03-04") == "painter 100: 100"
