@@ -89,3 +89,75 @@ test "a check for a waiver's amount will do, even if that's less than the work" 
 
     """
 }
+
+test "a delivery with a mistyped year is warned of" {
+  history = `
+    {"type": "delivery", "date": "2062-06-01", "party": "Ridge Lumber", "amount": 8000},
+    {"type": "notice", "date": "2026-06-03", "party": "Ridge Lumber"},
+    {"type": "work", "date": "2026-06-26", "party": "Oak Builders", "amount": 20000, "includes": 0},
+    {"type": "completion", "date": "2026-06-26"},
+    {"type": "payment", "id": "1052", "date": "2026-07-08", "to": "Oak Builders",
+      "amount": 5000, "cleared": "2026-07-10"}
+    `
+  expect report_on_july_6(history) == """
+    Exposure on 2026-07-06: $20,000.00, counting each piece of work once
+    Not counted yet: later dates in 2 entries, up to 2062-06-01.
+
+    Who could still file
+      Oak Builders  $20,000.00  through 2026-09-24
+
+    Where the rest went
+      Party               Work  Paid  Waived  No notice  Expired
+      Oak Builders  $20,000.00     -       -          -        -
+      Ridge Lumber           -     -       -          -        -
+
+    Waivers to collect
+      Oak Builders  conditional, through 2026-06-26, in exchange for $20,000.00
+
+    Final payment
+      Oak Builders: $20,000.00 left to pay
+        Safe to pay now. Nobody under them could still file.
+
+    This covers only the parties that you listed. Before you pay, check that no lien is on record.
+
+    """
+}
+
+test "a check that's a cent short and clears tomorrow is warned of, and meets no waiver" {
+  history = `
+    {"type": "delivery", "date": "2026-06-01", "party": "Ridge Lumber", "amount": 8000},
+    {"type": "notice", "date": "2026-06-03", "party": "Ridge Lumber"},
+    {"type": "work", "date": "2026-06-26", "party": "Oak Builders",
+      "amount": 20000, "includes": 8000},
+    {"type": "completion", "date": "2026-06-26"},
+    {"type": "payment", "id": "1052", "date": "2026-06-29", "from": "owner",
+      "to": "Ridge Lumber", "amount": 7999.99, "cleared": "2026-07-07"},
+    {"type": "conditional_waiver", "date": "2026-06-29", "party": "Ridge Lumber",
+      "through": "2026-06-01", "amount": 8000, "payment": "1052"}
+    `
+  expect report_on_july_6(history) == """
+    Exposure on 2026-07-06: $20,000.00, counting each piece of work once
+    Not counted yet: later dates in 1 entry, up to 2026-07-07.
+
+    Who could still file
+      Oak Builders  $20,000.00  through 2026-09-24
+      Ridge Lumber   $8,000.00  through 2026-09-24
+
+    Where the rest went
+      Party               Work  Paid  Waived  No notice  Expired
+      Oak Builders  $20,000.00     -       -          -        -
+      Ridge Lumber   $8,000.00     -       -          -        -
+
+    Waivers to collect
+      Oak Builders  conditional, through 2026-06-26, in exchange for $20,000.00
+      Ridge Lumber  conditional, through 2026-06-01, in exchange for $8,000.00
+
+    Final payment
+      Oak Builders: $12,000.01 left to pay, if the $7,999.99 that you sent clears
+        Not safe yet. Ridge Lumber could still file for $8,000.00.
+        It will be safe on 2026-09-25, or sooner once they're paid or their waivers take effect.
+
+    This covers only the parties that you listed. Before you pay, check that no lien is on record.
+
+    """
+}
