@@ -135,11 +135,39 @@ fn known_by(history: [Event], today: Date) -> List<Event> {
   events
 }
 
-test "nothing that happens later changes a day's report" (story: Story) {
+// The last day that's written in each entry, apart from what a waiver runs through.
+fn last_days(story: Story) -> List<Int> {
+  var days = story.work.map(each => Int(each.day)) + story.notices.map(each => Int(each.1))
+  days += (story.waivers + story.promises).map(each => Int(each.signed))
+  for cheque in story.checks {
+    days.push(cheque.bounced() else cheque.cleared() else cheque.day)
+    if cheque.waiver is some(waiver) and story.reached_by(cheque).has(waiver.who) {
+      days.push(waiver.signed)
+    }
+  }
+
+  for (done, delay) in story.completions {
+    days.push(done)
+    if delay is some(later) { days.push(done + later) }
+  }
+
+  days
+}
+
+test "later entries change nothing in a day's report but the line that counts them" (story: Story) {
   records = story.records()
   job = Job(records)
-  for today in date_of(0).through(date_of(last_event_day)) {
+  for number in 0..=last_event_day {
+    today = date_of(number)
     known = Job(Records { ..records, history: known_by(records.history, today) })
-    expect status_report(known, today) == status_report(job, today)
+    var lines = status_report(known, today).lines().map(line => Text(line))
+
+    later = last_days(story).filter(day => day > number)
+    if later.max() is some(last) {
+      entries = if later.size == 1 { "1 entry" } else { "{later.size.with_commas()} entries" }
+      lines.insert(1, "Not counted yet: later dates in {entries}, up to {date_of(last)}.")
+    }
+
+    expect status_report(job, today) == lines.join("\n") + "\n"
   }
 }
