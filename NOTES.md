@@ -5,8 +5,6 @@ SPEC.md is a brief, and lien law differs from place to place. These are the answ
 
 - **Is a waiver "already signed" if it names too small a check that's dated later?** Yes, until that
   check's date, since a later entry mustn't change a day's report. It releases nothing either way.
-- **Should a report warn of entries that are dated later?** It ignores them without a word. A
-  delivery that's typed as 2062 for 2026 leaves the final payment looking safe.
 - **Does a supplier's delivery start its hirer's time for notice?** Yes. Where a late notice
   forfeits, $300 of pipe that's delivered 18 days before the plumber's own work can forfeit all of
   its $9,000, though it gave notice 5 days after that work. The law may count from its own start.
@@ -43,9 +41,10 @@ SPEC.md is a brief, and lien law differs from place to place. These are the answ
 7. Everyone who could still file is on my list of waivers.
 8. A waiver that states an amount releases nothing until its payment, of at least that much, has
    cleared.
+9. Later entries change nothing in a day's report but the line that counts them.
 
 ## Other rules
-- A report is for the end of its day, and ignores anything that's dated later.
+- A report is for the end of its day. The timeline has no line for later entries.
 - A party that hasn't given notice counts as able to file for as long as a notice would be in time.
 - A contractor's work, for its claim and for its deadlines, includes that of everyone below it, even
   before it has billed for that.

@@ -39,6 +39,11 @@ day. A mistake in the job file exits with 1, one in the command with 2, and lost
 
     This covers only the parties that you listed. Before you pay, check that no lien is on record.
 
+A report leaves out whatever is dated after its day. If any entry's `date`, `cleared` or `bounced`
+is, the second line says so. Check it for a mistyped year, since the verdict doesn't heed it.
+
+    Not counted yet: later dates in 2 entries, up to 2062-06-01.
+
 ## The job file
 
 It's JSON with `rules`, `parties` and `history`. Start from [the sample](examples/cottage.json).
@@ -89,6 +94,7 @@ pub fn show(source: [u8], today: Date) {
   standing = Standing(job, today)
   for account in standing.accounts { Console.print("{account.name}: {account.claimable()}") }
   Console.print("In all: {standing.exposure}")
+  if job.later_entries(today) is some(later) { Console.print("Not counted yet: {later}") }
   Console.print("{waivers_to_collect(job, today)}")
   Console.print("{final_payments(job, today)}")
   Console.print("{timeline(job, today)}")
@@ -132,14 +138,16 @@ Proved:
   work. An unconditional waiver is never asked for over unpaid work. Which paid work needs one, and
   that a conditional waiver is asked for no further than the last work, are only tested.
 
-Only tested, besides those: reading the JSON, the timeline, the printed reports and the command.
+Only tested, besides those: reading the JSON, counting the later entries, the timeline, the printed
+reports and the command.
 
 The tests generate small jobs of five parties, with any chain of hiring. On each day of each job
 they compare the claims, the exposure, the deadlines, the waivers to collect, the final payments and
 the timeline's causes with a model that follows each dollar. The model and the claims share this
 project's reading of the brief, and neither was checked against a statute. Those jobs also test that
 a contractor's payments and waivers change nothing for anyone who isn't above it, that nobody can
-file after a final payment that was called safe, and that later events never change a day's report.
+file after a final payment that was called safe, and that later entries change nothing in a day's
+report but the line that counts them.
 
 Checked at run time: no piece of work is paid and waived for more than it's worth, and no amount is
 negative or overflows.

@@ -19,6 +19,8 @@ pub type Job {
   pub readonly work: List<Work> = [],
   // The days on which anything happened, in order.
   pub readonly event_dates: List<Date>,
+  // For each entry of the history, the last day on which it can change a claim.
+  last_dates: List<Date>,
   party_by_name: Map<Text, Size> = Map(),
   // Each payment, with the position of its payee.
   payment_by_id: Map<Text, (Size, Payment)> = Map(),
@@ -64,6 +66,9 @@ pub data Party {
 // One party's own labor, materials and markup. `id` is its position in the job's work, and `party`
 // is the position of whoever did it.
 pub data Work { id: Size, party: Size, date: Date, amount: Amount }
+
+// The entries that a day's figures don't fully count yet, and the latest date in any of them.
+pub data LaterEntries { count: Size, latest: Date }
 
 // A work entry, with its position in the history and its party's position in the job.
 data Bill { at: Size, party: Size, date: Date, own: Amount, includes: Amount }
@@ -114,7 +119,8 @@ pub fn Job.new(records: Records) -> Job {
   var event_dates = records.history.flat_map(event => event.dates()).sorted()
   event_dates.dedup()
 
-  var job = Job { rules: records.rules, event_dates }
+  last_dates = records.history.filter_map(event => event.dates().max())
+  var job = Job { rules: records.rules, event_dates, last_dates }
   for at, hire in records.parties {
     invariant job.has_parties(records.parties[..at])
 
@@ -129,6 +135,12 @@ pub fn Job.new(records: Records) -> Job {
 
   job.add_dependent_events(records.history)
   job
+}
+
+// Returns none if no entry is dated, cleared or bounced after `today`.
+pub fn Job.later_entries(self, today: Date) -> LaterEntries? {
+  dates = @last_dates.filter(date => date > today)
+  LaterEntries { count: dates.size, latest: try dates.max() }
 }
 
 // Returns none while the job is under way. Work that follows a completion reopens the job.

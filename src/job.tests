@@ -119,6 +119,17 @@ test "later work reopens the job, and the old notice of completion no longer cou
   expect job.completion(day("04-12")) == Completion { date: day("04-12") }
 }
 
+test "an entry with later dates counts once, and what a waiver runs through isn't one of them" {
+  job = job_with([
+    payment("03-02", "pipes", 1, cleared: "03-04", bounced: "03-06"),
+    conditional("03-02", "pipes", "12-31", "pipes 03-02"),
+  ])
+  expect job.later_entries(day("03-01")) == LaterEntries { count: 2, latest: day("03-06") }
+  expect job.later_entries(day(each("03-02", "03-05")))
+    == LaterEntries { count: 1, latest: day("03-06") }
+  expect job.later_entries(day("03-06")) is none
+}
+
 test "a payment has an id of its own, dates in order, and a payer above its payee" {
   expect refusal([cash("03-02", "pipes", 1), cash("03-02", "pipes", 2)])
     == `history[1]: another payment has the id "pipes 03-02"`

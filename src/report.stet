@@ -13,7 +13,8 @@ import ./timeline { timeline }
 pub fn status_report(job: Job, today: Date) -> Text {
   standing = Standing(job, today)
   [
-    "Exposure on {today}: {dollars(standing.exposure)}, counting each piece of work once\n",
+    "Exposure on {today}: {dollars(standing.exposure)}, counting each piece of work once\n"
+      + later_entries_line(job, today),
     section("Who could still file", claimants_table(standing.accounts)),
     section("Where the rest went", accounts_table(standing.accounts)),
     section("Waivers to collect", requests_table(waivers_to_collect(job, today))),
@@ -47,6 +48,13 @@ pub fn timeline_report(job: Job, last: Date) -> Text {
 
   if rows.size == 1 { return "Nobody had a claim on any day through {last}.\n" }
   unicode.format_table(rows, [:left, :left, :right, :right, :left, :right])
+}
+
+// A mistyped year would otherwise hide an entry without a word.
+fn later_entries_line(job: Job, today: Date) -> Text {
+  later = job.later_entries(today) else return ""
+  entries = later.count.with_noun("entry", "entries")
+  "Not counted yet: later dates in {entries}, up to {later.latest}.\n"
 }
 
 fn section(title: Str, body: Str) -> Text {
