@@ -77,3 +77,11 @@ test "the contractor's own uncleared check doesn't raise the balance" {
   job = finished_job([payment("04-02", "lumber", 80), cash("04-03", "lumber", 80, from: "owner")])
   expect to_builder(job, "04-03") is FinalPayment { balance: 120, uncleared: 0, .. }
 }
+
+test "a joint check stays off the balance when the contractor's older check clears too" {
+  job = finished_job([
+    payment("04-02", "lumber", 80, cleared: "04-09"),
+    cash("04-03", "lumber", 80, from: "owner"),
+  ])
+  expect to_builder(job, each("04-08", "04-09")) is FinalPayment { balance: 120, uncleared: 0, .. }
+}

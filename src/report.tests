@@ -161,3 +161,33 @@ test "a check that's a cent short and clears tomorrow is warned of, and meets no
 
     """
 }
+
+test "work that the builder never billed for isn't left to pay" {
+  history = `
+    {"type": "delivery", "date": "2026-06-01", "party": "Ridge Lumber", "amount": 8000},
+    {"type": "work", "date": "2026-06-26", "party": "Oak Builders", "amount": 20000, "includes": 0},
+    {"type": "completion", "date": "2026-06-26"}
+    `
+  expect report_on_july_6(history) == """
+    Exposure on 2026-07-06: $28,000.00, counting each piece of work once
+
+    Who could still file
+      Oak Builders  $28,000.00  through 2026-09-24
+
+    Where the rest went
+      Party               Work  Paid  Waived  No notice  Expired
+      Oak Builders  $28,000.00     -       -          -        -
+      Ridge Lumber   $8,000.00     -       -  $8,000.00        -
+
+    Waivers to collect
+      Oak Builders  conditional, through 2026-06-26, in exchange for $28,000.00
+
+    Final payment
+      Oak Builders: $20,000.00 left to pay
+        Their bills leave out $8,000.00 of the work below them.
+        Safe to pay now. Nobody under them could still file.
+
+    This covers only the parties that you listed. Before you pay, check that no lien is on record.
+
+    """
+}
