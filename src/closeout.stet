@@ -3,8 +3,8 @@
 import time { Date }
 import ./accounts { Account }
 import ./exposure { total_exposure }
-import ./job { Job }
-import ./money { Amount }
+import ./job { Job, is_within }
+import ./money { Amount, Usd }
 import ./payments { Payment, paid_amounts }
 import ./standing { Standing }
 
@@ -38,6 +38,21 @@ pub fn final_payments(job: Job, today: Date) -> List<FinalPayment> {
   claim every payment in result {
     every at, party in job.parties {
       if party.name == payment.contractor { payment.verdict.is_right(on_the_day, at) }
+    }
+  }
+
+  claim every payment in result {
+    every at, party in job.parties {
+      if party.name == payment.contractor { payment.has_balance(job, at, today) }
+    }
+  }
+
+  // Paying the balance never takes all that the owner has sent past what was billed.
+  claim every payment in result {
+    every at, party in job.parties {
+      if party.name == payment.contractor and payment.balance > 0 {
+        sent(job, at, today) + payment.balance <= job.billed(at, today)
+      }
     }
   }
 
@@ -93,6 +108,35 @@ fn day_after_deadlines(accounts: [Account]) -> Date? {
 
   if accounts.any(account => account.filing_deadline is none) { return none }
   (try accounts.filter_map(account => account.filing_deadline).max()).plus_days(1)
+}
+
+spec fn FinalPayment.has_balance(self, job: Job, contractor: Size, today: Date) -> Bool {
+  billed = job.billed(contractor, today)
+  cleared = owners_total(job, contractor, payment => payment.has_cleared(today))
+  @balance == max(billed - sent(job, contractor, today), 0)
+    and @balance + @uncleared == max(billed - cleared, 0)
+}
+
+spec fn sent(job: Job, contractor: Size, today: Date) -> Usd {
+  owners_total(
+    job,
+    contractor,
+    payment => payment.has_cleared(today)
+      or (payment.date <= today and payment.may_yet_clear(today)),
+  )
+}
+
+// Adds up some of the owner's payments to a contractor, and to anyone below it.
+spec fn owners_total(job: Job, contractor: Size, is_counted: fn(Payment) -> Bool) -> Usd {
+  range_list(0, job.parties.size).sum(at => if is_within(job.parties, at, contractor) {
+    job.parties[at].payments.sum(payment => if payment.payer_level == 0 and is_counted(payment) {
+      payment.amount
+    } else {
+      0
+    })
+  } else {
+    0
+  })
 }
 
 spec fn Verdict.is_right(self, standing: Standing, contractor: Size) -> Bool {

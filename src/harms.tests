@@ -69,6 +69,17 @@ test "after a final payment that was called safe, nobody can ever file" (story: 
   }
 }
 
+test "paying what's left to pay never takes the owner past what was billed" (
+  story: Story,
+  today: Day,
+) {
+  payments = final_payments(story.job(), date_of(today))
+  for at, contractor in Who.all.filter(who => story.is_direct(who)) {
+    sent = Usd(story.sent_by_owner(contractor, today).sum(cheque => Int(cheque.dollars)))
+    expect sent + payments[at].balance <= max(sent, Usd(story.billed(contractor, today)))
+  }
+}
+
 test "everyone who could file is on the list of waivers" (story: Story, today: Day) {
   job = story.job()
   listed = waivers_to_collect(job, date_of(today)).filter(request => request.kind != :unconditional)

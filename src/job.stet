@@ -21,6 +21,7 @@ pub type Job {
   pub readonly event_dates: List<Date>,
   // For each entry of the history, the last day on which it can change a claim.
   last_dates: List<Date>,
+  bills: List<Bill> = [],
   party_by_name: Map<Text, Size> = Map(),
   // Each payment, with the position of its payee.
   payment_by_id: Map<Text, (Size, Payment)> = Map(),
@@ -110,6 +111,7 @@ pub fn Job.new(records: Records) -> Job {
   claim if succeeds { result.has_parties(records.parties) }
   claim if succeeds { result.has_work(records.history) }
   claim if succeeds { result.backs_what_is_included(records.history) }
+  claim if succeeds { result.has_billed(records.history) }
   claim if succeeds { result.has_payments(records.history) }
   claim if succeeds { result.has_notices(records.history) }
   claim if succeeds { result.has_completions(records.history) }
@@ -127,14 +129,23 @@ pub fn Job.new(records: Records) -> Job {
     job.add_party(hire) catch reason { fail Problem { place: :party(at), reason } }
   }
 
-  bills = job.add_events(records.history)
-  job.add_work(bills)
+  job.bills = job.add_events(records.history)
+  job.add_work(job.bills)
   for edit party in job.parties {
     party.payments.sort_by(payment => (payment.date, payment.id[..]))
   }
 
   job.add_dependent_events(records.history)
   job
+}
+
+// The amounts of a party's own entries so far, with what they include of others' work.
+pub fn Job.billed(self, party: Size, today: Date) -> Amount {
+  claim result == billed_by(party, today, @bills)
+
+  @bills
+    .filter(bill => bill.party == party and bill.date <= today)
+    .sum(bill => bill.own + bill.includes)
 }
 
 // Returns none if no entry is dated, cleared or bounced after `today`.

@@ -37,6 +37,28 @@ spec fn Job.backs_what_is_included(self, history: [Event]) -> Bool {
   }
 }
 
+// By any day, a party has billed the amounts of its own entries up to that day.
+spec fn Job.has_billed(self, history: [Event]) -> Bool {
+  every at, party in @parties {
+    every day: Date {
+      billed_by(at, day, @bills) == history.sum(event => billed_amount(event, party.name, day))
+    }
+  }
+}
+
+spec fn billed_by(party: Int, day: Date, bills: [Bill]) -> Usd {
+  bills.sum(bill => if bill.party == party and bill.date <= day {
+    bill.own + bill.includes
+  } else {
+    0
+  })
+}
+
+spec fn billed_amount(event: Event, party: Str, day: Date) -> Usd {
+  entry = work_entry(event) else return 0
+  if entry.party == party and entry.date <= day { entry.amount } else { 0 }
+}
+
 spec fn Job.work_below(self, contractor: Int) -> Usd {
   @work.sum(work => if @parties.get(work.party) is some(party) and party.above.has(contractor) {
     work.amount
@@ -162,6 +184,11 @@ spec fn Job.has_bills(self, bills: [Bill], history: [Event]) -> Bool {
   bills.sum(bill => bill.own) == history.sum(event => own_amount(event))
     and (every at, party in @parties {
       included_by(at, bills) == history.sum(event => included_amount(event, party.name))
+    })
+    and (every at, party in @parties {
+      every day: Date {
+        billed_by(at, day, bills) == history.sum(event => billed_amount(event, party.name, day))
+      }
     })
     and every event in history {
       if work_entry(event) is some(entry) {

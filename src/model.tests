@@ -263,18 +263,13 @@ test "the waivers to collect match the model on every day" (story: Story) {
 }
 
 fn final_payment(story: Story, contractor: Who, today: Int) -> FinalPayment {
-  // The same story, but with each check that the owner has sent cleared, unless it has bounced.
-  var hoped = copy story
-  for edit cheque in hoped.checks {
-    is_owners = story.reached_by(cheque) == story.chain(cheque.to)
-    if is_owners and today < (cheque.bounced() else last_day + 1) {
-      cheque.clears_after = 0
-      cheque.bounces_after = none
-    }
-  }
-
-  owed = dollars_of_work(story, today).count(dollar => is_owed_to(dollar, contractor))
-  balance = dollars_of_work(hoped, today).count(dollar => is_owed_to(dollar, contractor))
+  billed = story.billed(contractor, today)
+  sent = story.sent_by_owner(contractor, today)
+  balance = max(billed - sent.sum(cheque => Int(cheque.dollars)), 0)
+  owed = max(
+    billed - sent.filter(cheque => has_cleared(cheque, today)).sum(cheque => Int(cheque.dollars)),
+    0,
+  )
   FinalPayment {
     contractor: contractor.name,
     balance: Usd(balance),

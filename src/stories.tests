@@ -79,6 +79,22 @@ pub fn Story.reached_by(self, cheque: Check) -> List<Who> {
   copy @chain(cheque.to).first_items(cheque.skips + 1)
 }
 
+// What the party's entries in the job come to by a day.
+pub fn Story.billed(self, who: Who, today: Int) -> Int {
+  @with_honest_bills().work
+    .filter(each => each.who == who and each.day <= today)
+    .sum(each => each.dollars + each.includes)
+}
+
+// The owner's checks so far to a contractor and those below it, apart from any that have bounced.
+pub fn Story.sent_by_owner(self, contractor: Who, today: Int) -> List<Check> {
+  @checks
+    .filter(
+      cheque => @reached_by(cheque) == @chain(cheque.to) and @chain(cheque.to).has(contractor)
+    )
+    .filter(cheque => cheque.day <= today < (cheque.bounced() else today + 1))
+}
+
 pub fn Check.cleared(self) -> Int? { @day + (try @clears_after) }
 pub fn Check.bounced(self) -> Int? { (@cleared() else @day) + (try @bounces_after) }
 
