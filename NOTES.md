@@ -8,12 +8,11 @@ SPEC.md is a brief, and lien law differs from place to place. These are the answ
 - **Does a supplier's delivery start its hirer's time for notice?** Yes. Where a late notice
   forfeits, $300 of pipe that's delivered 18 days before the plumber's own work can forfeit all of
   its $9,000, though it gave notice 5 days after that work. The law may count from its own start.
-- **Is work that a contractor never billed for owed to it?** Yes. If she learns of an $8,000
-  supplier after a $20,000 final bill, and doesn't raise that bill's `includes`, she's told that
-  $28,000 is left to pay. The balance could stop at what was billed, or show the rest apart.
-- **Who bears it when a supplier is paid twice?** Whoever wrote the later check. If the builder's
-  older check clears after her $8,000 joint check, hers stops counting and her balance goes back up
-  by $8,000. No report shows money that was paid beyond the work, here or in any overpayment.
+- **Should a contractor's claim end once its balance is paid?** Not always. It keeps its claim, and
+  the waiver to collect is for all of that, where its bills leave out work below it, or where the
+  owner's check to someone below it paid for no work. So "$0.00 left to pay" can appear beside an
+  exposure, until the contractor signs a waiver or its time runs out.
+- **Who bears it when a supplier is paid twice?** Whoever wrote the later check. No report shows money that was paid beyond the work, here or in any overpayment.
 - **How do we know that two parties claim the same work?** By who hired whom. Each piece of work is
   entered once, under whoever did it, and every contractor above them can claim it too.
 - **Which work does a payment pay for?** The payee's oldest unpaid work. A payment can't name an
@@ -42,6 +41,7 @@ SPEC.md is a brief, and lien law differs from place to place. These are the answ
 8. A waiver that states an amount releases nothing until its payment, of at least that much, has
    cleared.
 9. Later entries change nothing in a day's report but the line that counts them.
+10. Paying what's "left to pay" never takes all that I've sent past what that contractor has billed.
 
 ## Other rules
 - A report is for the end of its day. The timeline has no line for later entries.
@@ -66,8 +66,7 @@ SPEC.md is a brief, and lien law differs from place to place. These are the answ
   lapsed. It's asked for only once all of the party's work through that day is paid. Once retention
   is paid, a waiver that excepted it is no longer enough, even if there's newer work that's unpaid.
 - Each party that the owner hired has a final payment of its own. None is safe until the whole job
-  is finished. Its balance counts unpaid work even if that's waived or expired, and takes off the
-  owner's uncleared payments.
+  is finished. Its balance counts what it has billed even if that's waived or expired.
 - The day that's promised for a final payment supposes that missing notices will come in time, so a
   later report may show an earlier one.
 - The timeline has a row whenever a party's claim on any piece of work changes, even if the day's

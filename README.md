@@ -44,6 +44,10 @@ is, the second line says so. Check it for a mistyped year, since the verdict doe
 
     Not counted yet: later dates in 2 entries, up to 2062-06-01.
 
+What's "left to pay" a contractor is what it has billed so far, less all that you've sent to it or
+to anyone below it that hasn't bounced, and never below $0.00. If its bills leave out some of the
+work below it, a line under the balance says how much. It can still claim for that work.
+
 ## The job file
 
 It's JSON with `rules`, `parties` and `history`. Start from [the sample](examples/cottage.json).
@@ -109,7 +113,8 @@ The proofs start from the records that were read from the file, and stop at what
 Proved:
 - **The job matches your records.** Each party is under its hirer. No work, payment, party's notice
   or completion is left out, the work adds up to the same total, and no payment, waiver, completion
-  or notice of completion is made up. A party's bills never include more than was done below it.
+  or notice of completion is made up. A party's bills never include more than was done below it,
+  and what it has billed by any day is the sum of its entries up to that day.
   Only tested: that this work was done by each bill's date, that a repeated work entry keeps its
   party and date, who made each payment, that no waiver or notice of completion is left out, that no
   party's notice is made up, and which records are refused.
@@ -131,8 +136,12 @@ Proved:
   is the last day of that time. The day that's shown for giving notice is only tested.
 - **A final payment is safe just when** the job is finished and nobody under that contractor has a
   claim. If it has to wait for them, they're all named, and any day that's promised is after all of
-  their filing deadlines. The balance, the amount at risk, that nobody else is named, and that a day
-  is promised and is the first such day, are only tested.
+  their filing deadlines. The amount at risk, that nobody else is named, and that a day is
+  promised and is the first such day, are only tested.
+- **Paying what's left never takes you past the bills.** The balance is just what that contractor
+  has billed, less what you've sent to it or below it that hasn't bounced, or else $0.00. The sum
+  that has yet to clear is exact too. Which payments are yours, and what the bills leave out, are
+  only tested.
 - **Everyone who could still file is on the list of waivers,** for their whole claim. It says
   "already signed" just when a waiver that's waiting for its payment would release all of their
   work. An unconditional waiver is never asked for over unpaid work. Which paid work needs one, and
@@ -145,8 +154,8 @@ The tests generate small jobs of five parties, with any chain of hiring. On each
 they compare the claims, the exposure, the deadlines, the waivers to collect, the final payments and
 the timeline's causes with a model that follows each dollar. The model and the claims share this
 project's reading of the brief, and neither was checked against a statute. Those jobs also test that
-a contractor's payments and waivers change nothing for anyone who isn't above it, that nobody can
-file after a final payment that was called safe, and that later entries change nothing in a day's
+a contractor's payments and waivers change nothing for anyone who isn't above it, that nobody below
+a contractor can file after a final payment that was called safe, and that later entries change nothing in a day's
 report but the line that counts them.
 
 Checked at run time: no piece of work is paid and waived for more than it's worth, and no amount is

@@ -5,16 +5,18 @@ import ./accounts { Account }
 import ./exposure { total_exposure }
 import ./job { Job, is_within }
 import ./money { Amount, Usd }
-import ./payments { Payment, paid_amounts }
+import ./payments { Payment }
 import ./standing { Standing }
 
 pub data FinalPayment {
   contractor: Text,
-  // What's left to pay once the owner's payments so far have cleared. A waiver or a deadline
-  // ends the right to a lien, but not the debt.
+  // What it has billed, less all that the owner has sent to it or to anyone below it. A waiver or a
+  // deadline ends the right to a lien, but not the debt.
   balance: Amount,
-  // How much those that haven't cleared yet will take off the contractor's account.
+  // How much higher that would be without the payments that haven't cleared yet.
   uncleared: Amount,
+  // The work below it that its bills leave out.
+  unbilled: Amount,
   verdict: Verdict,
 }
 
@@ -57,31 +59,53 @@ pub fn final_payments(job: Job, today: Date) -> List<FinalPayment> {
   }
 
   standing = Standing(job, today)
-  paid_in_the_end = paid_amounts(job, today, payment => reduces_balance(payment, today))
-
   var payments = List<FinalPayment>()
-  for at, account in standing.accounts {
-    if not job.parties[at].is_direct() { continue }
-
-    paid = paid_in_the_end[at].sum()
-    payments.push(FinalPayment {
-      contractor: account.name,
-      balance: account.worked() - paid,
-      uncleared: paid - account.paid(),
-      verdict: verdict(standing, at, job.work.size),
-    })
+  for at, party in job.parties {
+    if party.is_direct() { payments.push(final_payment(job, standing, at)) }
   }
 
   payments
 }
 
-// The owner mustn't pay again what she has already sent.
-fn reduces_balance(payment: Payment, today: Date) -> Bool {
-  match payment.status(today) {
-    :cleared => true
-    :pending => payment.payer_level == 0
-    :unsent | :bounced => false
+fn final_payment(job: Job, standing: Standing, contractor: Size) -> FinalPayment {
+  claim result.contractor == standing.accounts[contractor].name
+  claim result.has_balance(job, contractor, standing.date)
+  claim result.verdict.is_right(standing, contractor)
+
+  account = standing.accounts[contractor]
+  today = standing.date
+  billed = job.billed(contractor, today)
+
+  // The owner mustn't pay again what she has already sent.
+  balance = left_to_pay(billed, job, contractor, each => each.status(today) is :cleared | :pending)
+  still_owed = left_to_pay(billed, job, contractor, each => each.status(today) is :cleared)
+  FinalPayment {
+    contractor: account.name,
+    balance,
+    uncleared: still_owed - balance,
+    unbilled: account.worked() - billed,
+    verdict: verdict(standing, contractor, job.work.size),
   }
+}
+
+// Takes the owner's payments off one at a time, since their total may be too large for an Amount.
+fn left_to_pay(
+  billed: Amount,
+  job: Job,
+  contractor: Size,
+  is_counted: fn(Payment) -> Bool,
+) -> Amount {
+  claim result == max(billed - owners_total(job, contractor, is_counted), 0)
+
+  var left = billed
+  for at, payee in job.parties {
+    if at != contractor and not payee.above.has(contractor) { continue }
+    for payment in payee.payments {
+      if payment.payer_level == 0 and is_counted(payment) { left = max(left - payment.amount, 0) }
+    }
+  }
+
+  left
 }
 
 fn verdict(standing: Standing, contractor: Size, work_count: Size) -> Verdict {

@@ -23,14 +23,20 @@ test "the final payment waits for the job to finish, and then for an unpaid supp
   expect to_builder(job, "03-31").verdict == :job_is_unfinished
   expect to_builder(job, each("04-01", "06-30")).verdict
     == :wait(Risk { parties: ["lumber"], exposure: 80, safe_from: day("07-01") })
-  expect to_builder(job, "07-01")
-    == FinalPayment { contractor: "builder", balance: 200, uncleared: 0, verdict: :safe }
+  expect to_builder(job, "07-01") == FinalPayment {
+    contractor: "builder",
+    balance: 200,
+    uncleared: 0,
+    unbilled: 0,
+    verdict: :safe,
+  }
 }
 
 test "one contractor's supplier doesn't hold up another contractor" {
   payments = final_payments(finished_job([work("03-02", "painter", 7)]), day("04-01"))
-  expect payments[1..]
-    == [FinalPayment { contractor: "painter", balance: 7, uncleared: 0, verdict: :safe }]
+  expect payments[1..] == [
+    FinalPayment { contractor: "painter", balance: 7, uncleared: 0, unbilled: 0, verdict: :safe },
+  ]
 }
 
 test "a supplier's waiver makes it safe, but the contractor's doesn't" {
@@ -84,4 +90,26 @@ test "a joint check stays off the balance when the contractor's older check clea
     cash("04-03", "lumber", 80, from: "owner"),
   ])
   expect to_builder(job, each("04-08", "04-09")) is FinalPayment { balance: 120, uncleared: 0, .. }
+}
+
+test "the balance goes by the bills so far, and what they leave out is shown apart" {
+  job = job_with([
+    work("03-02", "pipes", 30),
+    work("03-03", "builder", 100, includes: 10),
+    work("03-09", "builder", 20, includes: 20),
+  ])
+  expect to_builder(job, "03-02") is FinalPayment { balance: 0, unbilled: 30, .. }
+  expect to_builder(job, "03-08") is FinalPayment { balance: 100, unbilled: 20, .. }
+  expect to_builder(job, "03-09") is FinalPayment { balance: 120, unbilled: 0, .. }
+}
+
+test "the balance stops at 0, however much is sent, until the checks bounce" {
+  most = Usd.units(Int.max_value())
+  job = finished_job([
+    cash("04-02", "builder", 50),
+    payment("04-03", "builder", most, bounced: "04-06"),
+    payment("04-03", "pipes", most, from: "owner", bounced: "04-06"),
+  ])
+  expect to_builder(job, "04-05") is FinalPayment { balance: 0, uncleared: 150, .. }
+  expect to_builder(job, "04-06") is FinalPayment { balance: 150, uncleared: 0, .. }
 }

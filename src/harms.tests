@@ -41,7 +41,10 @@ test "a contractor's payments and waivers change nothing for anyone who isn't ab
 }
 
 // Long deadlines keep some rights alive past the story's last event.
-test "after a final payment that was called safe, nobody can ever file" (story: Story, extra: Day) {
+test "after a final payment that was called safe, nobody below the contractor can ever file" (
+  story: Story,
+  extra: Day,
+) {
   var records = story.records()
   records.rules.filing.days += extra * 3
   job = Job(records)
@@ -60,11 +63,20 @@ test "after a final payment that was called safe, nobody can ever file" (story: 
     amount = advice.balance + advice.uncleared
     last = PaymentEntry { id: "last", date: today, to: contractor.name, amount, cleared: today }
     paid_job = Job(Records { ..records, history: records.history + [:payment(last)] })
+
+    // The contractor keeps a claim only for work that it never billed for, or where a check of the
+    // owner's to someone below it paid for no work.
+    sent_below = story.sent_by_owner(contractor, last_event_day)
+      .filter(each => each.to != contractor)
+      .sum(each => Int(each.dollars))
+    most_kept = advice.unbilled + Usd(sent_below)
     others = Who.all.filter(who => not story.chain(who).has(contractor))
     for later in today.through(date_of(60)) {
       standing = Standing(paid_job, later)
-      expect Who.all.all(who => others.has(who) or standing.accounts[Int(who)].claimable() == 0)
-      expect standing.exposure <= others.sum(who => standing.accounts[Int(who)].claimable())
+      claims = standing.accounts.map(account => account.claimable())
+      expect Who.all.all(who => not story.is_below(who, contractor) or claims[Int(who)] == 0)
+      expect claims[Int(contractor)] <= most_kept
+      expect standing.exposure <= claims[Int(contractor)] + others.sum(who => claims[Int(who)])
     }
   }
 }

@@ -264,6 +264,7 @@ test "the waivers to collect match the model on every day" (story: Story) {
 
 fn final_payment(story: Story, contractor: Who, today: Int) -> FinalPayment {
   billed = story.billed(contractor, today)
+  worked = dollars_of_work(story, today).count(dollar => dollar.earned_by.has(contractor))
   sent = story.sent_by_owner(contractor, today)
   balance = max(billed - sent.sum(cheque => Int(cheque.dollars)), 0)
   owed = max(
@@ -274,6 +275,7 @@ fn final_payment(story: Story, contractor: Who, today: Int) -> FinalPayment {
     contractor: contractor.name,
     balance: Usd(balance),
     uncleared: Usd(owed - balance),
+    unbilled: Usd(max(worked - billed, 0)),
     verdict: verdict(story, contractor, today),
   }
 }

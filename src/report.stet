@@ -112,6 +112,10 @@ fn advice(payment: FinalPayment) -> Text {
     text += ", if the {dollars(payment.uncleared)} that you sent clears"
   }
 
+  if payment.unbilled > 0 {
+    text += "\n  Their bills leave out {dollars(payment.unbilled)} of the work below them."
+  }
+
   verdict = match payment.verdict {
     :safe if payment.balance == 0 => "Nobody under them could still file."
     :safe => "Safe to pay now. Nobody under them could still file."
