@@ -37,37 +37,35 @@ pub spec fn Payment.may_yet_clear(self, today: Date) -> Bool {
     and not (@bounced is some(bounced) and today >= bounced)
 }
 
-// Whether `paid` is a fair total for the party at `at`, given the payments that count. It has all
+// Whether `paid` is a fair total for the party at `at`, given the cleared payments. It has all
 // of its own, as far as its work goes. Beyond those it has only what went past it to those below
 // it, so what a contractor is paid can never come off a supplier's claim.
-pub spec fn is_accounted_for(
-  paid: Usd,
-  job: Job,
-  at: Int,
-  today: Date,
-  is_counted: fn(Payment) -> Bool,
-) -> Bool {
+pub spec fn is_accounted_for(paid: Usd, job: Job, at: Int, today: Date) -> Bool {
   party = job.parties.get(at) else return false
-  own = total(party.payments, is_counted)
+  own = total(party.payments, today)
   worked = party.work_through(today).sum(work => work.amount)
-  min(own, worked) <= paid <= own + sent_past(job.parties, at, is_counted)
+  min(own, worked) <= paid <= own + sent_past(job.parties, at, today)
 }
 
-spec fn total(payments: [Payment], is_counted: fn(Payment) -> Bool) -> Usd {
-  payments.sum(payment => if is_counted(payment) { payment.amount } else { 0 })
+spec fn total(payments: [Payment], today: Date) -> Usd {
+  payments.sum(payment => if payment.has_cleared(today) { payment.amount } else { 0 })
 }
 
 // What those above a contractor have paid directly to those below it.
-spec fn sent_past(parties: [Party], contractor: Int, is_counted: fn(Payment) -> Bool) -> Usd {
+spec fn sent_past(parties: [Party], contractor: Int, today: Date) -> Usd {
   parties.sum(payee => if payee.above.find(contractor) is some(depth) {
-    total_from_above(payee.payments, depth + 1, is_counted)
+    total_from_above(payee.payments, depth + 1, today)
   } else {
     0
   })
 }
 
-spec fn total_from_above(payments: [Payment], level: Int, is_counted: fn(Payment) -> Bool) -> Usd {
-  payments.sum(payment => if is_counted(payment) { payment.amount_from_above(level) } else { 0 })
+spec fn total_from_above(payments: [Payment], level: Int, today: Date) -> Usd {
+  payments.sum(payment => if payment.has_cleared(today) {
+    payment.amount_from_above(level)
+  } else {
+    0
+  })
 }
 
 spec fn Payment.amount_from_above(self, level: Int) -> Usd {
@@ -77,15 +75,15 @@ spec fn Payment.amount_from_above(self, level: Int) -> Usd {
 // The part of a payment that went to one piece of work.
 data Credit { payer_level: Size, amount: Amount }
 
-// Returns, for each party, how much it has been paid for each piece of its work up to today. It
-// applies the payments that `is_counted` picks.
+// Returns, for each party, how much it has been paid for each piece of its work up to today. Only
+// cleared payments count.
 //
 // A payment that skips a level, as a joint check does, also pays the contractors in between for the
 // same work. No payment ever counts for anyone below its payee.
-pub fn paid_amounts(job: Job, today: Date, is_counted: fn(Payment) -> Bool) -> List<List<Amount>> {
+pub fn paid_amounts(job: Job, today: Date) -> List<List<Amount>> {
   claim result.size == job.parties.size
   claim every at, party in job.parties { result[at].size == party.work_through(today).size }
-  claim every at, paid in result { is_accounted_for(paid.sum(), job, at, today, is_counted) }
+  claim every at, paid in result { is_accounted_for(paid.sum(), job, at, today) }
 
   var credits = List<List<Credit>>.filled(job.work.size, [])
   var paid_by_party = List<List<Amount>>.filled(job.parties.size, [])
@@ -93,20 +91,20 @@ pub fn paid_amounts(job: Job, today: Date, is_counted: fn(Payment) -> Bool) -> L
   // In reverse, each party comes after everyone below it, whose credits it may share.
   for at, party in reverse job.parties {
     invariant every done in at..job.parties.size {
-      is_accounted_for(paid_by_party[done].sum(), job, done, today, is_counted)
+      is_accounted_for(paid_by_party[done].sum(), job, done, today)
     }
 
     invariant every waiting in 0..at {
-      credit_for(job.parties[waiting], credits) <= sent_past(job.parties[at..], waiting, is_counted)
+      credit_for(job.parties[waiting], credits) <= sent_past(job.parties[at..], waiting, today)
     }
 
     spec before = credits
-    paid_by_party[at] = pay(party, today, is_counted, edit credits)
+    paid_by_party[at] = pay(party, today, edit credits)
     prove every waiting in 0..at {
       credit_for(job.parties[waiting], credits)
-        <= credit_for(job.parties[waiting], before) + sent_past([party], waiting, is_counted)
+        <= credit_for(job.parties[waiting], before) + sent_past([party], waiting, today)
     } by {
-      reaches_only_those_above(job, at, waiting, before, credits, is_counted)
+      reaches_only_those_above(job, at, waiting, before, credits, today)
     }
   }
 
@@ -114,19 +112,14 @@ pub fn paid_amounts(job: Job, today: Date, is_counted: fn(Payment) -> Bool) -> L
 }
 
 // Returns how much the party has been paid for each piece of its work up to today.
-fn pay(
-  party: Party,
-  today: Date,
-  is_counted: fn(Payment) -> Bool,
-  edit credits: List<List<Credit>>,
-) -> List<Amount> {
-  spec own = total(party.payments, is_counted)
+fn pay(party: Party, today: Date, edit credits: List<List<Credit>>) -> List<Amount> {
+  spec own = total(party.payments, today)
   claim result.size == party.work_through(today).size
   claim result.sum() >= min(own, party.work_through(today).sum(work => work.amount))
   claim result.sum() <= own + credit_for(party, old credits)
   claim changes_only(party.work, old credits, credits)
   claim every level: Size {
-    adds_at_most(total_from_above(party.payments, level, is_counted), level, old credits, credits)
+    adds_at_most(total_from_above(party.payments, level, today), level, old credits, credits)
   }
 
   work = party.work_through(today)
@@ -136,19 +129,19 @@ fn pay(
   prove paid.sum() <= credit_for(party, credits)
   for at, payment in party.payments {
     invariant paid.size == work.size and is_paid_up_to(oldest_unpaid, work, paid)
-    invariant paid.sum() >= total(party.payments[..at], is_counted) or oldest_unpaid >= work.size
-    invariant paid.sum() <= total(party.payments[..at], is_counted) + credit_for(party, old credits)
+    invariant paid.sum() >= total(party.payments[..at], today) or oldest_unpaid >= work.size
+    invariant paid.sum() <= total(party.payments[..at], today) + credit_for(party, old credits)
     invariant changes_only(party.work, old credits, credits)
     invariant every level: Size {
       adds_at_most(
-        total_from_above(party.payments[..at], level, is_counted),
+        total_from_above(party.payments[..at], level, today),
         level,
         old credits,
         credits,
       )
     }
 
-    if not is_counted(payment) { continue }
+    if payment.status(today) is not :cleared { continue }
     apply(payment, work, edit oldest_unpaid, edit paid, edit credits)
   }
 

@@ -32,13 +32,7 @@ pub fn Standing.new(job: Job, today: Date) -> Standing {
 
   // Only cleared payments that reach a party come off its claim.
   claim every at, account in result.accounts {
-    is_accounted_for(
-      account.lines.sum(line => line.paid),
-      job,
-      at,
-      today,
-      payment => payment.status(today) is :cleared,
-    )
+    is_accounted_for(account.lines.sum(line => line.paid), job, at, today)
   }
 
   // Only a party's own waivers count against it, once they're in effect and as far as they reach.
@@ -60,7 +54,7 @@ pub fn Standing.new(job: Job, today: Date) -> Standing {
   claim result.exposure <= job.work.sum(work => if work.date <= today { work.amount } else { 0 })
 
   completion = job.completion(today)
-  paid = paid_amounts(job, today, payment => payment.status(today) is :cleared)
+  paid = paid_amounts(job, today)
   accounts = List.filled_by(
     job.parties.size,
     at => Account(job.parties[at], paid[at], job.rules, completion, today),

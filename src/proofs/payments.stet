@@ -58,20 +58,15 @@ proof fn reaches_only_those_above(
   earlier: Size,
   before: [List<Credit>],
   after: [List<Credit>],
-  is_counted: fn(Payment) -> Bool,
+  today: Date,
 ) {
   require earlier < at < job.parties.size and changes_only(job.parties[at].work, before, after)
   require every level: Size {
-    adds_at_most(
-      total_from_above(job.parties[at].payments, level, is_counted),
-      level,
-      before,
-      after,
-    )
+    adds_at_most(total_from_above(job.parties[at].payments, level, today), level, before, after)
   }
 
   claim credit_for(job.parties[earlier], after)
-    <= credit_for(job.parties[earlier], before) + sent_past([job.parties[at]], earlier, is_counted)
+    <= credit_for(job.parties[earlier], before) + sent_past([job.parties[at]], earlier, today)
 
   payee = job.parties[at]
   other = job.parties[earlier]
