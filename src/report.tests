@@ -191,3 +191,83 @@ test "work that the builder never billed for isn't left to pay" {
 
     """
 }
+
+test "a supplier that's paid twice shows as paid beyond its work" {
+  history = `
+    {"type": "delivery", "date": "2026-06-01", "party": "Ridge Lumber", "amount": 8000},
+    {"type": "notice", "date": "2026-06-03", "party": "Ridge Lumber"},
+    {"type": "work", "date": "2026-06-26", "party": "Oak Builders",
+      "amount": 20000, "includes": 8000},
+    {"type": "completion", "date": "2026-06-26"},
+    {"type": "payment", "id": "oak-31", "date": "2026-06-22",
+      "to": "Ridge Lumber", "amount": 8000, "cleared": "2026-07-06"},
+    {"type": "payment", "id": "1052", "date": "2026-06-29", "from": "owner",
+      "to": "Ridge Lumber", "amount": 8000, "cleared": "2026-07-01"}
+    `
+  expect report_on_july_6(history) == """
+    Exposure on 2026-07-06: $20,000.00, counting each piece of work once
+
+    Who could still file
+      Oak Builders  $20,000.00  through 2026-09-24
+
+    Where the rest went
+      Party               Work       Paid  Waived  No notice  Expired
+      Oak Builders  $20,000.00          -       -          -        -
+      Ridge Lumber   $8,000.00  $8,000.00       -          -        -
+
+    Paid beyond the work
+      Ridge Lumber  $8,000.00
+
+    Waivers to collect
+      Oak Builders  conditional, through 2026-06-26, in exchange for $20,000.00
+      Ridge Lumber  unconditional, through 2026-06-01, for $8,000.00 already paid
+
+    Final payment
+      Oak Builders: $12,000.00 left to pay
+        Safe to pay now. Nobody under them could still file.
+
+    This covers only the parties that you listed. Before you pay, check that no lien is on record.
+
+    """
+}
+
+test "a joint check can leave both parties paid beyond their work" {
+  history = `
+    {"type": "delivery", "date": "2026-06-01", "party": "Ridge Lumber", "amount": 8000},
+    {"type": "notice", "date": "2026-06-03", "party": "Ridge Lumber"},
+    {"type": "work", "date": "2026-06-26", "party": "Oak Builders",
+      "amount": 20000, "includes": 8000},
+    {"type": "completion", "date": "2026-06-26"},
+    {"type": "payment", "id": "1051", "date": "2026-06-26", "to": "Oak Builders",
+      "amount": 19500, "cleared": "2026-06-30"},
+    {"type": "payment", "id": "1052", "date": "2026-06-29", "from": "owner",
+      "to": "Ridge Lumber", "amount": 8250, "cleared": "2026-07-01"},
+    {"type": "payment", "id": "1053", "date": "2026-07-02", "to": "Oak Builders", "amount": 500}
+    `
+  expect report_on_july_6(history) == """
+    Exposure on 2026-07-06: $0.00, counting each piece of work once
+
+    Who could still file
+      None.
+
+    Where the rest went
+      Party               Work        Paid  Waived  No notice  Expired
+      Oak Builders  $20,000.00  $20,000.00       -          -        -
+      Ridge Lumber   $8,000.00   $8,000.00       -          -        -
+
+    Paid beyond the work
+      Oak Builders  $7,500.00
+      Ridge Lumber    $250.00
+
+    Waivers to collect
+      Oak Builders  unconditional, through 2026-06-26, for $20,000.00 already paid
+      Ridge Lumber  unconditional, through 2026-06-01, for $8,000.00 already paid
+
+    Final payment
+      Oak Builders: $0.00 left to pay
+        Nobody under them could still file.
+
+    This covers only the parties that you listed. Before you pay, check that no lien is on record.
+
+    """
+}
