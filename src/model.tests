@@ -5,9 +5,10 @@ import ./closeout { FinalPayment, Risk, Verdict, final_payments }
 import ./job { Job }
 import ./money { Usd }
 import ./problems { Problem }
+import ./report { status_report }
 import ./requests { Request, waivers_to_collect }
 import ./standing { Standing }
-import ./stories { Check, Day, Labor, Law, Release, Story, Who, date_of, last_day }
+import ./stories { Check, Day, Labor, Law, Release, Story, Who, date_of, last_day, last_event_day }
 import ./timeline { Cause, timeline }
 
 // `labor` is its position among the story's work, oldest first. `earned_by` has whoever did it, and
@@ -259,6 +260,31 @@ test "the waivers to collect match the model on every day" (story: Story) {
       ].filter_map(request => request)
     )
     expect waivers_to_collect(job, date_of(today)) == requests
+  }
+}
+
+// What's left of a party's own cleared checks, once they've paid for all that no other check did.
+fn paid_beyond_work(story: Story, who: Who, today: Int) -> Int {
+  own = story.checks.filter(cheque => cheque.to == who and has_cleared(cheque, today))
+  without = Story { ..story, checks: story.checks.filter(cheque => cheque.to != who) }
+  owed = dollars_of_work(without, today).count(dollar => is_owed_to(dollar, who))
+  max(own.sum(cheque => Int(cheque.dollars)) - owed, 0)
+}
+
+test "the report shows every cleared dollar that paid for no work" (story: Story) {
+  job = story.job()
+  for today in 0..=last_event_day {
+    rows = Who.all.filter_map(who => {
+      dollars = paid_beyond_work(story, who, today)
+      if dollars > 0 { some("{who.name} ${dollars}.00") } else { none }
+    })
+
+    section = status_report(job, date_of(today))
+      .split_text("\n\n")
+      .first_where(each => each.starts_with("Paid beyond the work\n"))
+      .map(each => each.words().list().join(" "))
+    expect section
+      == if rows.is_empty() { none } else { some("Paid beyond the work {rows.join(" ")}") }
   }
 }
 
