@@ -12,7 +12,6 @@ SPEC.md is a brief, and lien law differs from place to place. These are the answ
   the waiver to collect is for all of that, where its bills leave out work below it, or where the
   owner's check to someone below it paid for no work. So "$0.00 left to pay" can appear beside an
   exposure, until the contractor signs a waiver or its time runs out.
-- **Who bears it when a supplier is paid twice?** Whoever wrote the later check. No report shows money that was paid beyond the work, here or in any overpayment.
 - **How do we know that two parties claim the same work?** By who hired whom. Each piece of work is
   entered once, under whoever did it, and every contractor above them can claim it too.
 - **Which work does a payment pay for?** The payee's oldest unpaid work. A payment can't name an
@@ -59,6 +58,8 @@ SPEC.md is a brief, and lien law differs from place to place. These are the answ
   applied by date, and then by id. What's left over is a deposit on later work.
 - A payment that skips a contractor also pays that contractor for the same work. If the contractor
   was already paid for it, that money moves to its other work.
+- If a supplier is paid twice, the later check is the one that's beyond the work, and it comes off
+  no contractor's claim. If it's the owner's, it still comes off what's left to pay.
 - A conditional waiver's payment has to reach its signer. It needn't be as large as the work waived.
   Other payments don't count toward the waiver's `amount`.
 - What a waiver excepts is the newest of the unpaid work that it covers.

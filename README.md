@@ -48,6 +48,9 @@ What's "left to pay" a contractor is what it has billed so far, less all that yo
 to anyone below it that hasn't bounced, and never below $0.00. If its bills leave out some of the
 work below it, a line under the balance says how much. It can still claim for that work.
 
+A section "Paid beyond the work" lists anyone whose cleared payments leave something over after all
+of its work so far is paid. A deposit shows there until work uses it up.
+
 ## The job file
 
 It's JSON with `rules`, `parties` and `history`. Start from [the sample](examples/cottage.json).
@@ -96,7 +99,11 @@ import ./timeline { timeline }
 pub fn show(source: [u8], today: Date) {
   job = Job.from_json(source)  // Or Job(records), with the types in records.stet.
   standing = Standing(job, today)
-  for account in standing.accounts { Console.print("{account.name}: {account.claimable()}") }
+  for account in standing.accounts {
+    Console.print("{account.name}: {account.claimable()}")
+    Console.print("Paid beyond its work: {account.surplus_cents} cents")
+  }
+
   Console.print("In all: {standing.exposure}")
   if job.later_entries(today) is some(later) { Console.print("Not counted yet: {later}") }
   Console.print("{waivers_to_collect(job, today)}")
@@ -125,10 +132,11 @@ Proved:
   which is unconditional or names a payment that has cleared and not bounced. That payment is at
   least the waiver's `amount`, if it states one. That it reached the signer is only tested, and so
   is how much a waiver releases after what it excepts.
-- **Paying a contractor never hides a supplier.** A party is credited with its own cleared payments,
-  as far as its work goes. Beyond those it gets no more than was paid past it, from above, to those
-  below it. Which work a payment goes to, and that a joint check does pay those in between, are only
-  tested.
+- **Paying a contractor never hides a supplier, and no cleared money vanishes.** All of a party's own
+  cleared payments go to its work or count as paid beyond it, and nothing counts as beyond it until
+  all of its work is paid. Besides those it gets no more than was paid past it, from above, to those
+  below it. Which work a payment goes to, and that a joint check does pay those in between (and so
+  their exact sums beyond the work), are only tested.
 - **Work counts once.** The exposure is the sum, over the pieces of work, of the largest claim on
   each. It's never less than one party's claim, or more than the work that has been done.
 - **Nobody is too late while they still have time.** A right lapses just when the time for its

@@ -3,7 +3,8 @@
 import time { Date }
 import ./deadlines { Completion, Rules, has_passed }
 import ./job { Party, Work }
-import ./money { Amount }
+import ./money { Amount, Cents }
+import ./payments { Paid }
 import ./waivers { Debt, Waiver, waived_amounts }
 
 pub data Account {
@@ -12,6 +13,8 @@ pub data Account {
   above: List<Size>,
   // Oldest first.
   lines: List<Line>,
+  // What its cleared payments leave over once all of those are paid, such as a deposit.
+  surplus_cents: Cents,
   // The last day to file, if its clock has started.
   filing_deadline: Date?,
   // If it has a claim but hasn't given notice, the last day on which a notice would keep all of it.
@@ -96,18 +99,18 @@ spec fn missed_notice(
       and not rules.is_too_late_for_notice(first_work, worked, given))
 }
 
-// `paid` has an amount for each piece of the party's work up to today.
 pub fn Account.new(
   party: Party,
-  paid: [Amount],
+  paid: Paid,
   rules: Rules,
   completion: Completion?,
   today: Date,
 ) -> Account {
   claim result.name == party.name and result.above == party.above
+  claim result.surplus_cents == paid.surplus
   claim result.lines.size == party.work_through(today).size
   claim every at, line in result.lines {
-    line.work == party.work_through(today)[at] and line.paid == paid[at]
+    line.work == party.work_through(today)[at] and line.paid == paid.by_work[at]
   }
 
   claim result.respects(party.waivers, today)
@@ -116,7 +119,7 @@ pub fn Account.new(
   work = party.work_through(today)
   debts = List.filled_by(work.size, at => Debt {
     date: work[at].date,
-    amount: work[at].amount - paid[at],
+    amount: work[at].amount - paid.by_work[at],
   })
 
   waived = waived_amounts(party.waivers, debts, today)
@@ -133,7 +136,7 @@ pub fn Account.new(
     }
 
     lapse = lapse_of(notice_deadline, party.first_notice, filing_deadline, today)
-    line = Line { work: each, paid: paid[at], waived: waived[at], lapse }
+    line = Line { work: each, paid: paid.by_work[at], waived: waived[at], lapse }
     if notice_due is none and line.claimable() > 0 and not party.has_given_notice(today) {
       notice_due = notice_deadline
     }
@@ -141,7 +144,14 @@ pub fn Account.new(
     lines.push(line)
   }
 
-  Account { name: party.name, above: party.above, lines, filing_deadline, notice_due }
+  Account {
+    name: party.name,
+    above: party.above,
+    lines,
+    surplus_cents: paid.surplus,
+    filing_deadline,
+    notice_due,
+  }
 }
 
 // Says why it's too late to file for a piece of work, if it is.

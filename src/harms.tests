@@ -64,12 +64,12 @@ test "after a final payment that was called safe, nobody below the contractor ca
     last = PaymentEntry { id: "last", date: today, to: contractor.name, amount, cleared: today }
     paid_job = Job(Records { ..records, history: records.history + [:payment(last)] })
 
-    // The contractor keeps a claim only for work that it never billed for, or where a check of the
-    // owner's to someone below it paid for no work.
-    sent_below = story.sent_by_owner(contractor, last_event_day)
-      .filter(each => each.to != contractor)
-      .sum(each => Int(each.dollars))
-    most_kept = advice.unbilled + Usd(sent_below)
+    // The contractor keeps a claim only for work that it never billed for, or where someone below
+    // it was paid beyond the work.
+    surplus_below = Standing(paid_job, today).accounts
+      .filter(account => account.above.has(Int(contractor)))
+      .sum(account => Int(account.surplus_cents))
+    most_kept = advice.unbilled + Usd.units(surplus_below)
     others = Who.all.filter(who => not story.chain(who).has(contractor))
     for later in today.through(date_of(60)) {
       standing = Standing(paid_job, later)

@@ -4,7 +4,7 @@ part proofs/payments
 
 import time { Date }
 import ./job { Job, Party, Work, is_in_order }
-import ./money { Amount, Usd }
+import ./money { Amount, Cents, Usd }
 
 pub data Payment {
   id: Text,
@@ -37,14 +37,16 @@ pub spec fn Payment.may_yet_clear(self, today: Date) -> Bool {
     and not (@bounced is some(bounced) and today >= bounced)
 }
 
-// Whether `paid` is a fair total for the party at `at`, given the cleared payments. It has all
-// of its own, as far as its work goes. Beyond those it has only what went past it to those below
-// it, so what a contractor is paid can never come off a supplier's claim.
-pub spec fn is_accounted_for(paid: Usd, job: Job, at: Int, today: Date) -> Bool {
+// Whether `paid` and `surplus` are fair totals for the party at `at`, given the cleared payments.
+// Together they have all of its own. Beyond those they have only what went past it to those below
+// it, so what a contractor is paid can never come off a supplier's claim. Nothing is a surplus
+// until all of its work is paid.
+pub spec fn is_accounted_for(paid: Usd, surplus: Cents, job: Job, at: Int, today: Date) -> Bool {
   party = job.parties.get(at) else return false
   own = total(party.payments, today)
   worked = party.work_through(today).sum(work => work.amount)
-  min(own, worked) <= paid <= own + sent_past(job.parties, at, today)
+  own <= paid + Usd.units(surplus) <= own + sent_past(job.parties, at, today)
+    and (surplus == 0 or paid == worked)
 }
 
 spec fn total(payments: [Payment], today: Date) -> Usd {
@@ -75,23 +77,33 @@ spec fn Payment.amount_from_above(self, level: Int) -> Usd {
 // The part of a payment that went to one piece of work.
 data Credit { payer_level: Size, amount: Amount }
 
-// Returns, for each party, how much it has been paid for each piece of its work up to today. Only
-// cleared payments count.
+// What a party has been paid for each piece of its work up to today, and what's left over.
+pub data Paid { by_work: List<Amount> = [], surplus: Cents = 0 }
+
+// Returns one for each party. Only cleared payments count.
 //
 // A payment that skips a level, as a joint check does, also pays the contractors in between for the
 // same work. No payment ever counts for anyone below its payee.
-pub fn paid_amounts(job: Job, today: Date) -> List<List<Amount>> {
+pub fn paid_amounts(job: Job, today: Date) -> List<Paid> {
   claim result.size == job.parties.size
-  claim every at, party in job.parties { result[at].size == party.work_through(today).size }
-  claim every at, paid in result { is_accounted_for(paid.sum(), job, at, today) }
+  claim every at, party in job.parties { result[at].by_work.size == party.work_through(today).size }
+  claim every at, paid in result {
+    is_accounted_for(paid.by_work.sum(), paid.surplus, job, at, today)
+  }
 
   var credits = List<List<Credit>>.filled(job.work.size, [])
-  var paid_by_party = List<List<Amount>>.filled(job.parties.size, [])
+  var paid_by_party = List.filled(job.parties.size, Paid {})
 
   // In reverse, each party comes after everyone below it, whose credits it may share.
   for at, party in reverse job.parties {
     invariant every done in at..job.parties.size {
-      is_accounted_for(paid_by_party[done].sum(), job, done, today)
+      is_accounted_for(
+        paid_by_party[done].by_work.sum(),
+        paid_by_party[done].surplus,
+        job,
+        done,
+        today,
+      )
     }
 
     invariant every waiting in 0..at {
@@ -111,12 +123,14 @@ pub fn paid_amounts(job: Job, today: Date) -> List<List<Amount>> {
   paid_by_party
 }
 
-// Returns how much the party has been paid for each piece of its work up to today.
-fn pay(party: Party, today: Date, edit credits: List<List<Credit>>) -> List<Amount> {
+fn pay(party: Party, today: Date, edit credits: List<List<Credit>>) -> Paid {
   spec own = total(party.payments, today)
-  claim result.size == party.work_through(today).size
-  claim result.sum() >= min(own, party.work_through(today).sum(work => work.amount))
-  claim result.sum() <= own + credit_for(party, old credits)
+  claim result.by_work.size == party.work_through(today).size
+  claim own
+    <= result.by_work.sum() + Usd.units(result.surplus)
+    <= own + credit_for(party, old credits)
+  claim result.surplus == 0
+    or result.by_work.sum() == party.work_through(today).sum(work => work.amount)
   claim changes_only(party.work, old credits, credits)
   claim every level: Size {
     adds_at_most(total_from_above(party.payments, level, today), level, old credits, credits)
@@ -124,13 +138,15 @@ fn pay(party: Party, today: Date, edit credits: List<List<Credit>>) -> List<Amou
 
   work = party.work_through(today)
   var paid = work.map(each => paid_from_above(credits[each.id], party.level()))
-  var oldest_unpaid: Size = 0
+  var oldest_unpaid: Size = 0, surplus: Cents = 0
   prove paid.sum() == credit_on_all(work, credits, party.above.size + 1)
   prove paid.sum() <= credit_for(party, credits)
   for at, payment in party.payments {
     invariant paid.size == work.size and is_paid_up_to(oldest_unpaid, work, paid)
-    invariant paid.sum() >= total(party.payments[..at], today) or oldest_unpaid >= work.size
-    invariant paid.sum() <= total(party.payments[..at], today) + credit_for(party, old credits)
+    invariant surplus == 0 or oldest_unpaid >= work.size
+    invariant 0
+      <= paid.sum() + Usd.units(surplus) - total(party.payments[..at], today)
+      <= credit_for(party, old credits)
     invariant changes_only(party.work, old credits, credits)
     invariant every level: Size {
       adds_at_most(
@@ -142,31 +158,32 @@ fn pay(party: Party, today: Date, edit credits: List<List<Credit>>) -> List<Amou
     }
 
     if payment.status(today) is not :cleared { continue }
-    apply(payment, work, edit oldest_unpaid, edit paid, edit credits)
+    left = apply(payment, work, edit oldest_unpaid, edit paid, edit credits)
+    surplus += left.units
   }
 
   prove if oldest_unpaid >= work.size { paid == work.map(each => each.amount) }
-  paid
+  Paid { by_work: paid, surplus }
 }
 
 fn paid_from_above(credits: [Credit], level: Size) -> Amount {
   credits.sum(credit => if credit.payer_level < level { credit.amount } else { 0 })
 }
 
-// Pays off the oldest work first. What's left over is a deposit, which will go to later work once
-// that has been done.
+// Pays off the oldest work first, and returns what's left over. That's a deposit, which will go to
+// later work once that has been done.
 fn apply(
   payment: Payment,
   work: [Work],
   edit next: Size,
   edit paid: List<Amount>,
   edit credits: List<List<Credit>>,
-) {
+) -> Amount {
   proved require paid.size == work.size and is_paid_up_to(next, work, paid)
 
   claim paid.size == work.size and is_paid_up_to(next, work, paid) and next >= old next
-  claim paid.sum() <= (old paid).sum() + payment.amount
-  claim paid.sum() == (old paid).sum() + payment.amount or next >= work.size
+  claim paid.sum() + result == (old paid).sum() + payment.amount
+  claim result == 0 or next >= work.size
   claim changes_only(work, old credits, credits)
   claim every level: Size {
     adds_at_most(payment.amount_from_above(level), level, old credits, credits)
@@ -194,4 +211,6 @@ fn apply(
     proof one_more_credit(credit, work[next].id, before, credits)
     if paid[next] == work[next].amount { next += 1 }
   }
+
+  left
 }

@@ -1,4 +1,4 @@
-import ./helpers { cash, claims, job_with, payment, work }
+import ./helpers { cash, claims, day, job_with, payment, work }
 
 test "a payment counts from the day it clears until the day it bounces" {
   job = job_with([
@@ -70,4 +70,14 @@ test "overpaying a supplier doesn't pay the contractor for other work" {
     cash("03-05", "lumber", 500, from: "owner"),
   ])
   expect claims(job, "03-05") == "builder 100: 100"
+}
+
+test "a deposit is a surplus from the day it clears until work uses it up" {
+  job = job_with([
+    payment("03-01", "painter", 50, cleared: "03-02"),
+    work("03-03", "painter", 30),
+    work("03-04", "painter", 30),
+  ])
+  (date, cents) = each(("03-01", 0), ("03-02", 5000), ("03-03", 2000), ("03-04", 0))
+  expect paid_amounts(job, day(date))[4].surplus == cents
 }

@@ -5,7 +5,7 @@ import unicode
 import ./accounts { Account }
 import ./closeout { FinalPayment, Risk, final_payments }
 import ./job { Job }
-import ./money { dollars }
+import ./money { cents_as_dollars, dollars }
 import ./requests { Request, waivers_to_collect }
 import ./standing { Standing }
 import ./timeline { timeline }
@@ -16,7 +16,8 @@ pub fn status_report(job: Job, today: Date) -> Text {
     "Exposure on {today}: {dollars(standing.exposure)}, counting each piece of work once\n"
       + later_entries_line(job, today),
     section("Who could still file", claimants_table(standing.accounts)),
-    section("Where the rest went", accounts_table(standing.accounts)),
+    section("Where the rest went", accounts_table(standing.accounts))
+      + surplus_section(standing.accounts),
     section("Waivers to collect", requests_table(waivers_to_collect(job, today))),
     section("Final payment", final_payments(job, today).map(each => advice(each)).join("")),
     "This covers only the parties that you listed. Before you pay, check that no lien is on record.\n",
@@ -91,6 +92,15 @@ fn accounts_table(accounts: [Account]) -> Text {
   }
 
   unicode.format_table(rows, [:left, :right, :right, :right, :right, :right])
+}
+
+// It's left out if it's empty, so it brings its own blank line.
+fn surplus_section(accounts: [Account]) -> Text {
+  rows: List<List<Text>> = accounts
+    .filter(account => account.surplus_cents > 0)
+    .map(account => [account.name, cents_as_dollars(account.surplus_cents)])
+  if rows.is_empty() { return "" }
+  "\n" + section("Paid beyond the work", unicode.format_table(rows, [:left, :right]))
 }
 
 fn requests_table(requests: [Request]) -> Text {

@@ -271,3 +271,14 @@ test "a joint check can leave both parties paid beyond their work" {
 
     """
 }
+
+test "payments that add up to more than an amount can hold are shown to the cent" {
+  history = `
+    {"type": "payment", "id": "1", "date": "2026-06-01", "to": "Oak Builders",
+      "amount": 92233720368547758.07, "cleared": "2026-06-01"},
+    {"type": "payment", "id": "2", "date": "2026-06-01", "to": "Oak Builders",
+      "amount": 92233720368547758.07, "cleared": "2026-06-01"}
+    `
+  expect report_on_july_6(history)
+    .contains("Paid beyond the work\n  Oak Builders  $184,467,440,737,095,516.14\n")
+}

@@ -30,9 +30,9 @@ pub fn Standing.new(job: Job, today: Date) -> Standing {
       and account.lines.map(line => line.work) == party.work.filter(work => work.date <= today)
   }
 
-  // Only cleared payments that reach a party come off its claim.
+  // Only cleared payments that reach a party come off its claim, and none of them goes missing.
   claim every at, account in result.accounts {
-    is_accounted_for(account.lines.sum(line => line.paid), job, at, today)
+    is_accounted_for(account.lines.sum(line => line.paid), account.surplus_cents, job, at, today)
   }
 
   // Only a party's own waivers count against it, once they're in effect and as far as they reach.
@@ -59,8 +59,11 @@ pub fn Standing.new(job: Job, today: Date) -> Standing {
     job.parties.size,
     at => Account(job.parties[at], paid[at], job.rules, completion, today),
   )
-  prove every at, account in accounts { account.lines.map(line => line.paid) == paid[at] }
-  prove every at, account in accounts { account.lines.sum(line => line.paid) == paid[at].sum() }
+  prove every at, account in accounts { account.lines.map(line => line.paid) == paid[at].by_work }
+  prove every at, account in accounts {
+    account.lines.sum(line => line.paid) == paid[at].by_work.sum()
+  }
+
   prove every account in accounts { is_in_order(account.lines.map(line => line.work)) }
   exposure = total_exposure(accounts, job.work.size)
   prove every account in accounts {
