@@ -1,32 +1,14 @@
 # Notes
 
 ## Open questions
-SPEC.md is a brief, and lien law differs from place to place. These are the answers for now.
+These are the answers for now.
 
 - **Is a waiver "already signed" if it names too small a check that's dated later?** Yes, until that
   check's date, since a later entry mustn't change a day's report. It releases nothing either way.
-- **Does a supplier's delivery start its hirer's time for notice?** Yes. Where a late notice
-  forfeits, $300 of pipe that's delivered 18 days before the plumber's own work can forfeit all of
-  its $9,000, though it gave notice 5 days after that work. The law may count from its own start.
 - **Should a contractor's claim end once its balance is paid?** Not always. It keeps its claim, and
   the waiver to collect is for all of that, where its bills leave out work below it, or where the
   owner's check to someone below it paid for no work. So "$0.00 left to pay" can appear beside an
   exposure, until the contractor signs a waiver or its time runs out.
-- **How do we know that two parties claim the same work?** By who hired whom. Each piece of work is
-  entered once, under whoever did it, and every contractor above them can claim it too.
-- **Which work does a payment pay for?** The payee's oldest unpaid work. A payment can't name an
-  invoice. If it was meant for newer work, the claims can overlap more or less than is shown, so the
-  exposure can be too high or too low. Paying a builder's $10,000 bill that doesn't yet include an
-  older $8,000 delivery shows $16,000 and not $8,000. And paying a supplier just what it could file
-  for doesn't end its claim if it has older work that's waived or lapsed but unpaid.
-- **Is what a waiver excepts a running total?** Yes. Two monthly waivers that each except $1,000
-  leave $1,000 open, and not $2,000.
-- **Does a payment shrink a right without a waiver?** Yes, once it clears. The waiver is still listed
-  as one to collect, but the final payment doesn't wait for it.
-- **Can a waiver cover work done after it was signed?** No, even if its stated date is later. Many
-  places don't honor a waiver in advance, and this errs toward showing more exposure.
-- **What about a lien that has already been filed?** It's outside the brief, which asks who could
-  still file. So a final payment is only called safe provided that no lien is on record.
 
 ## Rules that must always hold
 1. A conditional waiver takes effect only once its payment clears.
@@ -44,6 +26,8 @@ SPEC.md is a brief, and lien law differs from place to place. These are the answ
 
 ## Other rules
 - A report is for the end of its day. The timeline has no line for later entries.
+- Two parties claim the same work only by who hired whom. Each piece of work is entered once, under
+  whoever did it, and every contractor above them can claim it too.
 - A party that hasn't given notice counts as able to file for as long as a notice would be in time.
 - A contractor's work, for its claim and for its deadlines, includes that of everyone below it, even
   before it has billed for that.
@@ -54,6 +38,8 @@ SPEC.md is a brief, and lien law differs from place to place. These are the answ
 - A late notice of completion is ignored, and a timely one never lengthens a deadline.
 - A payment counts from the day it clears until the day it bounces. A check that's presented again
   is a new payment.
+- A cleared payment shrinks a right without a waiver. The waiver is still listed as one to collect,
+  but the final payment doesn't wait for it.
 - On one day, a supplier's work is paid for before its contractor's. Payments to one party are
   applied by date, and then by id. What's left over is a deposit on later work.
 - A payment that skips a contractor also pays that contractor for the same work. If the contractor
@@ -62,7 +48,9 @@ SPEC.md is a brief, and lien law differs from place to place. These are the answ
   no contractor's claim. If it's the owner's, it still comes off what's left to pay.
 - A conditional waiver's payment has to reach its signer. It needn't be as large as the work waived.
   Other payments don't count toward the waiver's `amount`.
-- What a waiver excepts is the newest of the unpaid work that it covers.
+- A waiver covers no work that was done after it was signed, even if its stated date is later.
+- What a waiver excepts is the newest of the unpaid work that it covers. It's a running total, so
+  two monthly waivers that each except $1,000 leave $1,000 open, and not $2,000.
 - Paid work needs an unconditional waiver, unless one that's in effect covers it or the right has
   lapsed. It's asked for only once all of the party's work through that day is paid. Once retention
   is paid, a waiver that excepted it is no longer enough, even if there's newer work that's unpaid.

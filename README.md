@@ -81,8 +81,15 @@ Each event has a `type` and a `date`. They can be in any order.
 
 - **A conditional waiver with no `amount` takes effect on any cleared payment** that it names,
   however small. So always enter the amount.
+- **A payment goes to its payee's oldest unpaid work,** and can't name a bill. If it was meant for
+  newer work, the exposure can be too high or too low. And paying a supplier just what it could file
+  for doesn't end its claim if it has older work that's waived or lapsed but unpaid.
+- **A supplier's delivery starts its hirer's time for notice.** Where a late notice forfeits, an
+  early delivery of pipe can forfeit all of a plumber's claim here, though your law may count from
+  the plumber's own start.
+- **Liens that are already filed aren't tracked.** A final payment is only safe if none is on record.
 
-[NOTES.md](NOTES.md) has the finer rules, and the questions that the brief left open.
+[NOTES.md](NOTES.md) has the finer rules, and the questions that are still open.
 
 ## The library
 
@@ -132,11 +139,11 @@ Proved:
   which is unconditional or names a payment that has cleared and not bounced. That payment is at
   least the waiver's `amount`, if it states one. That it reached the signer is only tested, and so
   is how much a waiver releases after what it excepts.
-- **Paying a contractor never hides a supplier, and no cleared money vanishes.** All of a party's own
-  cleared payments go to its work or count as paid beyond it, and nothing counts as beyond it until
-  all of its work is paid. Besides those it gets no more than was paid past it, from above, to those
-  below it. Which work a payment goes to, and that a joint check does pay those in between (and so
-  their exact sums beyond the work), are only tested.
+- **Paying a contractor never hides a supplier, and no cleared money vanishes.** All of a party's
+  own cleared payments go to its work or count as paid beyond it, and nothing counts as beyond it
+  until all of its work is paid. Besides those it gets no more than was paid past it, from above, to
+  those below it. Which work a payment goes to, and that a joint check does pay those in between
+  (and so their exact sums beyond the work), are only tested.
 - **Work counts once.** The exposure is the sum, over the pieces of work, of the largest claim on
   each. It's never less than one party's claim, or more than the work that has been done.
 - **Nobody is too late while they still have time.** A right lapses just when the time for its
@@ -159,12 +166,12 @@ Only tested, besides those: reading the JSON, counting the later entries, the ti
 reports and the command.
 
 The tests generate small jobs of five parties, with any chain of hiring. On each day of each job
-they compare the claims, the exposure, the deadlines, the waivers to collect, the final payments and
-the timeline's causes with a model that follows each dollar. The model and the claims share this
-project's reading of the brief, and neither was checked against a statute. Those jobs also test that
-a contractor's payments and waivers change nothing for anyone who isn't above it, that nobody below
-a contractor can file after a final payment that was called safe, and that later entries change nothing in a day's
-report but the line that counts them.
+they compare the claims, the exposure, the deadlines, the waivers to collect, the final payments,
+what's paid beyond the work and the timeline's causes with a model that follows each dollar. The
+model and the claims share this project's reading of the brief, and neither was checked against a
+statute. Those jobs also test that a contractor's payments and waivers change nothing for anyone who
+isn't above it, that nobody below a contractor can file after a final payment that was called safe,
+and that later entries change nothing in a day's report but the line that counts them.
 
 Checked at run time: no piece of work is paid and waived for more than it's worth, and no amount is
 negative or overflows.
