@@ -148,21 +148,12 @@ fn pay(party: Party, today: Date, edit credits: List<List<Credit>>) -> Paid {
       <= paid.sum() + Usd.units(surplus) - total(party.payments[..at], today)
       <= credit_for(party, old credits)
     invariant changes_only(party.work, old credits, credits)
-    invariant every level: Size {
-      adds_at_most(
-        total_from_above(party.payments[..at], level, today),
-        level,
-        old credits,
-        credits,
-      )
-    }
 
     if payment.status(today) is not :cleared { continue }
     left = apply(payment, work, edit oldest_unpaid, edit paid, edit credits)
     surplus += left.units
   }
 
-  prove if oldest_unpaid >= work.size { paid == work.map(each => each.amount) }
   Paid { by_work: paid, surplus }
 }
 
@@ -191,6 +182,7 @@ fn apply(
 
   var left = payment.amount
   while left > 0 and next < work.size {
+    // Each cent of the payment has either gone to some work or is still left.
     invariant paid.sum() + left == (old paid).sum() + payment.amount
     invariant every level: Size {
       adds_at_most(

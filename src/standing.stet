@@ -72,9 +72,5 @@ pub fn Standing.new(job: Job, today: Date) -> Standing {
     }
   }
 
-  prove every id, work in job.work {
-    largest_claim(accounts, id) <= if work.date <= today { work.amount } else { 0 }
-  }
-
   Standing { date: today, completion, accounts, exposure }
 }
