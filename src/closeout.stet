@@ -20,7 +20,7 @@ pub data FinalPayment {
   verdict: Verdict,
 }
 
-// The contractor's own claim is never a reason to wait, since the final payment settles it.
+// The contractor's own claim is never a reason to wait, since waiting to pay it wouldn't help.
 pub type Verdict = safe | job_is_unfinished | wait(Risk)
 
 pub data Risk {

@@ -28,6 +28,11 @@ function event(type, date, rest) { printf ",{\"type\": \"%s\", \"date\": %s, %s}
 grep -qF 'Exposure on 2027-01-04: $360,036.00' report
 grep -qF 'could still file for $36.00.' report
 grep -qF 'It will be safe on 2027-04-01' report
+grep -qF 'builder: $0.00 left to pay' report
+grep -qF 'Their bills leave out $360,036.00 of the work below them.' report
+
+"$PROGRAM" job.json --on 2023-12-31 > report
+grep -qF 'Not counted yet: later dates in 12,001 entries, up to 2026-12-31.' report
 
 "$PROGRAM" job.json --on 2027-12-31 --timeline > timeline
 tail -n 1 timeline | grep -q 's99 .* expired  *\$0\.00$'
