@@ -1,14 +1,7 @@
 # Notes
 
 ## Open questions
-These are the answers for now.
-
-- **Is a waiver "already signed" if it names too small a check that's dated later?** Yes, until that
-  check's date, since a later entry mustn't change a day's report. It releases nothing either way.
-- **Should a contractor's claim end once its balance is paid?** Not always. It keeps its claim, and
-  the waiver to collect is for all of that, where its bills leave out work below it, or where the
-  owner's check to someone below it paid for no work. So "$0.00 left to pay" can appear beside an
-  exposure, until the contractor signs a waiver or its time runs out.
+None.
 
 ## Rules that must always hold
 1. A conditional waiver takes effect only once its payment clears.
@@ -17,12 +10,15 @@ These are the answers for now.
 4. Paying my contractor, or getting its waiver, never hides a supplier who is still unpaid.
 5. Nobody is shown as too late to file while they still have time.
 6. I'm never told that the final payment is safe while someone listed under my contractor could
-   still file.
-7. Everyone who could still file is on my list of waivers.
+   still file, or has an estimate that's open.
+7. Everyone who could still file, or has an estimate that's open, is on my list of waivers.
 8. A waiver that states an amount releases nothing until its payment, of at least that much, has
    cleared.
 9. Later entries change nothing in a day's report but the line that counts them.
 10. Paying what's "left to pay" never takes all that I've sent past what that contractor has billed.
+11. A plan's checks and holdback add up to just what's left to pay.
+12. Once my checks have cleared with their waivers, those below the contractor could file for no more
+    than the holdback and shortfall, even if everyone else's uncleared payments bounce.
 
 ## Other rules
 - A report is for the end of its day. The timeline has no line for later entries.
@@ -48,6 +44,8 @@ These are the answers for now.
   no contractor's claim. If it's the owner's, it still comes off what's left to pay.
 - A conditional waiver's payment has to reach its signer. It needn't be as large as the work waived.
   Other payments don't count toward the waiver's `amount`.
+- A waiver that names too small a check is "already signed" until that check's date, since a later
+  entry mustn't change a day's report. It releases nothing either way.
 - A waiver covers no work that was done after it was signed, even if its stated date is later.
 - What a waiver excepts is the newest of the unpaid work that it covers. It's a running total, so
   two monthly waivers that each except $1,000 leave $1,000 open, and not $2,000.
@@ -56,9 +54,22 @@ These are the answers for now.
   is paid, a waiver that excepted it is no longer enough, even if there's newer work that's unpaid.
 - Each party that the owner hired has a final payment of its own. None is safe until the whole job
   is finished. Its balance counts what it has billed even if that's waived or expired.
+- A contractor's claim can outlast its balance. It keeps its claim, and the waiver to collect is for
+  all of that, where its bills leave out work below it, or where the owner's check to someone below
+  it paid for no work. So "$0.00 left to pay" can appear beside an exposure, until the contractor
+  signs a waiver or its time runs out.
 - The day that's promised for a final payment supposes that missing notices will come in time, so a
   later report may show an earlier one.
 - The timeline has a row whenever a party's claim on any piece of work changes, even if the day's
   changes add up to $0.00. A right that's paid or waived after its last day shows there as lapsed.
 - Names have to match exactly, and "owner" is taken. A supplier with two hirers is listed twice,
   under two names.
+- A later notice with no estimate leaves the earlier estimate standing. An estimate counts even if
+  its notice came too late for the work that's entered.
+- A waiver covers the cut-off only if it was signed on or after that day. So newer work by anyone,
+  or a completion, reopens an estimate that a waiver had closed. Until the job has either, the
+  cut-off moves with the report's day, and a waiver closes an estimate only on the day it's signed.
+- A plan supposes that its checks are written, signed for and cleared on its day, and are applied
+  after every payment so far. A waiver that names no payment still releases nothing.
+- What a plan's check leaves of a claim is the claim less the check, even if the money will go to
+  older work that's waived or lapsed. A party with an estimate and no claim gets no joint check.
