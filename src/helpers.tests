@@ -87,7 +87,10 @@ pub fn conditional(
   })
 }
 
-pub fn notice(date: Str, party: Str) -> Event { :notice(NoticeEntry { date: day(date), party }) }
+pub fn notice(date: Str, party: Str, estimate: Amount? = none) -> Event {
+  :notice(NoticeEntry { date: day(date), party, estimate })
+}
+
 pub fn completion(date: Str) -> Event { :completion(Milestone { date: day(date) }) }
 pub fn completion_notice(date: Str) -> Event { :completion_notice(Milestone { date: day(date) }) }
 

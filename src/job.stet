@@ -57,6 +57,8 @@ pub data Party {
   above: List<Size>,
   needs_notice: Bool,
   first_notice: Date? = none,
+  // Each estimate that its notices gave, with the day of the notice.
+  estimates: List<(Date, Amount)> = [],
   // All that it could claim for, oldest first: its own work, and that of everyone below it.
   work: List<Work> = [],
   // The payments to it, oldest first.
@@ -96,6 +98,22 @@ pub fn Party.has_given_notice(self, today: Date) -> Bool {
   @first_notice is some(given) and given <= today
 }
 
+// The latest estimate so far, or the largest of that day. A party that the owner hired has none.
+pub fn Party.estimate(self, today: Date) -> Amount? {
+  claim (result is not none)
+    == (not @above.is_empty() and any each in @estimates { each.0 <= today })
+  claim if result is some(amount) {
+    any chosen in @estimates {
+      chosen.1 == amount and chosen.0 <= today and every other in @estimates {
+        other.0 > today or other.0 < chosen.0 or (other.0 == chosen.0 and other.1 <= amount)
+      }
+    }
+  }
+
+  if @is_direct() { return none }
+  (try @estimates.filter(((given, _)) => given <= today).max()).1
+}
+
 pub fn Party.work_through(self, today: Date) -> [Work] {
   claim if is_in_order(@work) { result == @work.filter(work => work.date <= today) }
 
@@ -114,6 +132,7 @@ pub fn Job.new(records: Records) -> Job {
   claim if succeeds { result.has_billed(records.history) }
   claim if succeeds { result.has_payments(records.history) }
   claim if succeeds { result.has_notices(records.history) }
+  claim if succeeds { result.has_estimates(records.history) }
   claim if succeeds { result.has_completions(records.history) }
   claim if succeeds { result.has_only_waivers_from(records.history) }
   claim if succeeds { result.has_only_completions_from(records.history) }
@@ -204,6 +223,7 @@ fn Job.find_party(self, name: Str) -> Size {
 // Returns the work, to be added once it can be put in order.
 fn Job.add_events(edit self, history: [Event]) -> List<Bill> {
   proved require @has_payments([])
+    and @has_estimates([])
     and @payment_by_id.is_empty()
     and @has_only_completions_from(history)
 
@@ -213,6 +233,7 @@ fn Job.add_events(edit self, history: [Event]) -> List<Bill> {
   }
 
   claim if succeeds { @has_completions(history) and @has_bills(result, history) }
+  claim if succeeds { @has_estimates(history) }
 
   var bills = List<Bill>()
   for at, event in history {
@@ -221,6 +242,7 @@ fn Job.add_events(edit self, history: [Event]) -> List<Bill> {
     invariant @has_bills(bills, history[..at])
 
     invariant @has_notices(history[..at])
+    invariant @has_estimates(history[..at])
 
     @add_event(at, event, edit bills) catch reason { fail Problem { place: :event(at), reason } }
   }
@@ -234,6 +256,7 @@ fn Job.add_event(edit self, at: Size, event: Event, edit bills: List<Bill>) {
     :notice(notice) => {
       edit party = @parties[@find_party(notice.party)]
       if notice.date <= (party.first_notice else notice.date) { party.first_notice = notice.date }
+      if notice.estimate is some(amount) { party.estimates.push((notice.date, amount)) }
     }
     :payment(entry) => @add_payment(entry)
     :completion(milestone) => @completions.push(milestone.date)

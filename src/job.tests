@@ -165,3 +165,29 @@ test "an unconditional waiver states no amount, even 0" {
   expect refusal([:unconditional_waiver(entry)])
     == `history[0]: an unconditional waiver can't have an "amount"`
 }
+
+test "a notice's estimate is read from JSON, and can't be negative" {
+  source = sample.replace(`"delivery"`, `"notice"`).replace(`"amount"`, `"estimate"`)
+  expect Job.from_json(source).parties[0].estimates == [(day("03-02"), 12.50)]
+  expect Job.from_json(source.replace("12.5", "-1")) fails json.Error { .. }
+}
+
+test "the latest estimate counts, or the largest on one day" {
+  history: List<Event> = [
+    notice("03-02", "lumber", estimate: 120),
+    notice("03-04", "lumber", estimate: 70),
+    notice("03-04", "lumber", estimate: 80),
+    notice("03-05", "lumber"),
+    notice("03-06", "lumber", estimate: 0),
+  ]
+  lumber = job_with(each(history, history.reversed())).parties[1]
+  expect lumber.estimate(day("03-01")) is none
+  expect lumber.estimate(day("03-03")) == 120
+  expect lumber.estimate(day(each("03-04", "03-05"))) == 80
+  expect lumber.estimate(day("03-06")) == 0
+}
+
+test "the estimate of a party that the owner hired is ignored" {
+  builder = job_with([notice("03-02", "builder", estimate: 500)]).parties[0]
+  expect builder.estimate(day("03-02")) is none
+}

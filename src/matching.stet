@@ -152,6 +152,21 @@ spec fn Job.has_notices(self, history: [Event]) -> Bool {
   }
 }
 
+// Each party has the estimates that its notices gave, and no others.
+spec fn Job.has_estimates(self, history: [Event]) -> Bool {
+  every party in @parties {
+    party.estimates == history.filter_map(event => estimate_in(event, party.name))
+  }
+}
+
+spec fn estimate_in(event: Event, party: Str) -> (Date, Amount)? {
+  if event is :notice(entry) and entry.party == party {
+    (entry.date, try entry.estimate)
+  } else {
+    none
+  }
+}
+
 // No completion is overlooked, which would leave a clock running from an earlier one.
 spec fn Job.has_completions(self, history: [Event]) -> Bool {
   every event in history {

@@ -41,7 +41,13 @@ pub data WorkEntry {
   includes: Amount? = none,
 }
 
-pub data NoticeEntry { date: Date, party: Name }
+pub data NoticeEntry {
+  date: Date,
+  party: Name,
+  // What the party expects all of its work to come to, including that of everyone below it.
+  estimate: Amount? = none,
+}
+
 pub data Milestone { date: Date }
 
 pub data PaymentEntry {
