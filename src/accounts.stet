@@ -2,6 +2,7 @@
 
 import time { Date }
 import ./deadlines { Completion, Rules, has_passed }
+import ./estimates { Estimate, estimate_of }
 import ./job { Party, Work }
 import ./money { Amount, Cents }
 import ./payments { Paid }
@@ -19,6 +20,8 @@ pub data Account {
   filing_deadline: Date?,
   // If it has a claim but hasn't given notice, the last day on which a notice would keep all of it.
   notice_due: Date?,
+  // If its notices gave one that counts, whether that's open or not.
+  estimate: Estimate?,
 }
 
 // What has become of a party's right to one piece of work.
@@ -40,6 +43,9 @@ pub fn Line.claimable(self) -> Amount {
 
 // The most that the party could file for.
 pub fn Account.claimable(self) -> Amount { @lines.sum(line => line.claimable()) }
+
+// What it could also file for, by its estimate.
+pub fn Account.open_estimate(self) -> Amount { @estimate?.open else 0 }
 
 pub fn Account.worked(self) -> Amount { @lines.sum(line => line.work.amount) }
 pub fn Account.paid(self) -> Amount { @lines.sum(line => line.paid) }
@@ -104,6 +110,7 @@ pub fn Account.new(
   paid: Paid,
   rules: Rules,
   completion: Completion?,
+  cut_off: Date,
   today: Date,
 ) -> Account {
   claim result.name == party.name and result.above == party.above
@@ -115,6 +122,7 @@ pub fn Account.new(
 
   claim result.respects(party.waivers, today)
   claim result.keeps_time(party, rules, completion, today)
+  claim result.estimate == estimate_of(party, paid.surplus, rules, completion, cut_off, today)
 
   work = party.work_through(today)
   debts = List.filled_by(work.size, at => Debt {
@@ -151,6 +159,7 @@ pub fn Account.new(
     surplus_cents: paid.surplus,
     filing_deadline,
     notice_due,
+    estimate: estimate_of(party, paid.surplus, rules, completion, cut_off, today),
   }
 }
 

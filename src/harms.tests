@@ -134,6 +134,13 @@ test "a claim never rises for a reason that could only lower it, or the other wa
   }
 }
 
+test "estimates change neither the exposure nor the timeline" (story: Story, today: Day) {
+  job = story.job()
+  without = Story { ..story, notices: story.notices.map(each => (each.0, each.1, none)) }.job()
+  expect Standing(job, date_of(today)).exposure == Standing(without, date_of(today)).exposure
+  expect timeline(job, date_of(last_day)) == timeline(without, date_of(last_day))
+}
+
 test "the order of the history doesn't matter" (story: Story, today: Day) {
   records = story.records()
   backward = Job(Records { ..records, history: records.history.reversed() })

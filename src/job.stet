@@ -198,6 +198,17 @@ pub fn Job.completion(self, today: Date) -> Completion? {
   Completion { date, noticed: @completion_notices.filter(each => date <= each <= today).min() }
 }
 
+// The day that a waiver has to cover to close an estimate: that of the latest work or completion so
+// far, or with neither, today.
+pub fn Job.cut_off(self, today: Date) -> Date {
+  spec dates = (@work.map(work => work.date) + @completions).filter(date => date <= today)
+  claim if dates.is_empty() { result == today } else { dates.has(result) }
+  claim every date in dates { date <= result }
+
+  if @completion(today) is some(done) { return done.date }
+  @work.last_where(work => work.date <= today)?.date else today
+}
+
 spec fn Job.is_finished_since(self, date: Date, today: Date) -> Bool {
   date <= today and every work in @work { not date < work.date <= today }
 }

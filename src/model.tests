@@ -2,6 +2,7 @@
 // deadlines on its fingers. The model calls none of the library's code.
 
 import ./closeout { FinalPayment, Risk, Verdict, final_payments }
+import ./estimates { Estimate }
 import ./job { Job }
 import ./money { Usd }
 import ./problems { Problem }
@@ -82,7 +83,7 @@ fn notice_deadline(story: Story, who: Who, worked: Int, today: Int) -> Int? {
 }
 
 fn has_given_notice(story: Story, who: Who, by_day: Int) -> Bool {
-  story.notices.any(((sender, given)) => sender == who and given <= by_day)
+  story.notices.any(((sender, given, _)) => sender == who and given <= by_day)
 }
 
 fn missed_notice(story: Story, who: Who, worked: Int, today: Int) -> Bool {
@@ -95,11 +96,13 @@ fn finished_on(story: Story, today: Int) -> Int? {
   if story.work.any(each => done < each.day <= today) { none } else { done }
 }
 
-// The earliest of all the deadlines that apply.
 fn filing_deadline(story: Story, who: Who, today: Int) -> Int? {
-  law = story.law
-  last_work = try days_worked(story, who, today).max()
+  deadline_for_work(story, who, try days_worked(story, who, today).max(), today)
+}
 
+// The earliest of all the deadlines that apply.
+fn deadline_for_work(story: Story, who: Who, last_work: Int, today: Int) -> Int? {
+  law = story.law
   var deadlines = List<Int>()
   if law.filing_after is :last_work { deadlines.push(due(law, last_work, law.filing_days)) }
 
@@ -285,6 +288,52 @@ test "the report shows every cleared dollar that paid for no work" (story: Story
       .map(each => each.words().list().join(" "))
     expect section
       == if rows.is_empty() { none } else { some("Paid beyond the work {rows.join(" ")}") }
+  }
+}
+
+fn stated_estimate(story: Story, who: Who, today: Int) -> Int? {
+  if story.is_direct(who) { return none }
+  for day in reverse 0..=today {
+    on_the_day = story.notices.filter(((sender, given, _)) => sender == who and given == day)
+    if on_the_day.filter_map(each => each.2).max() is some(largest) { return largest }
+  }
+
+  none
+}
+
+fn cut_off(story: Story, today: Int) -> Int {
+  days = story.work.map(each => Int(each.day)) + story.completions.map(each => Int(each.0))
+  days.filter(day => day <= today).max() else today
+}
+
+fn estimate_deadline(story: Story, who: Who, today: Int) -> Int? {
+  deadline_for_work(story, who, try finished_on(story, today), today)
+}
+
+fn open_estimate(story: Story, who: Who, today: Int) -> Int {
+  stated = stated_estimate(story, who, today) else return 0
+  if today > (estimate_deadline(story, who, today) else today) { return 0 }
+
+  worked = dollars_of_work(story, today).count(dollar => dollar.earned_by.has(who))
+  var open = max(stated - worked - paid_beyond_work(story, who, today), 0)
+  for waiver in waivers_in_effect(story, who, today) {
+    if waiver.reaches(cut_off(story, today)) { open = min(open, waiver.except) }
+  }
+
+  open
+}
+
+test "the estimates match the model on every day" (story: Story) {
+  job = story.job()
+  for today in 0..=last_day {
+    estimates = Who.all.map(who => stated_estimate(story, who, today).map(stated => Estimate {
+      amount: Usd(stated),
+      open: Usd(open_estimate(story, who, today)),
+      cut_off: date_of(cut_off(story, today)),
+      deadline: estimate_deadline(story, who, today).map(day => date_of(day)),
+    }))
+
+    expect Standing(job, date_of(today)).accounts.map(account => account.estimate) == estimates
   }
 }
 

@@ -15,7 +15,8 @@ pub fn status_report(job: Job, today: Date) -> Text {
   [
     "Exposure on {today}: {dollars(standing.exposure)}, counting each piece of work once\n"
       + later_entries_line(job, today),
-    section("Who could still file", claimants_table(standing.accounts)),
+    section("Who could still file", claimants_table(standing.accounts))
+      + estimates_section(standing.accounts),
     section("Where the rest went", accounts_table(standing.accounts))
       + surplus_section(standing.accounts),
     section("Waivers to collect", requests_table(waivers_to_collect(job, today))),
@@ -63,6 +64,11 @@ fn section(title: Str, body: Str) -> Text {
   "{title}\n" + body.lines().map(line => "  {line}\n").join("")
 }
 
+// It's left out if it's empty, so it brings its own blank line.
+fn optional_section(title: Str, body: Str) -> Text {
+  if body.is_empty() { "" } else { "\n" + section(title, body) }
+}
+
 fn claimants_table(accounts: [Account]) -> Text {
   rows: List<List<Text>> = accounts
     .filter(account => account.claimable() > 0)
@@ -71,9 +77,28 @@ fn claimants_table(accounts: [Account]) -> Text {
 }
 
 fn time_left(account: Account) -> Text {
-  filing = if account.filing_deadline is some(day) { "through {day}" } else { "no deadline yet" }
+  filing = deadline_text(account.filing_deadline)
   due = account.notice_due else return filing
   "{filing}, but has to give notice by {due} to keep it all"
+}
+
+fn deadline_text(deadline: Date?) -> Text {
+  if deadline is some(day) { "through {day}" } else { "no deadline yet" }
+}
+
+fn estimates_section(accounts: [Account]) -> Text {
+  var rows = List<List<Text>>()
+  for account in accounts {
+    if account.estimate is some(estimate) and estimate.open > 0 {
+      rows.push([account.name, dollars(estimate.open), deadline_text(estimate.deadline)])
+    }
+  }
+
+  optional_section("Could also file, by their estimates", unicode.format_table(rows, [
+    :left,
+    :right,
+    :left,
+  ]))
 }
 
 fn accounts_table(accounts: [Account]) -> Text {
@@ -94,13 +119,11 @@ fn accounts_table(accounts: [Account]) -> Text {
   unicode.format_table(rows, [:left, :right, :right, :right, :right, :right])
 }
 
-// It's left out if it's empty, so it brings its own blank line.
 fn surplus_section(accounts: [Account]) -> Text {
   rows: List<List<Text>> = accounts
     .filter(account => account.surplus_cents > 0)
     .map(account => [account.name, cents_as_dollars(account.surplus_cents)])
-  if rows.is_empty() { return "" }
-  "\n" + section("Paid beyond the work", unicode.format_table(rows, [:left, :right]))
+  optional_section("Paid beyond the work", unicode.format_table(rows, [:left, :right]))
 }
 
 fn requests_table(requests: [Request]) -> Text {

@@ -282,3 +282,18 @@ test "payments that add up to more than an amount can hold are shown to the cent
   expect report_on_july_6(history)
     .contains("Paid beyond the work\n  Oak Builders  $184,467,440,737,095,516.14\n")
 }
+
+test "an estimate on an unfinished job is listed with no deadline, and isn't in the exposure" {
+  history = `{"type": "notice", "date": "2026-05-04", "party": "Ridge Lumber", "estimate": 8000}`
+  expect report_on_july_6(history).starts_with("""
+    Exposure on 2026-07-06: $0.00, counting each piece of work once
+
+    Who could still file
+      None.
+
+    Could also file, by their estimates
+      Ridge Lumber  $8,000.00  no deadline yet
+
+    Where the rest went
+    """)
+}

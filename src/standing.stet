@@ -43,6 +43,17 @@ pub fn Standing.new(job: Job, today: Date) -> Standing {
     result.accounts[at].keeps_time(party, job.rules, job.completion(today), today)
   }
 
+  // An estimate stays open until it's worked off, paid, waived or too late.
+  claim every at, party in job.parties {
+    account = result.accounts[at]
+    account.estimate?.amount == party.estimate(today)
+      and if account.estimate is some(estimate) {
+        estimate.cut_off == job.cut_off(today)
+          and estimate.keeps_time(job.rules, job.completion(today))
+          and estimate.is_rightly_open(party, account.surplus_cents, today)
+      }
+  }
+
   // Each piece of work counts once, at the largest claim on it. So the total hides nobody's claim,
   // and is never more than the work that has been done.
   claim result.exposure
@@ -54,10 +65,11 @@ pub fn Standing.new(job: Job, today: Date) -> Standing {
   claim result.exposure <= job.work.sum(work => if work.date <= today { work.amount } else { 0 })
 
   completion = job.completion(today)
+  cut_off = job.cut_off(today)
   paid = paid_amounts(job, today)
   accounts = List.filled_by(
     job.parties.size,
-    at => Account(job.parties[at], paid[at], job.rules, completion, today),
+    at => Account(job.parties[at], paid[at], job.rules, completion, cut_off, today),
   )
   prove every at, account in accounts { account.lines.map(line => line.paid) == paid[at].by_work }
   prove every at, account in accounts {

@@ -17,12 +17,15 @@ pub type Day = Int where 0 <= it <= 9
 pub type Delay = Int where 0 <= it <= 4
 pub type Dollars = Int where 0 <= it <= 6
 
+// An estimate is for all of a party's work, so it can be larger than one piece.
+pub type Estimated = Int where 0 <= it <= 30
+
 pub data Story {
   law: Law,
   // One for each party.
   terms: [Terms; 5],
   work: List<Labor>,
-  notices: List<(Who, Day)>,
+  notices: List<(Who, Day, Estimated?)>,
   checks: List<Check>,
   // These are unconditional. A conditional one comes with its check, or is among the promises.
   waivers: List<Release>,
@@ -174,8 +177,9 @@ fn Story.history(self) -> List<Event> {
     events.push(if labor.is_delivery { :delivery(entry) } else { :work(entry) })
   }
 
-  for (who, given) in @notices {
-    events.push(:notice(NoticeEntry { date: date_of(given), party: who.name }))
+  for (who, given, dollars) in @notices {
+    estimate = dollars.map(each => Usd(each))
+    events.push(:notice(NoticeEntry { date: date_of(given), party: who.name, estimate }))
   }
 
   for waiver in @waivers {
