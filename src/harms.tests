@@ -94,10 +94,16 @@ test "paying what's left to pay never takes the owner past what was billed" (
 
 test "everyone who could file is on the list of waivers" (story: Story, today: Day) {
   job = story.job()
-  listed = waivers_to_collect(job, date_of(today)).filter(request => request.kind != :unconditional)
-  claimants = Standing(job, date_of(today)).accounts.filter(account => account.claimable() > 0)
+  requests = waivers_to_collect(job, date_of(today))
+  accounts = Standing(job, date_of(today)).accounts
+
+  listed = requests.filter(request => request.kind is :conditional | :already_signed)
+  claimants = accounts.filter(account => account.claimable() > 0)
   expect listed.map(request => (request.party, request.amount))
     == claimants.map(account => (account.name, account.claimable()))
+
+  expect requests.filter(request => request.kind is :estimate).map(request => request.party)
+    == accounts.filter(account => account.open_estimate() > 0).map(account => account.name)
 }
 
 test "the timeline misses no change, and gives a cause for each" (story: Story) {

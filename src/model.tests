@@ -252,6 +252,17 @@ fn request_for_claim(story: Story, piles: Piles, who: Who, today: Int) -> Reques
   }
 }
 
+fn request_for_estimate(story: Story, who: Who, today: Int) -> Request? {
+  open = open_estimate(story, who, today)
+  if open == 0 { return none }
+  Request {
+    party: who.name,
+    kind: :estimate,
+    through: date_of(cut_off(story, today)),
+    amount: Usd(open),
+  }
+}
+
 test "the waivers to collect match the model on every day" (story: Story) {
   job = story.job()
   for today in 0..=last_day {
@@ -260,6 +271,7 @@ test "the waivers to collect match the model on every day" (story: Story) {
       who => [
         request_for_paid_work(story, parties[Int(who)], who, today),
         request_for_claim(story, parties[Int(who)], who, today),
+        request_for_estimate(story, who, today),
       ].filter_map(request => request)
     )
     expect waivers_to_collect(job, date_of(today)) == requests

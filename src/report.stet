@@ -136,6 +136,7 @@ fn request_text(request: Request) -> Text {
     :unconditional => "unconditional, through {request.through}, for {amount} already paid"
     :conditional => "conditional, through {request.through}, in exchange for {amount}"
     :already_signed => "already signed, but {amount} stays open until its payment clears"
+    :estimate => "through {request.through}, to close its estimate"
   }
 }
 

@@ -13,12 +13,13 @@ pub type Kind =
   | unconditional   // For work that has been paid for.
   | conditional     // For a claim, in exchange for paying it.
   | already_signed  // For a claim whose conditional waiver is waiting for its payment to clear.
+  | estimate        // To close an estimate, of which `amount` is open.
 
 // In the order of the job's parties.
 pub fn waivers_to_collect(job: Job, today: Date) -> List<Request> {
   spec accounts = Standing(job, today).accounts
 
-  // Everyone who could still file is listed.
+  // Everyone who could still file is listed, for its claim and for its estimate.
   claim every account in accounts { is_listed_if_open(account, result) }
 
   claim every request in result {
@@ -34,15 +35,18 @@ pub fn waivers_to_collect(job: Job, today: Date) -> List<Request> {
     waivers = job.parties[at].waivers
     if request_for_paid_work(account, waivers, today) is some(request) { requests.push(request) }
     if request_for_claim(account, waivers, today) is some(request) { requests.push(request) }
+    if request_for_estimate(account) is some(request) { requests.push(request) }
   }
 
   requests
 }
 
 spec fn is_listed_if_open(account: Account, requests: [Request]) -> Bool {
-  (every line in account.lines { line.claimable() == 0 }) or any request in requests {
-    request.party == account.name and request.kind is not :unconditional
-  }
+  ((every line in account.lines { line.claimable() == 0 }) or any request in requests {
+    request.party == account.name and request.kind is :conditional | :already_signed
+  })
+    and (account.open_estimate() == 0
+      or any request in requests { request.party == account.name and request.kind is :estimate })
 }
 
 spec fn Request.is_right(self, account: Account, waivers: [Waiver], today: Date) -> Bool {
@@ -51,6 +55,12 @@ spec fn Request.is_right(self, account: Account, waivers: [Waiver], today: Date)
     return every line in account.lines {
       if line.work.date <= @through { line.paid == line.work.amount }
     }
+  }
+
+  if @kind is :estimate {
+    return account.estimate is some(estimate)
+      and @through == estimate.cut_off
+      and @amount == estimate.open > 0
   }
 
   // A claim is listed whole. It's called already signed just when clearing a payment would end it.
@@ -67,7 +77,7 @@ fn request_for_claim(account: Account, waivers: [Waiver], today: Date) -> Reques
   claim (result is not none) == any line in account.lines { line.claimable() > 0 }
   claim if result is some(request) {
     request.party == account.name
-      and request.kind is not :unconditional
+      and request.kind is :conditional | :already_signed
       and request.is_right(account, waivers, today)
   }
 
@@ -80,6 +90,12 @@ fn request_for_claim(account: Account, waivers: [Waiver], today: Date) -> Reques
   )
   kind: Kind = if is_signed { :already_signed } else { :conditional }
   Request { party: account.name, kind, through, amount }
+}
+
+fn request_for_estimate(account: Account) -> Request? {
+  estimate = try account.estimate
+  if estimate.open == 0 { return none }
+  Request { party: account.name, kind: :estimate, through: estimate.cut_off, amount: estimate.open }
 }
 
 // A payment shrinks a right by itself, but a waiver is the homeowner's proof of it.

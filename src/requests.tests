@@ -1,5 +1,5 @@
 import ./helpers {
-  cash, completion, conditional, day, job_with, payment, short, unconditional, work,
+  cash, completion, conditional, day, job_with, notice, payment, short, unconditional, work,
 }
 import ./records { Event }
 
@@ -84,4 +84,17 @@ test "nothing is asked of a party that's too late to file" {
   history = [work("03-03", "lumber", 80), cash("03-04", "lumber", 80), completion("04-01")]
   expect to_collect(history, "03-24") == ["builder conditional 2026-03-03 80"]
   expect to_collect(history, "07-01").is_empty()
+}
+
+test "an open estimate ends a party's waivers, and a waiver through the cut-off closes it" {
+  history = [
+    notice("03-02", "lumber", estimate: 100),
+    work("03-02", "lumber", 80),
+    work("03-04", "builder", 5),
+    unconditional("03-05", "builder", "03-04"),
+    unconditional("03-06", "lumber", "03-04"),
+  ]
+  expect to_collect(history, "03-05")
+    == ["lumber conditional 2026-03-02 80", "lumber estimate 2026-03-04 20"]
+  expect to_collect(history, "03-06").is_empty()
 }
