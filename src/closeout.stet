@@ -4,7 +4,7 @@ import time { Date }
 import ./accounts { Account }
 import ./exposure { total_exposure }
 import ./job { Job, is_within }
-import ./money { Amount, Usd }
+import ./money { Amount, Cents, Usd }
 import ./payments { Payment }
 import ./standing { Standing }
 
@@ -24,13 +24,18 @@ pub data FinalPayment {
 pub type Verdict = safe | job_is_unfinished | wait(Risk)
 
 pub data Risk {
-  // Those below the contractor who could still file.
+  // Those below the contractor who could still file, for a claim or by an estimate.
   parties: List<Text>,
   // Their claims, with each piece of work counted once.
   exposure: Amount,
+  // Their open estimates, which come on top of that.
+  estimated_cents: Cents = 0,
   // The first day on which all of them will be too late, if the calendar has one.
   safe_from: Date?,
 }
+
+// All that they could file for.
+pub fn Risk.total_cents(self) -> Cents { i128(@exposure.units) + @estimated_cents }
 
 // Returns one for each party that the owner hired.
 pub fn final_payments(job: Job, today: Date) -> List<FinalPayment> {
@@ -46,6 +51,17 @@ pub fn final_payments(job: Job, today: Date) -> List<FinalPayment> {
   claim every payment in result {
     every at, party in job.parties {
       if party.name == payment.contractor { payment.has_balance(job, at, today) }
+    }
+  }
+
+  // It's never called safe while an estimate below that contractor is open.
+  claim every payment in result {
+    every at, party in job.parties {
+      if party.name == payment.contractor and payment.verdict is :safe {
+        every account in on_the_day.accounts {
+          if account.above.has(at) { account.open_estimate() == 0 }
+        }
+      }
     }
   }
 
@@ -112,26 +128,38 @@ fn verdict(standing: Standing, contractor: Size, work_count: Size) -> Verdict {
   claim result.is_right(standing, contractor)
 
   if standing.completion is none { return :job_is_unfinished }
+  if risk_below(standing, contractor, work_count) is some(risk) { :wait(risk) } else { :safe }
+}
 
-  claimants =
-    standing.accounts.filter(account => account.above.has(contractor) and account.claimable() > 0)
-  if claimants.is_empty() { return :safe }
+// Returns none if nobody below the contractor could still file.
+pub fn risk_below(standing: Standing, contractor: Size, work_count: Size) -> Risk? {
+  claimants = standing.accounts.filter(
+    account => account.above.has(contractor)
+      and (account.claimable() > 0 or account.open_estimate() > 0)
+  )
+  if claimants.is_empty() { return none }
 
-  :wait(Risk {
+  Risk {
     parties: claimants.map(account => account.name),
     exposure: total_exposure(claimants, work_count),
+    estimated_cents: standing.estimated_cents_below[contractor],
     safe_from: day_after_deadlines(claimants),
-  })
+  }
 }
 
 // This goes by the filing deadlines alone, since a party that hasn't given notice may yet do so.
 fn day_after_deadlines(accounts: [Account]) -> Date? {
   claim if result is some(day) {
-    every account in accounts { account.is_too_late_on(day) }
+    every account in accounts { is_out_of_time(account, day) }
   }
 
-  if accounts.any(account => account.filing_deadline is none) { return none }
-  (try accounts.filter_map(account => account.filing_deadline).max()).plus_days(1)
+  var deadlines = List<Date>()
+  for account in accounts {
+    if account.claimable() > 0 { deadlines.push(try account.filing_deadline) }
+    if account.open_estimate() > 0 { deadlines.push(try account.estimate?.deadline) }
+  }
+
+  (try deadlines.max()).plus_days(1)
 }
 
 spec fn FinalPayment.has_balance(self, job: Job, contractor: Size, today: Date) -> Bool {
@@ -175,12 +203,20 @@ spec fn Verdict.is_right(self, standing: Standing, contractor: Size) -> Bool {
       and every account in standing.accounts {
         if threatens(account, contractor) {
           risk.parties.has(account.name)
-            and if risk.safe_from is some(day) { account.is_too_late_on(day) }
+            and if risk.safe_from is some(day) { is_out_of_time(account, day) }
         }
       }
   }
 }
 
 spec fn threatens(account: Account, contractor: Size) -> Bool {
-  account.above.has(contractor) and any line in account.lines { line.claimable() > 0 }
+  account.above.has(contractor)
+    and ((any line in account.lines { line.claimable() > 0 })
+      or (account.estimate is some(estimate) and estimate.open > 0))
+}
+
+// It's too late on that day for the party's claim, if it has one, and for any estimate that's open.
+spec fn is_out_of_time(account: Account, day: Date) -> Bool {
+  (account.is_too_late_on(day) or every line in account.lines { line.claimable() == 0 })
+    and if account.estimate is some(estimate) and estimate.open > 0 { estimate.is_too_late_on(day) }
 }

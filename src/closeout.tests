@@ -113,3 +113,45 @@ test "the balance stops at 0, however much is sent, until the checks bounce" {
   expect to_builder(job, "04-05") is FinalPayment { balance: 0, uncleared: 150, .. }
   expect to_builder(job, "04-06") is FinalPayment { balance: 150, uncleared: 0, .. }
 }
+
+test "an open estimate holds up the final payment, on top of the claims" {
+  job = finished_job([
+    notice("03-02", "lumber", estimate: 100),
+    notice("03-02", "pipes", estimate: 7),
+  ])
+  expect to_builder(job, "06-30").verdict == :wait(Risk {
+    parties: ["lumber", "pipes"],
+    exposure: 80,
+    estimated_cents: 2700,
+    safe_from: day("07-01"),
+  })
+
+  expect to_builder(job, "07-01").verdict is :safe
+  expect final_payments(job, day("06-30"))[1].verdict is :safe
+}
+
+test "a party counts for the larger of its estimate and those of the parties it hired" {
+  (plumbers, cents) = each((Usd(0), 3000), (Usd(29), 3000), (Usd(31), 3100))
+  job = job_with([
+    notice("03-02", "plumber", estimate: plumbers),
+    notice("03-02", "pipes", estimate: 30),
+    completion("04-01"),
+  ])
+  expect to_builder(job, "04-01").verdict is :wait(risk) and risk.total_cents() == cents
+}
+
+test "the day waits for an estimate's deadline only while it's open" {
+  (estimate, safe_from) = each((Usd(80), "06-02"), (Usd(81), "07-01"))
+  job = job_with(
+    [work("03-03", "lumber", 80), notice("03-03", "lumber", estimate), completion("04-01")],
+    Rules { filing: FilingRule { days: 90, after: :last_work } },
+  )
+  expect to_builder(job, "04-01").verdict is :wait(risk) and risk.safe_from == day(safe_from)
+}
+
+test "estimates can add up to more than an Amount holds" {
+  most = Usd.units(Int.max_value())
+  job = finished_job([notice("03-02", "lumber", most), notice("03-02", "pipes", most)])
+  expect to_builder(job, "04-01").verdict is :wait(risk)
+    and risk.total_cents() == 2 * i128(Int.max_value())
+}

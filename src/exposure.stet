@@ -2,7 +2,7 @@
 
 import ./accounts { Account, Line }
 import ./job { is_in_order }
-import ./money { Amount }
+import ./money { Amount, Cents }
 
 // The most that liens by these parties could come to.
 pub fn total_exposure(accounts: [Account], work_count: Size) -> Amount {
@@ -84,4 +84,20 @@ spec fn is_claimed(accounts: [Account], id: Int, amount: Amount) -> Bool {
   any account in accounts {
     any line in account.lines { line.work.id == id and line.claimable() == amount }
   }
+}
+
+// For each party, adds up the open estimates of those below it. An estimate includes the work below
+// its party, so a party counts for the larger of its own and the sum for those it hired.
+pub fn sum_estimates_below(accounts: [Account]) -> List<Cents> {
+  claim result.size == accounts.size
+
+  var sums = List<Cents>.filled(accounts.size, 0)
+
+  // In reverse, each party comes after everyone it hired.
+  for at, account in reverse accounts {
+    hirer = account.above.last() else continue
+    sums[hirer] += max(i128(account.open_estimate().units), sums[at])
+  }
+
+  sums
 }

@@ -75,6 +75,9 @@ test "after a final payment that was called safe, nobody below the contractor ca
       standing = Standing(paid_job, later)
       claims = standing.accounts.map(account => account.claimable())
       expect Who.all.all(who => not story.is_below(who, contractor) or claims[Int(who)] == 0)
+      expect standing.accounts.all(
+        account => not account.above.has(Int(contractor)) or account.open_estimate() == 0
+      )
       expect claims[Int(contractor)] <= most_kept
       expect standing.exposure <= claims[Int(contractor)] + others.sum(who => claims[Int(who)])
     }

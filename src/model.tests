@@ -369,19 +369,31 @@ fn final_payment(story: Story, contractor: Who, today: Int) -> FinalPayment {
 
 fn verdict(story: Story, contractor: Who, today: Int) -> Verdict {
   if finished_on(story, today) is none { return :job_is_unfinished }
+  if risk(story, contractor, today) is some(found) { :wait(found) } else { :safe }
+}
 
+fn risk(story: Story, contractor: Who, today: Int) -> Risk? {
   parties = all_piles(story, today)
-  claimants = Who.all.filter(
-    who => story.is_below(who, contractor) and not parties[Int(who)].claimed.is_empty()
-  )
-  if claimants.is_empty() { return :safe }
+  below = Who.all.filter(who => story.is_below(who, contractor))
+  claimants = below.filter(who => not parties[Int(who)].claimed.is_empty())
+  estimators = below.filter(who => open_estimate(story, who, today) > 0)
+  if claimants.is_empty() and estimators.is_empty() { return none }
 
-  last_deadline = claimants.filter_map(who => filing_deadline(story, who, today)).max()
-  :wait(Risk {
-    parties: claimants.map(who => who.name),
+  deadlines = claimants.map(who => filing_deadline(story, who, today))
+    + estimators.map(who => estimate_deadline(story, who, today))
+  last_deadline = if deadlines.has(none) { none } else { deadlines.filter_map(day => day).max() }
+  Risk {
+    parties: below.filter(who => claimants.has(who) or estimators.has(who)).map(who => who.name),
     exposure: exposure(story, claimants.map(who => parties[Int(who)])),
+    estimated_cents: 100 * sum_for_those_hired(story, contractor, today),
     safe_from: last_deadline.map(day => date_of(day + 1)),
-  })
+  }
+}
+
+fn sum_for_those_hired(story: Story, hirer: Who, today: Int) -> Int {
+  Who.all
+    .filter(who => story.chain(who).get(1) == hirer)
+    .sum(who => max(open_estimate(story, who, today), sum_for_those_hired(story, who, today)))
 }
 
 test "each final payment's balance and verdict match the model on every day" (story: Story) {

@@ -163,7 +163,7 @@ fn advice(payment: FinalPayment) -> Text {
 fn warning(risk: Risk) -> Text {
   when = if risk.safe_from is some(day) { "on {day}, or sooner " } else { "" }
   """
-    Not safe yet. {risk.parties.join(", ")} could still file for {dollars(risk.exposure)}.
+    Not safe yet. {risk.parties.join(", ")} could still file for {cents_as_dollars(risk.total_cents())}.
     It will be safe {when}once they're paid or their waivers take effect.
     """
 }

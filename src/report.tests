@@ -1,21 +1,29 @@
-// Whole reports, on a job where Ridge Lumber supplies Oak Builders.
+// Whole reports, on jobs where Oak Builders hired Ridge Lumber, and sometimes a plumber too.
 
 import ./helpers { day }
 
-const rules_and_parties = `
-  "rules": {
-    "notice": {"days": 20, "if_late": "reaches_back"},
-    "filing": {"days": 90, "after": "completion"}
-  },
-  "parties": [
-    {"name": "Oak Builders", "hired_by": "owner"},
-    {"name": "Ridge Lumber", "hired_by": "Oak Builders"}
-  ]
+const usual_rules = `
+  "notice": {"days": 20, "if_late": "reaches_back"},
+  "filing": {"days": 90, "after": "completion"}
   `
 
-fn report_on_july_6(history: Str) -> Text {
-  status_report(Job.from_json("\{{rules_and_parties}, \"history\": [{history}]}"), day("07-06"))
+const oak_and_ridge = `
+  {"name": "Oak Builders", "hired_by": "owner"},
+  {"name": "Ridge Lumber", "hired_by": "Oak Builders"}
+  `
+
+const with_plumbing = `
+  {"name": "Oak Builders", "hired_by": "owner"},
+  {"name": "Ridge Lumber", "hired_by": "Oak Builders"},
+  {"name": "Vega Plumbing", "hired_by": "Oak Builders"},
+  {"name": "Bay Pipe", "hired_by": "Vega Plumbing"}
+  `
+
+fn job_of(history: Str, parties: Str = oak_and_ridge, rules: Str = usual_rules) -> Job {
+  Job.from_json("\{\"rules\": \{{rules}}, \"parties\": [{parties}], \"history\": [{history}]}")
 }
+
+fn report_on_july_6(history: Str) -> Text { status_report(job_of(history), day("07-06")) }
 
 test "an old $100 check doesn't put a waiver for $8,000 into effect" {
   history = `
@@ -296,4 +304,133 @@ test "an estimate on an unfinished job is listed with no deadline, and isn't in 
 
     Where the rest went
     """)
+}
+
+test "a supplier that's known only by its estimate holds up the final payment" {
+  history = `
+    {"type": "notice", "date": "2026-05-01", "party": "Oak Builders", "estimate": 50000},
+    {"type": "notice", "date": "2026-05-04", "party": "Ridge Lumber", "estimate": 12000},
+    {"type": "notice", "date": "2026-06-01", "party": "Ridge Lumber", "estimate": 7000},
+    {"type": "notice", "date": "2026-06-01", "party": "Ridge Lumber", "estimate": 8000},
+    {"type": "notice", "date": "2026-07-10", "party": "Ridge Lumber", "estimate": 20000},
+    {"type": "work", "date": "2026-06-26", "party": "Oak Builders", "amount": 30000, "includes": 0},
+    {"type": "completion", "date": "2026-06-26"}
+    `
+  expect report_on_july_6(history) == """
+    Exposure on 2026-07-06: $30,000.00, counting each piece of work once
+    Not counted yet: later dates in 1 entry, up to 2026-07-10.
+
+    Who could still file
+      Oak Builders  $30,000.00  through 2026-09-24
+
+    Could also file, by their estimates
+      Ridge Lumber  $8,000.00  through 2026-09-24
+
+    Where the rest went
+      Party               Work  Paid  Waived  No notice  Expired
+      Oak Builders  $30,000.00     -       -          -        -
+      Ridge Lumber           -     -       -          -        -
+
+    Waivers to collect
+      Oak Builders  conditional, through 2026-06-26, in exchange for $30,000.00
+      Ridge Lumber  through 2026-06-26, to close its estimate
+
+    Final payment
+      Oak Builders: $30,000.00 left to pay
+        Not safe yet. Ridge Lumber could still file for $8,000.00.
+        It will be safe on 2026-09-25, or sooner once they're paid or their waivers take effect.
+
+    This covers only the parties that you listed. Before you pay, check that no lien is on record.
+
+    """
+}
+
+test "estimates shrink by work, deposits and waivers, and are added to the claims" {
+  rules = usual_rules.replace("completion", "last_work")
+  history = `
+    {"type": "notice", "date": "2026-05-04", "party": "Ridge Lumber", "estimate": 15000},
+    {"type": "delivery", "date": "2026-05-06", "party": "Ridge Lumber", "amount": 6000},
+    {"type": "payment", "date": "2026-06-01", "id": "1050",
+      "to": "Ridge Lumber", "from": "owner", "amount": 7000, "cleared": "2026-06-03"},
+    {"type": "unconditional_waiver", "date": "2026-06-05", "party": "Ridge Lumber",
+      "through": "2026-05-31"},
+    {"type": "notice", "date": "2026-05-11", "party": "Bay Pipe", "estimate": 3000},
+    {"type": "notice", "date": "2026-05-11", "party": "Vega Plumbing", "estimate": 12000},
+    {"type": "work", "date": "2026-05-15", "party": "Vega Plumbing", "amount": 9000, "includes": 0},
+    {"type": "unconditional_waiver", "date": "2026-06-29", "party": "Vega Plumbing",
+      "through": "2026-06-26", "except": 900},
+    {"type": "work", "date": "2026-06-26", "party": "Oak Builders",
+      "amount": 30000, "includes": 15000},
+    {"type": "completion", "date": "2026-06-26"}
+    `
+  expect status_report(job_of(history, with_plumbing, rules), day("07-06")) == """
+    Exposure on 2026-07-06: $24,000.00, counting each piece of work once
+
+    Who could still file
+      Oak Builders   $24,000.00  through 2026-09-24
+      Vega Plumbing     $900.00  through 2026-08-13
+
+    Could also file, by their estimates
+      Ridge Lumber   $8,000.00  through 2026-09-24
+      Vega Plumbing    $900.00  through 2026-09-24
+      Bay Pipe       $3,000.00  through 2026-09-24
+
+    Where the rest went
+      Party                Work       Paid     Waived  No notice  Expired
+      Oak Builders   $30,000.00  $6,000.00          -          -        -
+      Ridge Lumber    $6,000.00  $6,000.00          -          -        -
+      Vega Plumbing   $9,000.00          -  $8,100.00          -        -
+      Bay Pipe                -          -          -          -        -
+
+    Paid beyond the work
+      Ridge Lumber  $1,000.00
+
+    Waivers to collect
+      Oak Builders   unconditional, through 2026-05-06, for $6,000.00 already paid
+      Oak Builders   conditional, through 2026-06-26, in exchange for $24,000.00
+      Ridge Lumber   through 2026-06-26, to close its estimate
+      Vega Plumbing  conditional, through 2026-05-15, in exchange for $900.00
+      Vega Plumbing  through 2026-06-26, to close its estimate
+      Bay Pipe       through 2026-06-26, to close its estimate
+
+    Final payment
+      Oak Builders: $23,000.00 left to pay
+        Not safe yet. Ridge Lumber, Vega Plumbing, Bay Pipe could still file for $11,900.00.
+        It will be safe on 2026-09-25, or sooner once they're paid or their waivers take effect.
+
+    This covers only the parties that you listed. Before you pay, check that no lien is on record.
+
+    """
+}
+
+test "a notice of completion shortens the time to file for an estimate" {
+  rules =
+    usual_rules + `, "completion_notice": {"within_days": 15, "direct_days": 60, "other_days": 30}`
+  history = `
+    {"type": "notice", "date": "2026-05-04", "party": "Ridge Lumber", "estimate": 8000},
+    {"type": "work", "date": "2026-06-26", "party": "Oak Builders", "amount": 30000, "includes": 0},
+    {"type": "completion", "date": "2026-06-26"},
+    {"type": "completion_notice", "date": "2026-07-01"}
+    `
+  expect status_report(job_of(history, oak_and_ridge, rules), day("08-01")) == """
+    Exposure on 2026-08-01: $30,000.00, counting each piece of work once
+
+    Who could still file
+      Oak Builders  $30,000.00  through 2026-08-31
+
+    Where the rest went
+      Party               Work  Paid  Waived  No notice  Expired
+      Oak Builders  $30,000.00     -       -          -        -
+      Ridge Lumber           -     -       -          -        -
+
+    Waivers to collect
+      Oak Builders  conditional, through 2026-06-26, in exchange for $30,000.00
+
+    Final payment
+      Oak Builders: $30,000.00 left to pay
+        Safe to pay now. Nobody under them could still file.
+
+    This covers only the parties that you listed. Before you pay, check that no lien is on record.
+
+    """
 }

@@ -3,9 +3,9 @@
 import time { Date }
 import ./accounts { Account }
 import ./deadlines { Completion }
-import ./exposure { largest_claim, total_exposure }
+import ./exposure { largest_claim, sum_estimates_below, total_exposure }
 import ./job { Job, is_in_order }
-import ./money { Amount }
+import ./money { Amount, Cents }
 import ./payments { is_accounted_for, paid_amounts }
 
 pub data Standing {
@@ -15,6 +15,8 @@ pub data Standing {
   accounts: List<Account>,
   // The most that liens could come to, with each piece of work counted once.
   exposure: Amount,
+  // For each party, the sum of the open estimates below it. These are no part of the exposure.
+  estimated_cents_below: List<Cents>,
 }
 
 // Anything in the history that's dated after `today` is ignored.
@@ -84,5 +86,11 @@ pub fn Standing.new(job: Job, today: Date) -> Standing {
     }
   }
 
-  Standing { date: today, completion, accounts, exposure }
+  Standing {
+    date: today,
+    completion,
+    accounts,
+    exposure,
+    estimated_cents_below: sum_estimates_below(accounts),
+  }
 }
