@@ -1,6 +1,6 @@
 // A job whose records have been checked, and sorted out by party.
 
-part matching
+part matching, supposing
 
 import json
 import time { Date }

@@ -1,0 +1,96 @@
+import ./helpers {
+  cash, completion, conditional, day, job_with, notice, payment, short, unconditional, work,
+}
+import ./records { Event }
+
+// The builder has billed $200, of which $80 is lumber and $50 is plumbing, with $30 of pipes.
+fn billed_job(more: List<Event>) -> Job {
+  job_with(
+    more + [
+      work("03-02", "lumber", 80),
+      work("03-03", "pipes", 30),
+      work("03-04", "plumber", 50, includes: 30),
+      work("03-05", "builder", 200, includes: 130),
+    ]
+  )
+}
+
+fn builders_plan(more: List<Event>) -> Plan { payment_plans(billed_job(more), day("03-10"))[0] }
+
+// Sums up a plan, as in "lumber 70 except 10, short 10".
+fn summary(plan: Plan) -> Text {
+  var parts = plan.joint_checks.map(cheque => cheque.summary())
+  if plan.holdback > 0 { parts.push("hold {short(plan.holdback)}") }
+  if plan.shortfall_cents > 0 { parts.push("short {plan.shortfall_cents / 100}") }
+  if plan.contractors_check is some(cheque) { parts.push(cheque.summary()) }
+  parts.join(", ")
+}
+
+fn Check.summary(self) -> Text {
+  "{@payee} {short(@amount)}" + if @except > 0 { " except {short(@except)}" } else { "" }
+}
+
+test "the deepest are paid first, and their checks come off the claims above them" {
+  expect summary(builders_plan([])) == "pipes 30, lumber 80, plumber 20, builder 70"
+}
+
+test "joint checks go as far as the money does" {
+  plan = builders_plan([cash("03-06", "builder", 100)])
+  expect summary(plan) == "pipes 30, lumber 70 except 10, short 30"
+  expect plan.still_open == ["lumber", "plumber"]
+}
+
+test "an estimate is held back as far as the money goes, unless a joint check's waiver closes it" {
+  paid_up: List<Event> = [cash("03-06", "lumber", 80)]
+  expect summary(builders_plan([notice("03-02", "lumber", estimate: 100)]))
+    == "pipes 30, lumber 80, plumber 20, builder 70"
+  expect summary(builders_plan(paid_up + [notice("03-02", "lumber", estimate: 100)]))
+    == "pipes 30, plumber 20, hold 20, builder 130 except 20"
+  expect summary(builders_plan(paid_up + [notice("03-02", "lumber", estimate: 300)]))
+    == "pipes 30, plumber 20, hold 150, short 70"
+}
+
+test "a waiver runs through the cut-off only if its signer has an estimate that counts" {
+  plan = builders_plan([
+    notice("03-02", "lumber", estimate: 0),
+    notice("03-02", "builder", estimate: 500),
+    notice("03-11", "pipes", estimate: 500),
+    completion("03-09"),
+  ])
+  expect plan.joint_checks.map(cheque => cheque.through)
+    == [day("03-03"), day("03-09"), day("03-04")]
+  expect plan.contractors_check?.through == day("03-05")
+}
+
+test "anyone that someone else's uncleared payment goes to or skips is passed over" {
+  expect summary(builders_plan([payment("03-06", "pipes", 1, from: "builder")]))
+    == "lumber 80, hold 50, builder 70 except 50"
+  expect summary(builders_plan([payment("03-06", "pipes", 1)]))
+    == "lumber 80, plumber 50, hold 30, builder 40 except 30"
+}
+
+test "a payment that has bounced, or is dated later, passes nobody over" {
+  other = each(payment("03-06", "pipes", 1, bounced: "03-10"), payment("03-11", "pipes", 1))
+  expect summary(builders_plan([other])) == summary(builders_plan([]))
+}
+
+test "the owner's uncleared check counts as cleared, and so does a waiver that it's enough for" {
+  sent = payment("03-06", "lumber", 60, from: "owner", bounced: "03-11")
+  expect summary(builders_plan([sent, conditional("03-06", "lumber", "03-02", "lumber 03-06", 60)]))
+    == "pipes 30, plumber 20, builder 90"
+  expect summary(builders_plan([sent, conditional("03-06", "lumber", "03-02", "lumber 03-06", 61)]))
+    == "pipes 30, lumber 20, plumber 20, builder 70"
+}
+
+test "a contractor that has waived its claim is still paid, and excepts nothing" {
+  expect summary(builders_plan([unconditional("03-06", "builder", "03-05")]))
+    .ends_with("builder 70")
+}
+
+test "each contractor's money goes only to those below it" {
+  plans = payment_plans(
+    billed_job([cash("03-06", "builder", 200), work("03-06", "painter", 7)]),
+    day("03-10"),
+  )
+  expect plans.map(plan => summary(plan)) == ["short 130", "painter 7"]
+}
