@@ -1,10 +1,9 @@
 // What must never happen to the homeowner, tried on generated jobs.
 
-import time { Date }
 import ./closeout { final_payments }
 import ./job { Job }
 import ./money { Usd }
-import ./records { Event, PaymentEntry, Records }
+import ./records { PaymentEntry, Records }
 import ./report { status_report }
 import ./requests { waivers_to_collect }
 import ./standing { Standing }
@@ -156,24 +155,6 @@ test "the order of the history doesn't matter" (story: Story, today: Day) {
   expect Standing(backward, date_of(today)) == Standing(story.job(), date_of(today))
 }
 
-// The history as the owner knew it at the end of a day.
-fn known_by(history: [Event], today: Date) -> List<Event> {
-  var events = history.filter(event => event.dates()[0] <= today)
-  sent = events.filter_map(event => if event is :payment(entry) { some(entry.id) } else { none })
-  for edit event in events {
-    if edit event is :payment(entry) {
-      if entry.cleared is some(date) and date > today { entry.cleared = none }
-      if entry.bounced is some(date) and date > today { entry.bounced = none }
-    }
-
-    if edit event is :conditional_waiver(entry) {
-      if entry.payment is some(id) and not sent.has(id) { entry.payment = none }
-    }
-  }
-
-  events
-}
-
 // The last day that's written in each entry, apart from what a waiver runs through.
 fn last_days(story: Story) -> List<Int> {
   var days = story.work.map(each => Int(each.day)) + story.notices.map(each => Int(each.1))
@@ -194,11 +175,10 @@ fn last_days(story: Story) -> List<Int> {
 }
 
 test "later entries change nothing in a day's report but the line that counts them" (story: Story) {
-  records = story.records()
-  job = Job(records)
+  job = story.job()
   for number in 0..=last_event_day {
     today = date_of(number)
-    known = Job(Records { ..records, history: known_by(records.history, today) })
+    known = Job(story.records_known_by(today))
     var lines = status_report(known, today).lines().map(line => Text(line))
 
     later = last_days(story).filter(day => day > number)

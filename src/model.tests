@@ -1,7 +1,7 @@
 // Compares the library with a slow model that follows every single dollar of work, and counts
 // deadlines on its fingers. The model calls none of the library's code.
 
-import ./closeout { FinalPayment, Risk, Verdict, final_payments }
+import ./closeout { FinalPayment, Risk, Verdict, final_payments, risk_below }
 import ./estimates { Estimate }
 import ./job { Job }
 import ./money { Usd }
@@ -402,6 +402,17 @@ test "each final payment's balance and verdict match the model on every day" (st
   for today in 0..=last_day {
     expect final_payments(job, date_of(today))
       == contractors.map(who => final_payment(story, who, today))
+  }
+}
+
+// A plan uses this on an unfinished job too, where no verdict shows it.
+test "the risk below each contractor matches the model on every day" (story: Story) {
+  job = story.job()
+  for today in 0..=last_event_day {
+    standing = Standing(job, date_of(today))
+    for who in Who.all.filter(who => story.is_direct(who)) {
+      expect risk_below(standing, Int(who), job.work.size) == risk(story, who, today)
+    }
   }
 }
 

@@ -126,6 +126,25 @@ pub fn Story.job(self) -> Job { Job(@records()) }
 
 pub fn Story.records(self) -> Records { @with_honest_bills().records_as_told() }
 
+// The records as the owner knew them at the end of a day.
+pub fn Story.records_known_by(self, today: Date) -> Records {
+  records = @records()
+  var events = records.history.filter(event => event.dates()[0] <= today)
+  sent = events.filter_map(event => if event is :payment(entry) { some(entry.id) } else { none })
+  for edit event in events {
+    if edit event is :payment(entry) {
+      if entry.cleared is some(date) and date > today { entry.cleared = none }
+      if entry.bounced is some(date) and date > today { entry.bounced = none }
+    }
+
+    if edit event is :conditional_waiver(entry) {
+      if entry.payment is some(id) and not sent.has(id) { entry.payment = none }
+    }
+  }
+
+  Records { ..records, history: events }
+}
+
 // Cuts down what the bills include until the job can be accepted.
 pub fn Story.with_honest_bills(self) -> Story {
   var story = copy self

@@ -1,0 +1,166 @@
+// Carries out plans on generated jobs, by entering each check and waiver in the records as the
+// owner would. The claims that result come from the library, which model.tests compares with a slow
+// model.
+
+import time { Date }
+import ./accounts { Account }
+import ./closeout { FinalPayment, Risk, final_payments, risk_below }
+import ./job { Job }
+import ./money { Amount, Usd }
+import ./plans { Check, Plan, payment_plans }
+import ./records { PaymentEntry, Records, WaiverEntry, owner }
+import ./standing { Standing }
+import ./stories { Delay, Story, Who, date_of, last_event_day }
+
+fn is_uncleared(entry: PaymentEntry, today: Date) -> Bool {
+  entry.dates().filter(date => date <= today).size == 1
+}
+
+// The history through `today`. The owner's uncleared payments clear on `cleared`, and everyone
+// else's bounce then.
+fn settled(story: Story, today: Date, cleared: Date) -> Records {
+  var records = story.records_known_by(today)
+  for edit event in records.history {
+    if edit event is :payment(entry) and is_uncleared(entry, today) {
+      is_direct = records.parties.any(hire => hire.name == entry.to and hire.hired_by == owner)
+      is_owners = entry.from == owner or (entry.from is none and is_direct)
+      if is_owners { entry.cleared = cleared } else { entry.bounced = cleared }
+    }
+  }
+
+  records
+}
+
+// Its id sorts after those of the story's checks.
+fn write(edit records: Records, cheque: Check, today: Date, cleared: Date) {
+  Check { payee, amount, through, except } = cheque
+  id = "to {payee}"
+  records.history.push(:payment(PaymentEntry {
+    id,
+    date: today,
+    from: owner,
+    to: payee,
+    amount,
+    cleared,
+  }))
+
+  records.history.push(:conditional_waiver(WaiverEntry {
+    date: today,
+    party: payee,
+    through,
+    except,
+    amount,
+    payment: id,
+  }))
+}
+
+fn all_checks(plan: Plan) -> List<Check> {
+  plan.joint_checks + [plan.contractors_check].filter_map(cheque => cheque)
+}
+
+fn risk_in(records: Records, contractor: Who, today: Date) -> Risk? {
+  job = Job(records)
+  risk_below(Standing(job, today), Int(contractor), job.work.size)
+}
+
+test "a plan's checks and holdback add up to just what's left to pay" (story: Story) {
+  job = story.job()
+  for today in date_of(0).through(date_of(last_event_day)) {
+    spent = payment_plans(job, today)
+      .map(plan => all_checks(plan).sum(cheque => cheque.amount) + plan.holdback)
+    expect spent == final_payments(job, today).map(payment => payment.balance)
+  }
+}
+
+test "once her checks clear and the others bounce, the holdback and shortfall cover those below" (
+  story: Story,
+  delay: Delay,
+) {
+  job = story.job()
+  for number in 0..=last_event_day {
+    today = date_of(number)
+
+    // Before there's any work, the cut-off moves with the day, so a plan speaks only for its own.
+    cleared = if story.work.any(each => each.day <= number) {
+      date_of(number + delay)
+    } else {
+      today
+    }
+
+    plans = payment_plans(job, today)
+    var records = settled(story, today, cleared)
+    for cheque in plans.flat_map(plan => all_checks(plan)) {
+      write(edit records, cheque, today, cleared)
+    }
+
+    for at, contractor in Who.all.filter(who => story.is_direct(who)) {
+      could_file_for = risk_in(records, contractor, cleared)?.total_cents() else 0
+      expect could_file_for <= plans[at].shortfall_cents + plans[at].holdback.units
+    }
+  }
+}
+
+// Takes the ticket's steps one check at a time, and reads the records afresh after each.
+fn slow_plan(story: Story, contractor: Who, payment: FinalPayment, number: Int) -> Plan {
+  today = date_of(number)
+  var records = settled(story, today, today), left = payment.balance, joint_checks = List<Check>()
+
+  awaited = story.checks
+    .filter(cheque => story.reached_by(cheque) != story.chain(cheque.to))
+    .filter(
+      cheque => cheque.day <= number < (cheque.cleared() else cheque.bounced() else number + 1)
+    )
+    .flat_map(cheque => story.reached_by(cheque))
+  for who in Who.all.sorted_by(who => -story.chain(who).size) {
+    if not story.is_below(who, contractor) or awaited.has(who) { continue }
+    account = Standing(Job(records), today).accounts[Int(who)]
+    cheque = slow_check(story, who, account, min(left, account.claimable()), number) else continue
+    write(edit records, cheque, today, today)
+    left -= cheque.amount
+    joint_checks.push(cheque)
+  }
+
+  risk = risk_in(records, contractor, today)
+  needed = Usd.units(Int(risk?.total_cents() else 0))
+  account = Standing(Job(records), today).accounts[Int(contractor)]
+  Plan {
+    payment,
+    joint_checks,
+    still_open: risk?.parties else [],
+    holdback: min(needed, left),
+    shortfall_cents: max(needed - left, 0).units,
+    contractors_check: slow_check(story, contractor, account, max(left - needed, 0), number),
+  }
+}
+
+fn slow_check(story: Story, who: Who, account: Account, amount: Amount, today: Int) -> Check? {
+  if amount == 0 { return none }
+
+  has_estimate = not story.is_direct(who)
+    and story.notices.any(
+      ((sender, given, dollars)) => sender == who and given <= today and dollars is not none
+    )
+  var days = story.work
+    .filter(each => has_estimate or story.chain(each.who).has(who))
+    .map(each => Int(each.day))
+  if has_estimate { days += story.completions.map(each => Int(each.0)) }
+
+  Check {
+    payee: who.name,
+    amount,
+    through: date_of(days.filter(day => day <= today).max() else panic("a check is for some work")),
+    except: account.claimable() - min(amount, account.claimable()),
+  }
+}
+
+test "each plan matches one that's made a check at a time, with no later entries" (story: Story) {
+  job = story.job()
+  contractors = Who.all.filter(who => story.is_direct(who))
+  for today in 0..=last_event_day {
+    payments = final_payments(job, date_of(today))
+    expect payment_plans(job, date_of(today)) == List.filled_by(
+      contractors.size,
+      at => slow_plan(story, contractors[at], payments[at], today),
+    )
+  }
+}
