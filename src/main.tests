@@ -3,17 +3,19 @@ import server/scenarios { CommandResult, run_command }
 const cottage: Str = embed "../examples/cottage.json"
 const expected_report: Str = embed "../test/expected/report.txt"
 const expected_timeline: Str = embed "../test/expected/timeline.txt"
+const expected_plan: Str = embed "../test/expected/plan.txt"
 
 fn with_tool(scene: fn()) {
   scenarios.run(main, autostart: false, files: [("job", cottage)], scene)
 }
 
-test "the cottage's report and timeline" with scenarios {
+test "the cottage's report, timeline and plan" with scenarios {
   with_tool(() => {
     expect run_command("job --on 2026-07-06") == CommandResult { stdout: expected_report }
     expect run_command("- --on 2026-07-06", cottage) == CommandResult { stdout: expected_report }
     expect run_command("job --timeline --on 2026-12-31")
       == CommandResult { stdout: expected_timeline }
+    expect run_command("job --plan --on 2026-07-06") == CommandResult { stdout: expected_plan }
   })
 }
 
@@ -81,6 +83,7 @@ test "a damaged file is refused or reported on, with no panic" (position: u16, n
   last = Date { year: 9999, month: 12, day: 31 }
   expect status_report(job, last).starts_with("Exposure on 9999-12-31")
   expect timeline_report(job, last).starts_with("Date")
+  expect plan_report(job, Date { year: 2026, month: 7, day: 6 }).starts_with("Checks to write")
 }
 
 test "an amount on an unconditional waiver is a mistake in the job" with scenarios {
@@ -92,6 +95,15 @@ test "an amount on an unconditional waiver is a mistake in the job" with scenari
     expect run_command("- --on 2026-07-06", job) == CommandResult {
       exit_code: 1,
       stderr: "liens: history[13]: an unconditional waiver can't have an \"amount\"\n",
+    }
+  })
+}
+
+test "asking for both the plan and the timeline is a mistake in the command" with scenarios {
+  with_tool(() => {
+    expect run_command("job --on 2026-07-06 --plan --timeline") == CommandResult {
+      exit_code: 2,
+      stderr: "liens: --plan and --timeline can't be used together\n",
     }
   })
 }

@@ -6,9 +6,13 @@ import ./accounts { Account }
 import ./closeout { FinalPayment, Risk, final_payments }
 import ./job { Job }
 import ./money { cents_as_dollars, dollars }
+import ./plans { Check, Plan, payment_plans }
 import ./requests { Request, waivers_to_collect }
 import ./standing { Standing }
 import ./timeline { timeline }
+
+const last_line: Str =
+  "This covers only the parties that you listed. Before you pay, check that no lien is on record.\n"
 
 pub fn status_report(job: Job, today: Date) -> Text {
   standing = Standing(job, today)
@@ -21,7 +25,16 @@ pub fn status_report(job: Job, today: Date) -> Text {
       + surplus_section(standing.accounts),
     section("Waivers to collect", requests_table(waivers_to_collect(job, today))),
     section("Final payment", final_payments(job, today).map(each => advice(each)).join("")),
-    "This covers only the parties that you listed. Before you pay, check that no lien is on record.\n",
+    last_line,
+  ].join("\n")
+}
+
+pub fn plan_report(job: Job, today: Date) -> Text {
+  plans = payment_plans(job, today).map(plan => plan_text(plan))
+  [
+    "Checks to write on {today}\n" + later_entries_line(job, today),
+    if plans.is_empty() { "None.\n" } else { plans.join("\n") },
+    last_line,
   ].join("\n")
 }
 
@@ -140,7 +153,7 @@ fn request_text(request: Request) -> Text {
   }
 }
 
-fn advice(payment: FinalPayment) -> Text {
+fn balance_lines(payment: FinalPayment) -> Text {
   var text = "{payment.contractor}: {dollars(payment.balance)} left to pay"
   if payment.uncleared > 0 {
     text += ", if the {dollars(payment.uncleared)} that you sent clears"
@@ -150,6 +163,10 @@ fn advice(payment: FinalPayment) -> Text {
     text += "\n  Their bills leave out {dollars(payment.unbilled)} of the work below them."
   }
 
+  text + "\n"
+}
+
+fn advice(payment: FinalPayment) -> Text {
   verdict = match payment.verdict {
     :safe if payment.balance == 0 => "Nobody under them could still file."
     :safe => "Safe to pay now. Nobody under them could still file."
@@ -157,7 +174,7 @@ fn advice(payment: FinalPayment) -> Text {
     :wait(risk) => warning(risk)
   }
 
-  text + "\n" + verdict.lines().map(line => "  {line}\n").join("")
+  balance_lines(payment) + verdict.lines().map(line => "  {line}\n").join("")
 }
 
 fn warning(risk: Risk) -> Text {
@@ -166,4 +183,23 @@ fn warning(risk: Risk) -> Text {
     Not safe yet. {risk.parties.join(", ")} could still file for {cents_as_dollars(risk.total_cents())}.
     It will be safe {when}once they're paid or their waivers take effect.
     """
+}
+
+fn plan_text(plan: Plan) -> Text {
+  var text = balance_lines(plan.payment)
+  for cheque in plan.joint_checks { text += "  Joint check to {check_text(cheque)}\n" }
+
+  names = plan.still_open.join(", ")
+  if plan.holdback > 0 { text += "  Hold back {dollars(plan.holdback)} for {names}\n" }
+  if plan.shortfall_cents > 0 {
+    text += "  Short by {cents_as_dollars(plan.shortfall_cents)} for {names}\n"
+  }
+
+  if plan.contractors_check is some(cheque) { text += "  Check to {check_text(cheque)}\n" }
+  text
+}
+
+fn check_text(cheque: Check) -> Text {
+  except = if cheque.except > 0 { ", except {dollars(cheque.except)}" } else { "" }
+  "{cheque.payee}: {dollars(cheque.amount)}, for a conditional waiver through {cheque.through}{except}"
 }

@@ -434,3 +434,141 @@ test "a notice of completion shortens the time to file for an estimate" {
 
     """
 }
+
+test "a plan pays the deepest first, and holds back for an estimate" {
+  history = `
+    {"type": "notice", "date": "2026-05-04", "party": "Ridge Lumber", "estimate": 8000},
+    {"type": "delivery", "date": "2026-05-05", "party": "Bay Pipe", "amount": 2350.75},
+    {"type": "notice", "date": "2026-05-11", "party": "Bay Pipe", "estimate": 3000},
+    {"type": "work", "date": "2026-05-15", "party": "Vega Plumbing",
+      "amount": 9000, "includes": 2350.75},
+    {"type": "notice", "date": "2026-05-18", "party": "Vega Plumbing"},
+    {"type": "work", "date": "2026-06-26", "party": "Oak Builders",
+      "amount": 30000, "includes": 9000},
+    {"type": "completion", "date": "2026-06-26"}
+    `
+  expect plan_report(job_of(history, with_plumbing), day("07-06")) == """
+    Checks to write on 2026-07-06
+
+    Oak Builders: $30,000.00 left to pay
+      Joint check to Bay Pipe: $2,350.75, for a conditional waiver through 2026-06-26
+      Joint check to Vega Plumbing: $6,649.25, for a conditional waiver through 2026-05-15
+      Hold back $8,000.00 for Ridge Lumber
+      Check to Oak Builders: $13,000.00, for a conditional waiver through 2026-06-26, except $8,000.00
+
+    This covers only the parties that you listed. Before you pay, check that no lien is on record.
+
+    """
+}
+
+test "a plan says how far short the money falls" {
+  history = `
+    {"type": "delivery", "date": "2026-05-04", "party": "Ridge Lumber", "amount": 8000},
+    {"type": "notice", "date": "2026-05-06", "party": "Ridge Lumber"},
+    {"type": "delivery", "date": "2026-05-05", "party": "Bay Pipe", "amount": 2500},
+    {"type": "notice", "date": "2026-05-11", "party": "Bay Pipe"},
+    {"type": "work", "date": "2026-05-15", "party": "Vega Plumbing",
+      "amount": 9000, "includes": 2500},
+    {"type": "notice", "date": "2026-05-18", "party": "Vega Plumbing"},
+    {"type": "work", "date": "2026-06-26", "party": "Oak Builders",
+      "amount": 30000, "includes": 17000},
+    {"type": "payment", "date": "2026-06-29", "id": "1060",
+      "to": "Oak Builders", "amount": 20000, "cleared": "2026-07-01"},
+    {"type": "completion", "date": "2026-06-26"}
+    `
+  expect plan_report(job_of(history, with_plumbing), day("07-06")) == """
+    Checks to write on 2026-07-06
+
+    Oak Builders: $10,000.00 left to pay
+      Joint check to Bay Pipe: $2,500.00, for a conditional waiver through 2026-05-05
+      Joint check to Ridge Lumber: $7,500.00, for a conditional waiver through 2026-05-04, except $500.00
+      Short by $7,000.00 for Ridge Lumber, Vega Plumbing
+
+    This covers only the parties that you listed. Before you pay, check that no lien is on record.
+
+    """
+}
+
+test "a plan counts on the owner's uncleared check, and on nobody else's" {
+  parties = with_plumbing + `, {"name": "Sun Paint", "hired_by": "owner"}`
+  history = `
+    {"type": "delivery", "date": "2026-05-04", "party": "Ridge Lumber", "amount": 8000},
+    {"type": "notice", "date": "2026-05-06", "party": "Ridge Lumber"},
+    {"type": "delivery", "date": "2026-05-05", "party": "Bay Pipe", "amount": 2500},
+    {"type": "notice", "date": "2026-05-11", "party": "Bay Pipe"},
+    {"type": "work", "date": "2026-05-15", "party": "Vega Plumbing",
+      "amount": 9000, "includes": 2500},
+    {"type": "notice", "date": "2026-05-18", "party": "Vega Plumbing"},
+    {"type": "work", "date": "2026-06-26", "party": "Oak Builders",
+      "amount": 30000, "includes": 17000},
+    {"type": "work", "date": "2026-06-20", "party": "Sun Paint", "amount": 1800},
+    {"type": "completion", "date": "2026-06-26"},
+    {"type": "payment", "date": "2026-07-01", "id": "1061",
+      "to": "Ridge Lumber", "from": "owner", "amount": 5000, "cleared": "2026-07-08"},
+    {"type": "payment", "date": "2026-07-02", "id": "oak-93",
+      "to": "Bay Pipe", "from": "Oak Builders", "amount": 2500}
+    `
+  expect plan_report(job_of(history, parties), day("07-06")) == """
+    Checks to write on 2026-07-06
+    Not counted yet: later dates in 1 entry, up to 2026-07-08.
+
+    Oak Builders: $25,000.00 left to pay, if the $5,000.00 that you sent clears
+      Joint check to Ridge Lumber: $3,000.00, for a conditional waiver through 2026-05-04
+      Hold back $9,000.00 for Vega Plumbing, Bay Pipe
+      Check to Oak Builders: $13,000.00, for a conditional waiver through 2026-06-26, except $9,000.00
+
+    Sun Paint: $1,800.00 left to pay
+      Check to Sun Paint: $1,800.00, for a conditional waiver through 2026-06-20
+
+    This covers only the parties that you listed. Before you pay, check that no lien is on record.
+
+    """
+}
+
+test "an unfinished job has a plan, and a check for a whole claim excepts nothing" {
+  history = `
+    {"type": "delivery", "date": "2026-03-02", "party": "Ridge Lumber", "amount": 4000},
+    {"type": "delivery", "date": "2026-05-04", "party": "Ridge Lumber", "amount": 3000},
+    {"type": "notice", "date": "2026-05-06", "party": "Ridge Lumber"},
+    {"type": "work", "date": "2026-04-30", "party": "Oak Builders",
+      "amount": 12000, "includes": 4000}
+    `
+  expect plan_report(job_of(history), day("05-11")) == """
+    Checks to write on 2026-05-11
+
+    Oak Builders: $12,000.00 left to pay
+      Their bills leave out $3,000.00 of the work below them.
+      Joint check to Ridge Lumber: $3,000.00, for a conditional waiver through 2026-05-04
+      Check to Oak Builders: $9,000.00, for a conditional waiver through 2026-05-04, except $3,000.00
+
+    This covers only the parties that you listed. Before you pay, check that no lien is on record.
+
+    """
+}
+
+test "a plan can both hold back and fall short, and has no line for $0.00" {
+  history = `
+    {"type": "notice", "date": "2026-05-04", "party": "Ridge Lumber", "estimate": 8000},
+    {"type": "work", "date": "2026-06-26", "party": "Oak Builders", "amount": 500, "includes": 0}
+    `
+  expect plan_report(job_of(history), day("07-06")).contains("""
+    Oak Builders: $500.00 left to pay
+      Hold back $500.00 for Ridge Lumber
+      Short by $7,500.00 for Ridge Lumber
+
+    This covers
+    """)
+  expect plan_report(job_of(history), day("05-01"))
+    .contains("\n\nOak Builders: $0.00 left to pay\n\n")
+}
+
+test "a plan with no contractors says so" {
+  expect plan_report(job_of("", parties: ""), day("07-06")) == """
+    Checks to write on 2026-07-06
+
+    None.
+
+    This covers only the parties that you listed. Before you pay, check that no lien is on record.
+
+    """
+}

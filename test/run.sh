@@ -11,6 +11,9 @@ diff "$tests/expected/report.txt" out
 "$PROGRAM" - --timeline --on 2026-12-31 < cottage.json > out
 diff "$tests/expected/timeline.txt" out
 
+"$PROGRAM" cottage.json --plan --on 2026-07-06 > out
+diff "$tests/expected/plan.txt" out
+
 # This one has to read the machine's time zone.
 "$PROGRAM" cottage.json > out
 grep -q '^Exposure on ' out
