@@ -2,7 +2,7 @@
 
 import time { Date }
 import ./deadlines { Completion, Rules, has_passed }
-import ./estimates { Estimate, estimate_of }
+import ./estimates { Estimate, estimate_of, is_right_estimate }
 import ./job { Party, Work }
 import ./money { Amount, Cents }
 import ./payments { Paid }
@@ -122,7 +122,7 @@ pub fn Account.new(
 
   claim result.respects(party.waivers, today)
   claim result.keeps_time(party, rules, completion, today)
-  claim result.estimate == estimate_of(party, paid.surplus, rules, completion, cut_off, today)
+  claim is_right_estimate(result.estimate, party, paid.surplus, rules, completion, cut_off, today)
 
   work = party.work_through(today)
   debts = List.filled_by(work.size, at => Debt {
@@ -137,6 +137,16 @@ pub fn Account.new(
 
   var lines = List<Line>(), notice_due: Date? = none
   for at, each in work {
+    invariant every line in lines {
+      if missed_notice(party, rules, work[0].date, line.work.date, today) {
+        line.lapse == :missed_notice
+      } else if has_passed(filing_deadline, today) {
+        line.lapse == :expired
+      } else {
+        line.lapse is none
+      }
+    }
+
     notice_deadline = if party.needs_notice {
       rules.notice_deadline(work[0].date, each.date)
     } else {

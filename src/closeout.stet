@@ -154,7 +154,13 @@ fn day_after_deadlines(accounts: [Account]) -> Date? {
   }
 
   var deadlines = List<Date>()
-  for account in accounts {
+  for at, account in accounts {
+    invariant every day: Date {
+      if deadlines.all(deadline => deadline < day) {
+        every earlier in accounts[..at] { is_out_of_time(earlier, day) }
+      }
+    }
+
     if account.claimable() > 0 { deadlines.push(try account.filing_deadline) }
     if account.open_estimate() > 0 { deadlines.push(try account.estimate?.deadline) }
   }

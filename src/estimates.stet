@@ -26,12 +26,7 @@ pub fn estimate_of(
   cut_off: Date,
   today: Date,
 ) -> Estimate? {
-  claim result?.amount == party.estimate(today)
-  claim if result is some(estimate) {
-    estimate.cut_off == cut_off
-      and estimate.keeps_time(rules, completion)
-      and estimate.is_rightly_open(party, surplus, today)
-  }
+  claim is_right_estimate(result, party, surplus, rules, completion, cut_off, today)
 
   amount = try party.estimate(today)
   deadline =
@@ -47,12 +42,28 @@ pub fn estimate_of(
   Estimate { amount, open, cut_off, deadline }
 }
 
+pub spec fn is_right_estimate(
+  found: Estimate?,
+  party: Party,
+  surplus: Cents,
+  rules: Rules,
+  completion: Completion?,
+  cut_off: Date,
+  today: Date,
+) -> Bool {
+  estimate = found else return party.estimate(today) is none
+  party.estimate(today) == estimate.amount
+    and estimate.cut_off == cut_off
+    and estimate.keeps_time(rules, completion)
+    and estimate.is_rightly_open(party, surplus, today)
+}
+
 pub spec fn Estimate.is_too_late_on(self, day: Date) -> Bool {
   @deadline is some(last_day) and day > last_day
 }
 
 // Its time runs out just when it would for work on the day of completion, and never without one.
-pub spec fn Estimate.keeps_time(self, rules: Rules, completion: Completion?) -> Bool {
+spec fn Estimate.keeps_time(self, rules: Rules, completion: Completion?) -> Bool {
   every day: Date {
     @is_too_late_on(day)
       == (completion is some(done) and rules.is_too_late_to_file(false, done.date, completion, day))
@@ -61,7 +72,7 @@ pub spec fn Estimate.keeps_time(self, rules: Rules, completion: Completion?) -> 
 
 // Nothing closes it but work, money beyond the work, its deadline, or one of the party's own
 // waivers that's in effect and reaches the cut-off. Each of those does.
-pub spec fn Estimate.is_rightly_open(self, party: Party, surplus: Cents, today: Date) -> Bool {
+spec fn Estimate.is_rightly_open(self, party: Party, surplus: Cents, today: Date) -> Bool {
   if @is_too_late_on(today) { return @open == 0 }
 
   rest = max(@amount - party.work_through(today).sum(work => work.amount) - Usd.units(surplus), 0)

@@ -31,6 +31,9 @@ data Draft { payment: FinalPayment, joint_checks: List<Check> = [], left: Amount
 // Returns one for each party that the owner hired. Each step supposes that the owner's uncleared
 // payments and the checks before it have cleared, with their waivers.
 pub fn payment_plans(job: Job, today: Date) -> List<Plan> {
+  claim result.map(plan => plan.payment) == final_payments(job, today)
+  claim every plan in result { plan.adds_up() }
+
   contractors = List.filled_by(job.parties.size, at => at).filter(at => job.parties[at].is_direct())
   var drafts = final_payments(job, today).map(payment => Draft { payment, left: payment.balance })
   var supposed = copy job
@@ -39,8 +42,12 @@ pub fn payment_plans(job: Job, today: Date) -> List<Plan> {
   // A check changes no claim but those of its payee and the contractors above it. So one Standing
   // serves for everyone at the same depth.
   for payees in payees_by_depth(job, today) {
+    invariant every draft in drafts { draft.adds_up() }
+
     accounts = Standing(supposed, today).accounts
     for at in payees {
+      invariant every draft in drafts { draft.adds_up() }
+
       account = accounts[at]
       edit draft = drafts[contractors.find(account.above[0]) else panic("a chain starts with one")]
       cheque = check_to(account, min(account.claimable(), draft.left)) else continue
@@ -80,6 +87,8 @@ fn payees_by_depth(job: Job, today: Date) -> List<List<Size>> {
 
 // Holds back what those below could still file for, and gives the contractor the rest.
 fn finish(draft: Draft, standing: Standing, contractor: Size, work_count: Size) -> Plan {
+  claim result.payment == draft.payment and if draft.adds_up() { result.adds_up() }
+
   risk = risk_below(standing, contractor, work_count)
   needed = risk?.total_cents() else 0
   holdback = Amount.units(Int(min(needed, i128(draft.left.units))))
@@ -104,4 +113,18 @@ fn check_to(payee: Account, amount: Amount) -> Check? {
     through: payee.estimate?.cut_off else last.work.date,
     except: max(payee.claimable() - amount, 0),
   }
+}
+
+// The checks and the holdback come to just what's left to pay. No check is for nothing, and the
+// contractor gets none while the holdback falls short.
+spec fn Plan.adds_up(self) -> Bool {
+  @joint_checks.sum(cheque => cheque.amount) + @holdback + (@contractors_check?.amount else 0)
+      == @payment.balance
+    and (every cheque in @joint_checks { cheque.amount > 0 })
+    and if @contractors_check is some(cheque) { cheque.amount > 0 and @shortfall_cents == 0 }
+}
+
+spec fn Draft.adds_up(self) -> Bool {
+  @joint_checks.sum(cheque => cheque.amount) + @left == @payment.balance
+    and every cheque in @joint_checks { cheque.amount > 0 }
 }

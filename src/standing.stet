@@ -3,6 +3,7 @@
 import time { Date }
 import ./accounts { Account }
 import ./deadlines { Completion }
+import ./estimates { is_right_estimate }
 import ./exposure { largest_claim, sum_estimates_below, total_exposure }
 import ./job { Job, is_in_order }
 import ./money { Amount, Cents }
@@ -48,12 +49,15 @@ pub fn Standing.new(job: Job, today: Date) -> Standing {
   // An estimate stays open until it's worked off, paid, waived or too late.
   claim every at, party in job.parties {
     account = result.accounts[at]
-    account.estimate?.amount == party.estimate(today)
-      and if account.estimate is some(estimate) {
-        estimate.cut_off == job.cut_off(today)
-          and estimate.keeps_time(job.rules, job.completion(today))
-          and estimate.is_rightly_open(party, account.surplus_cents, today)
-      }
+    is_right_estimate(
+      account.estimate,
+      party,
+      account.surplus_cents,
+      job.rules,
+      job.completion(today),
+      job.cut_off(today),
+      today,
+    )
   }
 
   // Each piece of work counts once, at the largest claim on it. So the total hides nobody's claim,
