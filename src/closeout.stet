@@ -205,6 +205,7 @@ spec fn Verdict.is_right(self, standing: Standing, contractor: Size) -> Bool {
       and every account in standing.accounts { not threatens(account, contractor) }
     // Everyone who could is named, and the day that's promised comes after all of their deadlines.
     :wait(risk) => standing.completion is not none
+      and standing.estimated_cents_below.get(contractor) == risk.estimated_cents
       and (any account in standing.accounts { threatens(account, contractor) })
       and every account in standing.accounts {
         if threatens(account, contractor) {

@@ -89,15 +89,38 @@ spec fn is_claimed(accounts: [Account], id: Int, amount: Amount) -> Bool {
 // For each party, adds up the open estimates of those below it. An estimate includes the work below
 // its party, so a party counts for the larger of its own and the sum for those it hired.
 pub fn sum_estimates_below(accounts: [Account]) -> List<Cents> {
-  claim result.size == accounts.size
+  proved require every at, account in accounts {
+    every hirer in account.above { hirer < at }
+  }
+
+  claim are_sums_below(result, accounts)
 
   var sums = List<Cents>.filled(accounts.size, 0)
 
   // In reverse, each party comes after everyone it hired.
   for at, account in reverse accounts {
+    invariant sums.size == accounts.size
+      and every hirer, sum in sums { sum == sum_for_hired(hirer, accounts[at..], sums[at..]) }
+
     hirer = account.above.last() else continue
     sums[hirer] += max(i128(account.open_estimate().units), sums[at])
   }
 
   sums
+}
+
+pub spec fn are_sums_below(sums: [Cents], accounts: [Account]) -> Bool {
+  sums.size == accounts.size
+    and every hirer, sum in sums { sum == sum_for_hired(hirer, accounts, sums) }
+}
+
+spec fn sum_for_hired(hirer: Int, accounts: [Account], sums: [Cents]) -> Int {
+  if accounts.is_empty() or sums.is_empty() { return 0 }
+  first = if accounts[0].above.last() == hirer {
+    max(accounts[0].open_estimate().units, sums[0])
+  } else {
+    0
+  }
+
+  first + sum_for_hired(hirer, accounts[1..], sums[1..])
 }

@@ -4,7 +4,7 @@ import time { Date }
 import ./accounts { Account }
 import ./deadlines { Completion }
 import ./estimates { is_right_estimate }
-import ./exposure { largest_claim, sum_estimates_below, total_exposure }
+import ./exposure { are_sums_below, largest_claim, sum_estimates_below, total_exposure }
 import ./job { Job, is_in_order }
 import ./money { Amount, Cents }
 import ./payments { is_accounted_for, paid_amounts }
@@ -59,6 +59,9 @@ pub fn Standing.new(job: Job, today: Date) -> Standing {
       today,
     )
   }
+
+  // A party counts for the larger of its open estimate and the sum for those it hired.
+  claim are_sums_below(result.estimated_cents_below, result.accounts)
 
   // Each piece of work counts once, at the largest claim on it. So the total hides nobody's claim,
   // and is never more than the work that has been done.
