@@ -36,3 +36,15 @@ grep -qF 'Not counted yet: later dates in 12,001 entries, up to 2026-12-31.' rep
 
 "$PROGRAM" job.json --on 2027-12-31 --timeline > timeline
 tail -n 1 timeline | grep -q 's99 .* expired  *\$0\.00$'
+
+# The same job, with an estimate of $4,000 on every notice, and the builder's bill for all of it.
+bill='{"type": "work", "date": "2026-12-31", "party": "builder", "amount": 400000, "includes": 360036}'
+sed -e 's/"type": "notice"/&, "estimate": 4000/' -e "s/\"history\": \[/&$bill,/" job.json > billed.json
+
+"$PROGRAM" billed.json --on 2027-01-04 > report
+[ "$(grep -c 'through 2026-12-31, to close its estimate$' report)" = 100 ]
+grep -qF 'could still file for $40,000.00.' report
+
+"$PROGRAM" billed.json --on 2027-01-04 --plan > plan
+[ "$(grep -c 'Joint check to s.*: \$0\.36, for a conditional waiver through 2026-12-31$' plan)" = 100 ]
+grep -qxF '  Check to builder: $399,964.00, for a conditional waiver through 2026-12-31' plan
