@@ -1,7 +1,10 @@
 # Notes
 
 ## Open questions
-None.
+- **Should a plan also hold back in case someone else's uncleared check clears?** It doesn't now,
+  as it supposes that only mine clear. That matters where I've already paid a supplier that also
+  holds its hirer's older check. If that clears, mine is the one that's beyond the work, and the
+  hirer can file for that work again, with nothing held back for it.
 
 ## Rules that must always hold
 1. A conditional waiver takes effect only once its payment clears.
@@ -17,8 +20,8 @@ None.
 9. Later entries change nothing in a day's report but the line that counts them.
 10. Paying what's "left to pay" never takes all that I've sent past what that contractor has billed.
 11. A plan's checks and holdback add up to just what's left to pay.
-12. Once my checks have cleared with their waivers, those below the contractor could file for no more
-    than the holdback and shortfall, even if everyone else's uncleared payments bounce.
+12. Once my checks have cleared with their waivers, those below the contractor could file for no
+    more than the holdback and shortfall, even if everyone else's uncleared payments bounce.
 
 ## Other rules
 - A report is for the end of its day. The timeline has no line for later entries.

@@ -2,7 +2,8 @@
 
 You can pay your contractor and still face a lien from a supplier that it didn't pay. Give this
 library your local deadlines, who hired whom and the job's history. It shows who could still file
-and for how much, which waivers to collect, and when the final payment can safely go out.
+and for how much, which waivers to collect, which checks to write today, and when the final payment
+can safely go out.
 
 It knows only the rules and the parties that you give it, and isn't legal advice.
 
@@ -51,6 +52,41 @@ work below it, a line under the balance says how much. It can still claim for th
 A section "Paid beyond the work" lists anyone whose cleared payments leave something over after all
 of its work so far is paid. A deposit shows there until work uses it up.
 
+## Estimates
+
+A notice may give an `estimate` of the party's whole work, including that below it. The latest
+counts, or the largest on one day. Those of the parties that you hired are ignored.
+
+    Could also file, by their estimates
+      Ridge Lumber  $8,000.00  through 2026-09-24
+
+What's open is what remains after the party's work so far, and anything it was paid beyond that. A
+waiver that's in effect and covers the *cut-off* limits it to that waiver's `except`, or closes it.
+The cut-off is the day of the job's latest work or completion, or with neither, the report's day.
+Once the job is finished, an estimate also runs out, as work on the day of completion would.
+
+An open estimate is on the list of waivers, and holds up the final payment. It's no part of the
+exposure or the timeline. In a sum, a party counts for the larger of its open estimate and the sum
+for those it hired.
+
+## The plan
+
+`--plan` prints how to split what's left to pay each contractor, even on an unfinished job. It
+takes the place of the report, and can't be used with `--timeline`.
+
+    Oak Builders: $30,000.00 left to pay
+      Joint check to Vega Plumbing: $9,000.00, for a conditional waiver through 2026-05-15
+      Hold back $8,000.00 for Ridge Lumber
+      Check to Oak Builders: $13,000.00, for a conditional waiver through 2026-06-26, except $8,000.00
+
+1. Those below the contractor get joint checks for their claims, deepest first, as far as the money
+   goes. Anyone that someone else's uncleared payment goes to or skips is passed over.
+2. What they could still file for is held back. Any that the money doesn't cover is "Short by".
+3. The contractor gets the rest.
+
+Each step supposes that your uncleared payments and the checks above it have cleared, with their
+waivers. Have each waiver state its check's amount.
+
 ## The job file
 
 It's JSON with `rules`, `parties` and `history`. Start from [the sample](examples/cottage.json).
@@ -71,7 +107,7 @@ Each event has a `type` and a `date`. They can be in any order.
 | Type | Its other fields |
 |-|-|
 | `work`, `delivery` | `party` and `amount`. Date it by the last day of the work, and not by the bill. A party that hired others also needs `includes`: how much of the amount is their work, which you've entered under their names. |
-| `notice` | `party` |
+| `notice` | `party` and `estimate`? |
 | `payment` | `id`, `to`, `amount`, and the dates when it `cleared`? and `bounced`?. It's `from`? the payee's hirer, unless you name someone higher. Enter a joint check as from `owner` to the supplier. |
 | `conditional_waiver` | `party`, the date that it runs `through`, all that it leaves out as `except`? (earlier retention too), the `amount`? that's printed on it, and the id of its `payment`?, without which it never takes effect. If that payment is less than `amount`, the payment counts, but the waiver never takes effect and isn't "already signed". |
 | `unconditional_waiver` | `party`, `through` and `except`? |
@@ -87,6 +123,13 @@ Each event has a `type` and a `date`. They can be in any order.
 - **A supplier's delivery starts its hirer's time for notice.** Where a late notice forfeits, an
   early delivery of pipe can forfeit all of a plumber's claim here, though your law may count from
   the plumber's own start.
+- **A notice with no estimate and no work counts for nothing.** You can be told "Safe to pay now"
+  while that party is unpaid, so ask it for an estimate or its deliveries.
+- **An estimate can overlap its hirer's bill.** If that bill has a supplier's work that you haven't
+  entered under the supplier's name, a verdict or a holdback can count the work twice: in the
+  hirer's claim, and in the estimate.
+- **A plan doesn't foresee a supplier being paid twice.** If you've paid one that also holds its
+  hirer's older, uncleared check, the hirer's claim comes back when that clears.
 - **Liens that are already filed aren't tracked.** A final payment is only safe if none is on record.
 
 [NOTES.md](NOTES.md) has the finer rules, and the questions that are still open.
@@ -99,6 +142,7 @@ The modules in src/, apart from main.stet, read no files and no clock. For a fil
 import time { Date }
 import ./closeout { final_payments }
 import ./job { Job }
+import ./plans { payment_plans }
 import ./requests { waivers_to_collect }
 import ./standing { Standing }
 import ./timeline { timeline }
@@ -109,20 +153,25 @@ pub fn show(source: [u8], today: Date) {
   for account in standing.accounts {
     Console.print("{account.name}: {account.claimable()}")
     Console.print("Paid beyond its work: {account.surplus_cents} cents")
+    if account.estimate is some(estimate) { Console.print("By its estimate: {estimate.open}") }
   }
 
   Console.print("In all: {standing.exposure}")
   if job.later_entries(today) is some(later) { Console.print("Not counted yet: {later}") }
   Console.print("{waivers_to_collect(job, today)}")
   Console.print("{final_payments(job, today)}")
+  Console.print("{payment_plans(job, today)}")
   Console.print("{timeline(job, today)}")
 }
 ```
 
+In a verdict, `Risk.exposure` is the claims alone, and `Risk.total_cents()` adds the estimates.
+
 ## What's proved, and what's tested
 
 The proofs start from the records that were read from the file, and stop at what `Job`, `Standing`,
-`waivers_to_collect` and `final_payments` return. They hold for any call that returns.
+`waivers_to_collect`, `final_payments` and `payment_plans` return. They hold for any call that
+returns.
 
 Proved:
 - **The job matches your records.** Each party is under its hirer. No work, payment, party's notice
@@ -149,29 +198,41 @@ Proved:
 - **Nobody is too late while they still have time.** A right lapses just when the time for its
   notice or its filing has run out, counting weekends and holidays. The filing deadline that's shown
   is the last day of that time. The day that's shown for giving notice is only tested.
+- **An estimate is open by just the rules above.** Each party has the estimates on its notices and
+  no others, and the right one counts. The cut-off, the deadline and the open amount are exact,
+  given what the party was paid beyond its work.
 - **A final payment is safe just when** the job is finished and nobody under that contractor has a
-  claim. If it has to wait for them, they're all named, and any day that's promised is after all of
-  their filing deadlines. The amount at risk, that nobody else is named, and that a day is
-  promised and is the first such day, are only tested.
+  claim or an open estimate. If it has to wait for them, they're all named, their estimates are
+  summed as above, and any day that's promised is after the deadline of each claim and open
+  estimate. The sum of their claims, adding the two sums, that nobody else is named, and that a day
+  is promised and is the first such day, are only tested.
+- **A plan's checks and holdback add up to just what's left to pay.** No check is for $0.00, and
+  the contractor gets none if the plan is short. Who gets how much, each waiver's terms, and that
+  the holdback and shortfall cover those below, are only tested.
 - **Paying what's left never takes you past the bills.** The balance is just what that contractor
   has billed, less what you've sent to it or below it that hasn't bounced, or else $0.00. The sum
   that has yet to clear is exact too. Which payments are yours, and what the bills leave out, are
   only tested.
-- **Everyone who could still file is on the list of waivers,** for their whole claim. It says
-  "already signed" just when a waiver that's waiting for its payment would release all of their
-  work. An unconditional waiver is never asked for over unpaid work. Which paid work needs one, and
-  that a conditional waiver is asked for no further than the last work, are only tested.
+- **Everyone who could still file is on the list of waivers,** for their whole claim, and
+  through the cut-off for an open estimate. It says "already signed" just when a waiver that's
+  waiting for its payment would release all of their work. An unconditional waiver is never asked
+  for over unpaid work. Which paid work needs one, and that a conditional waiver is asked for no
+  further than the last work, are only tested.
 
 Only tested, besides those: reading the JSON, counting the later entries, the timeline, the printed
 reports and the command.
 
 The tests generate small jobs of five parties, with any chain of hiring. On each day of each job
-they compare the claims, the exposure, the deadlines, the waivers to collect, the final payments,
-what's paid beyond the work and the timeline's causes with a model that follows each dollar. The
-model and the claims share this project's reading of the brief, and neither was checked against a
-statute. Those jobs also test that a contractor's payments and waivers change nothing for anyone who
-isn't above it, that nobody below a contractor can file after a final payment that was called safe,
-and that later entries change nothing in a day's report but the line that counts them.
+they compare the claims, the exposure, the deadlines, the estimates, the waivers to collect, the
+final payments, what's paid beyond the work and the timeline's causes with a model that follows each
+dollar. The model and the claims share this project's reading of the brief, and neither was checked
+against a statute. Those jobs also test that a contractor's payments and waivers change nothing for
+anyone who isn't above it, that nobody below a contractor can file after a final payment that was
+called safe, and that later entries change nothing in a day's report but the line that counts them.
+
+Each day's plan is compared with one that's made a check at a time. It's also carried out, with
+everyone else's uncleared payments bouncing, to test that those below the contractor can then file
+for no more than the holdback and shortfall.
 
 Checked at run time: no piece of work is paid and waived for more than it's worth, and no amount is
 negative or overflows.

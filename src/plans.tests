@@ -94,3 +94,15 @@ test "each contractor's money goes only to those below it" {
   )
   expect plans.map(plan => summary(plan)) == ["short 130", "painter 7"]
 }
+
+// This is the open question in NOTES.md.
+test "a plan doesn't foresee that someone's older check may clear and displace the owner's" {
+  job = job_with([
+    work("03-02", "pipes", 30),
+    work("03-03", "builder", 100, includes: 30),
+    payment("03-04", "pipes", 30, cleared: "03-11"),
+    cash("03-05", "pipes", 30, from: "owner"),
+  ])
+  expect summary(payment_plans(job, day("03-10"))[0]) == "builder 70"
+  expect summary(payment_plans(job, day("03-11"))[0]) == "plumber 30, builder 40 except 30"
+}
