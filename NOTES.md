@@ -1,14 +1,15 @@
 # Notes
 
 ## Open questions
-- **Should a plan also hold back in case someone else's uncleared check clears?** It doesn't now,
-  as it supposes that only mine clear. That matters where I've already paid a supplier that also
-  holds its hirer's older check. If that clears, mine is the one that's beyond the work, and the
-  hirer can file for that work again, with nothing held back for it.
+- **Should a final waiver also release its signer's work after its stated date?** It doesn't now.
+  The ticket limits the signer's whole claim, but SPEC.md and rule 2 say that a waiver never covers
+  such work, and I kept that. So if Ridge Lumber delivers again, it can file for that delivery, holds
+  up the final payment and is asked for a waiver, though the rest of its estimate stays closed. The
+  same goes for later work by those it hired, and, as for any waiver, for work after the signing.
 
 ## Rules that must always hold
 1. A conditional waiver takes effect only once its payment clears.
-2. A waiver never covers work after its stated date.
+2. A waiver never covers work after its stated date, even if it's final.
 3. Work claimed by both a supplier and the contractor above it counts once in my total exposure.
 4. Paying my contractor, or getting its waiver, never hides a supplier who is still unpaid.
 5. Nobody is shown as too late to file while they still have time.
@@ -22,6 +23,9 @@
 11. A plan's checks and holdback add up to just what's left to pay.
 12. Once my checks have cleared with their waivers, those below the contractor could file for no
     more than the holdback and shortfall, even if everyone else's uncleared payments bounce.
+13. Work elsewhere on the job, or its completion, never reopens an estimate that a final waiver has
+    closed.
+14. A job with no final waiver gets the same answers as it did before there were final waivers.
 
 ## Other rules
 - A report is for the end of its day. The timeline has no line for later entries.
@@ -70,9 +74,17 @@
 - A later notice with no estimate leaves the earlier estimate standing. An estimate counts even if
   its notice came too late for the work that's entered.
 - A waiver covers the cut-off only if it was signed on or after that day. So newer work by anyone,
-  or a completion, reopens an estimate that a waiver had closed. Until the job has either, the
-  cut-off moves with the report's day, and a waiver closes an estimate only on the day it's signed.
+  or a completion, reopens an estimate that an ordinary waiver had closed. Until the job has either,
+  the cut-off moves with the report's day, and an ordinary waiver closes an estimate only on the day
+  it's signed.
+- While a final waiver is in effect, it limits its signer's open estimate to its `except`, wherever
+  the cut-off is. The claim has that limit separately, for the work that the waiver covers.
+- An estimate that's given after the day a final waiver was signed is a new order, even if it repeats
+  the old figure or comes before the waiver's payment clears. For it, the waiver is an ordinary one.
+  Like any estimate, it's for the party's whole work, including what's already done.
+- A plan supposes that only my checks clear. It holds nothing back in case someone else's does.
 - A plan supposes that its checks are written, signed for and cleared on its day, and are applied
-  after every payment so far. A waiver that names no payment still releases nothing.
+  after every payment so far. The waivers that it asks for are ordinary ones. A waiver that names no
+  payment still releases nothing.
 - What a plan's check leaves of a claim is the claim less the check, even if the money will go to
   older work that's waived or lapsed. A party with an estimate and no claim gets no joint check.

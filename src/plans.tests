@@ -95,7 +95,7 @@ test "each contractor's money goes only to those below it" {
   expect plans.map(plan => summary(plan)) == ["short 130", "painter 7"]
 }
 
-// This is the open question in NOTES.md.
+// A plan supposes that only the owner's checks clear. README.md gives this as a limit.
 test "a plan doesn't foresee that someone's older check may clear and displace the owner's" {
   job = job_with([
     work("03-02", "pipes", 30),
