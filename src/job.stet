@@ -311,6 +311,7 @@ fn Job.add_waiver(edit self, entry: WaiverEntry, condition: Condition) {
     except: entry.except,
     amount: entry.amount,
     condition,
+    final: entry.final,
   }
 
   @parties[@find_party(entry.party)].waivers.push(waiver)

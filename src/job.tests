@@ -166,6 +166,23 @@ test "an unconditional waiver states no amount, even 0" {
     == `history[0]: an unconditional waiver can't have an "amount"`
 }
 
+// The sample, with a waiver of that type in place of its delivery.
+fn sample_with_waiver(kind: Str, more: Str) -> Text {
+  sample.replace("delivery", kind).replace(`"amount": 12.5`, `"through": "2026-03-02"` + more)
+}
+
+test "either kind of waiver is final just when it says so" {
+  kind = each("conditional_waiver", "unconditional_waiver")
+  (more, final) = each(("", false), (`, "final": false`, false), (`, "final": true`, true))
+  expect Job.from_json(sample_with_waiver(kind, more)).parties[0].waivers[0].final == final
+}
+
+test "a waiver's \"final\" is true or false, and nothing else" {
+  kind = each("conditional_waiver", "unconditional_waiver")
+  more = `, "final": ` + each(`"maybe"`, `"true"`, "1", "null")
+  expect Job.from_json(sample_with_waiver(kind, more)) fails json.Error { .. }
+}
+
 test "a notice's estimate is read from JSON, and can't be negative" {
   source = sample.replace(`"delivery"`, `"notice"`).replace(`"amount"`, `"estimate"`)
   expect Job.from_json(source).parties[0].estimates == [(day("03-02"), 12.50)]

@@ -113,6 +113,7 @@ spec fn has_terms(entry: WaiverEntry, signer: Str, waiver: Waiver) -> Bool {
     and entry.through == waiver.through
     and entry.except == waiver.except
     and entry.amount == waiver.amount
+    and entry.final == waiver.final
 }
 
 // Each party has the payments that were made to it, and no others.

@@ -73,6 +73,8 @@ pub data WaiverEntry {
   amount: Amount? = none,
   // The id of the payment that a conditional waiver waits for, once that has been made.
   payment: Name? = none,
+  // Whether its signer is finished with the job.
+  final: Bool = false,
 }
 
 Records is Json

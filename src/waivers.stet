@@ -12,6 +12,8 @@ pub data Waiver {
   // The least that its payment can be, if it says.
   amount: Amount?,
   condition: Condition,
+  // Whether its signer is finished with the job.
+  final: Bool = false,
 }
 
 pub type Condition =
