@@ -4,13 +4,14 @@ import time { Date }
 import ./deadlines { Completion, Rules, has_passed }
 import ./job { Party }
 import ./money { Amount, Cents, Usd }
+import ./waivers { Waiver }
 
 pub data Estimate {
   // The figure on its notice.
   amount: Amount,
   // How much of that it could still file for, on top of its claim.
   open: Amount,
-  // The day that a waiver has to cover to close it.
+  // The day that an ordinary waiver has to cover to close it.
   cut_off: Date,
   // The last day to file for it, once the job is finished.
   deadline: Date?,
@@ -28,7 +29,7 @@ pub fn estimate_of(
 ) -> Estimate? {
   claim is_right_estimate(result, party, surplus, rules, completion, cut_off, today)
 
-  amount = try party.estimate(today)
+  (given, amount) = try party.estimate(today)
   deadline =
     completion.map(done => rules.filing_deadline(party.is_direct(), done.date, done)) else none
   if has_passed(deadline, today) { return Estimate { amount, open: 0, cut_off, deadline } }
@@ -36,7 +37,9 @@ pub fn estimate_of(
   worked = party.work_through(today).sum(work => work.amount)
   var open: Amount = Usd.units(Int(max(i128(amount.units) - worked.units - surplus, 0)))
   for waiver in party.waivers {
-    if waiver.is_in_effect(today) and waiver.covers(cut_off) { open = min(open, waiver.except) }
+    if waiver.is_in_effect(today) and (waiver.covers(cut_off) or waiver.is_final_for(given)) {
+      open = min(open, waiver.except)
+    }
   }
 
   Estimate { amount, open, cut_off, deadline }
@@ -52,10 +55,11 @@ pub spec fn is_right_estimate(
   today: Date,
 ) -> Bool {
   estimate = found else return party.estimate(today) is none
-  party.estimate(today) == estimate.amount
+  (given, amount) = party.estimate(today) else return false
+  estimate.amount == amount
     and estimate.cut_off == cut_off
     and estimate.keeps_time(rules, completion)
-    and estimate.is_rightly_open(party, surplus, today)
+    and estimate.is_rightly_open(party, given, surplus, today)
 }
 
 pub spec fn Estimate.is_too_late_on(self, day: Date) -> Bool {
@@ -71,16 +75,28 @@ spec fn Estimate.keeps_time(self, rules: Rules, completion: Completion?) -> Bool
 }
 
 // Nothing closes it but work, money beyond the work, its deadline, or one of the party's own
-// waivers that's in effect and reaches the cut-off. Each of those does.
-spec fn Estimate.is_rightly_open(self, party: Party, surplus: Cents, today: Date) -> Bool {
+// waivers that limits it. Each of those does.
+spec fn Estimate.is_rightly_open(
+  self,
+  party: Party,
+  given: Date,
+  surplus: Cents,
+  today: Date,
+) -> Bool {
   if @is_too_late_on(today) { return @open == 0 }
 
   rest = max(@amount - party.work_through(today).sum(work => work.amount) - Usd.units(surplus), 0)
   @open <= rest
     and (every waiver in party.waivers {
-      if waiver.may_release(@cut_off, today) { @open <= waiver.except }
+      if @is_limited_by(waiver, given, today) { @open <= waiver.except }
     })
     and (@open == rest or any waiver in party.waivers {
-      waiver.may_release(@cut_off, today) and @open == waiver.except
+      @is_limited_by(waiver, given, today) and @open == waiver.except
     })
+}
+
+// The waiver is in effect. It reaches the cut-off, or is final and no older than the estimate.
+spec fn Estimate.is_limited_by(self, waiver: Waiver, given: Date, today: Date) -> Bool {
+  waiver.may_release(@cut_off, today)
+    or (waiver.final and waiver.binds(today) and waiver.signed >= given)
 }

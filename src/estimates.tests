@@ -1,7 +1,7 @@
 import ./deadlines { CompletionNoticeRule, FilingRule }
 import ./helpers {
-  cash, completion, completion_notice, conditional, day, job_with, notice, payment, unconditional,
-  usual_rules, work,
+  cash, completion, completion_notice, conditional, day, final, job_with, notice, payment,
+  unconditional, usual_rules, work,
 }
 import ./records { Event }
 import ./standing { Standing }
@@ -69,6 +69,55 @@ test "a conditional waiver closes an estimate only while its payment stays clear
   ]
   expect plumbers(history, each("03-05", "03-09")).open == 100
   expect plumbers(history, "03-06").open == 0
+}
+
+test "a final waiver limits what's open from the day it's signed, wherever the cut-off moves" {
+  (except, open) = each((Amount(0), Amount(0)), (Amount(9), Amount(9)), (Amount(61), Amount(60)))
+  history: List<Event> = [
+    work("03-03", "plumber", 40),
+    final(unconditional("03-05", "plumber", through: "03-03", except)),
+    work("03-04", "painter", 1),
+    work("03-10", "painter", 1),
+    completion("03-12"),
+  ]
+  expect plumbers(history, "03-04").open == 60
+  expect plumbers(history, each("03-05", "03-10", "03-12")).open == open
+}
+
+test "a final waiver closes an estimate for good even before the job has any work" {
+  expect plumbers([final(unconditional("03-03", "plumber", "03-01"))], "12-31").open == 0
+}
+
+test "a conditional final waiver needs its payment to be large enough, and to stay cleared" {
+  (stated, open) = each((Amount(5), Amount(0)), (Amount(5.01), Amount(95)))
+  history: List<Event> = [
+    final(conditional("03-04", "plumber", "03-03", "plumber 03-04", amount: stated)),
+    payment("03-04", "plumber", 5, cleared: "03-06", bounced: "03-09"),
+    work("03-05", "painter", 1),
+  ]
+  expect plumbers(history, each("03-05", "03-09")).open == 100
+  expect plumbers(history, each("03-06", "03-08")).open == open
+}
+
+test "a final waiver closes nobody's estimate but its signer's" {
+  waiver = final(unconditional("03-03", each("builder", "pipes", "lumber"), "03-03"))
+  expect plumbers([waiver], "03-03").open == 100
+}
+
+test "for an estimate that's given after the day of signing, a final waiver is an ordinary one" {
+  history: List<Event> = [
+    work("03-03", "painter", 1),
+    final(unconditional("03-05", "plumber", "03-04")),
+    notice("03-05", "plumber", estimate: 120),
+    notice("03-06", "plumber"),
+    work("03-09", "painter", 1),
+  ]
+  expect plumbers(history + [notice("03-10", "plumber", estimate: 120)], "03-09").open == 0
+
+  ordered = history + [notice("03-06", "plumber", estimate: 120)]
+  expect plumbers(ordered, "03-08").open == 0
+  expect plumbers(ordered, "03-09").open == 120
+  expect plumbers(ordered + [final(unconditional("03-07", "plumber", "03-07"))], "03-09").open == 0
 }
 
 test "the deadline is that for work on the completion day, and an unfinished job has none" {

@@ -87,6 +87,15 @@ pub fn conditional(
   })
 }
 
+// The same waiver, marked as final.
+pub fn final(waiver: Event) -> Event {
+  match waiver {
+    :conditional_waiver(entry) => :conditional_waiver(WaiverEntry { ..entry, final: true })
+    :unconditional_waiver(entry) => :unconditional_waiver(WaiverEntry { ..entry, final: true })
+    else => panic("only a waiver can be final")
+  }
+}
+
 pub fn notice(date: Str, party: Str, estimate: Amount? = none) -> Event {
   :notice(NoticeEntry { date: day(date), party, estimate })
 }

@@ -98,20 +98,19 @@ pub fn Party.has_given_notice(self, today: Date) -> Bool {
   @first_notice is some(given) and given <= today
 }
 
-// The latest estimate so far, or the largest of that day. A party that the owner hired has none.
-pub fn Party.estimate(self, today: Date) -> Amount? {
+// The latest estimate so far, or the largest of that day, with the day that it was given. A party
+// that the owner hired has none.
+pub fn Party.estimate(self, today: Date) -> (Date, Amount)? {
   claim (result is not none)
     == (not @above.is_empty() and any each in @estimates { each.0 <= today })
-  claim if result is some(amount) {
-    any chosen in @estimates {
-      chosen.1 == amount and chosen.0 <= today and every other in @estimates {
-        other.0 > today or other.0 < chosen.0 or (other.0 == chosen.0 and other.1 <= amount)
-      }
+  claim if result is some(chosen) {
+    @estimates.has(chosen) and chosen.0 <= today and every other in @estimates {
+      other.0 > today or other.0 < chosen.0 or (other.0 == chosen.0 and other.1 <= chosen.1)
     }
   }
 
   if @is_direct() { return none }
-  (try @estimates.filter(((given, _)) => given <= today).max()).1
+  @estimates.filter(((given, _)) => given <= today).max()
 }
 
 pub fn Party.work_through(self, today: Date) -> [Work] {
@@ -198,8 +197,8 @@ pub fn Job.completion(self, today: Date) -> Completion? {
   Completion { date, noticed: @completion_notices.filter(each => date <= each <= today).min() }
 }
 
-// The day that a waiver has to cover to close an estimate: that of the latest work or completion so
-// far, or with neither, today.
+// The day that an ordinary waiver has to cover to close an estimate: that of the latest work or
+// completion so far, or with neither, today.
 pub fn Job.cut_off(self, today: Date) -> Date {
   spec dates = (@work.map(work => work.date) + @completions).filter(date => date <= today)
   claim if dates.is_empty() { result == today } else { dates.has(result) }

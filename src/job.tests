@@ -199,9 +199,9 @@ test "the latest estimate counts, or the largest on one day" {
   ]
   lumber = job_with(each(history, history.reversed())).parties[1]
   expect lumber.estimate(day("03-01")) is none
-  expect lumber.estimate(day("03-03")) == 120
-  expect lumber.estimate(day(each("03-04", "03-05"))) == 80
-  expect lumber.estimate(day("03-06")) == 0
+  expect lumber.estimate(day("03-03")) == (day("03-02"), 120)
+  expect lumber.estimate(day(each("03-04", "03-05"))) == (day("03-04"), 80)
+  expect lumber.estimate(day("03-06")) == (day("03-06"), 0)
 }
 
 test "the estimate of a party that the owner hired is ignored" {

@@ -329,7 +329,13 @@ fn open_estimate(story: Story, who: Who, today: Int) -> Int {
   worked = dollars_of_work(story, today).count(dollar => dollar.earned_by.has(who))
   var open = max(stated - worked - paid_beyond_work(story, who, today), 0)
   for waiver in waivers_in_effect(story, who, today) {
-    if waiver.reaches(cut_off(story, today)) { open = min(open, waiver.except) }
+    has_new_order = story.notices.any(
+      ((sender, given, dollars)) => sender == who
+        and dollars is not none
+        and waiver.signed < given <= today
+    )
+    is_finished = waiver.final and not has_new_order
+    if is_finished or waiver.reaches(cut_off(story, today)) { open = min(open, waiver.except) }
   }
 
   open

@@ -53,7 +53,14 @@ pub data Terms { passes_over: Delay, needs_notice: Bool? }
 pub data Labor { who: Who, day: Day, dollars: Dollars, includes: Dollars, is_delivery: Bool }
 
 // `amount` is left out of the job if the waiver is unconditional.
-pub data Release { who: Who, signed: Day, through: Day, except: Dollars, amount: Dollars? }
+pub data Release {
+  who: Who,
+  signed: Day,
+  through: Day,
+  except: Dollars,
+  amount: Dollars?,
+  final: Bool,
+}
 
 pub data Check {
   to: Who,
@@ -231,6 +238,7 @@ fn Release.entry(self) -> WaiverEntry {
     through: date_of(@through),
     except: Usd(@except),
     amount: @amount.map(dollars => Usd(dollars)),
+    final: @final,
   }
 }
 

@@ -50,15 +50,22 @@ fn Waiver.is_met_by(self, payment: Payment) -> Bool { payment.amount >= (@amount
 // Nobody waives work in advance, so a stated date that's after the signing doesn't help.
 pub fn Waiver.covers(self, worked: Date) -> Bool { worked <= @through and worked <= @signed }
 
+// An estimate that's given after the day of signing is a new order, so no waiver is final for it.
+pub fn Waiver.is_final_for(self, estimated: Date) -> Bool { @final and estimated <= @signed }
+
 // What has to be true for a waiver to release work that was done on `worked`. It's written apart
 // from the functions above, so that the claims check them.
 pub spec fn Waiver.may_release(self, worked: Date, today: Date) -> Bool {
+  @binds(today) and @through >= worked and @signed >= worked
+}
+
+// It has been signed, and any payment that it waits for has cleared and is large enough.
+pub spec fn Waiver.binds(self, today: Date) -> Bool {
   (@condition is :unconditional
       or (@condition is :on_payment(payment)
         and payment.has_cleared(today)
         and @asks_at_most(payment.amount)))
-    and @through >= worked
-    and today >= @signed >= worked
+    and today >= @signed
 }
 
 // Whether all that's missing, for it to release the whole of that work, is that a payment clears.
