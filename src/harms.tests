@@ -3,11 +3,12 @@
 import ./closeout { final_payments }
 import ./job { Job }
 import ./money { Usd }
+import ./plans { payment_plans }
 import ./records { PaymentEntry, Records }
 import ./report { status_report }
 import ./requests { waivers_to_collect }
 import ./standing { Standing }
-import ./stories { Day, Story, Who, date_of, last_day, last_event_day }
+import ./stories { Day, Dollars, Release, Story, Who, date_of, last_day, last_event_day }
 import ./timeline { timeline }
 
 test "exposure hides no claim, and is never more than the work or the claims" (
@@ -147,6 +148,68 @@ test "estimates change neither the exposure nor the timeline" (story: Story, tod
   without = Story { ..story, notices: story.notices.map(each => (each.0, each.1, none)) }.job()
   expect Standing(job, date_of(today)).exposure == Standing(without, date_of(today)).exposure
   expect timeline(job, date_of(last_day)) == timeline(without, date_of(last_day))
+}
+
+// The story, where the party signs a final waiver, and neither works nor gives notice after that.
+fn finished_by(story: Story, who: Who, signed: Day, except: Dollars) -> Story {
+  waiver = Release { who, signed, through: signed, except, amount: none, final: true }
+  Story {
+    ..story,
+    work: story.work.filter(each => each.day <= signed or not story.chain(each.who).has(who)),
+    notices: story.notices.filter(((sender, given, _)) => given <= signed or sender != who),
+    waivers: story.waivers + [waiver],
+  }
+}
+
+test "whatever else happens on the job, a finished party keeps no more than it excepted" (
+  story: Story,
+  who: Who,
+  signed: Day,
+  except: Dollars,
+) {
+  job = finished_by(story, who, signed, except).job()
+  for today in date_of(signed).through(date_of(last_day)) {
+    account = Standing(job, today).accounts[Int(who)]
+    expect account.claimable() <= Usd(except) and account.open_estimate() <= Usd(except)
+  }
+}
+
+test "a finished party that excepts nothing is never waited for, held back for or asked again" (
+  story: Story,
+  who: Who,
+  signed: Day,
+) {
+  job = finished_by(story, who, signed, except: 0).job()
+  for today in date_of(signed).through(date_of(last_event_day)) {
+    expect waivers_to_collect(job, today).all(request => request.party != who.name)
+    for plan in payment_plans(job, today) {
+      expect not plan.still_open.has(who.name)
+      expect plan.joint_checks.all(cheque => cheque.payee != who.name)
+      if plan.payment.verdict is :wait(risk) { expect not risk.parties.has(who.name) }
+    }
+  }
+}
+
+test "that a party's waivers are final changes no claim, and nobody else's estimate" (
+  story: Story,
+  signer: Who,
+  today: Day,
+) {
+  var ordinary = story.records()
+  for edit event in ordinary.history {
+    if edit event is :conditional_waiver(entry) | :unconditional_waiver(entry) {
+      if entry.party == signer.name { entry.final = false }
+    }
+  }
+
+  accounts = Standing(story.job(), date_of(today)).accounts
+  for at, account in Standing(Job(ordinary), date_of(today)).accounts {
+    expect accounts[at].lines == account.lines
+    expect accounts[at].open_estimate() <= account.open_estimate()
+    if at != Int(signer) { expect accounts[at] == account }
+  }
+
+  expect timeline(story.job(), date_of(last_day)) == timeline(Job(ordinary), date_of(last_day))
 }
 
 test "the order of the history doesn't matter" (story: Story, today: Day) {

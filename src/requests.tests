@@ -1,5 +1,5 @@
 import ./helpers {
-  cash, completion, conditional, day, job_with, notice, payment, short, unconditional, work,
+  cash, completion, conditional, day, final, job_with, notice, payment, short, unconditional, work,
 }
 import ./records { Event }
 
@@ -97,4 +97,19 @@ test "an open estimate ends a party's waivers, and a waiver through the cut-off 
   expect to_collect(history, "03-05")
     == ["lumber conditional 2026-03-02 80", "lumber estimate 2026-03-04 20"]
   expect to_collect(history, "03-06").is_empty()
+}
+
+test "after a final waiver, a supplier is asked only about a later delivery" {
+  history = [
+    notice("03-02", "lumber", estimate: 100),
+    work("03-02", "lumber", 80),
+    cash("03-03", "lumber", 80, from: "owner"),
+    final(unconditional("03-04", "lumber", "03-03")),
+    work("03-05", "builder", 5),
+    work("03-09", "lumber", 7),
+    unconditional("03-05", "builder", "03-05"),
+  ]
+  expect to_collect(history, "03-08").is_empty()
+  expect to_collect(history, "03-09")
+    == ["builder conditional 2026-03-09 7", "lumber conditional 2026-03-09 7"]
 }

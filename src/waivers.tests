@@ -1,4 +1,4 @@
-import ./helpers { cash, claims, conditional, job_with, payment, unconditional, work }
+import ./helpers { cash, claims, conditional, final, job_with, payment, unconditional, work }
 
 test "a conditional waiver takes effect when its payment clears, and ends if that bounces" {
   job = job_with([
@@ -46,6 +46,14 @@ test "a waiver covers no work after its stated date, or after it was signed" {
     unconditional(signed, "painter", through),
   ])
   expect claims(job, "03-10") == "painter 7: 7"
+}
+
+// This is the open question in NOTES.md.
+test "a final waiver limits a claim to what it excepts, but covers no later work either" {
+  (signed, through) = each(("03-09", "03-02"), ("03-02", "03-09"))
+  history = [work("03-02", "painter", 100), final(unconditional(signed, "painter", through, 10))]
+  expect claims(job_with(history), "03-10") == "painter 10: 10"
+  expect claims(job_with(history + [work("03-03", "painter", 7)]), "03-10") == "painter 17: 17"
 }
 
 test "a waiver gives up only the signer's own right" {
