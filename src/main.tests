@@ -99,6 +99,19 @@ test "an amount on an unconditional waiver is a mistake in the job" with scenari
   })
 }
 
+test "a waiver that's only maybe final is a mistake in the job" with scenarios {
+  with_tool(() => {
+    job = cottage.replace(
+      `"type": "completion_notice",`,
+      `"type": "unconditional_waiver", "party": "Bay Pipe", "through": "2026-06-01", "final": "maybe",`,
+    )
+    expect run_command("- --on 2026-07-06", job) == CommandResult {
+      exit_code: 1,
+      stderr: "liens: \"history[13].final\": must be true or false\n",
+    }
+  })
+}
+
 test "asking for both the plan and the timeline is a mistake in the command" with scenarios {
   with_tool(() => {
     expect run_command("job --on 2026-07-06 --plan --timeline") == CommandResult {
