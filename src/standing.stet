@@ -60,6 +60,18 @@ pub fn Standing.new(job: Job, today: Date) -> Standing {
     )
   }
 
+  // Whatever work or completion the job has, it reopens nothing that a final waiver has closed.
+  // Only a newer estimate from the signer can.
+  claim every at, party in job.parties {
+    every waiver in party.waivers {
+      if waiver.final
+          and waiver.binds(today)
+          and party.estimates.all(((given, _)) => not waiver.signed < given <= today) {
+        result.accounts[at].open_estimate() <= waiver.except
+      }
+    }
+  }
+
   // A party counts for the larger of its open estimate and the sum for those it hired.
   claim are_sums_below(result.estimated_cents_below, result.accounts)
 
