@@ -48,3 +48,10 @@ grep -qF 'could still file for $40,000.00.' report
 "$PROGRAM" billed.json --on 2027-01-04 --plan > plan
 [ "$(grep -c 'Joint check to s.*: \$0\.36, for a conditional waiver through 2026-12-31$' plan)" = 100 ]
 grep -qxF '  Check to builder: $399,964.00, for a conditional waiver through 2026-12-31' plan
+
+# The same again, where each waiver is final. Every estimate is then limited to the $1 it excepts.
+sed 's/"type": "conditional_waiver"/&, "final": true/' billed.json > final.json
+
+"$PROGRAM" final.json --on 2027-01-04 > report
+[ "$(grep -c '^  s[0-9]*  *\$1\.00  through 2027-03-31$' report)" = 100 ]
+grep -qF 'could still file for $136.00.' report
