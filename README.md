@@ -69,6 +69,18 @@ An open estimate is on the list of waivers, and holds up the final payment. It's
 exposure or the timeline. In a sum, a party counts for the larger of its open estimate and the sum
 for those it hired.
 
+## Final waivers
+
+Newer work by anyone moves the cut-off, and reopens an estimate that an ordinary waiver had closed.
+So when a party is finished with the job, enter its waiver with `"final": true`. While that's in
+effect, its claim and its open estimate are each limited to the waiver's `except`, or to nothing,
+wherever the cut-off moves.
+
+- It speaks for its signer alone. Those that the signer hired keep their claims and estimates.
+- An estimate that's given after the day of signing is a new order, and for that one the waiver is
+  ordinary.
+- Like any waiver, it covers no work that's entered after its stated date or its signing.
+
 ## The plan
 
 `--plan` prints how to split what's left to pay each contractor, even on an unfinished job. It
@@ -85,7 +97,7 @@ takes the place of the report, and can't be used with `--timeline`.
 3. The contractor gets the rest.
 
 Each step supposes that your uncleared payments and the checks above it have cleared, with their
-waivers. Have each waiver state its check's amount.
+waivers, which are ordinary ones. Have each waiver state its check's amount.
 
 ## The job file
 
@@ -109,8 +121,8 @@ Each event has a `type` and a `date`. They can be in any order.
 | `work`, `delivery` | `party` and `amount`. Date it by the last day of the work, and not by the bill. A party that hired others also needs `includes`: how much of the amount is their work, which you've entered under their names. |
 | `notice` | `party` and `estimate`? |
 | `payment` | `id`, `to`, `amount`, and the dates when it `cleared`? and `bounced`?. It's `from`? the payee's hirer, unless you name someone higher. Enter a joint check as from `owner` to the supplier. |
-| `conditional_waiver` | `party`, the date that it runs `through`, all that it leaves out as `except`? (earlier retention too), the `amount`? that's printed on it, and the id of its `payment`?, without which it never takes effect. If that payment is less than `amount`, the payment counts, but the waiver never takes effect and isn't "already signed". |
-| `unconditional_waiver` | `party`, `through` and `except`? |
+| `conditional_waiver` | `party`, the date that it runs `through`, all that it leaves out as `except`? (earlier retention too), whether it's `final`?, the `amount`? that's printed on it, and the id of its `payment`?, without which it never takes effect. If that payment is less than `amount`, the payment counts, but the waiver never takes effect and isn't "already signed". |
+| `unconditional_waiver` | `party`, `through`, `except`? and `final`? |
 | `completion`, `completion_notice` | None |
 
 ## Its limits
@@ -128,6 +140,8 @@ Each event has a `type` and a `date`. They can be in any order.
 - **An estimate can overlap its hirer's bill.** If that bill has a supplier's work that you haven't
   entered under the supplier's name, a verdict or a holdback can count the work twice: in the
   hirer's claim, and in the estimate.
+- **A final waiver doesn't release later work.** Its signer can still file for work after its stated
+  date, including that of those it hired. So have it run through the last of that work.
 - **A plan doesn't foresee a supplier being paid twice.** If you've paid one that also holds its
   hirer's older, uncleared check, the hirer's claim comes back when that clears.
 - **Liens that are already filed aren't tracked.** A final payment is only safe if none is on record.
@@ -165,7 +179,8 @@ pub fn show(source: [u8], today: Date) {
 }
 ```
 
-In a verdict, `Risk.exposure` is the claims alone, and `Risk.total_cents()` adds the estimates.
+In a verdict, `Risk.exposure` is the claims alone, and `Risk.total_cents()` adds the estimates. To
+enter a final waiver, give its `WaiverEntry` the field `final: true`.
 
 ## What's proved, and what's tested
 
@@ -201,6 +216,10 @@ Proved:
 - **An estimate is open by just the rules above.** Each party has the estimates on its notices and
   no others, and the right one counts. The cut-off, the deadline and the open amount are exact,
   given what the party was paid beyond its work.
+- **Work elsewhere, or a completion, never reopens an estimate that a final waiver has closed.**
+  While that waiver is in effect and its signer gives no newer estimate, no more is open than it
+  excepts. A waiver is final just if its record says so, and one that isn't limits an estimate only
+  by covering the cut-off. That being final changes no claim or timeline is only tested.
 - **A final payment is safe just when** the job is finished and nobody under that contractor has a
   claim or an open estimate. If it has to wait for them, they're all named, their estimates are
   summed as above, and any day that's promised is after the deadline of each claim and open
@@ -229,6 +248,8 @@ dollar. The model and the claims share this project's reading of the brief, and 
 against a statute. Those jobs also test that a contractor's payments and waivers change nothing for
 anyone who isn't above it, that nobody below a contractor can file after a final payment that was
 called safe, and that later entries change nothing in a day's report but the line that counts them.
+They test that a party with a final waiver, and no later work or estimate, keeps no more than it
+excepts, and that with no `except` it's never waited for, held back for or asked to sign again.
 
 Each day's plan is compared with one that's made a check at a time. It's also carried out, with
 everyone else's uncleared payments bouncing, to test that those below the contractor can then file
