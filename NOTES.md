@@ -3,9 +3,9 @@
 ## Open questions
 - **Should a final waiver also release its signer's work after its stated date?** It doesn't now.
   The ticket limits the signer's whole claim, but SPEC.md and rule 2 say that a waiver never covers
-  such work, and I kept that. So if Ridge Lumber delivers again, it can file for that delivery, holds
-  up the final payment and is asked for a waiver, though the rest of its estimate stays closed. The
-  same goes for later work by those it hired, and, as for any waiver, for work after the signing.
+  such work, and I kept that. So if Ridge Lumber delivers again, it can file for that delivery,
+  holds up the final payment and is asked for a waiver, though its estimate stays closed.
+  The same goes for later work by those it hired, and, as for any waiver, for work after the signing.
 
 ## Rules that must always hold
 1. A conditional waiver takes effect only once its payment clears.
@@ -79,9 +79,9 @@
   it's signed.
 - While a final waiver is in effect, it limits its signer's open estimate to its `except`, wherever
   the cut-off is. The claim has that limit separately, for the work that the waiver covers.
-- An estimate that's given after the day a final waiver was signed is a new order, even if it repeats
-  the old figure or comes before the waiver's payment clears. For it, the waiver is an ordinary one.
-  Like any estimate, it's for the party's whole work, including what's already done.
+- An estimate that's given after the day a final waiver was signed is a new order, even if it
+  repeats the old figure or comes before the waiver's payment clears. For it, the waiver is an
+  ordinary one. Like any estimate, it's for the party's whole work, including what's already done.
 - A plan supposes that only my checks clear. It holds nothing back in case someone else's does.
 - A plan supposes that its checks are written, signed for and cleared on its day, and are applied
   after every payment so far. The waivers that it asks for are ordinary ones. A waiver that names no
