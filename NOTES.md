@@ -5,7 +5,7 @@
   The ticket limits the signer's whole claim, but SPEC.md and rule 2 say that a waiver never covers
   such work, and I kept that. So if Ridge Lumber delivers again, it can file for that delivery,
   holds up the final payment and is asked for a waiver, though its estimate stays closed.
-  The same goes for later work by those it hired, and, as for any waiver, for work after the signing.
+  The same goes for later work by those it hired, and, as for any waiver, for work after signing.
 
 ## Rules that must always hold
 1. A conditional waiver takes effect only once its payment clears.
