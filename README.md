@@ -188,58 +188,61 @@ The proofs start from the records that were read from the file, and stop at what
 `waivers_to_collect`, `final_payments` and `payment_plans` return. They hold for any call that
 returns.
 
+All of the rules below rest on some things that are only tested:
+- Reading the JSON, and which records are refused.
+- That none of your waivers or notices of completion is left out, that no party's notice is made up,
+  and that a repeated work entry keeps its party and date.
+- Who made each payment, and so which ones are yours.
+- Which piece of work a payment goes to, and how much a waiver releases, whether it's final or not.
+
 Proved:
-- **The job matches your records.** Each party is under its hirer. No work, payment, party's notice
-  or completion is left out, the work adds up to the same total, and no payment, waiver, completion
-  or notice of completion is made up. A party's bills never include more than was done below it,
-  and what it has billed by any day is the sum of its entries up to that day.
-  Only tested: that this work was done by each bill's date, that a repeated work entry keeps its
-  party and date, who made each payment, that no waiver or notice of completion is left out, that no
-  party's notice is made up, and which records are refused.
+- **The job matches your records.** Each party is under its hirer, and the work and each party's
+  bills add up as entered. No work, payment, party's notice or completion is left out. No payment,
+  waiver, completion or notice of completion is made up. A party's bills never include more than
+  was done below it. That it was done by each bill's date is only tested.
 - **Everyone has all of their work:** their own so far, and that of everyone below them. Each piece
   stays claimable until it's paid, waived or too late.
-- **A waiver waits for its payment, and stops at its date.** Work is shown as waived only if that
-  party signed a waiver on or after the day of the work, whose stated date reaches the work, and
-  which is unconditional or names a payment that has cleared and not bounced. That payment is at
-  least the waiver's `amount`, if it states one. That it reached the signer is only tested, and so
-  is how much a waiver releases after what it excepts.
-- **Paying a contractor never hides a supplier, and no cleared money vanishes.** All of a party's
-  own cleared payments go to its work or count as paid beyond it, and nothing counts as beyond it
-  until all of its work is paid. Besides those it gets no more than was paid past it, from above, to
-  those below it. Which work a payment goes to, and that a joint check does pay those in between
-  (and so their exact sums beyond the work), are only tested.
-- **Work counts once.** The exposure is the sum, over the pieces of work, of the largest claim on
-  each. It's never less than one party's claim, or more than the work that has been done.
-- **Nobody is too late while they still have time.** A right lapses just when the time for its
-  notice or its filing has run out, counting weekends and holidays. The filing deadline that's shown
-  is the last day of that time. The day that's shown for giving notice is only tested.
-- **An estimate is open by just the rules above.** Each party has the estimates on its notices and
-  no others, and the right one counts. The cut-off, the deadline and the open amount are exact,
-  given what the party was paid beyond its work.
+- **A waiver waits for its payment, and stops at its date.** It releases only its signer's claim,
+  and only for work that was done by both its stated date and its signing. A conditional one
+  releases nothing unless the payment that it names has cleared, hasn't bounced, and is at least any
+  `amount` that it states. That this payment reached the signer is only tested.
+- **Paying a contractor never hides a supplier, and no cleared money vanishes.** A party's cleared
+  payments all go to its work, or count as beyond it once all of that is paid. The only other money
+  that can count for it is what skipped it, as a joint check to its supplier does. That such a check
+  does count for it, and for how much, is only tested.
+- **Each piece of work counts once in the exposure,** at the largest claim on it. The exposure is
+  never less than one party's claim, or more than the work that has been done. It can still be too
+  high or too low, since a payment goes to the oldest work. If you hold back $8,000 for a supplier
+  and pay its contractor the rest, their two claims can show as $16,000.
+- **Nobody is too late while they still have time,** by the rules that you gave. A right lapses just
+  when the time for its notice or its filing has run out, counting weekends and holidays. The filing
+  deadline that's shown is the last day of that time. The day shown for notice is only tested.
+- **An estimate is open by just the rules above.** The right one of the party's estimates counts.
+  Its cut-off, deadline and open amount are exact, given what the party was paid beyond its work.
 - **Work elsewhere, or a completion, never reopens an estimate that a final waiver has closed.**
-  While that waiver is in effect and its signer gives no newer estimate, no more is open than it
-  excepts. A waiver is final just if its record says so, and one that isn't limits an estimate only
-  by covering the cut-off. That being final changes no claim or timeline is only tested.
+  While that waiver is in effect and its signer gives no newer estimate, no more of the estimate is
+  open than the waiver excepts. That much can stay open even after it's paid. A waiver is final just
+  if its record says so. That being final changes no claim or timeline is only tested.
 - **A final payment is safe just when** the job is finished and nobody under that contractor has a
-  claim or an open estimate. If it has to wait for them, they're all named, their estimates are
-  summed as above, and any day that's promised is after the deadline of each claim and open
-  estimate. The sum of their claims, adding the two sums, that nobody else is named, and that a day
-  is promised and is the first such day, are only tested.
+  claim or an open estimate. On a finished job, all who do are named, their estimates are summed as
+  above, and any day that's promised is after all of their deadlines. Only tested: the total that
+  they could file for, that nobody else is named, and that the first such day is promised.
 - **A plan's checks and holdback add up to just what's left to pay.** No check is for $0.00, and
-  the contractor gets none if the plan is short. Who gets how much, each waiver's terms, and that
-  the holdback and shortfall cover those below, are only tested.
+  the contractor gets none if the plan is short. Only tested: who gets how much, each waiver's
+  terms, and that the holdback and shortfall cover those below. A plan can pay both a supplier and
+  its hirer for one delivery, as [REVIEWS.md](REVIEWS.md) shows.
 - **Paying what's left never takes you past the bills.** The balance is just what that contractor
-  has billed, less what you've sent to it or below it that hasn't bounced, or else $0.00. The sum
-  that has yet to clear is exact too. Which payments are yours, and what the bills leave out, are
-  only tested.
-- **Everyone who could still file is on the list of waivers,** for their whole claim, and
-  through the cut-off for an open estimate. It says "already signed" just when a waiver that's
-  waiting for its payment would release all of their work. An unconditional waiver is never asked
-  for over unpaid work. Which paid work needs one, and that a conditional waiver is asked for no
-  further than the last work, are only tested.
+  has billed, less what you've sent to it or below it that hasn't bounced, or else $0.00. A check
+  that's dated after the report's day doesn't count as sent. The sum in "if the $… that you sent
+  clears" is just how much your uncleared checks lower the balance, so it can be less than you sent.
+  What the bills leave out is only tested.
+- **Everyone who could still file is on the list of waivers,** for their whole claim, and through
+  the cut-off for an open estimate. It says "already signed" just when a waiver that's waiting for
+  its payment would release all of their work. But if that payment is too small, this shows only
+  from the payment's date. An unconditional waiver is never asked for over unpaid work. Only tested:
+  which paid work needs one, and that a claim's waiver is asked for no further than the last work.
 
-Only tested, besides those: reading the JSON, counting the later entries, the timeline, the printed
-reports and the command.
+Counting the later entries, the timeline, the printed reports and the command are only tested too.
 
 The tests generate small jobs of five parties, with any chain of hiring. On each day of each job
 they compare the claims, the exposure, the deadlines, the estimates, the waivers to collect, the
