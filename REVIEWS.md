@@ -84,3 +84,87 @@ hired Bay.
 14. An estimate can overlap its hirer's bill. Vega's $3,000, with Bay's $2,000 in it, read $5,000.
 15. With $20,000 billed and an uncleared check for $30,000, the report says "if the $20,000.00 that
     you sent clears". The extra $10,000 shows nowhere while she could still stop the check.
+
+## 2027-01-09, a second look
+One more bug, which is a second way for a plan to pay twice. No code was changed.
+
+**Tried,** all through the command: about 25 jobs made by hand, and 10,000 random ones of up to
+eight parties. In those I split entries, repeated notices and waivers, renumbered checks, reordered
+the parties, collected every waiver on the list, and planned again after writing the checks. On
+3,000 more I followed the plan every 15 days, and nobody was paid beyond its work. Also a job inside
+a job, the report as input, links, pipes, odd names and huge `days`. Nothing panicked. A chain of
+200 hirers, 2,000 parties, or 429 waivers over 5,000 deliveries each took under 2 s.
+
+### Bug: a plan pays a hirer again for the delivery that its waiver excepts
+Vega waived everything but Bay's $2,000, in return for a check that bounced. Unlike in the bug
+above, no record is missing, and Bay has just one delivery, so its check can't go to older work.
+
+```json
+{"rules": {"filing": {"days": 90, "after": "completion"}},
+ "parties": [{"name": "Oak", "hired_by": "owner"}, {"name": "Vega", "hired_by": "Oak"},
+             {"name": "Bay", "hired_by": "Vega"}],
+ "history": [
+  {"type": "work", "date": "2026-05-01", "party": "Vega", "amount": 3000, "includes": 0},
+  {"type": "delivery", "date": "2026-05-05", "party": "Bay", "amount": 2000},
+  {"type": "payment", "id": "oak-7", "date": "2026-05-10", "to": "Vega", "amount": 3000,
+   "cleared": "2026-05-10", "bounced": "2026-05-15"},
+  {"type": "unconditional_waiver", "date": "2026-05-10", "party": "Vega", "through": "2026-05-05",
+   "except": 2000},
+  {"type": "work", "date": "2026-05-31", "party": "Oak", "amount": 10000, "includes": 5000},
+  {"type": "completion", "date": "2026-05-31"}]}
+```
+
+**The right answer,** with `--on 2026-06-02 --plan`, is $2,000 to Bay and $8,000 to Oak. That day's
+report says "Vega, Bay could still file for $2,000.00", so both claim the one delivery. A check that
+skips Vega also pays Vega for the same work (NOTES.md). If Vega's exception is instead for its own
+work, then the report's sum is $2,000 too low. The report and the plan can't both be right.
+
+**What it did** was write $4,000 of joint checks for those $2,000, with no warning:
+
+    Joint check to Bay: $2,000.00, for a conditional waiver through 2026-05-05
+    Joint check to Vega: $2,000.00, for a conditional waiver through 2026-05-05
+    Check to Oak: $6,000.00, for a conditional waiver through 2026-05-31
+
+- The checks are the same if Oak's check isn't entered. If it clears and stays so, they're right.
+- If she has paid Oak $8,000, Bay gets the rest, and the plan is "Short by $2,000.00 for Vega".
+- The report has it too. Once her $2,000 to Bay has cleared, Vega could still file for $2,000.
+  README.md warns of that for "paying a supplier", but here she paid someone below it.
+
+The first bug is still there, and grows with the chain. With three levels below the contractor and
+March lost to missed notices, a plan wrote $24,000 of joint checks for claims of $12,000.
+
+### For the owner to decide
+Each of these was seen, follows a ticket or a stated rule, and isn't among the 15 above.
+
+**"Safe to pay now", while Ridge may be unpaid:**
+
+16. A final waiver closes an order that's placed after its stated date, but before it's signed.
+    Ridge gave an estimate of $20,000 on April 5, and on April 10 signed through March 31 for its
+    $8,000. The other $12,000 showed nowhere, though a waiver never covers later work (SPEC.md).
+17. A new order is closed from the start if an older waiver covers the cut-off. The job was finished
+    on May 31, and Ridge signed through that day on June 1. Its estimate of June 10 never showed.
+18. Ridge's own return doesn't reopen its estimate. It signed a final waiver after $8,000 of
+    $20,000, then delivered $500 more and was paid. Nothing was held back for the other $11,500.
+19. A check for a delivery that she never entered pays for the next one. Oak's $8,000 in April had a
+    waiver through March 31. Ridge's unpaid $8,000 in May was then listed as "already paid".
+
+**A plan that can cost her money:**
+
+20. A holdback leaves out what an estimate would revive. With the clock running from the last work,
+    Ridge's unpaid $12,000 had expired, and the plan held back the open $8,000 of its estimate. When
+    that $8,000 was entered as delivered in May, Ridge could file for $20,000.
+21. A joint check can be more than its payee billed. Vega billed $9,000, with `includes` entered as
+    0, and had paid Bay's $2,000. The plan wrote Vega $11,000, and Oak's waiver excepted $2,000. The
+    only hint is that Oak's bills "leave out $2,000.00". A ticket ruled this out for Oak alone.
+22. A bill that's entered twice gets no warning. Oak's $20,000, with the same date and `includes` of
+    0, became "$40,000.00 left to pay", "Safe to pay now" and a check for $40,000.
+
+**Figures that mislead:**
+
+23. A plan's own exception counts twice, as in 11. Ridge is owed $8,000 and estimated $20,000. It
+    gets the last $5,000 for a waiver "except $3,000.00", and the plan is "Short by $6,000.00".
+24. The order of `parties` can change the exposure. Ridge and Vega each delivered $8,000 on one day.
+    She paid Oak $8,000 of $20,000, and Oak paid Vega. It's $20,000 with Ridge listed first, and
+    $12,000 with Vega first. NOTES.md doesn't give this tie.
+25. So can a check's number. She and Oak each paid Ridge's $8,000 on one day, Oak with check 5001.
+    If hers is 1042, Oak could file for $12,000. If it's 999, which sorts later as text, $20,000.
