@@ -7,6 +7,8 @@ const usual_rules = `
   "filing": {"days": 90, "after": "completion"}
   `
 
+const no_notice_rule = `"filing": {"days": 90, "after": "completion"}`
+
 const oak_and_ridge = `
   {"name": "Oak Builders", "hired_by": "owner"},
   {"name": "Ridge Lumber", "hired_by": "Oak Builders"}
@@ -18,6 +20,9 @@ const with_plumbing = `
   {"name": "Vega Plumbing", "hired_by": "Oak Builders"},
   {"name": "Bay Pipe", "hired_by": "Vega Plumbing"}
   `
+
+// Later cases have shorter names.
+const oak_ridge = `{"name": "Oak", "hired_by": "owner"}, {"name": "Ridge", "hired_by": "Oak"}`
 
 fn job_of(history: Str, parties: Str = oak_and_ridge, rules: Str = usual_rules) -> Job {
   Job.from_json("\{\"rules\": \{{rules}}, \"parties\": [{parties}], \"history\": [{history}]}")
@@ -830,6 +835,87 @@ test "a final waiver leaves those that its signer hired their claims and estimat
       Oak Builders: $40,000.00 left to pay
         Not safe yet. Bay Pipe could still file for $3,000.00.
         It will be safe on 2026-09-25, or sooner once they're paid or their waivers take effect.
+
+    This covers only the parties that you listed. Before you pay, check that no lien is on record.
+
+    """
+}
+
+test "March's check doesn't put May's waiver into effect too" {
+  history = `
+    {"type": "delivery", "date": "2026-03-09", "party": "Ridge", "amount": 8000},
+    {"type": "payment", "date": "2026-03-27", "id": "oak-1",
+      "to": "Ridge", "amount": 8000, "cleared": "2026-03-27"},
+    {"type": "conditional_waiver", "date": "2026-03-27", "party": "Ridge",
+      "through": "2026-03-09", "payment": "oak-1", "amount": 8000},
+    {"type": "delivery", "date": "2026-05-05", "party": "Ridge", "amount": 8000},
+    {"type": "conditional_waiver", "date": "2026-05-20", "party": "Ridge",
+      "through": "2026-05-05", "payment": "oak-1", "amount": 8000},
+    {"type": "work", "date": "2026-05-31", "party": "Oak", "amount": 30000, "includes": 16000},
+    {"type": "completion", "date": "2026-05-31"}
+    `
+  expect status_report(job_of(history, oak_ridge, no_notice_rule), day("06-02")) == """
+    Exposure on 2026-06-02: $30,000.00, counting each piece of work once
+
+    Who could still file
+      Oak    $30,000.00  through 2026-08-31
+      Ridge   $8,000.00  through 2026-08-31
+
+    Where the rest went
+      Party        Work       Paid  Waived  No notice  Expired
+      Oak    $30,000.00          -       -          -        -
+      Ridge  $16,000.00  $8,000.00       -          -        -
+
+    Waivers to collect
+      Oak    conditional, through 2026-05-31, in exchange for $30,000.00
+      Ridge  conditional, through 2026-05-05, in exchange for $8,000.00
+
+    Final payment
+      Oak: $30,000.00 left to pay
+        Not safe yet. Ridge could still file for $8,000.00.
+        It will be safe on 2026-09-01, or sooner once they're paid or their waivers take effect.
+
+    This covers only the parties that you listed. Before you pay, check that no lien is on record.
+
+    """
+}
+
+test "one check meets as many waivers as it's large enough for" {
+  history = `
+    {"type": "delivery", "date": "2026-03-09", "party": "Ridge", "amount": 3100},
+    {"type": "delivery", "date": "2026-04-09", "party": "Ridge", "amount": 5100},
+    {"type": "payment", "date": "2026-04-20", "id": "oak-1",
+      "to": "Ridge", "amount": 8000, "cleared": "2026-04-20"},
+    {"type": "conditional_waiver", "date": "2026-04-20", "party": "Ridge",
+      "through": "2026-03-31", "payment": "oak-1", "amount": 3000},
+    {"type": "conditional_waiver", "date": "2026-04-20", "party": "Ridge",
+      "through": "2026-04-15", "payment": "oak-1", "amount": 5000},
+    {"type": "delivery", "date": "2026-05-05", "party": "Ridge", "amount": 700},
+    {"type": "conditional_waiver", "date": "2026-05-20", "party": "Ridge",
+      "through": "2026-05-05", "payment": "oak-1", "amount": 700},
+    {"type": "work", "date": "2026-05-31", "party": "Oak", "amount": 30000, "includes": 8900},
+    {"type": "completion", "date": "2026-05-31"}
+    `
+  expect status_report(job_of(history, oak_ridge, no_notice_rule), day("06-02")) == """
+    Exposure on 2026-06-02: $30,000.00, counting each piece of work once
+
+    Who could still file
+      Oak    $30,000.00  through 2026-08-31
+      Ridge     $700.00  through 2026-08-31
+
+    Where the rest went
+      Party        Work       Paid   Waived  No notice  Expired
+      Oak    $30,000.00          -        -          -        -
+      Ridge   $8,900.00  $8,000.00  $200.00          -        -
+
+    Waivers to collect
+      Oak    conditional, through 2026-05-31, in exchange for $30,000.00
+      Ridge  conditional, through 2026-05-05, in exchange for $700.00
+
+    Final payment
+      Oak: $30,000.00 left to pay
+        Not safe yet. Ridge could still file for $700.00.
+        It will be safe on 2026-09-01, or sooner once they're paid or their waivers take effect.
 
     This covers only the parties that you listed. Before you pay, check that no lien is on record.
 
