@@ -1,14 +1,15 @@
 // What must never happen to the homeowner, tried on generated jobs.
 
 import ./closeout { final_payments }
+import ./helpers { cash, conditional, day, job_with, work }
 import ./job { Job }
 import ./money { Usd }
 import ./plans { payment_plans }
-import ./records { PaymentEntry, Records }
+import ./records { Event, PaymentEntry, Records }
 import ./report { status_report }
 import ./requests { waivers_to_collect }
 import ./standing { Standing }
-import ./stories { Day, Dollars, Release, Story, Who, date_of, last_day, last_event_day }
+import ./stories { Day, Dollars, Estimated, Release, Story, Who, date_of, last_day, last_event_day }
 import ./timeline { timeline }
 
 test "exposure hides no claim, and is never more than the work or the claims" (
@@ -93,6 +94,54 @@ test "paying what's left to pay never takes the owner past what was billed" (
     sent = Usd(story.sent_by_owner(contractor, today).sum(cheque => Int(cheque.dollars)))
     expect sent + payments[at].balance <= max(sent, Usd(story.billed(contractor, today)))
   }
+}
+
+// A delivery, and the waiver for it, which names one of two checks.
+data Round { stated: Dollars, names_first_check: Bool }
+type Rounds = List<Round> where it.size <= 9
+
+// The checks are too small to pay off a delivery, so only a waiver can end the claim on one.
+test "the amounts that one check releases never add up to more than the check" (
+  rounds: Rounds,
+  first: Estimated,
+  second: Estimated,
+) {
+  signer = each("pipes", "plumber")
+  signs_all_at_once = each(false, true)
+  var history: List<Event> = [
+    cash("03-01", "pipes", Usd(first), from: "owner"),
+    cash("03-02", "pipes", Usd(second), from: "owner"),
+  ]
+  for at, round in rounds {
+    date = "03-1{at}"
+    id = if round.names_first_check { "pipes 03-01" } else { "pipes 03-02" }
+    signed = if signs_all_at_once { "03-20" } else { date }
+    history.push(work(date, "pipes", 100))
+    history.push(conditional(signed, signer, date, id, amount: Usd(round.stated)))
+  }
+
+  accounts = Standing(job_with(history), day("03-20")).accounts
+  account = accounts.first_where(each => each.name == signer) else panic("it's a usual party")
+  released = rounds.first_items(account.lines.count(line => line.claimable() == 0))
+
+  // A waiver runs through all the earlier rounds too, so it's the last one that released them.
+  if released.last() is some(last) {
+    expect stated_for(last, released) <= if last.names_first_check { first } else { second }
+  }
+
+  // No waiver is refused while its check has enough left.
+  for at, round in rounds {
+    if stated_for(round, rounds[..at + 1]) <= if round.names_first_check { first } else { second } {
+      expect at < released.size
+    }
+  }
+}
+
+// Adds up the amounts of the rounds that name the same check as this one.
+fn stated_for(round: Round, rounds: [Round]) -> Int {
+  rounds
+    .filter(other => other.names_first_check == round.names_first_check)
+    .sum(other => Int(other.stated))
 }
 
 test "everyone who could file is on the list of waivers" (story: Story, today: Day) {
@@ -224,9 +273,7 @@ fn last_days(story: Story) -> List<Int> {
   days += (story.waivers + story.promises).map(each => Int(each.signed))
   for cheque in story.checks {
     days.push(cheque.bounced() else cheque.cleared() else cheque.day)
-    if cheque.waiver is some(waiver) and story.reached_by(cheque).has(waiver.who) {
-      days.push(waiver.signed)
-    }
+    for waiver in story.waivers_naming(cheque) { days.push(waiver.signed) }
   }
 
   for (done, delay) in story.completions {

@@ -9,7 +9,7 @@ import ./money { Amount, Usd }
 import ./payments { Payment }
 import ./problems { Problem, Reason }
 import ./records { Event, Hire, Name, PaymentEntry, Records, WaiverEntry, WorkEntry, owner }
-import ./waivers { Condition, Waiver }
+import ./waivers { Condition, Waiver, spends_each_payment_once }
 
 pub type Job {
   pub readonly rules: Rules,
@@ -135,6 +135,11 @@ pub fn Job.new(records: Records) -> Job {
   claim if succeeds { result.has_completions(records.history) }
   claim if succeeds { result.has_only_waivers_from(records.history) }
   claim if succeeds { result.has_only_completions_from(records.history) }
+
+  // A check that a party's earlier waivers have used up puts no further amount into effect.
+  claim if succeeds {
+    every party in result.parties { spends_each_payment_once(party.waivers) }
+  }
 
   var event_dates = records.history.flat_map(event => event.dates()).sorted()
   event_dates.dedup()

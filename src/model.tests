@@ -20,8 +20,14 @@ fn has_cleared(cheque: Check, today: Int) -> Bool {
   (cheque.cleared() else last_day + 1) <= today < (cheque.bounced() else last_day + 1)
 }
 
-fn is_too_small(cheque: Check) -> Bool {
-  cheque.waiver is some(waiver) and waiver.amount is some(stated) and cheque.dollars < stated
+fn is_too_small(cheque: Check, waiver: Release) -> Bool {
+  stated = waiver.amount else return false
+  earlier = cheque.waivers.filter(
+    other => other.who == waiver.who
+      and other.through < waiver.through
+      and other.signed <= waiver.signed
+  )
+  cheque.dollars < stated + earlier.sum(other => Int(other.amount else 0))
 }
 
 fn dollars_of_work(story: Story, today: Int) -> List<Dollar> {
@@ -57,8 +63,7 @@ fn is_owed_to(dollar: Dollar, who: Who) -> Bool {
 fn waivers_in_effect(story: Story, who: Who, today: Int) -> List<Release> {
   conditional = story.checks
     .filter(cheque => has_cleared(cheque, today) and story.reached_by(cheque).has(who))
-    .filter(cheque => not is_too_small(cheque))
-    .filter_map(cheque => cheque.waiver)
+    .flat_map(cheque => cheque.waivers.filter(waiver => not is_too_small(cheque, waiver)))
   (story.waivers + conditional).filter(waiver => waiver.who == who and waiver.signed <= today)
 }
 
@@ -235,8 +240,11 @@ fn request_for_claim(story: Story, piles: Piles, who: Who, today: Int) -> Reques
   not_yet_cleared = story.checks
     .filter(cheque => [cheque.cleared(), cheque.bounced()].all(day => today < (day else today + 1)))
     .filter(cheque => story.reached_by(cheque).has(who))
-    .filter(cheque => today < cheque.day or not is_too_small(cheque))
-    .filter_map(cheque => cheque.waiver)
+    .flat_map(
+      cheque => cheque.waivers.filter(
+        waiver => today < cheque.day or not is_too_small(cheque, waiver)
+      )
+    )
   days = days_worked(story, who, today)
   is_signed = (story.promises + not_yet_cleared).any(
     waiver => waiver.who == who

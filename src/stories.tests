@@ -70,8 +70,8 @@ pub data Check {
   skips: Delay,
   clears_after: Delay?,
   bounces_after: Delay?,
-  // Left out of the job unless the check reaches its signer.
-  waiver: Release?,
+  // The waivers that name it. Each is left out of the job unless the check reaches its signer.
+  waivers: List<Release>,
 }
 
 // Returns the party and the contractors above it, from the bottom up.
@@ -87,6 +87,10 @@ pub fn Story.is_below(self, who: Who, contractor: Who) -> Bool { @chain(who)[1..
 // Returns those whom a check pays, from its payee up.
 pub fn Story.reached_by(self, cheque: Check) -> List<Who> {
   copy @chain(cheque.to).first_items(cheque.skips + 1)
+}
+
+pub fn Story.waivers_naming(self, cheque: Check) -> List<Release> {
+  cheque.waivers.filter(waiver => @reached_by(cheque).has(waiver.who))
 }
 
 // What the party's entries in the job come to by a day.
@@ -216,7 +220,7 @@ fn Story.history(self) -> List<Event> {
   for at, each in @checks {
     id = at.zero_pad(6)
     events.push(:payment(@payment(each, id)))
-    if each.waiver is some(waiver) and @reached_by(each).has(waiver.who) {
+    for waiver in @waivers_naming(each) {
       events.push(:conditional_waiver(WaiverEntry { ..waiver.entry(), payment: id }))
     }
   }

@@ -84,6 +84,37 @@ spec fn Waiver.asks_at_most(self, paid: Amount) -> Bool {
   if @amount is some(stated) { stated <= paid } else { true }
 }
 
+// On no day does one of a signer's waivers bind unless its payment covers its amount, on top of
+// what the earlier ones state.
+pub spec fn spends_each_payment_once(waivers: [Waiver]) -> Bool {
+  every waiver in waivers {
+    every day: Date {
+      if waiver.binds(day)
+          and waiver.condition is :on_payment(payment)
+          and waiver.amount is some(stated) {
+        stated.units + waiver.cents_stated_earlier(waivers) <= payment.amount.units
+      }
+    }
+  }
+}
+
+// Adds up the waivers that name the same payment, run through an earlier date and were signed no
+// later.
+spec fn Waiver.cents_stated_earlier(self, waivers: [Waiver]) -> Int {
+  :on_payment(payment) = @condition else return 0
+  waivers.sum(
+    other => if other.condition is :on_payment(named)
+        and named.id == payment.id
+        and @through > other.through
+        and @signed >= other.signed
+        and other.amount is some(stated) {
+      stated.units
+    } else {
+      0
+    }
+  )
+}
+
 // Returns how much of each debt is waived. The debts are oldest first.
 pub fn waived_amounts(waivers: [Waiver], debts: [Debt], today: Date) -> List<Amount> {
   claim result.size == debts.size
