@@ -6,6 +6,11 @@
   such work, and I kept that. So if Ridge Lumber delivers again, it can file for that delivery,
   holds up the final payment and is asked for a waiver, though its estimate stays closed.
   The same goes for later work by those it hired, and, as for any waiver, for work after signing.
+- **Should one check meet two waivers that state the same date, but were signed on different days?**
+  It does now, since the ticket counts only those that "run through an earlier date". But a waiver
+  covers no work after its signing. So if Ridge signs in March and again in May, both times through
+  December 31 and for March's check, that check releases May's delivery too. Rule 8 misses this,
+  because neither waiver is "earlier". Going by the last day that each one covers would catch it.
 
 ## Rules that must always hold
 1. A conditional waiver takes effect only once its payment clears.
@@ -17,7 +22,8 @@
    still file, or has an estimate that's open.
 7. Everyone who could still file, or has an estimate that's open, is on my list of waivers.
 8. A waiver that states an amount releases nothing until its payment, of at least that much, has
-   cleared.
+   cleared. A check that a party's earlier waivers have used up never releases a further stated
+   amount for later work.
 9. Later entries change nothing in a day's report but the line that counts them.
 10. Paying what's "left to pay" never takes all that I've sent past what that contractor has billed.
 11. A plan's checks and holdback add up to just what's left to pay.
@@ -25,7 +31,6 @@
     more than the holdback and shortfall, even if everyone else's uncleared payments bounce.
 13. Work elsewhere on the job, or its completion, never reopens an estimate that a final waiver has
     closed.
-14. A job with no final waiver gets the same answers as it did before there were final waivers.
 
 ## Other rules
 - A report is for the end of its day. The timeline has no line for later entries.
@@ -51,6 +56,8 @@
   no contractor's claim. If it's the owner's, it still comes off what's left to pay.
 - A conditional waiver's payment has to reach its signer. It needn't be as large as the work waived.
   Other payments don't count toward the waiver's `amount`.
+- An earlier waiver uses up its `amount` of a check even if the check is too small for it. Each
+  signer has the whole check, so one joint check can meet a supplier's waiver and its hirer's.
 - A waiver that names too small a check is "already signed" until that check's date, since a later
   entry mustn't change a day's report. It releases nothing either way.
 - A waiver covers no work that was done after it was signed, even if its stated date is later.

@@ -125,6 +125,10 @@ Each event has a `type` and a `date`. They can be in any order.
 | `unconditional_waiver` | `party`, `through`, `except`? and `final`? |
 | `completion`, `completion_notice` | None |
 
+Several waivers can name one payment. It then has to cover a waiver's `amount` plus those of the
+signer's *earlier* waivers, or it's too small for that one. Those are the ones that name it, run
+through an earlier date, and were signed no later.
+
 ## Its limits
 
 - **A conditional waiver with no `amount` takes effect on any cleared payment** that it names,
@@ -204,8 +208,9 @@ Proved:
   stays claimable until it's paid, waived or too late.
 - **A waiver waits for its payment, and stops at its date.** It releases only its signer's claim,
   and only for work that was done by both its stated date and its signing. A conditional one
-  releases nothing unless the payment that it names has cleared, hasn't bounced, and is at least any
-  `amount` that it states. That this payment reached the signer is only tested.
+  releases nothing unless the payment that it names has cleared and hasn't bounced. If it states an
+  `amount`, that payment has to cover it, plus those of the signer's earlier waivers. That this
+  payment reached the signer is only tested.
 - **Paying a contractor never hides a supplier, and no cleared money vanishes.** A party's cleared
   payments all go to its work, or count as beyond it once all of that is paid. The only other money
   that can count for it is what skipped it, as a joint check to its supplier does. That such a check

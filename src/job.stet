@@ -9,7 +9,7 @@ import ./money { Amount, Usd }
 import ./payments { Payment }
 import ./problems { Problem, Reason }
 import ./records { Event, Hire, Name, PaymentEntry, Records, WaiverEntry, WorkEntry, owner }
-import ./waivers { Condition, Waiver, spends_each_payment_once }
+import ./waivers { Condition, Waiver, spends_each_payment_once, with_earlier_cents }
 
 pub type Job {
   pub readonly rules: Rules,
@@ -141,6 +141,15 @@ pub fn Job.new(records: Records) -> Job {
     every party in result.parties { spends_each_payment_once(party.waivers) }
   }
 
+  // Nothing else is counted against it.
+  claim if succeeds {
+    every party in result.parties {
+      every waiver in party.waivers {
+        waiver.earlier_cents == waiver.cents_stated_earlier(party.waivers)
+      }
+    }
+  }
+
   var event_dates = records.history.flat_map(event => event.dates()).sorted()
   event_dates.dedup()
 
@@ -159,6 +168,7 @@ pub fn Job.new(records: Records) -> Job {
   }
 
   job.add_dependent_events(records.history)
+  for edit party in job.parties { party.waivers = with_earlier_cents(party.waivers) }
   job
 }
 

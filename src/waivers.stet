@@ -1,7 +1,7 @@
 // Signed waivers, and how much of a party's unpaid work they release.
 
 import time { Date }
-import ./money { Amount }
+import ./money { Amount, Cents }
 import ./payments { Payment }
 
 pub data Waiver {
@@ -14,6 +14,8 @@ pub data Waiver {
   condition: Condition,
   // Whether its signer is finished with the job.
   final: Bool = false,
+  // What its signer's earlier waivers ask of the same payment. `amount` comes on top of that.
+  earlier_cents: Cents = 0,
 }
 
 pub type Condition =
@@ -45,7 +47,37 @@ pub fn Waiver.is_waiting(self, today: Date) -> Bool {
   }
 }
 
-fn Waiver.is_met_by(self, payment: Payment) -> Bool { payment.amount >= (@amount else 0) }
+fn Waiver.is_met_by(self, payment: Payment) -> Bool {
+  stated = @amount else return true
+  (payment.amount - stated).units >= @earlier_cents
+}
+
+// Returns one party's waivers, each with its `earlier_cents`.
+pub fn with_earlier_cents(waivers: [Waiver]) -> List<Waiver> {
+  claim result.size == waivers.size
+  claim every at, waiver in result {
+    waiver == Waiver { ..waivers[at], earlier_cents: waiver.earlier_cents }
+      and waiver.earlier_cents == waiver.cents_stated_earlier(result)
+  }
+
+  waivers.map(waiver => Waiver {
+    ..waiver,
+    earlier_cents: waivers.sum(other => if other.is_paid_before(waiver) {
+      i128((other.amount else 0).units)
+    } else {
+      0
+    }),
+  })
+}
+
+// One that was signed later is never paid first, or it would change an earlier day's report.
+fn Waiver.is_paid_before(self, other: Waiver) -> Bool {
+  @through < other.through
+    and @signed <= other.signed
+    and @condition is :on_payment(own)
+    and other.condition is :on_payment(others)
+    and own.id == others.id
+}
 
 // Nobody waives work in advance, so a stated date that's after the signing doesn't help.
 pub fn Waiver.covers(self, worked: Date) -> Bool { worked <= @through and worked <= @signed }
@@ -81,7 +113,7 @@ pub spec fn Waiver.will_release(self, worked: Date, today: Date) -> Bool {
 }
 
 spec fn Waiver.asks_at_most(self, paid: Amount) -> Bool {
-  if @amount is some(stated) { stated <= paid } else { true }
+  if @amount is some(stated) { stated.units + @earlier_cents <= paid.units } else { true }
 }
 
 // On no day does one of a signer's waivers bind unless its payment covers its amount, on top of
@@ -100,7 +132,7 @@ pub spec fn spends_each_payment_once(waivers: [Waiver]) -> Bool {
 
 // Adds up the waivers that name the same payment, run through an earlier date and were signed no
 // later.
-spec fn Waiver.cents_stated_earlier(self, waivers: [Waiver]) -> Int {
+pub spec fn Waiver.cents_stated_earlier(self, waivers: [Waiver]) -> Int {
   :on_payment(payment) = @condition else return 0
   waivers.sum(
     other => if other.condition is :on_payment(named)

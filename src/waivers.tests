@@ -1,4 +1,6 @@
 import ./helpers { cash, claims, conditional, final, job_with, payment, unconditional, work }
+import ./job { Job }
+import ./records { Event }
 
 test "a conditional waiver takes effect when its payment clears, and ends if that bounces" {
   job = job_with([
@@ -30,6 +32,55 @@ test "a waiver that states an amount needs that much from its own payment" {
     cash("03-05", "painter", 5),
   ])
   expect claims(job, "03-05") == left
+}
+
+// Two deliveries of $100, and a $15 check that pays off neither.
+fn sharing_a_check(waivers: List<Event>) -> Job {
+  job_with(
+    waivers
+      + [work("03-02", "painter", 100), work("03-04", "painter", 100), cash("03-05", "painter", 15)]
+  )
+}
+
+fn for_the_check(signed: Str, through: Str, amount: Amount?) -> Event {
+  conditional(signed, "painter", through, "painter 03-05", amount)
+}
+
+test "a waiver's payment has to cover the signer's earlier waivers too" {
+  (stated, left) = each((Amount(5), ": 0"), (Amount(5.01), "painter 100: 100"))
+  job = sharing_a_check([
+    for_the_check("03-06", "03-04", stated),
+    for_the_check(each("03-03", "03-06"), "03-02", 10),
+  ])
+  expect claims(job, "03-10") == left
+}
+
+test "an earlier waiver counts even if the payment is too small for it" {
+  job = sharing_a_check([for_the_check("03-03", "03-02", 16), for_the_check("03-06", "03-04", 1)])
+  expect claims(job, "03-10") == "painter 185: 185"
+}
+
+test "a waiver isn't earlier if it runs through the same date, or was signed later" {
+  (signed, through) = each(("03-03", "03-04"), ("03-06", "03-04"), ("03-07", "03-02"))
+  job = sharing_a_check([for_the_check(signed, through, 15), for_the_check("03-06", "03-04", 15)])
+  expect claims(job, "03-10") == ": 0"
+}
+
+test "a waiver with no amount uses up nothing, and needs nothing to be left" {
+  (first, second) = each<(Amount?, Amount?)>((none, 15), (16, none))
+  job = sharing_a_check([
+    for_the_check("03-03", "03-02", first),
+    for_the_check("03-06", "03-04", second),
+  ])
+  expect claims(job, "03-10") == ": 0"
+}
+
+test "waivers that state more in all than an amount can hold are just too large" {
+  most = Amount.units(Int.max_value())
+  job = sharing_a_check(
+    ["03-02", "03-03", "03-04"].map(through => for_the_check("03-06", through, most))
+  )
+  expect claims(job, "03-10") == "painter 185: 185"
 }
 
 test "an unconditional waiver takes effect when it's signed, paid or not" {
