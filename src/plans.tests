@@ -106,3 +106,15 @@ test "a plan doesn't foresee that someone's older check may clear and displace t
   expect summary(payment_plans(job, day("03-10"))[0]) == "builder 70"
   expect summary(payment_plans(job, day("03-11"))[0]) == "plumber 30, builder 40 except 30"
 }
+
+test "a plan pays once for a delivery, after older work has lapsed" {
+  job = job_with([
+    work("03-05", "pipes", 20),
+    work("05-05", "pipes", 20),
+    notice("05-10", "pipes"),
+    notice("05-10", "plumber"),
+    work("05-20", "plumber", 50, includes: 40),
+    work("05-31", "builder", 100, includes: 50),
+  ])
+  expect summary(payment_plans(job, day("06-02"))[0]) == "pipes 20, plumber 10, builder 70"
+}

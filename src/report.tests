@@ -24,6 +24,12 @@ const with_plumbing = `
 // Later cases have shorter names.
 const oak_ridge = `{"name": "Oak", "hired_by": "owner"}, {"name": "Ridge", "hired_by": "Oak"}`
 
+const oak_vega_bay = `
+  {"name": "Oak", "hired_by": "owner"},
+  {"name": "Vega", "hired_by": "Oak"},
+  {"name": "Bay", "hired_by": "Vega"}
+  `
+
 fn job_of(history: Str, parties: Str = oak_and_ridge, rules: Str = usual_rules) -> Job {
   Job.from_json("\{\"rules\": \{{rules}}, \"parties\": [{parties}], \"history\": [{history}]}")
 }
@@ -916,6 +922,80 @@ test "one check meets as many waivers as it's large enough for" {
       Oak: $30,000.00 left to pay
         Not safe yet. Ridge could still file for $700.00.
         It will be safe on 2026-09-01, or sooner once they're paid or their waivers take effect.
+
+    This covers only the parties that you listed. Before you pay, check that no lien is on record.
+
+    """
+}
+
+test "a plan pays once for a delivery, after older work was waived" {
+  history = `
+    {"type": "delivery", "date": "2026-03-05", "party": "Bay", "amount": 2000},
+    {"type": "unconditional_waiver", "date": "2026-04-10", "party": "Bay", "through": "2026-03-31"},
+    {"type": "unconditional_waiver", "date": "2026-04-10", "party": "Vega",
+      "through": "2026-03-31"},
+    {"type": "delivery", "date": "2026-05-05", "party": "Bay", "amount": 2000},
+    {"type": "work", "date": "2026-05-20", "party": "Vega", "amount": 5000, "includes": 4000},
+    {"type": "work", "date": "2026-05-31", "party": "Oak", "amount": 10000, "includes": 5000},
+    {"type": "completion", "date": "2026-05-31"}
+    `
+  expect plan_report(job_of(history, oak_vega_bay, no_notice_rule), day("06-02")) == """
+    Checks to write on 2026-06-02
+
+    Oak: $10,000.00 left to pay
+      Joint check to Bay: $2,000.00, for a conditional waiver through 2026-05-05
+      Joint check to Vega: $1,000.00, for a conditional waiver through 2026-05-20
+      Check to Oak: $7,000.00, for a conditional waiver through 2026-05-31
+
+    This covers only the parties that you listed. Before you pay, check that no lien is on record.
+
+    """
+}
+
+test "a hirer that the money doesn't reach is asked to waive all but its share" {
+  history = `
+    {"type": "delivery", "date": "2026-03-05", "party": "Bay", "amount": 2000},
+    {"type": "unconditional_waiver", "date": "2026-04-10", "party": "Bay", "through": "2026-03-31"},
+    {"type": "unconditional_waiver", "date": "2026-04-10", "party": "Vega",
+      "through": "2026-03-31"},
+    {"type": "delivery", "date": "2026-05-05", "party": "Bay", "amount": 2000},
+    {"type": "work", "date": "2026-05-20", "party": "Vega", "amount": 5000, "includes": 4000},
+    {"type": "work", "date": "2026-05-31", "party": "Oak", "amount": 10000, "includes": 5000},
+    {"type": "completion", "date": "2026-05-31"},
+    {"type": "payment", "date": "2026-06-01", "id": "1",
+      "to": "Oak", "amount": 8000, "cleared": "2026-06-01"}
+    `
+  expect plan_report(job_of(history, oak_vega_bay, no_notice_rule), day("06-02")) == """
+    Checks to write on 2026-06-02
+
+    Oak: $2,000.00 left to pay
+      Joint check to Bay: $2,000.00, for a conditional waiver through 2026-05-05
+      Waiver from Vega: conditional on the joint check to Bay, through 2026-05-20, except $1,000.00
+      Short by $1,000.00 for Vega
+
+    This covers only the parties that you listed. Before you pay, check that no lien is on record.
+
+    """
+}
+
+test "a plan pays once for the delivery that a waiver excepts" {
+  history = `
+    {"type": "work", "date": "2026-05-01", "party": "Vega", "amount": 3000, "includes": 0},
+    {"type": "delivery", "date": "2026-05-05", "party": "Bay", "amount": 2000},
+    {"type": "payment", "date": "2026-05-10", "id": "oak-7",
+      "to": "Vega", "amount": 3000, "cleared": "2026-05-10", "bounced": "2026-05-15"},
+    {"type": "unconditional_waiver", "date": "2026-05-10", "party": "Vega",
+      "through": "2026-05-05", "except": 2000},
+    {"type": "work", "date": "2026-05-31", "party": "Oak", "amount": 10000, "includes": 5000},
+    {"type": "completion", "date": "2026-05-31"}
+    `
+  expect plan_report(job_of(history, oak_vega_bay, no_notice_rule), day("06-02")) == """
+    Checks to write on 2026-06-02
+
+    Oak: $10,000.00 left to pay
+      Joint check to Bay: $2,000.00, for a conditional waiver through 2026-05-05
+      Waiver from Vega: conditional on the joint check to Bay, through 2026-05-05
+      Check to Oak: $8,000.00, for a conditional waiver through 2026-05-31
 
     This covers only the parties that you listed. Before you pay, check that no lien is on record.
 
