@@ -72,6 +72,18 @@ test "a plan's checks and holdback add up to just what's left to pay" (story: St
   }
 }
 
+test "a plan's joint checks never come to more than those below could file for" (story: Story) {
+  job = story.job()
+  for today in date_of(0).through(date_of(last_event_day)) {
+    plans = payment_plans(job, today)
+    records = settled(story, today, today)
+    for at, contractor in Who.all.filter(who => story.is_direct(who)) {
+      could_file_for = risk_in(records, contractor, today)?.exposure else 0
+      expect plans[at].joint_checks.sum(cheque => cheque.amount) <= could_file_for
+    }
+  }
+}
+
 test "once her checks clear and the others bounce, the holdback and shortfall cover those below" (
   story: Story,
   delay: Delay,
