@@ -27,10 +27,12 @@
 9. Later entries change nothing in a day's report but the line that counts them.
 10. Paying what's "left to pay" never takes all that I've sent past what that contractor has billed.
 11. A plan's checks and holdback add up to just what's left to pay.
-12. Once my checks have cleared with their waivers, those below the contractor could file for no
-    more than the holdback and shortfall, even if everyone else's uncleared payments bounce.
+12. Once my checks have cleared with all the plan's waivers, those below the contractor could file
+    for no more than the holdback and shortfall, even if everyone else's uncleared payments bounce.
 13. Work elsewhere on the job, or its completion, never reopens an estimate that a final waiver has
     closed.
+14. A plan's joint checks never come to more than those below that contractor could file for, with
+    my uncleared payments cleared, counting each piece of work once.
 
 ## Other rules
 - A report is for the end of its day. The timeline has no line for later entries.
@@ -93,5 +95,8 @@
 - A plan supposes that its checks are written, signed for and cleared on its day, and are applied
   after every payment so far. The waivers that it asks for are ordinary ones. A waiver that names no
   payment still releases nothing.
-- What a plan's check leaves of a claim is the claim less the check, even if the money will go to
-  older work that's waived or lapsed. A party with an estimate and no claim gets no joint check.
+- What a plan's check leaves of a share, or of the contractor's claim, is that less the check, even
+  if the money will go to older work that's waived or lapsed. A party with an estimate and no claim
+  gets no joint check.
+- Only those below the contractor have a turn and a share. So a contractor that gets no check is
+  asked for no waiver in the plan.

@@ -91,13 +91,23 @@ takes the place of the report, and can't be used with `--timeline`.
       Hold back $8,000.00 for Ridge Lumber
       Check to Oak Builders: $13,000.00, for a conditional waiver through 2026-06-26, except $8,000.00
 
-1. Those below the contractor get joint checks for their claims, deepest first, as far as the money
+1. Those below the contractor get joint checks for their shares, deepest first, as far as the money
    goes. Anyone that someone else's uncleared payment goes to or skips is passed over.
 2. What they could still file for is held back. Any that the money doesn't cover is "Short by".
 3. The contractor gets the rest.
 
-Each step supposes that your uncleared payments and the checks above it have cleared, with their
-waivers, which are ordinary ones. Have each waiver state its check's amount.
+For a party's *share*, take what it and those below it could file for before the plan's checks,
+counting each piece of work once and no estimates. Subtract the plan's checks below it. The share is
+that, or its claim at its turn if that's less. A joint check's waiver excepts what the check leaves
+of the share.
+
+A party that gets no check, and whose claim is more than its share, is asked to waive all but the
+share. That waiver names the plan's last joint check below it.
+
+    Waiver from Vega: conditional on the joint check to Bay, through 2026-05-20, except $1,000.00
+
+Each step supposes that your uncleared payments and the checks above it have cleared, with all the
+waivers above it, which are ordinary ones. Have each waiver state the amount of the check it names.
 
 ## The job file
 
@@ -148,6 +158,10 @@ through an earlier date, and were signed no later.
   date, including that of those it hired. So have it run through the last of that work.
 - **A plan doesn't foresee a supplier being paid twice.** If you've paid one that also holds its
   hirer's older, uncleared check, the hirer's claim comes back when that clears.
+- **A hirer's whole claim can outlast your check to its supplier,** until you enter the hirer's
+  waiver. If Vega's older work was waived or has lapsed, or it waived all but Bay's delivery, your
+  check to Bay can go to work that Vega had no claim on. Until Vega's waiver is in, the report shows
+  Vega's whole claim, and a new plan would pay it.
 - **Liens that are already filed aren't tracked.** A final payment is only safe if none is on record.
 
 [NOTES.md](NOTES.md) has the finer rules, and the questions that are still open.
@@ -184,7 +198,9 @@ pub fn show(source: [u8], today: Date) {
 ```
 
 In a verdict, `Risk.exposure` is the claims alone, and `Risk.total_cents()` adds the estimates. To
-enter a final waiver, give its `WaiverEntry` the field `final: true`.
+enter a final waiver, give its `WaiverEntry` the field `final: true`. `Plan.steps` has a plan's
+joint checks and the waivers that come with no check, in order. `Plan.joint_checks()` has just the
+checks.
 
 ## What's proved, and what's tested
 
@@ -234,8 +250,8 @@ Proved:
   they could file for, that nobody else is named, and that the first such day is promised.
 - **A plan's checks and holdback add up to just what's left to pay.** No check is for $0.00, and
   the contractor gets none if the plan is short. Only tested: who gets how much, each waiver's
-  terms, and that the holdback and shortfall cover those below. A plan can pay both a supplier and
-  its hirer for one delivery, as [REVIEWS.md](REVIEWS.md) shows.
+  terms, that the joint checks come to no more than those below could file for, and that the
+  holdback and shortfall cover the rest.
 - **Paying what's left never takes you past the bills.** The balance is just what that contractor
   has billed, less what you've sent to it or below it that hasn't bounced, or else $0.00. A check
   that's dated after the report's day doesn't count as sent. The sum in "if the $… that you sent
@@ -261,7 +277,8 @@ excepts, and that with no `except` it's never waited for, held back for or asked
 
 Each day's plan is compared with one that's made a check at a time. It's also carried out, with
 everyone else's uncleared payments bouncing, to test that those below the contractor can then file
-for no more than the holdback and shortfall.
+for no more than the holdback and shortfall. Its joint checks are added up, and compared with what
+those below could file for before them.
 
 Checked at run time: no piece of work is paid and waived for more than it's worth, and no amount is
 negative or overflows.

@@ -3,11 +3,11 @@
 // model.
 
 import time { Date }
-import ./accounts { Account }
 import ./closeout { FinalPayment, Risk, final_payments, risk_below }
+import ./exposure { total_exposure }
 import ./job { Job }
 import ./money { Amount, Usd }
-import ./plans { Check, Plan, payment_plans }
+import ./plans { Check, HirersWaiver, Plan, Step, payment_plans }
 import ./records { PaymentEntry, Records, WaiverEntry, owner }
 import ./standing { Standing }
 import ./stories { Delay, Story, Who, date_of, last_event_day }
@@ -31,12 +31,11 @@ fn settled(story: Story, today: Date, cleared: Date) -> Records {
   records
 }
 
-// Its id sorts after those of the story's checks.
+// Enters a check with its waiver. Its id sorts after those of the story's checks.
 fn write(edit records: Records, cheque: Check, today: Date, cleared: Date) {
   Check { payee, amount, through, except } = cheque
-  id = "to {payee}"
   records.history.push(:payment(PaymentEntry {
-    id,
+    id: "to {payee}",
     date: today,
     from: owner,
     to: payee,
@@ -44,18 +43,29 @@ fn write(edit records: Records, cheque: Check, today: Date, cleared: Date) {
     cleared,
   }))
 
+  sign(edit records, HirersWaiver { signer: payee, payee, amount, through, except }, today)
+}
+
+fn sign(edit records: Records, waiver: HirersWaiver, today: Date) {
   records.history.push(:conditional_waiver(WaiverEntry {
     date: today,
-    party: payee,
-    through,
-    except,
-    amount,
-    payment: id,
+    party: waiver.signer,
+    through: waiver.through,
+    except: waiver.except,
+    amount: waiver.amount,
+    payment: "to {waiver.payee}",
   }))
 }
 
+fn carry_out(edit records: Records, step: Step, today: Date, cleared: Date) {
+  match step {
+    :joint_check(cheque) => write(edit records, cheque, today, cleared)
+    :waiver(waiver) => sign(edit records, waiver, today)
+  }
+}
+
 fn all_checks(plan: Plan) -> List<Check> {
-  plan.joint_checks + [plan.contractors_check].filter_map(cheque => cheque)
+  plan.joint_checks() + [plan.contractors_check].filter_map(cheque => cheque)
 }
 
 fn risk_in(records: Records, contractor: Who, today: Date) -> Risk? {
@@ -79,7 +89,7 @@ test "a plan's joint checks never come to more than those below could file for" 
     records = settled(story, today, today)
     for at, contractor in Who.all.filter(who => story.is_direct(who)) {
       could_file_for = risk_in(records, contractor, today)?.exposure else 0
-      expect plans[at].joint_checks.sum(cheque => cheque.amount) <= could_file_for
+      expect plans[at].joint_checks().sum(cheque => cheque.amount) <= could_file_for
     }
   }
 }
@@ -101,8 +111,9 @@ test "once her checks clear and the others bounce, the holdback and shortfall co
 
     plans = payment_plans(job, today)
     var records = settled(story, today, cleared)
-    for cheque in plans.flat_map(plan => all_checks(plan)) {
-      write(edit records, cheque, today, cleared)
+    for plan in plans {
+      for step in plan.steps { carry_out(edit records, step, today, cleared) }
+      if plan.contractors_check is some(cheque) { write(edit records, cheque, today, cleared) }
     }
 
     for at, contractor in Who.all.filter(who => story.is_direct(who)) {
@@ -115,7 +126,10 @@ test "once her checks clear and the others bounce, the holdback and shortfall co
 // Takes the ticket's steps one check at a time, and reads the records afresh after each.
 fn slow_plan(story: Story, contractor: Who, payment: FinalPayment, number: Int) -> Plan {
   today = date_of(number)
-  var records = settled(story, today, today), left = payment.balance, joint_checks = List<Check>()
+  var records = settled(story, today, today), left = payment.balance
+  var steps = List<Step>(), written = List<(Who, Check)>()
+  job = Job(records)
+  before = Standing(job, today).accounts
 
   awaited = story.checks
     .filter(cheque => story.reached_by(cheque) != story.chain(cheque.to))
@@ -124,30 +138,56 @@ fn slow_plan(story: Story, contractor: Who, payment: FinalPayment, number: Int) 
     )
     .flat_map(cheque => story.reached_by(cheque))
   for who in Who.all.sorted_by(who => -story.chain(who).size) {
-    if not story.is_below(who, contractor) or awaited.has(who) { continue }
-    account = Standing(Job(records), today).accounts[Int(who)]
-    cheque = slow_check(story, who, account, min(left, account.claimable()), number) else continue
-    write(edit records, cheque, today, today)
-    left -= cheque.amount
-    joint_checks.push(cheque)
+    if not story.is_below(who, contractor) { continue }
+    claimed = Standing(Job(records), today).accounts[Int(who)].claimable()
+    branch = Who.all.filter(other => story.chain(other).has(who)).map(other => before[Int(other)])
+    below = written.filter(((payee, _)) => story.is_below(payee, who)).map(each => each.1)
+    share = min(total_exposure(branch, job.work.size) - below.sum(each => each.amount), claimed)
+    amount = if awaited.has(who) { 0 } else { min(left, share) }
+    if slow_check(story, who, share, amount, number) is some(cheque) {
+      write(edit records, cheque, today, today)
+      left -= cheque.amount
+      written.push((who, cheque))
+      steps.push(:joint_check(cheque))
+    } else if claimed > share {
+      last = below.last() else panic("the ticket takes it that there's one")
+      waiver = HirersWaiver {
+        signer: who.name,
+        payee: last.payee,
+        amount: last.amount,
+        through: slow_waiver_date(story, who, number),
+        except: share,
+      }
+
+      sign(edit records, waiver, today)
+      steps.push(:waiver(waiver))
+    }
   }
 
   risk = risk_in(records, contractor, today)
   needed = Usd.units(Int(risk?.total_cents() else 0))
-  account = Standing(Job(records), today).accounts[Int(contractor)]
+  claimed = Standing(Job(records), today).accounts[Int(contractor)].claimable()
   Plan {
     payment,
-    joint_checks,
+    steps,
     still_open: risk?.parties else [],
     holdback: min(needed, left),
     shortfall_cents: max(needed - left, 0).units,
-    contractors_check: slow_check(story, contractor, account, max(left - needed, 0), number),
+    contractors_check: slow_check(story, contractor, claimed, max(left - needed, 0), number),
   }
 }
 
-fn slow_check(story: Story, who: Who, account: Account, amount: Amount, today: Int) -> Check? {
+fn slow_check(story: Story, who: Who, due: Amount, amount: Amount, today: Int) -> Check? {
   if amount == 0 { return none }
+  Check {
+    payee: who.name,
+    amount,
+    through: slow_waiver_date(story, who, today),
+    except: due - min(amount, due),
+  }
+}
 
+fn slow_waiver_date(story: Story, who: Who, today: Int) -> Date {
   has_estimate = not story.is_direct(who)
     and story.notices.any(
       ((sender, given, dollars)) => sender == who and given <= today and dollars is not none
@@ -156,13 +196,7 @@ fn slow_check(story: Story, who: Who, account: Account, amount: Amount, today: I
     .filter(each => has_estimate or story.chain(each.who).has(who))
     .map(each => Int(each.day))
   if has_estimate { days += story.completions.map(each => Int(each.0)) }
-
-  Check {
-    payee: who.name,
-    amount,
-    through: date_of(days.filter(day => day <= today).max() else panic("a check is for some work")),
-    except: account.claimable() - min(amount, account.claimable()),
-  }
+  date_of(days.filter(day => day <= today).max() else panic("a waiver is for some work"))
 }
 
 test "each plan matches one that's made a check at a time, with no later entries" (story: Story) {

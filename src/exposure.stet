@@ -86,6 +86,22 @@ spec fn is_claimed(accounts: [Account], id: Int, amount: Amount) -> Bool {
   }
 }
 
+// For each party, what it and those below it could file for, with each piece of work counted once.
+pub fn exposure_by_branch(accounts: [Account], work_count: Size) -> List<Amount> {
+  var largest = List<Amount>.filled(work_count, 0)
+  var exposures = List<Amount>.filled(accounts.size, 0)
+
+  // In reverse, the only claims on a party's work that come before its own are from below it.
+  for at, account in reverse accounts {
+    for line in account.lines {
+      largest[line.work.id] = max(largest[line.work.id], line.claimable())
+      exposures[at] += largest[line.work.id]
+    }
+  }
+
+  exposures
+}
+
 // For each party, adds up the open estimates of those below it. An estimate includes the work below
 // its party, so a party counts for the larger of its own and the sum for those it hired.
 pub fn sum_estimates_below(accounts: [Account]) -> List<Cents> {

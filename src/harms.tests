@@ -233,7 +233,11 @@ test "a finished party that excepts nothing is never waited for, held back for o
     expect waivers_to_collect(job, today).all(request => request.party != who.name)
     for plan in payment_plans(job, today) {
       expect not plan.still_open.has(who.name)
-      expect plan.joint_checks.all(cheque => cheque.payee != who.name)
+      expect plan.steps.all(step => match step {
+        :joint_check(cheque) => cheque.payee != who.name
+        :waiver(waiver) => waiver.signer != who.name
+      })
+
       if plan.payment.verdict is :wait(risk) { expect not risk.parties.has(who.name) }
     }
   }

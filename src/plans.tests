@@ -19,15 +19,25 @@ fn builders_plan(more: List<Event>) -> Plan { payment_plans(billed_job(more), da
 
 // Sums up a plan, as in "lumber 70 except 10, short 10".
 fn summary(plan: Plan) -> Text {
-  var parts = plan.joint_checks.map(cheque => cheque.summary())
+  var parts = plan.steps.map(step => step.summary())
   if plan.holdback > 0 { parts.push("hold {short(plan.holdback)}") }
   if plan.shortfall_cents > 0 { parts.push("short {plan.shortfall_cents / 100}") }
   if plan.contractors_check is some(cheque) { parts.push(cheque.summary()) }
   parts.join(", ")
 }
 
-fn Check.summary(self) -> Text {
-  "{@payee} {short(@amount)}" + if @except > 0 { " except {short(@except)}" } else { "" }
+fn Step.summary(self) -> Text {
+  match self {
+    :joint_check(cheque) => cheque.summary()
+    :waiver(waiver) =>
+      "{waiver.signer} waives on {waiver.payee} {short(waiver.amount)}" + excepting(waiver.except)
+  }
+}
+
+fn Check.summary(self) -> Text { "{@payee} {short(@amount)}{excepting(@except)}" }
+
+fn excepting(amount: Amount) -> Text {
+  if amount > 0 { " except {short(amount)}" } else { "" }
 }
 
 test "the deepest are paid first, and their checks come off the claims above them" {
@@ -57,7 +67,7 @@ test "a waiver runs through the cut-off only if its signer has an estimate that 
     notice("03-11", "pipes", estimate: 500),
     completion("03-09"),
   ])
-  expect plan.joint_checks.map(cheque => cheque.through)
+  expect plan.joint_checks().map(cheque => cheque.through)
     == [day("03-03"), day("03-09"), day("03-04")]
   expect plan.contractors_check?.through == day("03-05")
 }
@@ -117,4 +127,36 @@ test "a plan pays once for a delivery, after older work has lapsed" {
     work("05-31", "builder", 100, includes: 50),
   ])
   expect summary(payment_plans(job, day("06-02"))[0]) == "pipes 20, plumber 10, builder 70"
+}
+
+// A check to the pipe shop goes to its first $30, which is waived, so the plumber still claims $50.
+// Its share is its own $20.
+fn plan_after_waived_work(more: List<Event>) -> Plan {
+  builders_plan(
+    more + [
+      work("03-01", "pipes", 30),
+      unconditional("03-01", "pipes", "03-01"),
+      unconditional("03-01", "plumber", "03-01"),
+      cash("03-06", "lumber", 80),
+    ]
+  )
+}
+
+test "a check for part of a share excepts the rest of the share, and not of the claim" {
+  expect summary(plan_after_waived_work([cash("03-06", "builder", 165)]))
+    == "pipes 30, plumber 5 except 15, short 15"
+}
+
+test "a hirer that's passed over is asked to waive all but its share, and that's held back" {
+  expect summary(plan_after_waived_work([payment("03-06", "plumber", 1)]))
+    == "pipes 30, plumber waives on pipes 30 except 20, hold 20, builder 150 except 50"
+}
+
+test "a hirer's waiver runs through the cut-off if it has an estimate, and limits that too" {
+  plan = plan_after_waived_work([
+    cash("03-06", "builder", 170),
+    notice("03-02", "plumber", estimate: 500),
+  ])
+  expect summary(plan) == "pipes 30, plumber waives on pipes 30 except 20, short 40"
+  expect plan.steps[1] is :waiver(waiver) and waiver.through == day("03-05")
 }

@@ -5,8 +5,8 @@ import unicode
 import ./accounts { Account }
 import ./closeout { FinalPayment, Risk, final_payments }
 import ./job { Job }
-import ./money { cents_as_dollars, dollars }
-import ./plans { Check, Plan, payment_plans }
+import ./money { Amount, cents_as_dollars, dollars }
+import ./plans { Check, Plan, Step, payment_plans }
 import ./requests { Request, waivers_to_collect }
 import ./standing { Standing }
 import ./timeline { timeline }
@@ -187,7 +187,7 @@ fn warning(risk: Risk) -> Text {
 
 fn plan_text(plan: Plan) -> Text {
   var text = balance_lines(plan.payment)
-  for cheque in plan.joint_checks { text += "  Joint check to {check_text(cheque)}\n" }
+  for step in plan.steps { text += "  {step_text(step)}\n" }
 
   names = plan.still_open.join(", ")
   if plan.holdback > 0 { text += "  Hold back {dollars(plan.holdback)} for {names}\n" }
@@ -199,7 +199,19 @@ fn plan_text(plan: Plan) -> Text {
   text
 }
 
+fn step_text(step: Step) -> Text {
+  match step {
+    :joint_check(cheque) => "Joint check to {check_text(cheque)}"
+    :waiver(waiver) => "Waiver from {waiver.signer}: conditional on the joint check to "
+      + "{waiver.payee}, {terms_text(waiver.through, waiver.except)}"
+  }
+}
+
 fn check_text(cheque: Check) -> Text {
-  except = if cheque.except > 0 { ", except {dollars(cheque.except)}" } else { "" }
-  "{cheque.payee}: {dollars(cheque.amount)}, for a conditional waiver through {cheque.through}{except}"
+  terms = terms_text(cheque.through, cheque.except)
+  "{cheque.payee}: {dollars(cheque.amount)}, for a conditional waiver {terms}"
+}
+
+fn terms_text(through: Date, except: Amount) -> Text {
+  "through {through}" + if except > 0 { ", except {dollars(except)}" } else { "" }
 }

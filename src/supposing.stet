@@ -19,23 +19,29 @@ fn clear_if_owners(edit payment: Payment, today: Date) {
   if payment.payer_level == 0 and payment.status(today) is :pending { payment.cleared = today }
 }
 
-// Adds a check from the owner that has cleared, and a conditional waiver for its amount.
-internal fn Job.suppose_check_clears(
+// Adds a check from the owner that has cleared.
+internal fn Job.suppose_check_clears(edit self, payee: Size, amount: Amount, today: Date) {
+  @parties[payee].payments.push(cleared_check(amount, today))
+}
+
+// Adds a conditional waiver that names such a check, and states its amount.
+internal fn Job.suppose_waiver(
   edit self,
-  payee: Size,
+  signer: Size,
   amount: Amount,
   through: Date,
   except: Amount,
   today: Date,
 ) {
-  payment = Payment { id: "", date: today, amount, payer_level: 0, cleared: today, bounced: none }
-  edit party = @parties[payee]
-  party.payments.push(payment)
-  party.waivers.push(Waiver {
+  @parties[signer].waivers.push(Waiver {
     signed: today,
     through,
     except,
     amount,
-    condition: :on_payment(payment),
+    condition: :on_payment(cleared_check(amount, today)),
   })
+}
+
+fn cleared_check(amount: Amount, today: Date) -> Payment {
+  Payment { id: "", date: today, amount, payer_level: 0, cleared: today, bounced: none }
 }
