@@ -1001,3 +1001,48 @@ test "a plan pays once for the delivery that a waiver excepts" {
 
     """
 }
+
+test "a supplier's money is held back, and doesn't go to its hirer" {
+  history = `
+    {"type": "delivery", "date": "2026-05-05", "party": "Bay", "amount": 2000},
+    {"type": "work", "date": "2026-05-20", "party": "Vega", "amount": 3000, "includes": 2000},
+    {"type": "payment", "date": "2026-05-25", "id": "v1", "to": "Bay", "amount": 100},
+    {"type": "work", "date": "2026-05-31", "party": "Oak", "amount": 10000, "includes": 3000},
+    {"type": "completion", "date": "2026-05-31"},
+    {"type": "payment", "date": "2026-06-01", "id": "1",
+      "to": "Oak", "amount": 7000, "cleared": "2026-06-01"}
+    `
+  expect plan_report(job_of(history, oak_vega_bay, no_notice_rule), day("06-02")) == """
+    Checks to write on 2026-06-02
+
+    Oak: $3,000.00 left to pay
+      Hold back $3,000.00 for Vega, Bay
+
+    This covers only the parties that you listed. Before you pay, check that no lien is on record.
+
+    """
+}
+
+test "a supplier that's passed over, but has no claim, doesn't hold up its hirer" {
+  parties = oak_vega_bay + `, {"name": "Cole", "hired_by": "Vega"}`
+  history = `
+    {"type": "delivery", "date": "2026-04-05", "party": "Bay", "amount": 500},
+    {"type": "payment", "date": "2026-04-20", "id": "v1", "to": "Bay", "amount": 500},
+    {"type": "unconditional_waiver", "date": "2026-04-20", "party": "Bay", "through": "2026-04-05"},
+    {"type": "work", "date": "2026-04-30", "party": "Vega", "amount": 1500, "includes": 500},
+    {"type": "delivery", "date": "2026-05-05", "party": "Cole", "amount": 2000},
+    {"type": "work", "date": "2026-05-31", "party": "Oak", "amount": 10000, "includes": 3500},
+    {"type": "completion", "date": "2026-05-31"}
+    `
+  expect plan_report(job_of(history, parties, no_notice_rule), day("06-02")) == """
+    Checks to write on 2026-06-02
+
+    Oak: $10,000.00 left to pay
+      Joint check to Cole: $2,000.00, for a conditional waiver through 2026-05-05
+      Joint check to Vega: $1,500.00, for a conditional waiver through 2026-05-05
+      Check to Oak: $6,500.00, for a conditional waiver through 2026-05-31
+
+    This covers only the parties that you listed. Before you pay, check that no lien is on record.
+
+    """
+}
