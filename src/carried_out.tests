@@ -123,6 +123,21 @@ test "once her checks clear and the others bounce, the holdback and shortfall co
   }
 }
 
+test "nobody who gets a joint check has anyone below it who's left with a claim" (story: Story) {
+  job = story.job()
+  for today in date_of(0).through(date_of(last_event_day)) {
+    steps = payment_plans(job, today).flat_map(plan => plan.steps)
+    var records = settled(story, today, today)
+    for step in steps { carry_out(edit records, step, today, today) }
+
+    for account in Standing(Job(records), today).accounts {
+      hirers = account.above.map(at => job.parties[at].name)
+      is_hirer_paid = steps.any(step => step is :joint_check(cheque) and hirers.has(cheque.payee))
+      expect not is_hirer_paid or account.claimable() == 0
+    }
+  }
+}
+
 // Takes the ticket's steps one check at a time, and reads the records afresh after each.
 fn slow_plan(story: Story, contractor: Who, payment: FinalPayment, number: Int) -> Plan {
   today = date_of(number)
