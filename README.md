@@ -92,7 +92,8 @@ takes the place of the report, and can't be used with `--timeline`.
       Check to Oak Builders: $13,000.00, for a conditional waiver through 2026-06-26, except $8,000.00
 
 1. Those below the contractor get joint checks for their shares, deepest first, as far as the money
-   goes. Anyone that someone else's uncleared payment goes to or skips is passed over.
+   goes. Anyone that someone else's uncleared payment goes to or skips is passed over. So is
+   anyone while someone below it still has a claim.
 2. What they could still file for is held back. Any that the money doesn't cover is "Short by".
 3. The contractor gets the rest.
 

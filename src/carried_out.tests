@@ -154,11 +154,14 @@ fn slow_plan(story: Story, contractor: Who, payment: FinalPayment, number: Int) 
     .flat_map(cheque => story.reached_by(cheque))
   for who in Who.all.sorted_by(who => -story.chain(who).size) {
     if not story.is_below(who, contractor) { continue }
-    claimed = Standing(Job(records), today).accounts[Int(who)].claimable()
+    claims = Standing(Job(records), today).accounts.map(account => account.claimable())
+    claimed = claims[Int(who)]
     branch = Who.all.filter(other => story.chain(other).has(who)).map(other => before[Int(other)])
     below = written.filter(((payee, _)) => story.is_below(payee, who)).map(each => each.1)
     share = min(total_exposure(branch, job.work.size) - below.sum(each => each.amount), claimed)
-    amount = if awaited.has(who) { 0 } else { min(left, share) }
+    is_passed_over = awaited.has(who)
+      or Who.all.any(other => story.is_below(other, who) and claims[Int(other)] > 0)
+    amount = if is_passed_over { 0 } else { min(left, share) }
     if slow_check(story, who, share, amount, number) is some(cheque) {
       write(edit records, cheque, today, today)
       left -= cheque.amount

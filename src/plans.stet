@@ -58,7 +58,7 @@ pub fn payment_plans(job: Job, today: Date) -> List<Plan> {
   var standing = Standing(supposed, today)
   var branches =
     exposure_by_branch(standing.accounts, job.work.size).map(unpaid => Branch { unpaid })
-  passed_over = awaiting_others_payments(job, today)
+  var passed_over = awaiting_others_payments(job, today)
 
   // A step changes no claim but those of its party and the contractors above it. So one Standing
   // serves for everyone at the same depth.
@@ -86,7 +86,12 @@ pub fn payment_plans(job: Job, today: Date) -> List<Plan> {
       draft.steps.push(step)
     }
 
+    // The money for a claim that's left mustn't go to anyone above it.
     standing = Standing(supposed, today)
+    for at in parties {
+      account = standing.accounts[at]
+      if account.claimable() > 0 { passed_over.extend(account.above) }
+    }
   }
 
   List.filled_by(drafts.size, at => finish(drafts[at], standing, contractors[at], job.work.size))

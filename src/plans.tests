@@ -75,8 +75,22 @@ test "a waiver runs through the cut-off only if its signer has an estimate that 
 test "anyone that someone else's uncleared payment goes to or skips is passed over" {
   expect summary(builders_plan([payment("03-06", "pipes", 1, from: "builder")]))
     == "lumber 80, hold 50, builder 70 except 50"
+
+  // With the pipe shop's claim waived, only the payment that skips the plumber holds it up.
+  waived = unconditional("03-06", "pipes", "03-03")
+  expect summary(builders_plan([waived, payment("03-06", "pipes", 1, from: "builder")]))
+    == "lumber 80, hold 50, builder 70 except 50"
+  expect summary(builders_plan([waived, payment("03-06", "pipes", 1)]))
+    == "lumber 80, plumber 50, builder 70"
+}
+
+test "a hirer is passed over while someone below it has a claim, but not for an estimate" {
   expect summary(builders_plan([payment("03-06", "pipes", 1)]))
-    == "lumber 80, plumber 50, hold 30, builder 40 except 30"
+    == "lumber 80, hold 50, builder 70 except 50"
+  expect summary(builders_plan([
+    cash("03-06", "pipes", 30),
+    notice("03-03", "pipes", estimate: 40),
+  ])) == "lumber 80, plumber 50, hold 10, builder 60 except 10"
 }
 
 test "a payment that has bounced, or is dated later, passes nobody over" {
