@@ -1046,3 +1046,26 @@ test "a supplier that's passed over, but has no claim, doesn't hold up its hirer
 
     """
 }
+
+test "a joint check is for no more than its payee billed" {
+  history = `
+    {"type": "delivery", "date": "2026-05-05", "party": "Bay", "amount": 2000},
+    {"type": "payment", "date": "2026-05-15", "id": "v1",
+      "to": "Bay", "amount": 2000, "cleared": "2026-05-15"},
+    {"type": "work", "date": "2026-05-20", "party": "Vega", "amount": 9000, "includes": 0},
+    {"type": "work", "date": "2026-05-31", "party": "Oak", "amount": 20000, "includes": 9000},
+    {"type": "completion", "date": "2026-05-31"}
+    `
+  expect plan_report(job_of(history, oak_vega_bay, no_notice_rule), day("06-02")) == """
+    Checks to write on 2026-06-02
+
+    Oak: $20,000.00 left to pay
+      Their bills leave out $2,000.00 of the work below them.
+      Joint check to Vega: $9,000.00, for a conditional waiver through 2026-05-20, except $2,000.00
+      Hold back $2,000.00 for Vega
+      Check to Oak: $9,000.00, for a conditional waiver through 2026-05-31, except $4,000.00
+
+    This covers only the parties that you listed. Before you pay, check that no lien is on record.
+
+    """
+}
