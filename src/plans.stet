@@ -4,8 +4,8 @@ import time { Date }
 import ./accounts { Account }
 import ./closeout { FinalPayment, final_payments, risk_below }
 import ./exposure { exposure_by_branch }
-import ./job { Job }
-import ./money { Amount, Cents }
+import ./job { Job, Party }
+import ./money { Amount, Cents, Usd }
 import ./standing { Standing }
 
 pub data Plan {
@@ -49,6 +49,7 @@ pub fn Plan.joint_checks(self) -> List<Check> {
 pub fn payment_plans(job: Job, today: Date) -> List<Plan> {
   claim result.map(plan => plan.payment) == final_payments(job, today)
   claim every plan in result { plan.adds_up() }
+  claim every plan in result { keeps_to_bills(plan.steps, job, today) }
 
   contractors = List.filled_by(job.parties.size, at => at).filter(at => job.parties[at].is_direct())
   var drafts = final_payments(job, today).map(payment => Draft { payment, left: payment.balance })
@@ -195,4 +196,28 @@ spec fn Draft.adds_up(self) -> Bool {
 
 spec fn Step.cost(self) -> Amount {
   if self is :joint_check(cheque) { cheque.amount } else { 0 }
+}
+
+// No joint check takes what its payee has been paid past what it has billed.
+spec fn keeps_to_bills(steps: [Step], job: Job, today: Date) -> Bool {
+  every step in steps {
+    if step is :joint_check(cheque) {
+      any at, party in job.parties {
+        party.name == cheque.payee
+          and received(party, today) + cheque.amount <= job.billed(at, today)
+      }
+    }
+  }
+}
+
+// The party's own cleared payments, and those that the owner has sent it and may yet clear.
+spec fn received(party: Party, today: Date) -> Usd {
+  party.payments.sum(
+    payment => if payment.has_cleared(today)
+        or (payment.payer_level == 0 and payment.date <= today and payment.may_yet_clear(today)) {
+      payment.amount
+    } else {
+      0
+    }
+  )
 }
