@@ -100,7 +100,8 @@ takes the place of the report, and can't be used with `--timeline`.
 For a party's *share*, take what it and those below it could file for before the plan's checks,
 counting each piece of work once and no estimates. Subtract the plan's checks below it. The share is
 that, or its claim at its turn if that's less. A joint check's waiver excepts what the check leaves
-of the share.
+of the share. The check is also for no more than its payee has billed so far, less the cleared
+payments to that payee itself.
 
 A party that gets no check, and whose claim is more than its share, is asked to waive all but the
 share. That waiver names the plan's last joint check below it.
@@ -253,6 +254,8 @@ Proved:
   the contractor gets none if the plan is short. Only tested: who gets how much, each waiver's
   terms, that the joint checks come to no more than those below could file for, and that the
   holdback and shortfall cover the rest.
+- **No joint check takes its payee past its bills,** counting the cleared payments to that payee,
+  and yours that have yet to clear.
 - **Paying what's left never takes you past the bills.** The balance is just what that contractor
   has billed, less what you've sent to it or below it that hasn't bounced, or else $0.00. A check
   that's dated after the report's day doesn't count as sent. The sum in "if the $… that you sent

@@ -8,7 +8,7 @@ import ./exposure { total_exposure }
 import ./job { Job }
 import ./money { Amount, Usd }
 import ./plans { Check, HirersWaiver, Plan, Step, payment_plans }
-import ./records { PaymentEntry, Records, WaiverEntry, owner }
+import ./records { Event, PaymentEntry, Records, WaiverEntry, owner }
 import ./standing { Standing }
 import ./stories { Delay, Story, Who, date_of, last_event_day }
 
@@ -159,9 +159,11 @@ fn slow_plan(story: Story, contractor: Who, payment: FinalPayment, number: Int) 
     branch = Who.all.filter(other => story.chain(other).has(who)).map(other => before[Int(other)])
     below = written.filter(((payee, _)) => story.is_below(payee, who)).map(each => each.1)
     share = min(total_exposure(branch, job.work.size) - below.sum(each => each.amount), claimed)
+    received = records.history.sum(event => cleared_amount(event, who))
+    unpaid_bills = Usd(story.billed(who, number)) - received
     is_passed_over = awaited.has(who)
       or Who.all.any(other => story.is_below(other, who) and claims[Int(other)] > 0)
-    amount = if is_passed_over { 0 } else { min(left, share) }
+    amount = if is_passed_over { 0 } else { min(min(left, share), max(unpaid_bills, 0)) }
     if slow_check(story, who, share, amount, number) is some(cheque) {
       write(edit records, cheque, today, today)
       left -= cheque.amount
@@ -193,6 +195,12 @@ fn slow_plan(story: Story, contractor: Who, payment: FinalPayment, number: Int) 
     shortfall_cents: max(needed - left, 0).units,
     contractors_check: slow_check(story, contractor, claimed, max(left - needed, 0), number),
   }
+}
+
+// In settled records, each payment has either cleared or bounced.
+fn cleared_amount(event: Event, payee: Who) -> Amount {
+  :payment(entry) = event else return 0
+  if entry.to == payee.name and entry.bounced is none { entry.amount } else { 0 }
 }
 
 fn slow_check(story: Story, who: Who, due: Amount, amount: Amount, today: Int) -> Check? {

@@ -26,6 +26,11 @@ pub fn Payment.status(self, today: Date) -> Status {
   if @date <= today { :pending } else { :unsent }
 }
 
+// A plan supposes that these clear.
+pub fn Payment.is_owners_and_pending(self, today: Date) -> Bool {
+  @payer_level == 0 and @status(today) is :pending
+}
+
 // A payment that bounces after it has cleared stops counting from that day.
 pub spec fn Payment.has_cleared(self, today: Date) -> Bool {
   (@cleared is some(cleared) and today >= cleared)

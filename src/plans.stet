@@ -64,15 +64,25 @@ pub fn payment_plans(job: Job, today: Date) -> List<Plan> {
   // A step changes no claim but those of its party and the contractors above it. So one Standing
   // serves for everyone at the same depth.
   for parties in turns_by_depth(job) {
-    invariant every draft in drafts { draft.adds_up() }
+    invariant every draft in drafts { draft.adds_up() and keeps_to_bills(draft.steps, job, today) }
+    invariant every at, party in job.parties { standing.accounts.get(at)?.name == party.name }
 
     for at in parties {
-      invariant every draft in drafts { draft.adds_up() }
+      invariant every draft in drafts {
+        draft.adds_up() and keeps_to_bills(draft.steps, job, today)
+      }
 
       account = standing.accounts[at]
       edit draft = drafts[contractors.find(account.above[0]) else panic("a chain starts with one")]
-      most: Amount = if passed_over.has(at) { 0 } else { draft.left }
+      affordable = min(draft.left, unpaid_bills(job, at, today))
+      most: Amount = if passed_over.has(at) { 0 } else { affordable }
       step = step_for(account, branches[at], most) else continue
+      prove account.name == job.parties[at].name
+      prove if step is :joint_check(cheque) {
+        received(job.parties[at], today) + cheque.amount <= job.billed(at, today)
+      }
+
+      prove step.keeps_to_bills(job, today)
       match step {
         :joint_check(cheque) => {
           supposed.suppose_check_clears(at, cheque.amount, today)
@@ -125,10 +135,29 @@ fn awaiting_others_payments(job: Job, today: Date) -> Set<Size> {
   awaiting
 }
 
+// What a party has billed, less the payments to it that have cleared or are supposed to.
+fn unpaid_bills(job: Job, party: Size, today: Date) -> Amount {
+  claim result == max(job.billed(party, today) - received(job.parties[party], today), 0)
+
+  // They come off one at a time, since their total may be too large for an Amount.
+  var left = job.billed(party, today)
+  for payment in job.parties[party].payments {
+    if payment.status(today) is :cleared or payment.is_owners_and_pending(today) {
+      left = max(left - payment.amount, 0)
+    }
+  }
+
+  left
+}
+
 // Decides a party's turn, where a check can be for at most `most`. A check below the party may be
 // applied to work that it had no claim on, so its claim can be more than its share of what's
 // unpaid.
 fn step_for(account: Account, branch: Branch, most: Amount) -> Step? {
+  claim if result is some(:joint_check(cheque)) {
+    cheque.payee == account.name and 0 < cheque.amount <= most
+  }
+
   share = min(branch.unpaid, account.claimable())
   if check_to(account, min(share, most), due: share) is some(cheque) { return :joint_check(cheque) }
   if share == account.claimable() { return none }
@@ -200,13 +229,13 @@ spec fn Step.cost(self) -> Amount {
 
 // No joint check takes what its payee has been paid past what it has billed.
 spec fn keeps_to_bills(steps: [Step], job: Job, today: Date) -> Bool {
-  every step in steps {
-    if step is :joint_check(cheque) {
-      any at, party in job.parties {
-        party.name == cheque.payee
-          and received(party, today) + cheque.amount <= job.billed(at, today)
-      }
-    }
+  every step in steps { step.keeps_to_bills(job, today) }
+}
+
+spec fn Step.keeps_to_bills(self, job: Job, today: Date) -> Bool {
+  :joint_check(cheque) = self else return true
+  any at, party in job.parties {
+    party.name == cheque.payee and received(party, today) + cheque.amount <= job.billed(at, today)
   }
 }
 

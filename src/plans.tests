@@ -123,6 +123,7 @@ test "each contractor's money goes only to those below it" {
 test "a plan doesn't foresee that someone's older check may clear and displace the owner's" {
   job = job_with([
     work("03-02", "pipes", 30),
+    work("03-02", "plumber", 30, includes: 30),
     work("03-03", "builder", 100, includes: 30),
     payment("03-04", "pipes", 30, cleared: "03-11"),
     cash("03-05", "pipes", 30, from: "owner"),
@@ -173,4 +174,33 @@ test "a hirer's waiver runs through the cut-off if it has an estimate, and limit
   ])
   expect summary(plan) == "pipes 30, plumber waives on pipes 30 except 20, short 40"
   expect plan.steps[1] is :waiver(waiver) and waiver.through == day("03-05")
+}
+
+// The plumber has paid for $25 of pipes that its bill leaves out, so it claims $45 and billed $20.
+fn plan_with_unbilled_pipes(more: List<Event>) -> Plan {
+  job = job_with(
+    more + [
+      work("03-02", "pipes", 25),
+      cash("03-03", "pipes", 25),
+      work("03-04", "plumber", 20),
+      work("03-05", "builder", 100, includes: 45),
+    ]
+  )
+  payment_plans(job, day("03-10"))[0]
+}
+
+test "a joint check is for no more than its payee's bills so far, less what it has been paid" {
+  (more, expected) = each<(Event, Str)>(
+    (work("03-11", "plumber", 25, includes: 25), "plumber 20 except 25"),
+    (cash("03-06", "plumber", 5), "plumber 15 except 25"),
+    (payment("03-06", "plumber", 5, from: "owner"), "plumber 15 except 25"),
+    (payment("03-06", "plumber", 5, cleared: "03-07", bounced: "03-08"), "plumber 20 except 25"),
+    (payment("03-11", "plumber", 5, from: "owner"), "plumber 20 except 25"),
+  )
+  expect plan_with_unbilled_pipes([more]).steps.map(step => step.summary()) == [expected]
+}
+
+test "a party that has been paid all that it billed gets no check, and its claim is held back" {
+  expect summary(plan_with_unbilled_pipes([cash("03-06", "plumber", 30)]))
+    == "hold 15, builder 85 except 15"
 }

@@ -16,7 +16,7 @@ internal fn Job.suppose_owners_payments_clear(edit self, today: Date) {
 }
 
 fn clear_if_owners(edit payment: Payment, today: Date) {
-  if payment.payer_level == 0 and payment.status(today) is :pending { payment.cleared = today }
+  if payment.is_owners_and_pending(today) { payment.cleared = today }
 }
 
 // Adds a check from the owner that has cleared.
