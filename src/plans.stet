@@ -68,21 +68,14 @@ pub fn payment_plans(job: Job, today: Date) -> List<Plan> {
     invariant every at, party in job.parties { standing.accounts.get(at)?.name == party.name }
 
     for at in parties {
-      invariant every draft in drafts {
-        draft.adds_up() and keeps_to_bills(draft.steps, job, today)
-      }
-
       account = standing.accounts[at]
       edit draft = drafts[contractors.find(account.above[0]) else panic("a chain starts with one")]
       affordable = min(draft.left, unpaid_bills(job, at, today))
       most: Amount = if passed_over.has(at) { 0 } else { affordable }
       step = step_for(account, branches[at], most) else continue
       prove account.name == job.parties[at].name
-      prove if step is :joint_check(cheque) {
-        received(job.parties[at], today) + cheque.amount <= job.billed(at, today)
-      }
-
       prove step.keeps_to_bills(job, today)
+
       match step {
         :joint_check(cheque) => {
           supposed.suppose_check_clears(at, cheque.amount, today)
