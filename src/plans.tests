@@ -1,7 +1,8 @@
 import ./helpers {
-  cash, completion, conditional, day, job_with, notice, payment, short, unconditional, work,
+  cash, completion, conditional, day, job_with, notice, payment, short, unconditional,
+  usual_parties, usual_rules, work,
 }
-import ./records { Event }
+import ./records { Event, Hire, Records }
 
 // The builder has billed $200, of which $80 is lumber and $50 is plumbing, with $30 of pipes.
 fn billed_job(more: List<Event>) -> Job {
@@ -203,4 +204,44 @@ test "a joint check is for no more than its payee's bills so far, less what it h
 test "a party that has been paid all that it billed gets no check, and its claim is held back" {
   expect summary(plan_with_unbilled_pipes([cash("03-06", "plumber", 30)]))
     == "hold 15, builder 85 except 15"
+}
+
+// A longer chain, where $10 of the pipes came from a foundry.
+fn plan_with_foundry(more: List<Event>) -> Plan {
+  job = Job(Records {
+    rules: usual_rules(),
+    parties: usual_parties() + [Hire { name: "foundry", hired_by: "pipes" }],
+    history: more + [
+      work("03-02", "foundry", 10),
+      work("03-03", "pipes", 30, includes: 10),
+      work("03-04", "plumber", 50, includes: 30),
+      work("03-05", "builder", 100, includes: 50),
+    ],
+  })
+
+  payment_plans(job, day("03-10"))[0]
+}
+
+test "a claim holds up everyone above it, even past a hirer that has none" {
+  plan =
+    plan_with_foundry([payment("03-06", "foundry", 1), unconditional("03-06", "pipes", "03-03")])
+  expect summary(plan) == "hold 50, builder 50 except 50"
+}
+
+test "each hirer's waiver names the last check below it, however far down that is" {
+  (paid, expected) = each<(Amount, Str)>(
+    (
+      90,
+      "foundry 10, pipes waives on foundry 10 except 20, plumber waives on foundry 10 except 40",
+    ),
+    (70, "foundry 10, pipes 20, plumber waives on pipes 20 except 20"),
+  )
+  plan = plan_with_foundry([
+    work("03-01", "foundry", 10),
+    unconditional("03-01", "foundry", "03-01"),
+    unconditional("03-01", "pipes", "03-01"),
+    unconditional("03-01", "plumber", "03-01"),
+    cash("03-06", "builder", paid),
+  ])
+  expect plan.steps.map(step => step.summary()).join(", ") == expected
 }
