@@ -55,3 +55,22 @@ sed 's/"type": "conditional_waiver"/&, "final": true/' billed.json > final.json
 "$PROGRAM" final.json --on 2027-01-04 > report
 [ "$(grep -c '^  s[0-9]*  *\$1\.00  through 2027-03-31$' report)" = 100 ]
 grep -qF 'could still file for $136.00.' report
+
+# The billed job again, where each waiver excepts nothing, states $100 and names its signer's first
+# check. Only the first takes effect, so each supplier can still file for its last $0.36.
+sed -e 's/"except": 1, "payment": "[0-9]*-/"amount": 100, "payment": "0-/' billed.json > shared.json
+
+"$PROGRAM" shared.json --on 2027-01-04 > report
+[ "$(grep -c '^  s[0-9]*  *\$0\.36  through 2027-03-31$' report)" = 100 ]
+
+# The billed job again, where a subcontractor hired the suppliers and has waived all but $36.
+# That falls on the newest delivery, where $0.36 of it is a supplier's claim too.
+sub='{"name": "sub", "hired_by": "builder"}'
+waiver='{"type": "unconditional_waiver", "date": "2026-12-31", "party": "sub", "through": "2026-12-31", "except": 36}'
+sed -e 's/"hired_by": "builder"/"hired_by": "sub"/' -e "s/\"hired_by\": \"owner\"}/&,$sub/" \
+  -e "s/\"history\": \[/&$waiver,/" billed.json > chain.json
+
+"$PROGRAM" chain.json --on 2027-01-04 --plan > plan
+[ "$(grep -c 'Joint check to s.*: \$0\.36,' plan)" = 100 ]
+grep -qxF '  Waiver from sub: conditional on the joint check to s99, through 2026-12-28, except $35.64' plan
+grep -qxF '  Hold back $35.64 for sub' plan
