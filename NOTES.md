@@ -1,11 +1,6 @@
 # Notes
 
 ## Open questions
-- **Should a final waiver also release its signer's work after its stated date?** It doesn't now.
-  The ticket limits the signer's whole claim, but SPEC.md and rule 2 say that a waiver never covers
-  such work, and I kept that. So if Ridge Lumber delivers again, it can file for that delivery,
-  holds up the final payment and is asked for a waiver, though its estimate stays closed.
-  The same goes for later work by those it hired, and, as for any waiver, for work after signing.
 - **Should one check meet two waivers that state the same date, but were signed on different days?**
   It does now, since the ticket counts only those that "run through an earlier date". But a waiver
   covers no work after its signing. So if Ridge signs in March and again in May, both times through
@@ -88,6 +83,9 @@
   it's signed.
 - While a final waiver is in effect, it limits its signer's open estimate to its `except`, wherever
   the cut-off is. The claim has that limit separately, for the work that the waiver covers.
+- A final waiver releases no work after its stated date or its signing, by its signer or by those
+  it hired. So if Ridge delivers again, it can file for that delivery, holds up the final payment
+  and is asked for a waiver, though its estimate stays closed.
 - An estimate that's given after the day a final waiver was signed is a new order, even if it
   repeats the old figure or comes before the waiver's payment clears. For it, the waiver is an
   ordinary one. Like any estimate, it's for the party's whole work, including what's already done.

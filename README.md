@@ -145,6 +145,12 @@ through an earlier date, and were signed no later.
 
 - **A conditional waiver with no `amount` takes effect on any cleared payment** that it names,
   however small. So always enter the amount.
+- **Two waivers that state the same date can both use one check in full,** even if the second was
+  signed after more work. So have each waiver run through the last work that it's for.
+- **A check for a delivery that you never entered pays for the next one.** That one is then listed
+  as "already paid", and you can be told "Safe to pay now". So enter every delivery.
+- **A bill that's entered twice counts twice,** with no warning. It raises what's left to pay, and
+  the plan's checks with it.
 - **A payment goes to its payee's oldest unpaid work,** and can't name a bill. If it was meant for
   newer work, the exposure can be too high or too low. And paying a supplier just what it could file
   for doesn't end its claim if it has older work that's waived or lapsed but unpaid.
@@ -158,6 +164,12 @@ through an earlier date, and were signed no later.
   hirer's claim, and in the estimate.
 - **A final waiver doesn't release later work.** Its signer can still file for work after its stated
   date, including that of those it hired. So have it run through the last of that work.
+- **A new order after a final waiver is hidden if its notice gives just that order's size.** An
+  estimate is for the party's whole work, so after $14,200 of deliveries, one for $3,000 opens
+  nothing, and you can be told "Safe to pay now". Enter it as $17,200.
+- **What a final waiver excepts can count twice,** as a claim and as an open estimate. So $1,000 of
+  retention can hold up $2,000. Even once it's paid and waived, newer work by anyone can reopen that
+  much of the estimate, and its signer is asked to sign again.
 - **A plan doesn't foresee a supplier being paid twice.** If you've paid one that also holds its
   hirer's older, uncleared check, the hirer's claim comes back when that clears.
 - **A hirer's whole claim can outlast your check to its supplier,** until you enter the hirer's

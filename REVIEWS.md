@@ -1,5 +1,8 @@
 # Reviews
 
+Both bugs below have since been fixed, and so have points 2, 5 and 21. The owner has decided that
+the other points stand.
+
 ## 2027-01-09, after final waivers
 One bug, in the plan. No code was changed.
 

@@ -99,7 +99,6 @@ test "a waiver covers no work after its stated date, or after it was signed" {
   expect claims(job, "03-10") == "painter 7: 7"
 }
 
-// This is the open question in NOTES.md.
 test "a final waiver limits a claim to what it excepts, but covers no later work either" {
   (signed, through) = each(("03-09", "03-02"), ("03-02", "03-09"))
   history = [work("03-02", "painter", 100), final(unconditional(signed, "painter", through, 10))]
