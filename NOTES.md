@@ -1,11 +1,11 @@
 # Notes
 
 ## Open questions
-- **Should one check meet two waivers that state the same date, but were signed on different days?**
-  It does now, since the ticket counts only those that "run through an earlier date". But a waiver
-  covers no work after its signing. So if Ridge signs in March and again in May, both times through
-  December 31 and for March's check, that check releases May's delivery too. Rule 8 misses this,
-  because neither waiver is "earlier". Going by the last day that each one covers would catch it.
+- **Should a waiver that's dated ahead count as "earlier" by the day it was signed?** It doesn't
+  now, since the ticket counts only those that "run through an earlier date". But a waiver covers no
+  work after its signing. Say that Ridge's March waiver runs through December 31, and its May waiver
+  names March's check too. That check then releases both months, and rule 8 misses it. Going by the
+  last day that each waiver covers would catch it.
 
 ## Rules that must always hold
 1. A conditional waiver takes effect only once its payment clears.

@@ -145,8 +145,9 @@ through an earlier date, and were signed no later.
 
 - **A conditional waiver with no `amount` takes effect on any cleared payment** that it names,
   however small. So always enter the amount.
-- **Two waivers that state the same date can both use one check in full,** even if the second was
-  signed after more work. So have each waiver run through the last work that it's for.
+- **A waiver that's dated ahead may not use up its check.** A second waiver, through the same date
+  or an earlier one, can use that check in full, even if it was signed after more work. So have each
+  waiver run through the last work that it's for.
 - **A check for a delivery that you never entered pays for the next one.** That one is then listed
   as "already paid", and you can be told "Safe to pay now". So enter every delivery.
 - **A bill that's entered twice counts twice,** with no warning. It raises what's left to pay, and
@@ -175,7 +176,7 @@ through an earlier date, and were signed no later.
 - **A hirer's whole claim can outlast your check to its supplier,** until you enter the hirer's
   waiver. If Vega's older work was waived or has lapsed, or it waived all but Bay's delivery, your
   check to Bay can go to work that Vega had no claim on. Until Vega's waiver is in, the report shows
-  Vega's whole claim, and a new plan would pay it.
+  Vega's whole claim, and a new plan can pay it.
 - **Liens that are already filed aren't tracked.** A final payment is only safe if none is on record.
 
 [NOTES.md](NOTES.md) has the finer rules, and the questions that are still open.
@@ -267,7 +268,7 @@ Proved:
   terms, that the joint checks come to no more than those below could file for, and that the
   holdback and shortfall cover the rest.
 - **No joint check takes its payee past its bills,** counting the cleared payments to that payee,
-  and yours that have yet to clear.
+  and those that you've sent it and have yet to clear.
 - **Paying what's left never takes you past the bills.** The balance is just what that contractor
   has billed, less what you've sent to it or below it that hasn't bounced, or else $0.00. A check
   that's dated after the report's day doesn't count as sent. The sum in "if the $… that you sent

@@ -143,9 +143,8 @@ fn unpaid_bills(job: Job, party: Size, today: Date) -> Amount {
   left
 }
 
-// Decides a party's turn, where a check can be for at most `most`. A check below the party may be
-// applied to work that it had no claim on, so its claim can be more than its share of what's
-// unpaid.
+// Decides a party's turn, where `most` limits its check. Its claim can be more than its share,
+// since a check below it may be applied to work that it had no claim on.
 fn step_for(account: Account, branch: Branch, most: Amount) -> Step? {
   claim if result is some(:joint_check(cheque)) {
     cheque.payee == account.name and 0 < cheque.amount <= most
