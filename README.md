@@ -179,7 +179,7 @@ through an earlier date, and were signed no later.
   Vega's whole claim, and a new plan can pay it.
 - **Liens that are already filed aren't tracked.** A final payment is only safe if none is on record.
 
-[NOTES.md](NOTES.md) has the finer rules, and the questions that are still open.
+[NOTES.md](NOTES.md) has the rules that must always hold, and the finer ones.
 
 ## The library
 
