@@ -1,0 +1,338 @@
+// Whole plans: how they're laid out, what they hold back, who is passed over, and shares.
+
+import ../helpers { day }
+import ../report { plan_report }
+import ./jobs { job_of, no_notice_rule, oak_and_ridge, oak_vega_bay, with_plumbing }
+
+test "a plan pays the deepest first, and holds back for an estimate" {
+  history = `
+    {"type": "notice", "date": "2026-05-04", "party": "Ridge Lumber", "estimate": 8000},
+    {"type": "delivery", "date": "2026-05-05", "party": "Bay Pipe", "amount": 2350.75},
+    {"type": "notice", "date": "2026-05-11", "party": "Bay Pipe", "estimate": 3000},
+    {"type": "work", "date": "2026-05-15", "party": "Vega Plumbing",
+      "amount": 9000, "includes": 2350.75},
+    {"type": "notice", "date": "2026-05-18", "party": "Vega Plumbing"},
+    {"type": "work", "date": "2026-06-26", "party": "Oak Builders",
+      "amount": 30000, "includes": 9000},
+    {"type": "completion", "date": "2026-06-26"}
+    `
+  expect plan_report(job_of(history, with_plumbing), day("07-06")) == """
+    Checks to write on 2026-07-06
+
+    Oak Builders: $30,000.00 left to pay
+      Joint check to Bay Pipe: $2,350.75, for a conditional waiver through 2026-06-26
+      Joint check to Vega Plumbing: $6,649.25, for a conditional waiver through 2026-05-15
+      Hold back $8,000.00 for Ridge Lumber
+      Check to Oak Builders: $13,000.00, for a conditional waiver through 2026-06-26, except $8,000.00
+
+    This covers only the parties that you listed. Before you pay, check that no lien is on record.
+
+    """
+}
+
+test "a plan with no contractors says so" {
+  expect plan_report(job_of("", parties: ""), day("07-06")) == """
+    Checks to write on 2026-07-06
+
+    None.
+
+    This covers only the parties that you listed. Before you pay, check that no lien is on record.
+
+    """
+}
+
+test "an unfinished job has a plan, and a check for a whole claim excepts nothing" {
+  history = `
+    {"type": "delivery", "date": "2026-03-02", "party": "Ridge Lumber", "amount": 4000},
+    {"type": "delivery", "date": "2026-05-04", "party": "Ridge Lumber", "amount": 3000},
+    {"type": "notice", "date": "2026-05-06", "party": "Ridge Lumber"},
+    {"type": "work", "date": "2026-04-30", "party": "Oak Builders",
+      "amount": 12000, "includes": 4000}
+    `
+  expect plan_report(job_of(history), day("05-11")) == """
+    Checks to write on 2026-05-11
+
+    Oak Builders: $12,000.00 left to pay
+      Their bills leave out $3,000.00 of the work below them.
+      Joint check to Ridge Lumber: $3,000.00, for a conditional waiver through 2026-05-04
+      Check to Oak Builders: $9,000.00, for a conditional waiver through 2026-05-04, except $3,000.00
+
+    This covers only the parties that you listed. Before you pay, check that no lien is on record.
+
+    """
+}
+
+test "a plan says how far short the money falls" {
+  history = `
+    {"type": "delivery", "date": "2026-05-04", "party": "Ridge Lumber", "amount": 8000},
+    {"type": "notice", "date": "2026-05-06", "party": "Ridge Lumber"},
+    {"type": "delivery", "date": "2026-05-05", "party": "Bay Pipe", "amount": 2500},
+    {"type": "notice", "date": "2026-05-11", "party": "Bay Pipe"},
+    {"type": "work", "date": "2026-05-15", "party": "Vega Plumbing",
+      "amount": 9000, "includes": 2500},
+    {"type": "notice", "date": "2026-05-18", "party": "Vega Plumbing"},
+    {"type": "work", "date": "2026-06-26", "party": "Oak Builders",
+      "amount": 30000, "includes": 17000},
+    {"type": "payment", "date": "2026-06-29", "id": "1060",
+      "to": "Oak Builders", "amount": 20000, "cleared": "2026-07-01"},
+    {"type": "completion", "date": "2026-06-26"}
+    `
+  expect plan_report(job_of(history, with_plumbing), day("07-06")) == """
+    Checks to write on 2026-07-06
+
+    Oak Builders: $10,000.00 left to pay
+      Joint check to Bay Pipe: $2,500.00, for a conditional waiver through 2026-05-05
+      Joint check to Ridge Lumber: $7,500.00, for a conditional waiver through 2026-05-04, except $500.00
+      Short by $7,000.00 for Ridge Lumber, Vega Plumbing
+
+    This covers only the parties that you listed. Before you pay, check that no lien is on record.
+
+    """
+}
+
+test "a plan can both hold back and fall short, and has no line for $0.00" {
+  history = `
+    {"type": "notice", "date": "2026-05-04", "party": "Ridge Lumber", "estimate": 8000},
+    {"type": "work", "date": "2026-06-26", "party": "Oak Builders", "amount": 500, "includes": 0}
+    `
+  expect plan_report(job_of(history), day("07-06")).contains("""
+    Oak Builders: $500.00 left to pay
+      Hold back $500.00 for Ridge Lumber
+      Short by $7,500.00 for Ridge Lumber
+
+    This covers
+    """)
+  expect plan_report(job_of(history), day("05-01"))
+    .contains("\n\nOak Builders: $0.00 left to pay\n\n")
+}
+
+test "a plan holds back for an ordinary waiver's estimate, and not for a final one's" {
+  parties = oak_and_ridge + `, {"name": "Lux Electric", "hired_by": "Oak Builders"}`
+  history = `
+    {"type": "notice", "date": "2026-03-05", "party": "Ridge Lumber", "estimate": 22000},
+    {"type": "delivery", "date": "2026-03-09", "party": "Ridge Lumber", "amount": 14200},
+    {"type": "notice", "date": "2026-03-06", "party": "Lux Electric", "estimate": 11000},
+    {"type": "work", "date": "2026-03-20", "party": "Lux Electric", "amount": 9000},
+    {"type": "payment", "id": "oak-1", "date": "2026-03-27",
+      "to": "Ridge Lumber", "amount": 14200, "cleared": "2026-03-31"},
+    {"type": "payment", "id": "oak-2", "date": "2026-03-27",
+      "to": "Lux Electric", "amount": 9000, "cleared": "2026-03-31"},
+    {"type": "conditional_waiver", "date": "2026-03-27", "party": "Ridge Lumber",
+      "through": "2026-03-27", "amount": 14200, "payment": "oak-1", "final": true},
+    {"type": "conditional_waiver", "date": "2026-03-27", "party": "Lux Electric",
+      "through": "2026-03-27", "amount": 9000, "payment": "oak-2", "final": false},
+    {"type": "work", "date": "2026-05-31", "party": "Oak Builders",
+      "amount": 40000, "includes": 23200}
+    `
+  expect plan_report(job_of(history, parties), day("06-02")) == """
+    Checks to write on 2026-06-02
+
+    Oak Builders: $40,000.00 left to pay
+      Hold back $2,000.00 for Lux Electric
+      Check to Oak Builders: $38,000.00, for a conditional waiver through 2026-05-31, except $2,000.00
+
+    This covers only the parties that you listed. Before you pay, check that no lien is on record.
+
+    """
+}
+
+test "a plan counts on a final waiver that waits for the owner's own check" {
+  history = `
+    {"type": "notice", "date": "2026-03-05", "party": "Ridge Lumber", "estimate": 22000},
+    {"type": "delivery", "date": "2026-03-09", "party": "Ridge Lumber", "amount": 14200},
+    {"type": "work", "date": "2026-06-26", "party": "Oak Builders",
+      "amount": 40000, "includes": 14200},
+    {"type": "completion", "date": "2026-06-26"},
+    {"type": "payment", "id": "1050", "date": "2026-07-02",
+      "to": "Ridge Lumber", "amount": 14200, "from": "owner"},
+    {"type": "conditional_waiver", "date": "2026-07-02", "party": "Ridge Lumber",
+      "through": "2026-03-31", "amount": 14200, "payment": "1050", "final": true}
+    `
+  expect plan_report(job_of(history), day("07-06")) == """
+    Checks to write on 2026-07-06
+
+    Oak Builders: $25,800.00 left to pay, if the $14,200.00 that you sent clears
+      Check to Oak Builders: $25,800.00, for a conditional waiver through 2026-06-26
+
+    This covers only the parties that you listed. Before you pay, check that no lien is on record.
+
+    """
+}
+
+test "a plan counts on the owner's uncleared check, and on nobody else's" {
+  parties = with_plumbing + `, {"name": "Sun Paint", "hired_by": "owner"}`
+  history = `
+    {"type": "delivery", "date": "2026-05-04", "party": "Ridge Lumber", "amount": 8000},
+    {"type": "notice", "date": "2026-05-06", "party": "Ridge Lumber"},
+    {"type": "delivery", "date": "2026-05-05", "party": "Bay Pipe", "amount": 2500},
+    {"type": "notice", "date": "2026-05-11", "party": "Bay Pipe"},
+    {"type": "work", "date": "2026-05-15", "party": "Vega Plumbing",
+      "amount": 9000, "includes": 2500},
+    {"type": "notice", "date": "2026-05-18", "party": "Vega Plumbing"},
+    {"type": "work", "date": "2026-06-26", "party": "Oak Builders",
+      "amount": 30000, "includes": 17000},
+    {"type": "work", "date": "2026-06-20", "party": "Sun Paint", "amount": 1800},
+    {"type": "completion", "date": "2026-06-26"},
+    {"type": "payment", "date": "2026-07-01", "id": "1061",
+      "to": "Ridge Lumber", "from": "owner", "amount": 5000, "cleared": "2026-07-08"},
+    {"type": "payment", "date": "2026-07-02", "id": "oak-93",
+      "to": "Bay Pipe", "from": "Oak Builders", "amount": 2500}
+    `
+  expect plan_report(job_of(history, parties), day("07-06")) == """
+    Checks to write on 2026-07-06
+    Not counted yet: later dates in 1 entry, up to 2026-07-08.
+
+    Oak Builders: $25,000.00 left to pay, if the $5,000.00 that you sent clears
+      Joint check to Ridge Lumber: $3,000.00, for a conditional waiver through 2026-05-04
+      Hold back $9,000.00 for Vega Plumbing, Bay Pipe
+      Check to Oak Builders: $13,000.00, for a conditional waiver through 2026-06-26, except $9,000.00
+
+    Sun Paint: $1,800.00 left to pay
+      Check to Sun Paint: $1,800.00, for a conditional waiver through 2026-06-20
+
+    This covers only the parties that you listed. Before you pay, check that no lien is on record.
+
+    """
+}
+
+test "a supplier's money is held back, and doesn't go to its hirer" {
+  history = `
+    {"type": "delivery", "date": "2026-05-05", "party": "Bay", "amount": 2000},
+    {"type": "work", "date": "2026-05-20", "party": "Vega", "amount": 3000, "includes": 2000},
+    {"type": "payment", "date": "2026-05-25", "id": "v1", "to": "Bay", "amount": 100},
+    {"type": "work", "date": "2026-05-31", "party": "Oak", "amount": 10000, "includes": 3000},
+    {"type": "completion", "date": "2026-05-31"},
+    {"type": "payment", "date": "2026-06-01", "id": "1",
+      "to": "Oak", "amount": 7000, "cleared": "2026-06-01"}
+    `
+  expect plan_report(job_of(history, oak_vega_bay, no_notice_rule), day("06-02")) == """
+    Checks to write on 2026-06-02
+
+    Oak: $3,000.00 left to pay
+      Hold back $3,000.00 for Vega, Bay
+
+    This covers only the parties that you listed. Before you pay, check that no lien is on record.
+
+    """
+}
+
+test "a supplier that's passed over, but has no claim, doesn't hold up its hirer" {
+  parties = oak_vega_bay + `, {"name": "Cole", "hired_by": "Vega"}`
+  history = `
+    {"type": "delivery", "date": "2026-04-05", "party": "Bay", "amount": 500},
+    {"type": "payment", "date": "2026-04-20", "id": "v1", "to": "Bay", "amount": 500},
+    {"type": "unconditional_waiver", "date": "2026-04-20", "party": "Bay", "through": "2026-04-05"},
+    {"type": "work", "date": "2026-04-30", "party": "Vega", "amount": 1500, "includes": 500},
+    {"type": "delivery", "date": "2026-05-05", "party": "Cole", "amount": 2000},
+    {"type": "work", "date": "2026-05-31", "party": "Oak", "amount": 10000, "includes": 3500},
+    {"type": "completion", "date": "2026-05-31"}
+    `
+  expect plan_report(job_of(history, parties, no_notice_rule), day("06-02")) == """
+    Checks to write on 2026-06-02
+
+    Oak: $10,000.00 left to pay
+      Joint check to Cole: $2,000.00, for a conditional waiver through 2026-05-05
+      Joint check to Vega: $1,500.00, for a conditional waiver through 2026-05-05
+      Check to Oak: $6,500.00, for a conditional waiver through 2026-05-31
+
+    This covers only the parties that you listed. Before you pay, check that no lien is on record.
+
+    """
+}
+
+test "a plan pays once for a delivery, after older work was waived" {
+  history = `
+    {"type": "delivery", "date": "2026-03-05", "party": "Bay", "amount": 2000},
+    {"type": "unconditional_waiver", "date": "2026-04-10", "party": "Bay", "through": "2026-03-31"},
+    {"type": "unconditional_waiver", "date": "2026-04-10", "party": "Vega",
+      "through": "2026-03-31"},
+    {"type": "delivery", "date": "2026-05-05", "party": "Bay", "amount": 2000},
+    {"type": "work", "date": "2026-05-20", "party": "Vega", "amount": 5000, "includes": 4000},
+    {"type": "work", "date": "2026-05-31", "party": "Oak", "amount": 10000, "includes": 5000},
+    {"type": "completion", "date": "2026-05-31"}
+    `
+  expect plan_report(job_of(history, oak_vega_bay, no_notice_rule), day("06-02")) == """
+    Checks to write on 2026-06-02
+
+    Oak: $10,000.00 left to pay
+      Joint check to Bay: $2,000.00, for a conditional waiver through 2026-05-05
+      Joint check to Vega: $1,000.00, for a conditional waiver through 2026-05-20
+      Check to Oak: $7,000.00, for a conditional waiver through 2026-05-31
+
+    This covers only the parties that you listed. Before you pay, check that no lien is on record.
+
+    """
+}
+
+test "a hirer that the money doesn't reach is asked to waive all but its share" {
+  history = `
+    {"type": "delivery", "date": "2026-03-05", "party": "Bay", "amount": 2000},
+    {"type": "unconditional_waiver", "date": "2026-04-10", "party": "Bay", "through": "2026-03-31"},
+    {"type": "unconditional_waiver", "date": "2026-04-10", "party": "Vega",
+      "through": "2026-03-31"},
+    {"type": "delivery", "date": "2026-05-05", "party": "Bay", "amount": 2000},
+    {"type": "work", "date": "2026-05-20", "party": "Vega", "amount": 5000, "includes": 4000},
+    {"type": "work", "date": "2026-05-31", "party": "Oak", "amount": 10000, "includes": 5000},
+    {"type": "completion", "date": "2026-05-31"},
+    {"type": "payment", "date": "2026-06-01", "id": "1",
+      "to": "Oak", "amount": 8000, "cleared": "2026-06-01"}
+    `
+  expect plan_report(job_of(history, oak_vega_bay, no_notice_rule), day("06-02")) == """
+    Checks to write on 2026-06-02
+
+    Oak: $2,000.00 left to pay
+      Joint check to Bay: $2,000.00, for a conditional waiver through 2026-05-05
+      Waiver from Vega: conditional on the joint check to Bay, through 2026-05-20, except $1,000.00
+      Short by $1,000.00 for Vega
+
+    This covers only the parties that you listed. Before you pay, check that no lien is on record.
+
+    """
+}
+
+test "a plan pays once for the delivery that a waiver excepts" {
+  history = `
+    {"type": "work", "date": "2026-05-01", "party": "Vega", "amount": 3000, "includes": 0},
+    {"type": "delivery", "date": "2026-05-05", "party": "Bay", "amount": 2000},
+    {"type": "payment", "date": "2026-05-10", "id": "oak-7",
+      "to": "Vega", "amount": 3000, "cleared": "2026-05-10", "bounced": "2026-05-15"},
+    {"type": "unconditional_waiver", "date": "2026-05-10", "party": "Vega",
+      "through": "2026-05-05", "except": 2000},
+    {"type": "work", "date": "2026-05-31", "party": "Oak", "amount": 10000, "includes": 5000},
+    {"type": "completion", "date": "2026-05-31"}
+    `
+  expect plan_report(job_of(history, oak_vega_bay, no_notice_rule), day("06-02")) == """
+    Checks to write on 2026-06-02
+
+    Oak: $10,000.00 left to pay
+      Joint check to Bay: $2,000.00, for a conditional waiver through 2026-05-05
+      Waiver from Vega: conditional on the joint check to Bay, through 2026-05-05
+      Check to Oak: $8,000.00, for a conditional waiver through 2026-05-31
+
+    This covers only the parties that you listed. Before you pay, check that no lien is on record.
+
+    """
+}
+
+test "a joint check is for no more than its payee billed" {
+  history = `
+    {"type": "delivery", "date": "2026-05-05", "party": "Bay", "amount": 2000},
+    {"type": "payment", "date": "2026-05-15", "id": "v1",
+      "to": "Bay", "amount": 2000, "cleared": "2026-05-15"},
+    {"type": "work", "date": "2026-05-20", "party": "Vega", "amount": 9000, "includes": 0},
+    {"type": "work", "date": "2026-05-31", "party": "Oak", "amount": 20000, "includes": 9000},
+    {"type": "completion", "date": "2026-05-31"}
+    `
+  expect plan_report(job_of(history, oak_vega_bay, no_notice_rule), day("06-02")) == """
+    Checks to write on 2026-06-02
+
+    Oak: $20,000.00 left to pay
+      Their bills leave out $2,000.00 of the work below them.
+      Joint check to Vega: $9,000.00, for a conditional waiver through 2026-05-20, except $2,000.00
+      Hold back $2,000.00 for Vega
+      Check to Oak: $9,000.00, for a conditional waiver through 2026-05-31, except $4,000.00
+
+    This covers only the parties that you listed. Before you pay, check that no lien is on record.
+
+    """
+}
