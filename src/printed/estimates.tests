@@ -1,19 +1,17 @@
 // Whole reports on estimates, and then on the final waivers that close them.
 
-import ../helpers { day }
-import ../report { status_report }
-import ./jobs { job_of, oak_and_ridge, report_on_july_6, usual_rules, with_plumbing }
+import ./jobs { job_of, report_on, usual_rules }
 
 test "an estimate on an unfinished job is listed with no deadline, and isn't in the exposure" {
-  history = `{"type": "notice", "date": "2026-05-04", "party": "Ridge Lumber", "estimate": 8000}`
-  expect report_on_july_6(history).starts_with("""
+  history = `{"type": "notice", "date": "2026-05-04", "party": "Ridge", "estimate": 8000}`
+  expect report_on("07-06", job_of([:oak, :ridge], history)).starts_with("""
     Exposure on 2026-07-06: $0.00, counting each piece of work once
 
     Who could still file
       None.
 
     Could also file, by their estimates
-      Ridge Lumber  $8,000.00  no deadline yet
+      Ridge  $8,000.00  no deadline yet
 
     Where the rest went
     """)
@@ -21,36 +19,36 @@ test "an estimate on an unfinished job is listed with no deadline, and isn't in 
 
 test "a supplier that's known only by its estimate holds up the final payment" {
   history = `
-    {"type": "notice", "date": "2026-05-01", "party": "Oak Builders", "estimate": 50000},
-    {"type": "notice", "date": "2026-05-04", "party": "Ridge Lumber", "estimate": 12000},
-    {"type": "notice", "date": "2026-06-01", "party": "Ridge Lumber", "estimate": 7000},
-    {"type": "notice", "date": "2026-06-01", "party": "Ridge Lumber", "estimate": 8000},
-    {"type": "notice", "date": "2026-07-10", "party": "Ridge Lumber", "estimate": 20000},
-    {"type": "work", "date": "2026-06-26", "party": "Oak Builders", "amount": 30000, "includes": 0},
+    {"type": "notice", "date": "2026-05-01", "party": "Oak", "estimate": 50000},
+    {"type": "notice", "date": "2026-05-04", "party": "Ridge", "estimate": 12000},
+    {"type": "notice", "date": "2026-06-01", "party": "Ridge", "estimate": 7000},
+    {"type": "notice", "date": "2026-06-01", "party": "Ridge", "estimate": 8000},
+    {"type": "notice", "date": "2026-07-10", "party": "Ridge", "estimate": 20000},
+    {"type": "work", "date": "2026-06-26", "party": "Oak", "amount": 30000, "includes": 0},
     {"type": "completion", "date": "2026-06-26"}
     `
-  expect report_on_july_6(history) == """
+  expect report_on("07-06", job_of([:oak, :ridge], history)) == """
     Exposure on 2026-07-06: $30,000.00, counting each piece of work once
     Not counted yet: later dates in 1 entry, up to 2026-07-10.
 
     Who could still file
-      Oak Builders  $30,000.00  through 2026-09-24
+      Oak  $30,000.00  through 2026-09-24
 
     Could also file, by their estimates
-      Ridge Lumber  $8,000.00  through 2026-09-24
+      Ridge  $8,000.00  through 2026-09-24
 
     Where the rest went
-      Party               Work  Paid  Waived  No notice  Expired
-      Oak Builders  $30,000.00     -       -          -        -
-      Ridge Lumber           -     -       -          -        -
+      Party        Work  Paid  Waived  No notice  Expired
+      Oak    $30,000.00     -       -          -        -
+      Ridge           -     -       -          -        -
 
     Waivers to collect
-      Oak Builders  conditional, through 2026-06-26, in exchange for $30,000.00
-      Ridge Lumber  through 2026-06-26, to close its estimate
+      Oak    conditional, through 2026-06-26, in exchange for $30,000.00
+      Ridge  through 2026-06-26, to close its estimate
 
     Final payment
-      Oak Builders: $30,000.00 left to pay
-        Not safe yet. Ridge Lumber could still file for $8,000.00.
+      Oak: $30,000.00 left to pay
+        Not safe yet. Ridge could still file for $8,000.00.
         It will be safe on 2026-09-25, or sooner once they're paid or their waivers take effect.
 
     This covers only the parties that you listed. Before you pay, check that no lien is on record.
@@ -61,54 +59,53 @@ test "a supplier that's known only by its estimate holds up the final payment" {
 test "estimates shrink by work, deposits and waivers, and are added to the claims" {
   rules = usual_rules.replace("completion", "last_work")
   history = `
-    {"type": "notice", "date": "2026-05-04", "party": "Ridge Lumber", "estimate": 15000},
-    {"type": "delivery", "date": "2026-05-06", "party": "Ridge Lumber", "amount": 6000},
+    {"type": "notice", "date": "2026-05-04", "party": "Ridge", "estimate": 15000},
+    {"type": "delivery", "date": "2026-05-06", "party": "Ridge", "amount": 6000},
     {"type": "payment", "date": "2026-06-01", "id": "1050",
-      "to": "Ridge Lumber", "from": "owner", "amount": 7000, "cleared": "2026-06-03"},
-    {"type": "unconditional_waiver", "date": "2026-06-05", "party": "Ridge Lumber",
+      "to": "Ridge", "from": "owner", "amount": 7000, "cleared": "2026-06-03"},
+    {"type": "unconditional_waiver", "date": "2026-06-05", "party": "Ridge",
       "through": "2026-05-31"},
-    {"type": "notice", "date": "2026-05-11", "party": "Bay Pipe", "estimate": 3000},
-    {"type": "notice", "date": "2026-05-11", "party": "Vega Plumbing", "estimate": 12000},
-    {"type": "work", "date": "2026-05-15", "party": "Vega Plumbing", "amount": 9000, "includes": 0},
-    {"type": "unconditional_waiver", "date": "2026-06-29", "party": "Vega Plumbing",
+    {"type": "notice", "date": "2026-05-11", "party": "Bay", "estimate": 3000},
+    {"type": "notice", "date": "2026-05-11", "party": "Vega", "estimate": 12000},
+    {"type": "work", "date": "2026-05-15", "party": "Vega", "amount": 9000, "includes": 0},
+    {"type": "unconditional_waiver", "date": "2026-06-29", "party": "Vega",
       "through": "2026-06-26", "except": 900},
-    {"type": "work", "date": "2026-06-26", "party": "Oak Builders",
-      "amount": 30000, "includes": 15000},
+    {"type": "work", "date": "2026-06-26", "party": "Oak", "amount": 30000, "includes": 15000},
     {"type": "completion", "date": "2026-06-26"}
     `
-  expect status_report(job_of(history, with_plumbing, rules), day("07-06")) == """
+  expect report_on("07-06", job_of([:oak, :ridge, :vega, :bay], history, rules)) == """
     Exposure on 2026-07-06: $24,000.00, counting each piece of work once
 
     Who could still file
-      Oak Builders   $24,000.00  through 2026-09-24
-      Vega Plumbing     $900.00  through 2026-08-13
+      Oak   $24,000.00  through 2026-09-24
+      Vega     $900.00  through 2026-08-13
 
     Could also file, by their estimates
-      Ridge Lumber   $8,000.00  through 2026-09-24
-      Vega Plumbing    $900.00  through 2026-09-24
-      Bay Pipe       $3,000.00  through 2026-09-24
+      Ridge  $8,000.00  through 2026-09-24
+      Vega     $900.00  through 2026-09-24
+      Bay    $3,000.00  through 2026-09-24
 
     Where the rest went
-      Party                Work       Paid     Waived  No notice  Expired
-      Oak Builders   $30,000.00  $6,000.00          -          -        -
-      Ridge Lumber    $6,000.00  $6,000.00          -          -        -
-      Vega Plumbing   $9,000.00          -  $8,100.00          -        -
-      Bay Pipe                -          -          -          -        -
+      Party        Work       Paid     Waived  No notice  Expired
+      Oak    $30,000.00  $6,000.00          -          -        -
+      Ridge   $6,000.00  $6,000.00          -          -        -
+      Vega    $9,000.00          -  $8,100.00          -        -
+      Bay             -          -          -          -        -
 
     Paid beyond the work
-      Ridge Lumber  $1,000.00
+      Ridge  $1,000.00
 
     Waivers to collect
-      Oak Builders   unconditional, through 2026-05-06, for $6,000.00 already paid
-      Oak Builders   conditional, through 2026-06-26, in exchange for $24,000.00
-      Ridge Lumber   through 2026-06-26, to close its estimate
-      Vega Plumbing  conditional, through 2026-05-15, in exchange for $900.00
-      Vega Plumbing  through 2026-06-26, to close its estimate
-      Bay Pipe       through 2026-06-26, to close its estimate
+      Oak    unconditional, through 2026-05-06, for $6,000.00 already paid
+      Oak    conditional, through 2026-06-26, in exchange for $24,000.00
+      Ridge  through 2026-06-26, to close its estimate
+      Vega   conditional, through 2026-05-15, in exchange for $900.00
+      Vega   through 2026-06-26, to close its estimate
+      Bay    through 2026-06-26, to close its estimate
 
     Final payment
-      Oak Builders: $23,000.00 left to pay
-        Not safe yet. Ridge Lumber, Vega Plumbing, Bay Pipe could still file for $11,900.00.
+      Oak: $23,000.00 left to pay
+        Not safe yet. Ridge, Vega, Bay could still file for $11,900.00.
         It will be safe on 2026-09-25, or sooner once they're paid or their waivers take effect.
 
     This covers only the parties that you listed. Before you pay, check that no lien is on record.
@@ -120,27 +117,27 @@ test "a notice of completion shortens the time to file for an estimate" {
   rules =
     usual_rules + `, "completion_notice": {"within_days": 15, "direct_days": 60, "other_days": 30}`
   history = `
-    {"type": "notice", "date": "2026-05-04", "party": "Ridge Lumber", "estimate": 8000},
-    {"type": "work", "date": "2026-06-26", "party": "Oak Builders", "amount": 30000, "includes": 0},
+    {"type": "notice", "date": "2026-05-04", "party": "Ridge", "estimate": 8000},
+    {"type": "work", "date": "2026-06-26", "party": "Oak", "amount": 30000, "includes": 0},
     {"type": "completion", "date": "2026-06-26"},
     {"type": "completion_notice", "date": "2026-07-01"}
     `
-  expect status_report(job_of(history, oak_and_ridge, rules), day("08-01")) == """
+  expect report_on("08-01", job_of([:oak, :ridge], history, rules)) == """
     Exposure on 2026-08-01: $30,000.00, counting each piece of work once
 
     Who could still file
-      Oak Builders  $30,000.00  through 2026-08-31
+      Oak  $30,000.00  through 2026-08-31
 
     Where the rest went
-      Party               Work  Paid  Waived  No notice  Expired
-      Oak Builders  $30,000.00     -       -          -        -
-      Ridge Lumber           -     -       -          -        -
+      Party        Work  Paid  Waived  No notice  Expired
+      Oak    $30,000.00     -       -          -        -
+      Ridge           -     -       -          -        -
 
     Waivers to collect
-      Oak Builders  conditional, through 2026-06-26, in exchange for $30,000.00
+      Oak  conditional, through 2026-06-26, in exchange for $30,000.00
 
     Final payment
-      Oak Builders: $30,000.00 left to pay
+      Oak: $30,000.00 left to pay
         Safe to pay now. Nobody under them could still file.
 
     This covers only the parties that you listed. Before you pay, check that no lien is on record.
@@ -150,32 +147,31 @@ test "a notice of completion shortens the time to file for an estimate" {
 
 test "a final waiver keeps an estimate closed through later work and completion" {
   history = `
-    {"type": "notice", "date": "2026-03-05", "party": "Ridge Lumber", "estimate": 22000},
-    {"type": "delivery", "date": "2026-03-09", "party": "Ridge Lumber", "amount": 14200},
+    {"type": "notice", "date": "2026-03-05", "party": "Ridge", "estimate": 22000},
+    {"type": "delivery", "date": "2026-03-09", "party": "Ridge", "amount": 14200},
     {"type": "payment", "id": "oak-1", "date": "2026-03-27",
-      "to": "Ridge Lumber", "amount": 14200, "cleared": "2026-03-31"},
-    {"type": "unconditional_waiver", "date": "2026-04-02", "party": "Ridge Lumber",
+      "to": "Ridge", "amount": 14200, "cleared": "2026-03-31"},
+    {"type": "unconditional_waiver", "date": "2026-04-02", "party": "Ridge",
       "through": "2026-03-31", "final": true},
-    {"type": "work", "date": "2026-06-26", "party": "Oak Builders",
-      "amount": 40000, "includes": 14200},
+    {"type": "work", "date": "2026-06-26", "party": "Oak", "amount": 40000, "includes": 14200},
     {"type": "completion", "date": "2026-06-26"}
     `
-  expect report_on_july_6(history) == """
+  expect report_on("07-06", job_of([:oak, :ridge], history)) == """
     Exposure on 2026-07-06: $40,000.00, counting each piece of work once
 
     Who could still file
-      Oak Builders  $40,000.00  through 2026-09-24
+      Oak  $40,000.00  through 2026-09-24
 
     Where the rest went
-      Party               Work        Paid  Waived  No notice  Expired
-      Oak Builders  $40,000.00           -       -          -        -
-      Ridge Lumber  $14,200.00  $14,200.00       -          -        -
+      Party        Work        Paid  Waived  No notice  Expired
+      Oak    $40,000.00           -       -          -        -
+      Ridge  $14,200.00  $14,200.00       -          -        -
 
     Waivers to collect
-      Oak Builders  conditional, through 2026-06-26, in exchange for $40,000.00
+      Oak  conditional, through 2026-06-26, in exchange for $40,000.00
 
     Final payment
-      Oak Builders: $40,000.00 left to pay
+      Oak: $40,000.00 left to pay
         Safe to pay now. Nobody under them could still file.
 
     This covers only the parties that you listed. Before you pay, check that no lien is on record.
@@ -185,39 +181,38 @@ test "a final waiver keeps an estimate closed through later work and completion"
 
 test "a final waiver whose check bounced releases nothing" {
   history = `
-    {"type": "notice", "date": "2026-03-05", "party": "Ridge Lumber", "estimate": 22000},
-    {"type": "delivery", "date": "2026-03-09", "party": "Ridge Lumber", "amount": 14200},
+    {"type": "notice", "date": "2026-03-05", "party": "Ridge", "estimate": 22000},
+    {"type": "delivery", "date": "2026-03-09", "party": "Ridge", "amount": 14200},
     {"type": "payment", "id": "oak-1", "date": "2026-03-27",
-      "to": "Ridge Lumber", "amount": 14200, "cleared": "2026-03-31", "bounced": "2026-04-03"},
-    {"type": "conditional_waiver", "date": "2026-03-27", "party": "Ridge Lumber",
+      "to": "Ridge", "amount": 14200, "cleared": "2026-03-31", "bounced": "2026-04-03"},
+    {"type": "conditional_waiver", "date": "2026-03-27", "party": "Ridge",
       "through": "2026-03-27", "amount": 14200, "payment": "oak-1", "final": true},
-    {"type": "work", "date": "2026-06-26", "party": "Oak Builders",
-      "amount": 40000, "includes": 14200},
+    {"type": "work", "date": "2026-06-26", "party": "Oak", "amount": 40000, "includes": 14200},
     {"type": "completion", "date": "2026-06-26"}
     `
-  expect report_on_july_6(history) == """
+  expect report_on("07-06", job_of([:oak, :ridge], history)) == """
     Exposure on 2026-07-06: $40,000.00, counting each piece of work once
 
     Who could still file
-      Oak Builders  $40,000.00  through 2026-09-24
-      Ridge Lumber  $14,200.00  through 2026-09-24
+      Oak    $40,000.00  through 2026-09-24
+      Ridge  $14,200.00  through 2026-09-24
 
     Could also file, by their estimates
-      Ridge Lumber  $7,800.00  through 2026-09-24
+      Ridge  $7,800.00  through 2026-09-24
 
     Where the rest went
-      Party               Work  Paid  Waived  No notice  Expired
-      Oak Builders  $40,000.00     -       -          -        -
-      Ridge Lumber  $14,200.00     -       -          -        -
+      Party        Work  Paid  Waived  No notice  Expired
+      Oak    $40,000.00     -       -          -        -
+      Ridge  $14,200.00     -       -          -        -
 
     Waivers to collect
-      Oak Builders  conditional, through 2026-06-26, in exchange for $40,000.00
-      Ridge Lumber  conditional, through 2026-03-09, in exchange for $14,200.00
-      Ridge Lumber  through 2026-06-26, to close its estimate
+      Oak    conditional, through 2026-06-26, in exchange for $40,000.00
+      Ridge  conditional, through 2026-03-09, in exchange for $14,200.00
+      Ridge  through 2026-06-26, to close its estimate
 
     Final payment
-      Oak Builders: $40,000.00 left to pay
-        Not safe yet. Ridge Lumber could still file for $22,000.00.
+      Oak: $40,000.00 left to pay
+        Not safe yet. Ridge could still file for $22,000.00.
         It will be safe on 2026-09-25, or sooner once they're paid or their waivers take effect.
 
     This covers only the parties that you listed. Before you pay, check that no lien is on record.
@@ -226,38 +221,34 @@ test "a final waiver whose check bounced releases nothing" {
 }
 
 test "what a final waiver excepts stays open" {
-  parties = `
-    {"name": "Oak Builders", "hired_by": "owner"},
-    {"name": "Lux Electric", "hired_by": "Oak Builders"}
-    `
   history = `
-    {"type": "notice", "date": "2026-03-06", "party": "Lux Electric", "estimate": 11000},
-    {"type": "unconditional_waiver", "date": "2026-04-02", "party": "Lux Electric",
+    {"type": "notice", "date": "2026-03-06", "party": "Lux", "estimate": 11000},
+    {"type": "unconditional_waiver", "date": "2026-04-02", "party": "Lux",
       "through": "2026-03-31", "final": true, "except": 1100},
-    {"type": "work", "date": "2026-06-26", "party": "Oak Builders", "amount": 40000, "includes": 0},
+    {"type": "work", "date": "2026-06-26", "party": "Oak", "amount": 40000, "includes": 0},
     {"type": "completion", "date": "2026-06-26"}
     `
-  expect status_report(job_of(history, parties), day("07-06")) == """
+  expect report_on("07-06", job_of([:oak, :lux], history)) == """
     Exposure on 2026-07-06: $40,000.00, counting each piece of work once
 
     Who could still file
-      Oak Builders  $40,000.00  through 2026-09-24
+      Oak  $40,000.00  through 2026-09-24
 
     Could also file, by their estimates
-      Lux Electric  $1,100.00  through 2026-09-24
+      Lux  $1,100.00  through 2026-09-24
 
     Where the rest went
-      Party               Work  Paid  Waived  No notice  Expired
-      Oak Builders  $40,000.00     -       -          -        -
-      Lux Electric           -     -       -          -        -
+      Party        Work  Paid  Waived  No notice  Expired
+      Oak    $40,000.00     -       -          -        -
+      Lux             -     -       -          -        -
 
     Waivers to collect
-      Oak Builders  conditional, through 2026-06-26, in exchange for $40,000.00
-      Lux Electric  through 2026-06-26, to close its estimate
+      Oak  conditional, through 2026-06-26, in exchange for $40,000.00
+      Lux  through 2026-06-26, to close its estimate
 
     Final payment
-      Oak Builders: $40,000.00 left to pay
-        Not safe yet. Lux Electric could still file for $1,100.00.
+      Oak: $40,000.00 left to pay
+        Not safe yet. Lux could still file for $1,100.00.
         It will be safe on 2026-09-25, or sooner once they're paid or their waivers take effect.
 
     This covers only the parties that you listed. Before you pay, check that no lien is on record.
@@ -266,40 +257,39 @@ test "what a final waiver excepts stays open" {
 }
 
 test "an estimate is a new order only if it's given after the day of signing" {
-  parties = oak_and_ridge + `, {"name": "Lux Electric", "hired_by": "Oak Builders"}`
   history = `
-    {"type": "notice", "date": "2026-03-05", "party": "Ridge Lumber", "estimate": 22000},
-    {"type": "unconditional_waiver", "date": "2026-04-02", "party": "Ridge Lumber",
+    {"type": "notice", "date": "2026-03-05", "party": "Ridge", "estimate": 22000},
+    {"type": "unconditional_waiver", "date": "2026-04-02", "party": "Ridge",
       "through": "2026-03-31", "final": true},
-    {"type": "notice", "date": "2026-04-03", "party": "Ridge Lumber", "estimate": 3000},
-    {"type": "unconditional_waiver", "date": "2026-04-02", "party": "Lux Electric",
+    {"type": "notice", "date": "2026-04-03", "party": "Ridge", "estimate": 3000},
+    {"type": "unconditional_waiver", "date": "2026-04-02", "party": "Lux",
       "through": "2026-03-31", "final": true},
-    {"type": "notice", "date": "2026-04-02", "party": "Lux Electric", "estimate": 11000},
-    {"type": "work", "date": "2026-06-26", "party": "Oak Builders", "amount": 40000, "includes": 0},
+    {"type": "notice", "date": "2026-04-02", "party": "Lux", "estimate": 11000},
+    {"type": "work", "date": "2026-06-26", "party": "Oak", "amount": 40000, "includes": 0},
     {"type": "completion", "date": "2026-06-26"}
     `
-  expect status_report(job_of(history, parties), day("07-06")) == """
+  expect report_on("07-06", job_of([:oak, :ridge, :lux], history)) == """
     Exposure on 2026-07-06: $40,000.00, counting each piece of work once
 
     Who could still file
-      Oak Builders  $40,000.00  through 2026-09-24
+      Oak  $40,000.00  through 2026-09-24
 
     Could also file, by their estimates
-      Ridge Lumber  $3,000.00  through 2026-09-24
+      Ridge  $3,000.00  through 2026-09-24
 
     Where the rest went
-      Party               Work  Paid  Waived  No notice  Expired
-      Oak Builders  $40,000.00     -       -          -        -
-      Ridge Lumber           -     -       -          -        -
-      Lux Electric           -     -       -          -        -
+      Party        Work  Paid  Waived  No notice  Expired
+      Oak    $40,000.00     -       -          -        -
+      Ridge           -     -       -          -        -
+      Lux             -     -       -          -        -
 
     Waivers to collect
-      Oak Builders  conditional, through 2026-06-26, in exchange for $40,000.00
-      Ridge Lumber  through 2026-06-26, to close its estimate
+      Oak    conditional, through 2026-06-26, in exchange for $40,000.00
+      Ridge  through 2026-06-26, to close its estimate
 
     Final payment
-      Oak Builders: $40,000.00 left to pay
-        Not safe yet. Ridge Lumber could still file for $3,000.00.
+      Oak: $40,000.00 left to pay
+        Not safe yet. Ridge could still file for $3,000.00.
         It will be safe on 2026-09-25, or sooner once they're paid or their waivers take effect.
 
     This covers only the parties that you listed. Before you pay, check that no lien is on record.
@@ -308,49 +298,42 @@ test "an estimate is a new order only if it's given after the day of signing" {
 }
 
 test "a final waiver leaves those that its signer hired their claims and estimates" {
-  parties = `
-    {"name": "Oak Builders", "hired_by": "owner"},
-    {"name": "Vega Plumbing", "hired_by": "Oak Builders"},
-    {"name": "Bay Pipe", "hired_by": "Vega Plumbing"}
-    `
   history = `
-    {"type": "notice", "date": "2026-05-04", "party": "Vega Plumbing", "estimate": 12000},
-    {"type": "notice", "date": "2026-05-06", "party": "Bay Pipe", "estimate": 3000},
-    {"type": "delivery", "date": "2026-05-05", "party": "Bay Pipe", "amount": 2000},
-    {"type": "work", "date": "2026-05-15", "party": "Vega Plumbing",
-      "amount": 9000, "includes": 2000},
+    {"type": "notice", "date": "2026-05-04", "party": "Vega", "estimate": 12000},
+    {"type": "notice", "date": "2026-05-06", "party": "Bay", "estimate": 3000},
+    {"type": "delivery", "date": "2026-05-05", "party": "Bay", "amount": 2000},
+    {"type": "work", "date": "2026-05-15", "party": "Vega", "amount": 9000, "includes": 2000},
     {"type": "payment", "id": "oak-3", "date": "2026-05-20",
-      "to": "Vega Plumbing", "amount": 9000, "cleared": "2026-05-22"},
-    {"type": "unconditional_waiver", "date": "2026-05-25", "party": "Vega Plumbing",
+      "to": "Vega", "amount": 9000, "cleared": "2026-05-22"},
+    {"type": "unconditional_waiver", "date": "2026-05-25", "party": "Vega",
       "through": "2026-05-15", "final": true},
-    {"type": "work", "date": "2026-06-26", "party": "Oak Builders",
-      "amount": 40000, "includes": 9000},
+    {"type": "work", "date": "2026-06-26", "party": "Oak", "amount": 40000, "includes": 9000},
     {"type": "completion", "date": "2026-06-26"}
     `
-  expect status_report(job_of(history, parties), day("07-06")) == """
+  expect report_on("07-06", job_of([:oak, :vega, :bay], history)) == """
     Exposure on 2026-07-06: $40,000.00, counting each piece of work once
 
     Who could still file
-      Oak Builders  $40,000.00  through 2026-09-24
-      Bay Pipe       $2,000.00  through 2026-09-24
+      Oak  $40,000.00  through 2026-09-24
+      Bay   $2,000.00  through 2026-09-24
 
     Could also file, by their estimates
-      Bay Pipe  $1,000.00  through 2026-09-24
+      Bay  $1,000.00  through 2026-09-24
 
     Where the rest went
-      Party                Work       Paid  Waived  No notice  Expired
-      Oak Builders   $40,000.00          -       -          -        -
-      Vega Plumbing   $9,000.00  $9,000.00       -          -        -
-      Bay Pipe        $2,000.00          -       -          -        -
+      Party        Work       Paid  Waived  No notice  Expired
+      Oak    $40,000.00          -       -          -        -
+      Vega    $9,000.00  $9,000.00       -          -        -
+      Bay     $2,000.00          -       -          -        -
 
     Waivers to collect
-      Oak Builders  conditional, through 2026-06-26, in exchange for $40,000.00
-      Bay Pipe      conditional, through 2026-05-05, in exchange for $2,000.00
-      Bay Pipe      through 2026-06-26, to close its estimate
+      Oak  conditional, through 2026-06-26, in exchange for $40,000.00
+      Bay  conditional, through 2026-05-05, in exchange for $2,000.00
+      Bay  through 2026-06-26, to close its estimate
 
     Final payment
-      Oak Builders: $40,000.00 left to pay
-        Not safe yet. Bay Pipe could still file for $3,000.00.
+      Oak: $40,000.00 left to pay
+        Not safe yet. Bay could still file for $3,000.00.
         It will be safe on 2026-09-25, or sooner once they're paid or their waivers take effect.
 
     This covers only the parties that you listed. Before you pay, check that no lien is on record.

@@ -1,8 +1,20 @@
-// The job files that this folder's tests print reports on.
+// The job files that this folder's tests print reports on. They're written as JSON, so that the
+// tests cover reading each field too.
 
 import ../helpers { day }
 import ../job { Job }
-import ../report { status_report }
+import ../report { plan_report, status_report }
+
+// Each test picks its parties from these.
+pub table Member | hire: Str {
+  oak            | `{"name": "Oak", "hired_by": "owner"}`
+  ridge          | `{"name": "Ridge", "hired_by": "Oak"}`
+  lux            | `{"name": "Lux", "hired_by": "Oak"}`
+  vega           | `{"name": "Vega", "hired_by": "Oak"}`
+  bay            | `{"name": "Bay", "hired_by": "Vega"}`
+  moss           | `{"name": "Moss", "hired_by": "Vega"}`
+  elm            | `{"name": "Elm", "hired_by": "owner"}`
+}
 
 pub const usual_rules = `
   "notice": {"days": 20, "if_late": "reaches_back"},
@@ -11,29 +23,10 @@ pub const usual_rules = `
 
 pub const no_notice_rule = `"filing": {"days": 90, "after": "completion"}`
 
-pub const oak_and_ridge = `
-  {"name": "Oak Builders", "hired_by": "owner"},
-  {"name": "Ridge Lumber", "hired_by": "Oak Builders"}
-  `
-
-pub const with_plumbing = `
-  {"name": "Oak Builders", "hired_by": "owner"},
-  {"name": "Ridge Lumber", "hired_by": "Oak Builders"},
-  {"name": "Vega Plumbing", "hired_by": "Oak Builders"},
-  {"name": "Bay Pipe", "hired_by": "Vega Plumbing"}
-  `
-
-// Later cases have shorter names.
-pub const oak_ridge = `{"name": "Oak", "hired_by": "owner"}, {"name": "Ridge", "hired_by": "Oak"}`
-
-pub const oak_vega_bay = `
-  {"name": "Oak", "hired_by": "owner"},
-  {"name": "Vega", "hired_by": "Oak"},
-  {"name": "Bay", "hired_by": "Vega"}
-  `
-
-pub fn job_of(history: Str, parties: Str = oak_and_ridge, rules: Str = usual_rules) -> Job {
-  Job.from_json("\{\"rules\": \{{rules}}, \"parties\": [{parties}], \"history\": [{history}]}")
+pub fn job_of(parties: [Member], history: Str, rules: Str = usual_rules) -> Job {
+  hires = parties.map(party => party.hire).join(", ")
+  Job.from_json("\{\"rules\": \{{rules}}, \"parties\": [{hires}], \"history\": [{history}]}")
 }
 
-pub fn report_on_july_6(history: Str) -> Text { status_report(job_of(history), day("07-06")) }
+pub fn report_on(date: Str, job: Job) -> Text { status_report(job, day(date)) }
+pub fn plan_on(date: Str, job: Job) -> Text { plan_report(job, day(date)) }

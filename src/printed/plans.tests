@@ -1,29 +1,25 @@
 // Whole plans: how they're laid out, what they hold back, who is passed over, and shares.
 
-import ../helpers { day }
-import ../report { plan_report }
-import ./jobs { job_of, no_notice_rule, oak_and_ridge, oak_vega_bay, with_plumbing }
+import ./jobs { job_of, no_notice_rule, plan_on }
 
 test "a plan pays the deepest first, and holds back for an estimate" {
   history = `
-    {"type": "notice", "date": "2026-05-04", "party": "Ridge Lumber", "estimate": 8000},
-    {"type": "delivery", "date": "2026-05-05", "party": "Bay Pipe", "amount": 2350.75},
-    {"type": "notice", "date": "2026-05-11", "party": "Bay Pipe", "estimate": 3000},
-    {"type": "work", "date": "2026-05-15", "party": "Vega Plumbing",
-      "amount": 9000, "includes": 2350.75},
-    {"type": "notice", "date": "2026-05-18", "party": "Vega Plumbing"},
-    {"type": "work", "date": "2026-06-26", "party": "Oak Builders",
-      "amount": 30000, "includes": 9000},
+    {"type": "notice", "date": "2026-05-04", "party": "Ridge", "estimate": 8000},
+    {"type": "delivery", "date": "2026-05-05", "party": "Bay", "amount": 2350.75},
+    {"type": "notice", "date": "2026-05-11", "party": "Bay", "estimate": 3000},
+    {"type": "work", "date": "2026-05-15", "party": "Vega", "amount": 9000, "includes": 2350.75},
+    {"type": "notice", "date": "2026-05-18", "party": "Vega"},
+    {"type": "work", "date": "2026-06-26", "party": "Oak", "amount": 30000, "includes": 9000},
     {"type": "completion", "date": "2026-06-26"}
     `
-  expect plan_report(job_of(history, with_plumbing), day("07-06")) == """
+  expect plan_on("07-06", job_of([:oak, :ridge, :vega, :bay], history)) == """
     Checks to write on 2026-07-06
 
-    Oak Builders: $30,000.00 left to pay
-      Joint check to Bay Pipe: $2,350.75, for a conditional waiver through 2026-06-26
-      Joint check to Vega Plumbing: $6,649.25, for a conditional waiver through 2026-05-15
-      Hold back $8,000.00 for Ridge Lumber
-      Check to Oak Builders: $13,000.00, for a conditional waiver through 2026-06-26, except $8,000.00
+    Oak: $30,000.00 left to pay
+      Joint check to Bay: $2,350.75, for a conditional waiver through 2026-06-26
+      Joint check to Vega: $6,649.25, for a conditional waiver through 2026-05-15
+      Hold back $8,000.00 for Ridge
+      Check to Oak: $13,000.00, for a conditional waiver through 2026-06-26, except $8,000.00
 
     This covers only the parties that you listed. Before you pay, check that no lien is on record.
 
@@ -31,7 +27,7 @@ test "a plan pays the deepest first, and holds back for an estimate" {
 }
 
 test "a plan with no contractors says so" {
-  expect plan_report(job_of("", parties: ""), day("07-06")) == """
+  expect plan_on("07-06", job_of([], "")) == """
     Checks to write on 2026-07-06
 
     None.
@@ -43,19 +39,18 @@ test "a plan with no contractors says so" {
 
 test "an unfinished job has a plan, and a check for a whole claim excepts nothing" {
   history = `
-    {"type": "delivery", "date": "2026-03-02", "party": "Ridge Lumber", "amount": 4000},
-    {"type": "delivery", "date": "2026-05-04", "party": "Ridge Lumber", "amount": 3000},
-    {"type": "notice", "date": "2026-05-06", "party": "Ridge Lumber"},
-    {"type": "work", "date": "2026-04-30", "party": "Oak Builders",
-      "amount": 12000, "includes": 4000}
+    {"type": "delivery", "date": "2026-03-02", "party": "Ridge", "amount": 4000},
+    {"type": "delivery", "date": "2026-05-04", "party": "Ridge", "amount": 3000},
+    {"type": "notice", "date": "2026-05-06", "party": "Ridge"},
+    {"type": "work", "date": "2026-04-30", "party": "Oak", "amount": 12000, "includes": 4000}
     `
-  expect plan_report(job_of(history), day("05-11")) == """
+  expect plan_on("05-11", job_of([:oak, :ridge], history)) == """
     Checks to write on 2026-05-11
 
-    Oak Builders: $12,000.00 left to pay
+    Oak: $12,000.00 left to pay
       Their bills leave out $3,000.00 of the work below them.
-      Joint check to Ridge Lumber: $3,000.00, for a conditional waiver through 2026-05-04
-      Check to Oak Builders: $9,000.00, for a conditional waiver through 2026-05-04, except $3,000.00
+      Joint check to Ridge: $3,000.00, for a conditional waiver through 2026-05-04
+      Check to Oak: $9,000.00, for a conditional waiver through 2026-05-04, except $3,000.00
 
     This covers only the parties that you listed. Before you pay, check that no lien is on record.
 
@@ -64,26 +59,24 @@ test "an unfinished job has a plan, and a check for a whole claim excepts nothin
 
 test "a plan says how far short the money falls" {
   history = `
-    {"type": "delivery", "date": "2026-05-04", "party": "Ridge Lumber", "amount": 8000},
-    {"type": "notice", "date": "2026-05-06", "party": "Ridge Lumber"},
-    {"type": "delivery", "date": "2026-05-05", "party": "Bay Pipe", "amount": 2500},
-    {"type": "notice", "date": "2026-05-11", "party": "Bay Pipe"},
-    {"type": "work", "date": "2026-05-15", "party": "Vega Plumbing",
-      "amount": 9000, "includes": 2500},
-    {"type": "notice", "date": "2026-05-18", "party": "Vega Plumbing"},
-    {"type": "work", "date": "2026-06-26", "party": "Oak Builders",
-      "amount": 30000, "includes": 17000},
+    {"type": "delivery", "date": "2026-05-04", "party": "Ridge", "amount": 8000},
+    {"type": "notice", "date": "2026-05-06", "party": "Ridge"},
+    {"type": "delivery", "date": "2026-05-05", "party": "Bay", "amount": 2500},
+    {"type": "notice", "date": "2026-05-11", "party": "Bay"},
+    {"type": "work", "date": "2026-05-15", "party": "Vega", "amount": 9000, "includes": 2500},
+    {"type": "notice", "date": "2026-05-18", "party": "Vega"},
+    {"type": "work", "date": "2026-06-26", "party": "Oak", "amount": 30000, "includes": 17000},
     {"type": "payment", "date": "2026-06-29", "id": "1060",
-      "to": "Oak Builders", "amount": 20000, "cleared": "2026-07-01"},
+      "to": "Oak", "amount": 20000, "cleared": "2026-07-01"},
     {"type": "completion", "date": "2026-06-26"}
     `
-  expect plan_report(job_of(history, with_plumbing), day("07-06")) == """
+  expect plan_on("07-06", job_of([:oak, :ridge, :vega, :bay], history)) == """
     Checks to write on 2026-07-06
 
-    Oak Builders: $10,000.00 left to pay
-      Joint check to Bay Pipe: $2,500.00, for a conditional waiver through 2026-05-05
-      Joint check to Ridge Lumber: $7,500.00, for a conditional waiver through 2026-05-04, except $500.00
-      Short by $7,000.00 for Ridge Lumber, Vega Plumbing
+    Oak: $10,000.00 left to pay
+      Joint check to Bay: $2,500.00, for a conditional waiver through 2026-05-05
+      Joint check to Ridge: $7,500.00, for a conditional waiver through 2026-05-04, except $500.00
+      Short by $7,000.00 for Ridge, Vega
 
     This covers only the parties that you listed. Before you pay, check that no lien is on record.
 
@@ -92,44 +85,42 @@ test "a plan says how far short the money falls" {
 
 test "a plan can both hold back and fall short, and has no line for $0.00" {
   history = `
-    {"type": "notice", "date": "2026-05-04", "party": "Ridge Lumber", "estimate": 8000},
-    {"type": "work", "date": "2026-06-26", "party": "Oak Builders", "amount": 500, "includes": 0}
+    {"type": "notice", "date": "2026-05-04", "party": "Ridge", "estimate": 8000},
+    {"type": "work", "date": "2026-06-26", "party": "Oak", "amount": 500, "includes": 0}
     `
-  expect plan_report(job_of(history), day("07-06")).contains("""
-    Oak Builders: $500.00 left to pay
-      Hold back $500.00 for Ridge Lumber
-      Short by $7,500.00 for Ridge Lumber
+  expect plan_on("07-06", job_of([:oak, :ridge], history)).contains("""
+    Oak: $500.00 left to pay
+      Hold back $500.00 for Ridge
+      Short by $7,500.00 for Ridge
 
     This covers
     """)
-  expect plan_report(job_of(history), day("05-01"))
-    .contains("\n\nOak Builders: $0.00 left to pay\n\n")
+  expect plan_on("05-01", job_of([:oak, :ridge], history))
+    .contains("\n\nOak: $0.00 left to pay\n\n")
 }
 
 test "a plan holds back for an ordinary waiver's estimate, and not for a final one's" {
-  parties = oak_and_ridge + `, {"name": "Lux Electric", "hired_by": "Oak Builders"}`
   history = `
-    {"type": "notice", "date": "2026-03-05", "party": "Ridge Lumber", "estimate": 22000},
-    {"type": "delivery", "date": "2026-03-09", "party": "Ridge Lumber", "amount": 14200},
-    {"type": "notice", "date": "2026-03-06", "party": "Lux Electric", "estimate": 11000},
-    {"type": "work", "date": "2026-03-20", "party": "Lux Electric", "amount": 9000},
+    {"type": "notice", "date": "2026-03-05", "party": "Ridge", "estimate": 22000},
+    {"type": "delivery", "date": "2026-03-09", "party": "Ridge", "amount": 14200},
+    {"type": "notice", "date": "2026-03-06", "party": "Lux", "estimate": 11000},
+    {"type": "work", "date": "2026-03-20", "party": "Lux", "amount": 9000},
     {"type": "payment", "id": "oak-1", "date": "2026-03-27",
-      "to": "Ridge Lumber", "amount": 14200, "cleared": "2026-03-31"},
+      "to": "Ridge", "amount": 14200, "cleared": "2026-03-31"},
     {"type": "payment", "id": "oak-2", "date": "2026-03-27",
-      "to": "Lux Electric", "amount": 9000, "cleared": "2026-03-31"},
-    {"type": "conditional_waiver", "date": "2026-03-27", "party": "Ridge Lumber",
+      "to": "Lux", "amount": 9000, "cleared": "2026-03-31"},
+    {"type": "conditional_waiver", "date": "2026-03-27", "party": "Ridge",
       "through": "2026-03-27", "amount": 14200, "payment": "oak-1", "final": true},
-    {"type": "conditional_waiver", "date": "2026-03-27", "party": "Lux Electric",
+    {"type": "conditional_waiver", "date": "2026-03-27", "party": "Lux",
       "through": "2026-03-27", "amount": 9000, "payment": "oak-2", "final": false},
-    {"type": "work", "date": "2026-05-31", "party": "Oak Builders",
-      "amount": 40000, "includes": 23200}
+    {"type": "work", "date": "2026-05-31", "party": "Oak", "amount": 40000, "includes": 23200}
     `
-  expect plan_report(job_of(history, parties), day("06-02")) == """
+  expect plan_on("06-02", job_of([:oak, :ridge, :lux], history)) == """
     Checks to write on 2026-06-02
 
-    Oak Builders: $40,000.00 left to pay
-      Hold back $2,000.00 for Lux Electric
-      Check to Oak Builders: $38,000.00, for a conditional waiver through 2026-05-31, except $2,000.00
+    Oak: $40,000.00 left to pay
+      Hold back $2,000.00 for Lux
+      Check to Oak: $38,000.00, for a conditional waiver through 2026-05-31, except $2,000.00
 
     This covers only the parties that you listed. Before you pay, check that no lien is on record.
 
@@ -138,21 +129,20 @@ test "a plan holds back for an ordinary waiver's estimate, and not for a final o
 
 test "a plan counts on a final waiver that waits for the owner's own check" {
   history = `
-    {"type": "notice", "date": "2026-03-05", "party": "Ridge Lumber", "estimate": 22000},
-    {"type": "delivery", "date": "2026-03-09", "party": "Ridge Lumber", "amount": 14200},
-    {"type": "work", "date": "2026-06-26", "party": "Oak Builders",
-      "amount": 40000, "includes": 14200},
+    {"type": "notice", "date": "2026-03-05", "party": "Ridge", "estimate": 22000},
+    {"type": "delivery", "date": "2026-03-09", "party": "Ridge", "amount": 14200},
+    {"type": "work", "date": "2026-06-26", "party": "Oak", "amount": 40000, "includes": 14200},
     {"type": "completion", "date": "2026-06-26"},
     {"type": "payment", "id": "1050", "date": "2026-07-02",
-      "to": "Ridge Lumber", "amount": 14200, "from": "owner"},
-    {"type": "conditional_waiver", "date": "2026-07-02", "party": "Ridge Lumber",
+      "to": "Ridge", "amount": 14200, "from": "owner"},
+    {"type": "conditional_waiver", "date": "2026-07-02", "party": "Ridge",
       "through": "2026-03-31", "amount": 14200, "payment": "1050", "final": true}
     `
-  expect plan_report(job_of(history), day("07-06")) == """
+  expect plan_on("07-06", job_of([:oak, :ridge], history)) == """
     Checks to write on 2026-07-06
 
-    Oak Builders: $25,800.00 left to pay, if the $14,200.00 that you sent clears
-      Check to Oak Builders: $25,800.00, for a conditional waiver through 2026-06-26
+    Oak: $25,800.00 left to pay, if the $14,200.00 that you sent clears
+      Check to Oak: $25,800.00, for a conditional waiver through 2026-06-26
 
     This covers only the parties that you listed. Before you pay, check that no lien is on record.
 
@@ -160,35 +150,32 @@ test "a plan counts on a final waiver that waits for the owner's own check" {
 }
 
 test "a plan counts on the owner's uncleared check, and on nobody else's" {
-  parties = with_plumbing + `, {"name": "Sun Paint", "hired_by": "owner"}`
   history = `
-    {"type": "delivery", "date": "2026-05-04", "party": "Ridge Lumber", "amount": 8000},
-    {"type": "notice", "date": "2026-05-06", "party": "Ridge Lumber"},
-    {"type": "delivery", "date": "2026-05-05", "party": "Bay Pipe", "amount": 2500},
-    {"type": "notice", "date": "2026-05-11", "party": "Bay Pipe"},
-    {"type": "work", "date": "2026-05-15", "party": "Vega Plumbing",
-      "amount": 9000, "includes": 2500},
-    {"type": "notice", "date": "2026-05-18", "party": "Vega Plumbing"},
-    {"type": "work", "date": "2026-06-26", "party": "Oak Builders",
-      "amount": 30000, "includes": 17000},
-    {"type": "work", "date": "2026-06-20", "party": "Sun Paint", "amount": 1800},
+    {"type": "delivery", "date": "2026-05-04", "party": "Ridge", "amount": 8000},
+    {"type": "notice", "date": "2026-05-06", "party": "Ridge"},
+    {"type": "delivery", "date": "2026-05-05", "party": "Bay", "amount": 2500},
+    {"type": "notice", "date": "2026-05-11", "party": "Bay"},
+    {"type": "work", "date": "2026-05-15", "party": "Vega", "amount": 9000, "includes": 2500},
+    {"type": "notice", "date": "2026-05-18", "party": "Vega"},
+    {"type": "work", "date": "2026-06-26", "party": "Oak", "amount": 30000, "includes": 17000},
+    {"type": "work", "date": "2026-06-20", "party": "Elm", "amount": 1800},
     {"type": "completion", "date": "2026-06-26"},
     {"type": "payment", "date": "2026-07-01", "id": "1061",
-      "to": "Ridge Lumber", "from": "owner", "amount": 5000, "cleared": "2026-07-08"},
+      "to": "Ridge", "from": "owner", "amount": 5000, "cleared": "2026-07-08"},
     {"type": "payment", "date": "2026-07-02", "id": "oak-93",
-      "to": "Bay Pipe", "from": "Oak Builders", "amount": 2500}
+      "to": "Bay", "from": "Oak", "amount": 2500}
     `
-  expect plan_report(job_of(history, parties), day("07-06")) == """
+  expect plan_on("07-06", job_of([:oak, :ridge, :vega, :bay, :elm], history)) == """
     Checks to write on 2026-07-06
     Not counted yet: later dates in 1 entry, up to 2026-07-08.
 
-    Oak Builders: $25,000.00 left to pay, if the $5,000.00 that you sent clears
-      Joint check to Ridge Lumber: $3,000.00, for a conditional waiver through 2026-05-04
-      Hold back $9,000.00 for Vega Plumbing, Bay Pipe
-      Check to Oak Builders: $13,000.00, for a conditional waiver through 2026-06-26, except $9,000.00
+    Oak: $25,000.00 left to pay, if the $5,000.00 that you sent clears
+      Joint check to Ridge: $3,000.00, for a conditional waiver through 2026-05-04
+      Hold back $9,000.00 for Vega, Bay
+      Check to Oak: $13,000.00, for a conditional waiver through 2026-06-26, except $9,000.00
 
-    Sun Paint: $1,800.00 left to pay
-      Check to Sun Paint: $1,800.00, for a conditional waiver through 2026-06-20
+    Elm: $1,800.00 left to pay
+      Check to Elm: $1,800.00, for a conditional waiver through 2026-06-20
 
     This covers only the parties that you listed. Before you pay, check that no lien is on record.
 
@@ -205,7 +192,7 @@ test "a supplier's money is held back, and doesn't go to its hirer" {
     {"type": "payment", "date": "2026-06-01", "id": "1",
       "to": "Oak", "amount": 7000, "cleared": "2026-06-01"}
     `
-  expect plan_report(job_of(history, oak_vega_bay, no_notice_rule), day("06-02")) == """
+  expect plan_on("06-02", job_of([:oak, :vega, :bay], history, no_notice_rule)) == """
     Checks to write on 2026-06-02
 
     Oak: $3,000.00 left to pay
@@ -217,21 +204,20 @@ test "a supplier's money is held back, and doesn't go to its hirer" {
 }
 
 test "a supplier that's passed over, but has no claim, doesn't hold up its hirer" {
-  parties = oak_vega_bay + `, {"name": "Cole", "hired_by": "Vega"}`
   history = `
     {"type": "delivery", "date": "2026-04-05", "party": "Bay", "amount": 500},
     {"type": "payment", "date": "2026-04-20", "id": "v1", "to": "Bay", "amount": 500},
     {"type": "unconditional_waiver", "date": "2026-04-20", "party": "Bay", "through": "2026-04-05"},
     {"type": "work", "date": "2026-04-30", "party": "Vega", "amount": 1500, "includes": 500},
-    {"type": "delivery", "date": "2026-05-05", "party": "Cole", "amount": 2000},
+    {"type": "delivery", "date": "2026-05-05", "party": "Moss", "amount": 2000},
     {"type": "work", "date": "2026-05-31", "party": "Oak", "amount": 10000, "includes": 3500},
     {"type": "completion", "date": "2026-05-31"}
     `
-  expect plan_report(job_of(history, parties, no_notice_rule), day("06-02")) == """
+  expect plan_on("06-02", job_of([:oak, :vega, :bay, :moss], history, no_notice_rule)) == """
     Checks to write on 2026-06-02
 
     Oak: $10,000.00 left to pay
-      Joint check to Cole: $2,000.00, for a conditional waiver through 2026-05-05
+      Joint check to Moss: $2,000.00, for a conditional waiver through 2026-05-05
       Joint check to Vega: $1,500.00, for a conditional waiver through 2026-05-05
       Check to Oak: $6,500.00, for a conditional waiver through 2026-05-31
 
@@ -251,7 +237,7 @@ test "a plan pays once for a delivery, after older work was waived" {
     {"type": "work", "date": "2026-05-31", "party": "Oak", "amount": 10000, "includes": 5000},
     {"type": "completion", "date": "2026-05-31"}
     `
-  expect plan_report(job_of(history, oak_vega_bay, no_notice_rule), day("06-02")) == """
+  expect plan_on("06-02", job_of([:oak, :vega, :bay], history, no_notice_rule)) == """
     Checks to write on 2026-06-02
 
     Oak: $10,000.00 left to pay
@@ -277,7 +263,7 @@ test "a hirer that the money doesn't reach is asked to waive all but its share" 
     {"type": "payment", "date": "2026-06-01", "id": "1",
       "to": "Oak", "amount": 8000, "cleared": "2026-06-01"}
     `
-  expect plan_report(job_of(history, oak_vega_bay, no_notice_rule), day("06-02")) == """
+  expect plan_on("06-02", job_of([:oak, :vega, :bay], history, no_notice_rule)) == """
     Checks to write on 2026-06-02
 
     Oak: $2,000.00 left to pay
@@ -301,7 +287,7 @@ test "a plan pays once for the delivery that a waiver excepts" {
     {"type": "work", "date": "2026-05-31", "party": "Oak", "amount": 10000, "includes": 5000},
     {"type": "completion", "date": "2026-05-31"}
     `
-  expect plan_report(job_of(history, oak_vega_bay, no_notice_rule), day("06-02")) == """
+  expect plan_on("06-02", job_of([:oak, :vega, :bay], history, no_notice_rule)) == """
     Checks to write on 2026-06-02
 
     Oak: $10,000.00 left to pay
@@ -323,7 +309,7 @@ test "a joint check is for no more than its payee billed" {
     {"type": "work", "date": "2026-05-31", "party": "Oak", "amount": 20000, "includes": 9000},
     {"type": "completion", "date": "2026-05-31"}
     `
-  expect plan_report(job_of(history, oak_vega_bay, no_notice_rule), day("06-02")) == """
+  expect plan_on("06-02", job_of([:oak, :vega, :bay], history, no_notice_rule)) == """
     Checks to write on 2026-06-02
 
     Oak: $20,000.00 left to pay

@@ -1,29 +1,29 @@
 // Whole reports: what's left to pay, money beyond the work, and entries that are dated later.
 
-import ./jobs { report_on_july_6 }
+import ./jobs { job_of, report_on }
 
 test "work that the builder never billed for isn't left to pay" {
   history = `
-    {"type": "delivery", "date": "2026-06-01", "party": "Ridge Lumber", "amount": 8000},
-    {"type": "work", "date": "2026-06-26", "party": "Oak Builders", "amount": 20000, "includes": 0},
+    {"type": "delivery", "date": "2026-06-01", "party": "Ridge", "amount": 8000},
+    {"type": "work", "date": "2026-06-26", "party": "Oak", "amount": 20000, "includes": 0},
     {"type": "completion", "date": "2026-06-26"}
     `
-  expect report_on_july_6(history) == """
+  expect report_on("07-06", job_of([:oak, :ridge], history)) == """
     Exposure on 2026-07-06: $28,000.00, counting each piece of work once
 
     Who could still file
-      Oak Builders  $28,000.00  through 2026-09-24
+      Oak  $28,000.00  through 2026-09-24
 
     Where the rest went
-      Party               Work  Paid  Waived  No notice  Expired
-      Oak Builders  $28,000.00     -       -          -        -
-      Ridge Lumber   $8,000.00     -       -  $8,000.00        -
+      Party        Work  Paid  Waived  No notice  Expired
+      Oak    $28,000.00     -       -          -        -
+      Ridge   $8,000.00     -       -  $8,000.00        -
 
     Waivers to collect
-      Oak Builders  conditional, through 2026-06-26, in exchange for $28,000.00
+      Oak  conditional, through 2026-06-26, in exchange for $28,000.00
 
     Final payment
-      Oak Builders: $20,000.00 left to pay
+      Oak: $20,000.00 left to pay
         Their bills leave out $8,000.00 of the work below them.
         Safe to pay now. Nobody under them could still file.
 
@@ -34,36 +34,35 @@ test "work that the builder never billed for isn't left to pay" {
 
 test "a supplier that's paid twice shows as paid beyond its work" {
   history = `
-    {"type": "delivery", "date": "2026-06-01", "party": "Ridge Lumber", "amount": 8000},
-    {"type": "notice", "date": "2026-06-03", "party": "Ridge Lumber"},
-    {"type": "work", "date": "2026-06-26", "party": "Oak Builders",
-      "amount": 20000, "includes": 8000},
+    {"type": "delivery", "date": "2026-06-01", "party": "Ridge", "amount": 8000},
+    {"type": "notice", "date": "2026-06-03", "party": "Ridge"},
+    {"type": "work", "date": "2026-06-26", "party": "Oak", "amount": 20000, "includes": 8000},
     {"type": "completion", "date": "2026-06-26"},
     {"type": "payment", "id": "oak-31", "date": "2026-06-22",
-      "to": "Ridge Lumber", "amount": 8000, "cleared": "2026-07-06"},
+      "to": "Ridge", "amount": 8000, "cleared": "2026-07-06"},
     {"type": "payment", "id": "1052", "date": "2026-06-29", "from": "owner",
-      "to": "Ridge Lumber", "amount": 8000, "cleared": "2026-07-01"}
+      "to": "Ridge", "amount": 8000, "cleared": "2026-07-01"}
     `
-  expect report_on_july_6(history) == """
+  expect report_on("07-06", job_of([:oak, :ridge], history)) == """
     Exposure on 2026-07-06: $20,000.00, counting each piece of work once
 
     Who could still file
-      Oak Builders  $20,000.00  through 2026-09-24
+      Oak  $20,000.00  through 2026-09-24
 
     Where the rest went
-      Party               Work       Paid  Waived  No notice  Expired
-      Oak Builders  $20,000.00          -       -          -        -
-      Ridge Lumber   $8,000.00  $8,000.00       -          -        -
+      Party        Work       Paid  Waived  No notice  Expired
+      Oak    $20,000.00          -       -          -        -
+      Ridge   $8,000.00  $8,000.00       -          -        -
 
     Paid beyond the work
-      Ridge Lumber  $8,000.00
+      Ridge  $8,000.00
 
     Waivers to collect
-      Oak Builders  conditional, through 2026-06-26, in exchange for $20,000.00
-      Ridge Lumber  unconditional, through 2026-06-01, for $8,000.00 already paid
+      Oak    conditional, through 2026-06-26, in exchange for $20,000.00
+      Ridge  unconditional, through 2026-06-01, for $8,000.00 already paid
 
     Final payment
-      Oak Builders: $12,000.00 left to pay
+      Oak: $12,000.00 left to pay
         Safe to pay now. Nobody under them could still file.
 
     This covers only the parties that you listed. Before you pay, check that no lien is on record.
@@ -73,38 +72,37 @@ test "a supplier that's paid twice shows as paid beyond its work" {
 
 test "a joint check can leave both parties paid beyond their work" {
   history = `
-    {"type": "delivery", "date": "2026-06-01", "party": "Ridge Lumber", "amount": 8000},
-    {"type": "notice", "date": "2026-06-03", "party": "Ridge Lumber"},
-    {"type": "work", "date": "2026-06-26", "party": "Oak Builders",
-      "amount": 20000, "includes": 8000},
+    {"type": "delivery", "date": "2026-06-01", "party": "Ridge", "amount": 8000},
+    {"type": "notice", "date": "2026-06-03", "party": "Ridge"},
+    {"type": "work", "date": "2026-06-26", "party": "Oak", "amount": 20000, "includes": 8000},
     {"type": "completion", "date": "2026-06-26"},
-    {"type": "payment", "id": "1051", "date": "2026-06-26", "to": "Oak Builders",
+    {"type": "payment", "id": "1051", "date": "2026-06-26", "to": "Oak",
       "amount": 19500, "cleared": "2026-06-30"},
     {"type": "payment", "id": "1052", "date": "2026-06-29", "from": "owner",
-      "to": "Ridge Lumber", "amount": 8250, "cleared": "2026-07-01"},
-    {"type": "payment", "id": "1053", "date": "2026-07-02", "to": "Oak Builders", "amount": 500}
+      "to": "Ridge", "amount": 8250, "cleared": "2026-07-01"},
+    {"type": "payment", "id": "1053", "date": "2026-07-02", "to": "Oak", "amount": 500}
     `
-  expect report_on_july_6(history) == """
+  expect report_on("07-06", job_of([:oak, :ridge], history)) == """
     Exposure on 2026-07-06: $0.00, counting each piece of work once
 
     Who could still file
       None.
 
     Where the rest went
-      Party               Work        Paid  Waived  No notice  Expired
-      Oak Builders  $20,000.00  $20,000.00       -          -        -
-      Ridge Lumber   $8,000.00   $8,000.00       -          -        -
+      Party        Work        Paid  Waived  No notice  Expired
+      Oak    $20,000.00  $20,000.00       -          -        -
+      Ridge   $8,000.00   $8,000.00       -          -        -
 
     Paid beyond the work
-      Oak Builders  $7,500.00
-      Ridge Lumber    $250.00
+      Oak    $7,500.00
+      Ridge    $250.00
 
     Waivers to collect
-      Oak Builders  unconditional, through 2026-06-26, for $20,000.00 already paid
-      Ridge Lumber  unconditional, through 2026-06-01, for $8,000.00 already paid
+      Oak    unconditional, through 2026-06-26, for $20,000.00 already paid
+      Ridge  unconditional, through 2026-06-01, for $8,000.00 already paid
 
     Final payment
-      Oak Builders: $0.00 left to pay
+      Oak: $0.00 left to pay
         Nobody under them could still file.
 
     This covers only the parties that you listed. Before you pay, check that no lien is on record.
@@ -114,41 +112,41 @@ test "a joint check can leave both parties paid beyond their work" {
 
 test "payments that add up to more than an amount can hold are shown to the cent" {
   history = `
-    {"type": "payment", "id": "1", "date": "2026-06-01", "to": "Oak Builders",
+    {"type": "payment", "id": "1", "date": "2026-06-01", "to": "Oak",
       "amount": 92233720368547758.07, "cleared": "2026-06-01"},
-    {"type": "payment", "id": "2", "date": "2026-06-01", "to": "Oak Builders",
+    {"type": "payment", "id": "2", "date": "2026-06-01", "to": "Oak",
       "amount": 92233720368547758.07, "cleared": "2026-06-01"}
     `
-  expect report_on_july_6(history)
-    .contains("Paid beyond the work\n  Oak Builders  $184,467,440,737,095,516.14\n")
+  expect report_on("07-06", job_of([:oak, :ridge], history))
+    .contains("Paid beyond the work\n  Oak  $184,467,440,737,095,516.14\n")
 }
 
 test "a delivery with a mistyped year is warned of" {
   history = `
-    {"type": "delivery", "date": "2062-06-01", "party": "Ridge Lumber", "amount": 8000},
-    {"type": "notice", "date": "2026-06-03", "party": "Ridge Lumber"},
-    {"type": "work", "date": "2026-06-26", "party": "Oak Builders", "amount": 20000, "includes": 0},
+    {"type": "delivery", "date": "2062-06-01", "party": "Ridge", "amount": 8000},
+    {"type": "notice", "date": "2026-06-03", "party": "Ridge"},
+    {"type": "work", "date": "2026-06-26", "party": "Oak", "amount": 20000, "includes": 0},
     {"type": "completion", "date": "2026-06-26"},
-    {"type": "payment", "id": "1052", "date": "2026-07-08", "to": "Oak Builders",
+    {"type": "payment", "id": "1052", "date": "2026-07-08", "to": "Oak",
       "amount": 5000, "cleared": "2026-07-10"}
     `
-  expect report_on_july_6(history) == """
+  expect report_on("07-06", job_of([:oak, :ridge], history)) == """
     Exposure on 2026-07-06: $20,000.00, counting each piece of work once
     Not counted yet: later dates in 2 entries, up to 2062-06-01.
 
     Who could still file
-      Oak Builders  $20,000.00  through 2026-09-24
+      Oak  $20,000.00  through 2026-09-24
 
     Where the rest went
-      Party               Work  Paid  Waived  No notice  Expired
-      Oak Builders  $20,000.00     -       -          -        -
-      Ridge Lumber           -     -       -          -        -
+      Party        Work  Paid  Waived  No notice  Expired
+      Oak    $20,000.00     -       -          -        -
+      Ridge           -     -       -          -        -
 
     Waivers to collect
-      Oak Builders  conditional, through 2026-06-26, in exchange for $20,000.00
+      Oak  conditional, through 2026-06-26, in exchange for $20,000.00
 
     Final payment
-      Oak Builders: $20,000.00 left to pay
+      Oak: $20,000.00 left to pay
         Safe to pay now. Nobody under them could still file.
 
     This covers only the parties that you listed. Before you pay, check that no lien is on record.

@@ -1,40 +1,37 @@
 // Whole reports on conditional waivers, and the checks that they name.
 
-import ../helpers { day }
-import ../report { status_report }
-import ./jobs { job_of, no_notice_rule, oak_ridge, report_on_july_6 }
+import ./jobs { job_of, no_notice_rule, report_on }
 
 test "an old $100 check doesn't put a waiver for $8,000 into effect" {
   history = `
-    {"type": "delivery", "date": "2026-06-01", "party": "Ridge Lumber", "amount": 8000},
-    {"type": "notice", "date": "2026-06-03", "party": "Ridge Lumber"},
-    {"type": "work", "date": "2026-06-26", "party": "Oak Builders",
-      "amount": 20000, "includes": 8000},
+    {"type": "delivery", "date": "2026-06-01", "party": "Ridge", "amount": 8000},
+    {"type": "notice", "date": "2026-06-03", "party": "Ridge"},
+    {"type": "work", "date": "2026-06-26", "party": "Oak", "amount": 20000, "includes": 8000},
     {"type": "completion", "date": "2026-06-26"},
     {"type": "payment", "id": "oak-12", "date": "2026-05-01",
-      "to": "Ridge Lumber", "amount": 100, "cleared": "2026-05-04"},
-    {"type": "conditional_waiver", "date": "2026-06-29", "party": "Ridge Lumber",
+      "to": "Ridge", "amount": 100, "cleared": "2026-05-04"},
+    {"type": "conditional_waiver", "date": "2026-06-29", "party": "Ridge",
       "through": "2026-06-01", "amount": 8000, "payment": "oak-12"}
     `
-  expect report_on_july_6(history) == """
+  expect report_on("07-06", job_of([:oak, :ridge], history)) == """
     Exposure on 2026-07-06: $20,000.00, counting each piece of work once
 
     Who could still file
-      Oak Builders  $20,000.00  through 2026-09-24
-      Ridge Lumber   $7,900.00  through 2026-09-24
+      Oak    $20,000.00  through 2026-09-24
+      Ridge   $7,900.00  through 2026-09-24
 
     Where the rest went
-      Party               Work     Paid  Waived  No notice  Expired
-      Oak Builders  $20,000.00        -       -          -        -
-      Ridge Lumber   $8,000.00  $100.00       -          -        -
+      Party        Work     Paid  Waived  No notice  Expired
+      Oak    $20,000.00        -       -          -        -
+      Ridge   $8,000.00  $100.00       -          -        -
 
     Waivers to collect
-      Oak Builders  conditional, through 2026-06-26, in exchange for $20,000.00
-      Ridge Lumber  conditional, through 2026-06-01, in exchange for $7,900.00
+      Oak    conditional, through 2026-06-26, in exchange for $20,000.00
+      Ridge  conditional, through 2026-06-01, in exchange for $7,900.00
 
     Final payment
-      Oak Builders: $20,000.00 left to pay
-        Not safe yet. Ridge Lumber could still file for $7,900.00.
+      Oak: $20,000.00 left to pay
+        Not safe yet. Ridge could still file for $7,900.00.
         It will be safe on 2026-09-25, or sooner once they're paid or their waivers take effect.
 
     This covers only the parties that you listed. Before you pay, check that no lien is on record.
@@ -44,32 +41,31 @@ test "an old $100 check doesn't put a waiver for $8,000 into effect" {
 
 test "a check for a waiver's amount will do, even if that's less than the work" {
   history = `
-    {"type": "delivery", "date": "2026-06-01", "party": "Ridge Lumber", "amount": 8000},
-    {"type": "notice", "date": "2026-06-03", "party": "Ridge Lumber"},
-    {"type": "work", "date": "2026-06-26", "party": "Oak Builders",
-      "amount": 20000, "includes": 8000},
+    {"type": "delivery", "date": "2026-06-01", "party": "Ridge", "amount": 8000},
+    {"type": "notice", "date": "2026-06-03", "party": "Ridge"},
+    {"type": "work", "date": "2026-06-26", "party": "Oak", "amount": 20000, "includes": 8000},
     {"type": "completion", "date": "2026-06-26"},
     {"type": "payment", "id": "oak-31", "date": "2026-06-29",
-      "to": "Ridge Lumber", "amount": 7500, "cleared": "2026-07-01"},
-    {"type": "conditional_waiver", "date": "2026-06-29", "party": "Ridge Lumber",
+      "to": "Ridge", "amount": 7500, "cleared": "2026-07-01"},
+    {"type": "conditional_waiver", "date": "2026-06-29", "party": "Ridge",
       "through": "2026-07-31", "amount": 7500, "payment": "oak-31"}
     `
-  expect report_on_july_6(history) == """
+  expect report_on("07-06", job_of([:oak, :ridge], history)) == """
     Exposure on 2026-07-06: $20,000.00, counting each piece of work once
 
     Who could still file
-      Oak Builders  $20,000.00  through 2026-09-24
+      Oak  $20,000.00  through 2026-09-24
 
     Where the rest went
-      Party               Work       Paid   Waived  No notice  Expired
-      Oak Builders  $20,000.00          -        -          -        -
-      Ridge Lumber   $8,000.00  $7,500.00  $500.00          -        -
+      Party        Work       Paid   Waived  No notice  Expired
+      Oak    $20,000.00          -        -          -        -
+      Ridge   $8,000.00  $7,500.00  $500.00          -        -
 
     Waivers to collect
-      Oak Builders  conditional, through 2026-06-26, in exchange for $20,000.00
+      Oak  conditional, through 2026-06-26, in exchange for $20,000.00
 
     Final payment
-      Oak Builders: $20,000.00 left to pay
+      Oak: $20,000.00 left to pay
         Safe to pay now. Nobody under them could still file.
 
     This covers only the parties that you listed. Before you pay, check that no lien is on record.
@@ -79,36 +75,35 @@ test "a check for a waiver's amount will do, even if that's less than the work" 
 
 test "a check that's a cent short and clears tomorrow is warned of, and meets no waiver" {
   history = `
-    {"type": "delivery", "date": "2026-06-01", "party": "Ridge Lumber", "amount": 8000},
-    {"type": "notice", "date": "2026-06-03", "party": "Ridge Lumber"},
-    {"type": "work", "date": "2026-06-26", "party": "Oak Builders",
-      "amount": 20000, "includes": 8000},
+    {"type": "delivery", "date": "2026-06-01", "party": "Ridge", "amount": 8000},
+    {"type": "notice", "date": "2026-06-03", "party": "Ridge"},
+    {"type": "work", "date": "2026-06-26", "party": "Oak", "amount": 20000, "includes": 8000},
     {"type": "completion", "date": "2026-06-26"},
     {"type": "payment", "id": "1052", "date": "2026-06-29", "from": "owner",
-      "to": "Ridge Lumber", "amount": 7999.99, "cleared": "2026-07-07"},
-    {"type": "conditional_waiver", "date": "2026-06-29", "party": "Ridge Lumber",
+      "to": "Ridge", "amount": 7999.99, "cleared": "2026-07-07"},
+    {"type": "conditional_waiver", "date": "2026-06-29", "party": "Ridge",
       "through": "2026-06-01", "amount": 8000, "payment": "1052"}
     `
-  expect report_on_july_6(history) == """
+  expect report_on("07-06", job_of([:oak, :ridge], history)) == """
     Exposure on 2026-07-06: $20,000.00, counting each piece of work once
     Not counted yet: later dates in 1 entry, up to 2026-07-07.
 
     Who could still file
-      Oak Builders  $20,000.00  through 2026-09-24
-      Ridge Lumber   $8,000.00  through 2026-09-24
+      Oak    $20,000.00  through 2026-09-24
+      Ridge   $8,000.00  through 2026-09-24
 
     Where the rest went
-      Party               Work  Paid  Waived  No notice  Expired
-      Oak Builders  $20,000.00     -       -          -        -
-      Ridge Lumber   $8,000.00     -       -          -        -
+      Party        Work  Paid  Waived  No notice  Expired
+      Oak    $20,000.00     -       -          -        -
+      Ridge   $8,000.00     -       -          -        -
 
     Waivers to collect
-      Oak Builders  conditional, through 2026-06-26, in exchange for $20,000.00
-      Ridge Lumber  conditional, through 2026-06-01, in exchange for $8,000.00
+      Oak    conditional, through 2026-06-26, in exchange for $20,000.00
+      Ridge  conditional, through 2026-06-01, in exchange for $8,000.00
 
     Final payment
-      Oak Builders: $12,000.01 left to pay, if the $7,999.99 that you sent clears
-        Not safe yet. Ridge Lumber could still file for $8,000.00.
+      Oak: $12,000.01 left to pay, if the $7,999.99 that you sent clears
+        Not safe yet. Ridge could still file for $8,000.00.
         It will be safe on 2026-09-25, or sooner once they're paid or their waivers take effect.
 
     This covers only the parties that you listed. Before you pay, check that no lien is on record.
@@ -129,7 +124,7 @@ test "March's check doesn't put May's waiver into effect too" {
     {"type": "work", "date": "2026-05-31", "party": "Oak", "amount": 30000, "includes": 16000},
     {"type": "completion", "date": "2026-05-31"}
     `
-  expect status_report(job_of(history, oak_ridge, no_notice_rule), day("06-02")) == """
+  expect report_on("06-02", job_of([:oak, :ridge], history, no_notice_rule)) == """
     Exposure on 2026-06-02: $30,000.00, counting each piece of work once
 
     Who could still file
@@ -171,7 +166,7 @@ test "one check meets as many waivers as it's large enough for" {
     {"type": "work", "date": "2026-05-31", "party": "Oak", "amount": 30000, "includes": 8900},
     {"type": "completion", "date": "2026-05-31"}
     `
-  expect status_report(job_of(history, oak_ridge, no_notice_rule), day("06-02")) == """
+  expect report_on("06-02", job_of([:oak, :ridge], history, no_notice_rule)) == """
     Exposure on 2026-06-02: $30,000.00, counting each piece of work once
 
     Who could still file
