@@ -1,6 +1,6 @@
 // Whole reports on estimates, and then on the final waivers that close them.
 
-import ./jobs { job_of, report_on, usual_rules }
+import ./jobs { estimated_lumber_job, job_of, oaks_own_job, report_on, usual_rules }
 
 test "an estimate on an unfinished job is listed with no deadline, and isn't in the exposure" {
   history = `{"type": "notice", "date": "2026-05-04", "party": "Ridge", "estimate": 8000}`
@@ -18,16 +18,14 @@ test "an estimate on an unfinished job is listed with no deadline, and isn't in 
 }
 
 test "a supplier that's known only by its estimate holds up the final payment" {
-  history = `
+  entries = `
     {"type": "notice", "date": "2026-05-01", "party": "Oak", "estimate": 50000},
     {"type": "notice", "date": "2026-05-04", "party": "Ridge", "estimate": 12000},
     {"type": "notice", "date": "2026-06-01", "party": "Ridge", "estimate": 7000},
     {"type": "notice", "date": "2026-06-01", "party": "Ridge", "estimate": 8000},
-    {"type": "notice", "date": "2026-07-10", "party": "Ridge", "estimate": 20000},
-    {"type": "work", "date": "2026-06-26", "party": "Oak", "amount": 30000, "includes": 0},
-    {"type": "completion", "date": "2026-06-26"}
+    {"type": "notice", "date": "2026-07-10", "party": "Ridge", "estimate": 20000}
     `
-  expect report_on("07-06", job_of([:oak, :ridge], history)) == """
+  expect report_on("07-06", oaks_own_job([:oak, :ridge], entries)) == """
     Exposure on 2026-07-06: $30,000.00, counting each piece of work once
     Not counted yet: later dates in 1 entry, up to 2026-07-10.
 
@@ -116,13 +114,11 @@ test "estimates shrink by work, deposits and waivers, and are added to the claim
 test "a notice of completion shortens the time to file for an estimate" {
   rules =
     usual_rules + `, "completion_notice": {"within_days": 15, "direct_days": 60, "other_days": 30}`
-  history = `
+  entries = `
     {"type": "notice", "date": "2026-05-04", "party": "Ridge", "estimate": 8000},
-    {"type": "work", "date": "2026-06-26", "party": "Oak", "amount": 30000, "includes": 0},
-    {"type": "completion", "date": "2026-06-26"},
     {"type": "completion_notice", "date": "2026-07-01"}
     `
-  expect report_on("08-01", job_of([:oak, :ridge], history, rules)) == """
+  expect report_on("08-01", oaks_own_job([:oak, :ridge], entries, rules)) == """
     Exposure on 2026-08-01: $30,000.00, counting each piece of work once
 
     Who could still file
@@ -146,17 +142,13 @@ test "a notice of completion shortens the time to file for an estimate" {
 }
 
 test "a final waiver keeps an estimate closed through later work and completion" {
-  history = `
-    {"type": "notice", "date": "2026-03-05", "party": "Ridge", "estimate": 22000},
-    {"type": "delivery", "date": "2026-03-09", "party": "Ridge", "amount": 14200},
+  entries = `
     {"type": "payment", "id": "oak-1", "date": "2026-03-27",
       "to": "Ridge", "amount": 14200, "cleared": "2026-03-31"},
     {"type": "unconditional_waiver", "date": "2026-04-02", "party": "Ridge",
-      "through": "2026-03-31", "final": true},
-    {"type": "work", "date": "2026-06-26", "party": "Oak", "amount": 40000, "includes": 14200},
-    {"type": "completion", "date": "2026-06-26"}
+      "through": "2026-03-31", "final": true}
     `
-  expect report_on("07-06", job_of([:oak, :ridge], history)) == """
+  expect report_on("07-06", estimated_lumber_job(entries)) == """
     Exposure on 2026-07-06: $40,000.00, counting each piece of work once
 
     Who could still file
@@ -180,17 +172,13 @@ test "a final waiver keeps an estimate closed through later work and completion"
 }
 
 test "a final waiver whose check bounced releases nothing" {
-  history = `
-    {"type": "notice", "date": "2026-03-05", "party": "Ridge", "estimate": 22000},
-    {"type": "delivery", "date": "2026-03-09", "party": "Ridge", "amount": 14200},
+  entries = `
     {"type": "payment", "id": "oak-1", "date": "2026-03-27",
       "to": "Ridge", "amount": 14200, "cleared": "2026-03-31", "bounced": "2026-04-03"},
     {"type": "conditional_waiver", "date": "2026-03-27", "party": "Ridge",
-      "through": "2026-03-27", "amount": 14200, "payment": "oak-1", "final": true},
-    {"type": "work", "date": "2026-06-26", "party": "Oak", "amount": 40000, "includes": 14200},
-    {"type": "completion", "date": "2026-06-26"}
+      "through": "2026-03-27", "amount": 14200, "payment": "oak-1", "final": true}
     `
-  expect report_on("07-06", job_of([:oak, :ridge], history)) == """
+  expect report_on("07-06", estimated_lumber_job(entries)) == """
     Exposure on 2026-07-06: $40,000.00, counting each piece of work once
 
     Who could still file
@@ -221,33 +209,31 @@ test "a final waiver whose check bounced releases nothing" {
 }
 
 test "what a final waiver excepts stays open" {
-  history = `
+  entries = `
     {"type": "notice", "date": "2026-03-06", "party": "Lux", "estimate": 11000},
     {"type": "unconditional_waiver", "date": "2026-04-02", "party": "Lux",
-      "through": "2026-03-31", "final": true, "except": 1100},
-    {"type": "work", "date": "2026-06-26", "party": "Oak", "amount": 40000, "includes": 0},
-    {"type": "completion", "date": "2026-06-26"}
+      "through": "2026-03-31", "final": true, "except": 1100}
     `
-  expect report_on("07-06", job_of([:oak, :lux], history)) == """
-    Exposure on 2026-07-06: $40,000.00, counting each piece of work once
+  expect report_on("07-06", oaks_own_job([:oak, :lux], entries)) == """
+    Exposure on 2026-07-06: $30,000.00, counting each piece of work once
 
     Who could still file
-      Oak  $40,000.00  through 2026-09-24
+      Oak  $30,000.00  through 2026-09-24
 
     Could also file, by their estimates
       Lux  $1,100.00  through 2026-09-24
 
     Where the rest went
       Party        Work  Paid  Waived  No notice  Expired
-      Oak    $40,000.00     -       -          -        -
+      Oak    $30,000.00     -       -          -        -
       Lux             -     -       -          -        -
 
     Waivers to collect
-      Oak  conditional, through 2026-06-26, in exchange for $40,000.00
+      Oak  conditional, through 2026-06-26, in exchange for $30,000.00
       Lux  through 2026-06-26, to close its estimate
 
     Final payment
-      Oak: $40,000.00 left to pay
+      Oak: $30,000.00 left to pay
         Not safe yet. Lux could still file for $1,100.00.
         It will be safe on 2026-09-25, or sooner once they're paid or their waivers take effect.
 
@@ -257,38 +243,36 @@ test "what a final waiver excepts stays open" {
 }
 
 test "an estimate is a new order only if it's given after the day of signing" {
-  history = `
+  entries = `
     {"type": "notice", "date": "2026-03-05", "party": "Ridge", "estimate": 22000},
     {"type": "unconditional_waiver", "date": "2026-04-02", "party": "Ridge",
       "through": "2026-03-31", "final": true},
     {"type": "notice", "date": "2026-04-03", "party": "Ridge", "estimate": 3000},
     {"type": "unconditional_waiver", "date": "2026-04-02", "party": "Lux",
       "through": "2026-03-31", "final": true},
-    {"type": "notice", "date": "2026-04-02", "party": "Lux", "estimate": 11000},
-    {"type": "work", "date": "2026-06-26", "party": "Oak", "amount": 40000, "includes": 0},
-    {"type": "completion", "date": "2026-06-26"}
+    {"type": "notice", "date": "2026-04-02", "party": "Lux", "estimate": 11000}
     `
-  expect report_on("07-06", job_of([:oak, :ridge, :lux], history)) == """
-    Exposure on 2026-07-06: $40,000.00, counting each piece of work once
+  expect report_on("07-06", oaks_own_job([:oak, :ridge, :lux], entries)) == """
+    Exposure on 2026-07-06: $30,000.00, counting each piece of work once
 
     Who could still file
-      Oak  $40,000.00  through 2026-09-24
+      Oak  $30,000.00  through 2026-09-24
 
     Could also file, by their estimates
       Ridge  $3,000.00  through 2026-09-24
 
     Where the rest went
       Party        Work  Paid  Waived  No notice  Expired
-      Oak    $40,000.00     -       -          -        -
+      Oak    $30,000.00     -       -          -        -
       Ridge           -     -       -          -        -
       Lux             -     -       -          -        -
 
     Waivers to collect
-      Oak    conditional, through 2026-06-26, in exchange for $40,000.00
+      Oak    conditional, through 2026-06-26, in exchange for $30,000.00
       Ridge  through 2026-06-26, to close its estimate
 
     Final payment
-      Oak: $40,000.00 left to pay
+      Oak: $30,000.00 left to pay
         Not safe yet. Ridge could still file for $3,000.00.
         It will be safe on 2026-09-25, or sooner once they're paid or their waivers take effect.
 

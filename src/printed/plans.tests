@@ -1,6 +1,8 @@
 // Whole plans: how they're laid out, what they hold back, who is passed over, and shares.
 
-import ./jobs { job_of, no_notice_rule, plan_on }
+import ./jobs {
+  estimated_lumber_job, job_of, lumber_and_plumbing_job, no_notice_rule, plan_on, waived_pipes_job,
+}
 
 test "a plan pays the deepest first, and holds back for an estimate" {
   history = `
@@ -58,19 +60,11 @@ test "an unfinished job has a plan, and a check for a whole claim excepts nothin
 }
 
 test "a plan says how far short the money falls" {
-  history = `
-    {"type": "delivery", "date": "2026-05-04", "party": "Ridge", "amount": 8000},
-    {"type": "notice", "date": "2026-05-06", "party": "Ridge"},
-    {"type": "delivery", "date": "2026-05-05", "party": "Bay", "amount": 2500},
-    {"type": "notice", "date": "2026-05-11", "party": "Bay"},
-    {"type": "work", "date": "2026-05-15", "party": "Vega", "amount": 9000, "includes": 2500},
-    {"type": "notice", "date": "2026-05-18", "party": "Vega"},
-    {"type": "work", "date": "2026-06-26", "party": "Oak", "amount": 30000, "includes": 17000},
+  entries = `
     {"type": "payment", "date": "2026-06-29", "id": "1060",
-      "to": "Oak", "amount": 20000, "cleared": "2026-07-01"},
-    {"type": "completion", "date": "2026-06-26"}
+      "to": "Oak", "amount": 20000, "cleared": "2026-07-01"}
     `
-  expect plan_on("07-06", job_of([:oak, :ridge, :vega, :bay], history)) == """
+  expect plan_on("07-06", lumber_and_plumbing_job(entries)) == """
     Checks to write on 2026-07-06
 
     Oak: $10,000.00 left to pay
@@ -128,17 +122,13 @@ test "a plan holds back for an ordinary waiver's estimate, and not for a final o
 }
 
 test "a plan counts on a final waiver that waits for the owner's own check" {
-  history = `
-    {"type": "notice", "date": "2026-03-05", "party": "Ridge", "estimate": 22000},
-    {"type": "delivery", "date": "2026-03-09", "party": "Ridge", "amount": 14200},
-    {"type": "work", "date": "2026-06-26", "party": "Oak", "amount": 40000, "includes": 14200},
-    {"type": "completion", "date": "2026-06-26"},
+  entries = `
     {"type": "payment", "id": "1050", "date": "2026-07-02",
       "to": "Ridge", "amount": 14200, "from": "owner"},
     {"type": "conditional_waiver", "date": "2026-07-02", "party": "Ridge",
       "through": "2026-03-31", "amount": 14200, "payment": "1050", "final": true}
     `
-  expect plan_on("07-06", job_of([:oak, :ridge], history)) == """
+  expect plan_on("07-06", estimated_lumber_job(entries)) == """
     Checks to write on 2026-07-06
 
     Oak: $25,800.00 left to pay, if the $14,200.00 that you sent clears
@@ -150,22 +140,14 @@ test "a plan counts on a final waiver that waits for the owner's own check" {
 }
 
 test "a plan counts on the owner's uncleared check, and on nobody else's" {
-  history = `
-    {"type": "delivery", "date": "2026-05-04", "party": "Ridge", "amount": 8000},
-    {"type": "notice", "date": "2026-05-06", "party": "Ridge"},
-    {"type": "delivery", "date": "2026-05-05", "party": "Bay", "amount": 2500},
-    {"type": "notice", "date": "2026-05-11", "party": "Bay"},
-    {"type": "work", "date": "2026-05-15", "party": "Vega", "amount": 9000, "includes": 2500},
-    {"type": "notice", "date": "2026-05-18", "party": "Vega"},
-    {"type": "work", "date": "2026-06-26", "party": "Oak", "amount": 30000, "includes": 17000},
+  entries = `
     {"type": "work", "date": "2026-06-20", "party": "Elm", "amount": 1800},
-    {"type": "completion", "date": "2026-06-26"},
     {"type": "payment", "date": "2026-07-01", "id": "1061",
       "to": "Ridge", "from": "owner", "amount": 5000, "cleared": "2026-07-08"},
     {"type": "payment", "date": "2026-07-02", "id": "oak-93",
       "to": "Bay", "from": "Oak", "amount": 2500}
     `
-  expect plan_on("07-06", job_of([:oak, :ridge, :vega, :bay, :elm], history)) == """
+  expect plan_on("07-06", lumber_and_plumbing_job(entries, more_parties: [:elm])) == """
     Checks to write on 2026-07-06
     Not counted yet: later dates in 1 entry, up to 2026-07-08.
 
@@ -227,17 +209,7 @@ test "a supplier that's passed over, but has no claim, doesn't hold up its hirer
 }
 
 test "a plan pays once for a delivery, after older work was waived" {
-  history = `
-    {"type": "delivery", "date": "2026-03-05", "party": "Bay", "amount": 2000},
-    {"type": "unconditional_waiver", "date": "2026-04-10", "party": "Bay", "through": "2026-03-31"},
-    {"type": "unconditional_waiver", "date": "2026-04-10", "party": "Vega",
-      "through": "2026-03-31"},
-    {"type": "delivery", "date": "2026-05-05", "party": "Bay", "amount": 2000},
-    {"type": "work", "date": "2026-05-20", "party": "Vega", "amount": 5000, "includes": 4000},
-    {"type": "work", "date": "2026-05-31", "party": "Oak", "amount": 10000, "includes": 5000},
-    {"type": "completion", "date": "2026-05-31"}
-    `
-  expect plan_on("06-02", job_of([:oak, :vega, :bay], history, no_notice_rule)) == """
+  expect plan_on("06-02", waived_pipes_job()) == """
     Checks to write on 2026-06-02
 
     Oak: $10,000.00 left to pay
@@ -251,19 +223,11 @@ test "a plan pays once for a delivery, after older work was waived" {
 }
 
 test "a hirer that the money doesn't reach is asked to waive all but its share" {
-  history = `
-    {"type": "delivery", "date": "2026-03-05", "party": "Bay", "amount": 2000},
-    {"type": "unconditional_waiver", "date": "2026-04-10", "party": "Bay", "through": "2026-03-31"},
-    {"type": "unconditional_waiver", "date": "2026-04-10", "party": "Vega",
-      "through": "2026-03-31"},
-    {"type": "delivery", "date": "2026-05-05", "party": "Bay", "amount": 2000},
-    {"type": "work", "date": "2026-05-20", "party": "Vega", "amount": 5000, "includes": 4000},
-    {"type": "work", "date": "2026-05-31", "party": "Oak", "amount": 10000, "includes": 5000},
-    {"type": "completion", "date": "2026-05-31"},
+  entries = `
     {"type": "payment", "date": "2026-06-01", "id": "1",
       "to": "Oak", "amount": 8000, "cleared": "2026-06-01"}
     `
-  expect plan_on("06-02", job_of([:oak, :vega, :bay], history, no_notice_rule)) == """
+  expect plan_on("06-02", waived_pipes_job(entries)) == """
     Checks to write on 2026-06-02
 
     Oak: $2,000.00 left to pay

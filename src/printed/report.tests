@@ -1,6 +1,6 @@
 // Whole reports: what's left to pay, money beyond the work, and entries that are dated later.
 
-import ./jobs { job_of, report_on }
+import ./jobs { job_of, june_lumber_job, report_on }
 
 test "work that the builder never billed for isn't left to pay" {
   history = `
@@ -33,17 +33,13 @@ test "work that the builder never billed for isn't left to pay" {
 }
 
 test "a supplier that's paid twice shows as paid beyond its work" {
-  history = `
-    {"type": "delivery", "date": "2026-06-01", "party": "Ridge", "amount": 8000},
-    {"type": "notice", "date": "2026-06-03", "party": "Ridge"},
-    {"type": "work", "date": "2026-06-26", "party": "Oak", "amount": 20000, "includes": 8000},
-    {"type": "completion", "date": "2026-06-26"},
+  entries = `
     {"type": "payment", "id": "oak-31", "date": "2026-06-22",
       "to": "Ridge", "amount": 8000, "cleared": "2026-07-06"},
     {"type": "payment", "id": "1052", "date": "2026-06-29", "from": "owner",
       "to": "Ridge", "amount": 8000, "cleared": "2026-07-01"}
     `
-  expect report_on("07-06", job_of([:oak, :ridge], history)) == """
+  expect report_on("07-06", june_lumber_job(entries)) == """
     Exposure on 2026-07-06: $20,000.00, counting each piece of work once
 
     Who could still file
@@ -71,18 +67,14 @@ test "a supplier that's paid twice shows as paid beyond its work" {
 }
 
 test "a joint check can leave both parties paid beyond their work" {
-  history = `
-    {"type": "delivery", "date": "2026-06-01", "party": "Ridge", "amount": 8000},
-    {"type": "notice", "date": "2026-06-03", "party": "Ridge"},
-    {"type": "work", "date": "2026-06-26", "party": "Oak", "amount": 20000, "includes": 8000},
-    {"type": "completion", "date": "2026-06-26"},
+  entries = `
     {"type": "payment", "id": "1051", "date": "2026-06-26", "to": "Oak",
       "amount": 19500, "cleared": "2026-06-30"},
     {"type": "payment", "id": "1052", "date": "2026-06-29", "from": "owner",
       "to": "Ridge", "amount": 8250, "cleared": "2026-07-01"},
     {"type": "payment", "id": "1053", "date": "2026-07-02", "to": "Oak", "amount": 500}
     `
-  expect report_on("07-06", job_of([:oak, :ridge], history)) == """
+  expect report_on("07-06", june_lumber_job(entries)) == """
     Exposure on 2026-07-06: $0.00, counting each piece of work once
 
     Who could still file

@@ -1,19 +1,15 @@
 // Whole reports on conditional waivers, and the checks that they name.
 
-import ./jobs { job_of, no_notice_rule, report_on }
+import ./jobs { job_of, june_lumber_job, no_notice_rule, report_on }
 
 test "an old $100 check doesn't put a waiver for $8,000 into effect" {
-  history = `
-    {"type": "delivery", "date": "2026-06-01", "party": "Ridge", "amount": 8000},
-    {"type": "notice", "date": "2026-06-03", "party": "Ridge"},
-    {"type": "work", "date": "2026-06-26", "party": "Oak", "amount": 20000, "includes": 8000},
-    {"type": "completion", "date": "2026-06-26"},
+  entries = `
     {"type": "payment", "id": "oak-12", "date": "2026-05-01",
       "to": "Ridge", "amount": 100, "cleared": "2026-05-04"},
     {"type": "conditional_waiver", "date": "2026-06-29", "party": "Ridge",
       "through": "2026-06-01", "amount": 8000, "payment": "oak-12"}
     `
-  expect report_on("07-06", job_of([:oak, :ridge], history)) == """
+  expect report_on("07-06", june_lumber_job(entries)) == """
     Exposure on 2026-07-06: $20,000.00, counting each piece of work once
 
     Who could still file
@@ -40,17 +36,13 @@ test "an old $100 check doesn't put a waiver for $8,000 into effect" {
 }
 
 test "a check for a waiver's amount will do, even if that's less than the work" {
-  history = `
-    {"type": "delivery", "date": "2026-06-01", "party": "Ridge", "amount": 8000},
-    {"type": "notice", "date": "2026-06-03", "party": "Ridge"},
-    {"type": "work", "date": "2026-06-26", "party": "Oak", "amount": 20000, "includes": 8000},
-    {"type": "completion", "date": "2026-06-26"},
+  entries = `
     {"type": "payment", "id": "oak-31", "date": "2026-06-29",
       "to": "Ridge", "amount": 7500, "cleared": "2026-07-01"},
     {"type": "conditional_waiver", "date": "2026-06-29", "party": "Ridge",
       "through": "2026-07-31", "amount": 7500, "payment": "oak-31"}
     `
-  expect report_on("07-06", job_of([:oak, :ridge], history)) == """
+  expect report_on("07-06", june_lumber_job(entries)) == """
     Exposure on 2026-07-06: $20,000.00, counting each piece of work once
 
     Who could still file
@@ -74,17 +66,13 @@ test "a check for a waiver's amount will do, even if that's less than the work" 
 }
 
 test "a check that's a cent short and clears tomorrow is warned of, and meets no waiver" {
-  history = `
-    {"type": "delivery", "date": "2026-06-01", "party": "Ridge", "amount": 8000},
-    {"type": "notice", "date": "2026-06-03", "party": "Ridge"},
-    {"type": "work", "date": "2026-06-26", "party": "Oak", "amount": 20000, "includes": 8000},
-    {"type": "completion", "date": "2026-06-26"},
+  entries = `
     {"type": "payment", "id": "1052", "date": "2026-06-29", "from": "owner",
       "to": "Ridge", "amount": 7999.99, "cleared": "2026-07-07"},
     {"type": "conditional_waiver", "date": "2026-06-29", "party": "Ridge",
       "through": "2026-06-01", "amount": 8000, "payment": "1052"}
     `
-  expect report_on("07-06", job_of([:oak, :ridge], history)) == """
+  expect report_on("07-06", june_lumber_job(entries)) == """
     Exposure on 2026-07-06: $20,000.00, counting each piece of work once
     Not counted yet: later dates in 1 entry, up to 2026-07-07.
 
