@@ -99,6 +99,33 @@ test "an amount on an unconditional waiver is a mistake in the job" with scenari
   })
 }
 
+test "a waiver that names its signer's own check to a supplier is a mistake in the job"
+    with scenarios {
+  job = `
+    {
+      "rules": {"filing": {"days": 90, "after": "completion"}},
+      "parties": [
+        {"name": "Oak", "hired_by": "owner"},
+        {"name": "Vega", "hired_by": "Oak"},
+        {"name": "Bay", "hired_by": "Vega"}
+      ],
+      "history": [
+        {"type": "delivery", "date": "2026-05-05", "party": "Bay", "amount": 2000},
+        {"type": "payment", "date": "2026-05-15", "id": "v1",
+          "to": "Bay", "amount": 2000, "cleared": "2026-05-15"},
+        {"type": "conditional_waiver", "date": "2026-05-15", "party": "Vega",
+          "through": "2026-05-05", "payment": "v1", "amount": 2000}
+      ]
+    }
+    `
+  with_tool(() => {
+    expect run_command("- --on 2026-06-02", job) == CommandResult {
+      exit_code: 1,
+      stderr: "liens: history[2]: the payment \"v1\" doesn't pay the party that signed\n",
+    }
+  })
+}
+
 test "a waiver that's only maybe final is a mistake in the job" with scenarios {
   with_tool(() => {
     job = cottage.replace(

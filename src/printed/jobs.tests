@@ -3,17 +3,21 @@
 
 import ../helpers { day }
 import ../job { Job }
-import ../report { plan_report, status_report }
+import ../report { plan_report, status_report, timeline_report }
 
 // Each test picks its parties from these.
 pub table Member | hire: Str {
   oak            | `{"name": "Oak", "hired_by": "owner"}`
   ridge          | `{"name": "Ridge", "hired_by": "Oak"}`
   lux            | `{"name": "Lux", "hired_by": "Oak"}`
+  dale           | `{"name": "Dale", "hired_by": "Oak", "needs_notice": false}`
   vega           | `{"name": "Vega", "hired_by": "Oak"}`
   bay            | `{"name": "Bay", "hired_by": "Vega"}`
   moss           | `{"name": "Moss", "hired_by": "Vega"}`
+  cole           | `{"name": "Cole", "hired_by": "Bay"}`
   elm            | `{"name": "Elm", "hired_by": "owner"}`
+  fir            | `{"name": "Fir", "hired_by": "Elm"}`
+  ash            | `{"name": "Ash", "hired_by": "Fir"}`
 }
 
 pub const usual_rules = `
@@ -30,6 +34,7 @@ pub fn job_of(parties: [Member], history: Str, rules: Str = usual_rules) -> Job 
 
 pub fn report_on(date: Str, job: Job) -> Text { status_report(job, day(date)) }
 pub fn plan_on(date: Str, job: Job) -> Text { plan_report(job, day(date)) }
+pub fn timeline_on(date: Str, job: Job) -> Text { timeline_report(job, day(date)) }
 
 // Several tests share each of the jobs below, and give just the entries that they're about.
 

@@ -39,6 +39,39 @@ test "a plan with no contractors says so" {
     """
 }
 
+test "two contractors each have a plan, however their parties are listed" {
+  history = `
+    {"type": "delivery", "date": "2026-05-05", "party": "Bay", "amount": 2000},
+    {"type": "work", "date": "2026-05-20", "party": "Vega", "amount": 3000, "includes": 2000},
+    {"type": "delivery", "date": "2026-05-06", "party": "Ash", "amount": 700},
+    {"type": "work", "date": "2026-05-21", "party": "Fir", "amount": 1700, "includes": 700},
+    {"type": "delivery", "date": "2026-05-07", "party": "Ridge", "amount": 4000},
+    {"type": "work", "date": "2026-05-31", "party": "Oak", "amount": 10000, "includes": 7000},
+    {"type": "work", "date": "2026-05-30", "party": "Elm", "amount": 2700, "includes": 1700},
+    {"type": "payment", "date": "2026-06-01", "id": "1",
+      "to": "Elm", "amount": 1500, "cleared": "2026-06-01"},
+    {"type": "completion", "date": "2026-05-31"}
+    `
+  job = job_of([:oak, :elm, :fir, :vega, :ash, :bay, :ridge], history, no_notice_rule)
+  expect plan_on("06-02", job) == """
+    Checks to write on 2026-06-02
+
+    Oak: $10,000.00 left to pay
+      Joint check to Bay: $2,000.00, for a conditional waiver through 2026-05-05
+      Joint check to Vega: $1,000.00, for a conditional waiver through 2026-05-20
+      Joint check to Ridge: $4,000.00, for a conditional waiver through 2026-05-07
+      Check to Oak: $3,000.00, for a conditional waiver through 2026-05-31
+
+    Elm: $1,200.00 left to pay
+      Joint check to Ash: $700.00, for a conditional waiver through 2026-05-06
+      Joint check to Fir: $500.00, for a conditional waiver through 2026-05-21, except $500.00
+      Short by $500.00 for Fir
+
+    This covers only the parties that you listed. Before you pay, check that no lien is on record.
+
+    """
+}
+
 test "an unfinished job has a plan, and a check for a whole claim excepts nothing" {
   history = `
     {"type": "delivery", "date": "2026-03-02", "party": "Ridge", "amount": 4000},
@@ -91,6 +124,25 @@ test "a plan can both hold back and fall short, and has no line for $0.00" {
     """)
   expect plan_on("05-01", job_of([:oak, :ridge], history))
     .contains("\n\nOak: $0.00 left to pay\n\n")
+}
+
+test "a shortfall of more than an amount can hold is shown to the cent" {
+  history = `
+    {"type": "notice", "date": "2026-05-01", "party": "Ridge", "estimate": 90000000000000000},
+    {"type": "notice", "date": "2026-05-01", "party": "Vega", "estimate": 90000000000000000},
+    {"type": "work", "date": "2026-05-31", "party": "Oak", "amount": 10000, "includes": 0},
+    {"type": "completion", "date": "2026-05-31"}
+    `
+  expect plan_on("06-02", job_of([:oak, :ridge, :vega], history, no_notice_rule)) == """
+    Checks to write on 2026-06-02
+
+    Oak: $10,000.00 left to pay
+      Hold back $10,000.00 for Ridge, Vega
+      Short by $179,999,999,999,990,000.00 for Ridge, Vega
+
+    This covers only the parties that you listed. Before you pay, check that no lien is on record.
+
+    """
 }
 
 test "a plan holds back for an ordinary waiver's estimate, and not for a final one's" {
@@ -240,6 +292,36 @@ test "a hirer that the money doesn't reach is asked to waive all but its share" 
     """
 }
 
+test "two hirers' waivers can name one joint check" {
+  history = `
+    {"type": "delivery", "date": "2026-03-05", "party": "Cole", "amount": 1000},
+    {"type": "unconditional_waiver", "date": "2026-04-10", "party": "Cole",
+      "through": "2026-03-31"},
+    {"type": "unconditional_waiver", "date": "2026-04-10", "party": "Bay", "through": "2026-03-31"},
+    {"type": "unconditional_waiver", "date": "2026-04-10", "party": "Vega",
+      "through": "2026-03-31"},
+    {"type": "delivery", "date": "2026-05-05", "party": "Cole", "amount": 1000},
+    {"type": "work", "date": "2026-05-10", "party": "Bay", "amount": 2500, "includes": 2000},
+    {"type": "work", "date": "2026-05-20", "party": "Vega", "amount": 4500, "includes": 2500},
+    {"type": "work", "date": "2026-05-31", "party": "Oak", "amount": 10000, "includes": 4500},
+    {"type": "completion", "date": "2026-05-31"},
+    {"type": "payment", "date": "2026-06-01", "id": "1",
+      "to": "Oak", "amount": 9000, "cleared": "2026-06-01"}
+    `
+  expect plan_on("06-02", job_of([:oak, :vega, :bay, :cole], history, no_notice_rule)) == """
+    Checks to write on 2026-06-02
+
+    Oak: $1,000.00 left to pay
+      Joint check to Cole: $1,000.00, for a conditional waiver through 2026-05-05
+      Waiver from Bay: conditional on the joint check to Cole, through 2026-05-10, except $500.00
+      Waiver from Vega: conditional on the joint check to Cole, through 2026-05-20, except $2,500.00
+      Short by $2,500.00 for Vega, Bay
+
+    This covers only the parties that you listed. Before you pay, check that no lien is on record.
+
+    """
+}
+
 test "a plan pays once for the delivery that a waiver excepts" {
   history = `
     {"type": "work", "date": "2026-05-01", "party": "Vega", "amount": 3000, "includes": 0},
@@ -281,6 +363,35 @@ test "a joint check is for no more than its payee billed" {
       Joint check to Vega: $9,000.00, for a conditional waiver through 2026-05-20, except $2,000.00
       Hold back $2,000.00 for Vega
       Check to Oak: $9,000.00, for a conditional waiver through 2026-05-31, except $4,000.00
+
+    This covers only the parties that you listed. Before you pay, check that no lien is on record.
+
+    """
+}
+
+test "the owner's uncleared check meets just one waiver, and a party with no bill gets none" {
+  history = `
+    {"type": "delivery", "date": "2026-05-05", "party": "Bay", "amount": 2000},
+    {"type": "payment", "date": "2026-05-15", "id": "v1",
+      "to": "Bay", "amount": 2000, "cleared": "2026-05-15"},
+    {"type": "delivery", "date": "2026-03-09", "party": "Ridge", "amount": 3000},
+    {"type": "delivery", "date": "2026-05-05", "party": "Ridge", "amount": 3000},
+    {"type": "payment", "date": "2026-06-01", "id": "1050",
+      "to": "Ridge", "amount": 2900, "from": "owner"},
+    {"type": "conditional_waiver", "date": "2026-06-01", "party": "Ridge",
+      "through": "2026-03-31", "payment": "1050", "amount": 2900},
+    {"type": "conditional_waiver", "date": "2026-06-01", "party": "Ridge",
+      "through": "2026-05-05", "payment": "1050", "amount": 2900},
+    {"type": "work", "date": "2026-05-31", "party": "Oak", "amount": 20000, "includes": 8000},
+    {"type": "completion", "date": "2026-05-31"}
+    `
+  expect plan_on("06-02", job_of([:oak, :ridge, :vega, :bay], history, no_notice_rule)) == """
+    Checks to write on 2026-06-02
+
+    Oak: $17,100.00 left to pay, if the $2,900.00 that you sent clears
+      Joint check to Ridge: $3,000.00, for a conditional waiver through 2026-05-05
+      Hold back $2,000.00 for Vega
+      Check to Oak: $12,100.00, for a conditional waiver through 2026-05-31, except $2,000.00
 
     This covers only the parties that you listed. Before you pay, check that no lien is on record.
 
