@@ -1,5 +1,7 @@
 // Which checks to write today, out of what's left to pay each of the owner's contractors.
 
+part joint_checks
+
 import time { Date }
 import ./accounts { Account }
 import ./closeout { FinalPayment, final_payments, risk_below }
@@ -33,12 +35,8 @@ pub data Check { payee: Text, amount: Amount, through: Date, except: Amount }
 // who is below the signer, and states that check's `amount`.
 pub data HirersWaiver { signer: Text, payee: Text, amount: Amount, through: Date, except: Amount }
 
-// A plan as far as its steps, and the money that they leave.
-data Draft { payment: FinalPayment, steps: List<Step> = [], left: Amount }
-
-// A party and those below it. `unpaid` is what they could file for before the plan's checks, less
-// the checks below the party so far.
-data Branch { unpaid: Amount, last_check: Check? = none }
+// A plan as far as its steps, and the money that they leave. `contractor` is a position in the job.
+data Draft { contractor: Size, payment: FinalPayment, steps: List<Step> = [], left: Amount }
 
 pub fn Plan.joint_checks(self) -> List<Check> {
   @steps.filter_map(step => if step is :joint_check(cheque) { some(cheque) } else { none })
@@ -51,139 +49,45 @@ pub fn payment_plans(job: Job, today: Date) -> List<Plan> {
   claim every plan in result { plan.adds_up() }
   claim every plan in result { keeps_to_bills(plan.steps, job, today) }
 
+  // 1. Those below each contractor get joint checks.
+  var drafts = empty_drafts(job, today)
+  after_steps = write_joint_checks(edit drafts, job, today)
+  drafts.map(draft => finish(draft, after_steps, job.work.size))
+}
+
+fn empty_drafts(job: Job, today: Date) -> List<Draft> {
   contractors = List.filled_by(job.parties.size, at => at).filter(at => job.parties[at].is_direct())
-  var drafts = final_payments(job, today).map(payment => Draft { payment, left: payment.balance })
-  var supposed = copy job
-  supposed.suppose_owners_payments_clear(today)
-
-  var standing = Standing(supposed, today)
-  var branches =
-    exposure_by_branch(standing.accounts, job.work.size).map(unpaid => Branch { unpaid })
-  var passed_over = awaiting_others_payments(job, today)
-
-  // A step changes no claim but those of its party and the contractors above it. So one Standing
-  // serves for everyone at the same depth.
-  for parties in turns_by_depth(job) {
-    invariant every draft in drafts { draft.adds_up() and keeps_to_bills(draft.steps, job, today) }
-    invariant every at, party in job.parties { standing.accounts.get(at)?.name == party.name }
-
-    for at in parties {
-      account = standing.accounts[at]
-      edit draft = drafts[contractors.find(account.above[0]) else panic("a chain starts with one")]
-      affordable = min(draft.left, unpaid_bills(job, at, today))
-      most: Amount = if passed_over.has(at) { 0 } else { affordable }
-      step = step_for(account, branches[at], most) else continue
-      prove account.name == job.parties[at].name
-      prove step.keeps_to_bills(job, today)
-
-      match step {
-        :joint_check(cheque) => {
-          supposed.suppose_check_clears(at, cheque.amount, today)
-          supposed.suppose_waiver(at, cheque.amount, cheque.through, cheque.except, today)
-          draft.left -= cheque.amount
-          for hirer in account.above { branches[hirer].pay(cheque) }
-        }
-        :waiver(waiver) =>
-          supposed.suppose_waiver(at, waiver.amount, waiver.through, waiver.except, today)
-      }
-
-      draft.steps.push(step)
-    }
-
-    // The money for a claim that's left mustn't go to anyone above it.
-    standing = Standing(supposed, today)
-    for at in parties {
-      account = standing.accounts[at]
-      if account.claimable() > 0 { passed_over.extend(account.above) }
-    }
-  }
-
-  List.filled_by(drafts.size, at => finish(drafts[at], standing, contractors[at], job.work.size))
-}
-
-// Returns the positions of those below the contractors, with a list for each depth, deepest first.
-fn turns_by_depth(job: Job) -> List<List<Size>> {
-  var by_depth = List<List<Size>>()
-  for at, party in job.parties {
-    if party.is_direct() { continue }
-    by_depth.grow_to(party.above.size, [])
-    by_depth[party.above.size - 1].push(at)
-  }
-
-  by_depth.reversed()
-}
-
-// Someone else's uncleared payment may yet clear, and then a joint check would pay these twice.
-fn awaiting_others_payments(job: Job, today: Date) -> Set<Size> {
-  var awaiting = Set<Size>()
-  for at, payee in job.parties {
-    for payment in payee.payments {
-      if payment.payer_level > 0 and payment.status(today) is :pending {
-        awaiting.add(at)
-        awaiting.extend(payee.above[payment.payer_level..])
-      }
-    }
-  }
-
-  awaiting
-}
-
-// What a party has billed, less the payments to it that have cleared or are supposed to.
-fn unpaid_bills(job: Job, party: Size, today: Date) -> Amount {
-  claim result == max(job.billed(party, today) - received(job.parties[party], today), 0)
-
-  // They come off one at a time, since their total may be too large for an Amount.
-  var left = job.billed(party, today)
-  for payment in job.parties[party].payments {
-    if payment.status(today) is :cleared or payment.is_owners_and_pending(today) {
-      left = max(left - payment.amount, 0)
-    }
-  }
-
-  left
-}
-
-// Decides a party's turn, where `most` limits its check. Its claim can be more than its share,
-// since a check below it may be applied to work that it had no claim on.
-fn step_for(account: Account, branch: Branch, most: Amount) -> Step? {
-  claim if result is some(:joint_check(cheque)) {
-    cheque.payee == account.name and 0 < cheque.amount <= most
-  }
-
-  share = min(branch.unpaid, account.claimable())
-  if check_to(account, min(share, most), due: share) is some(cheque) { return :joint_check(cheque) }
-  if share == account.claimable() { return none }
-
-  cheque = branch.last_check else panic("only a check below makes a share less than a claim")
-  :waiver(HirersWaiver {
-    signer: account.name,
-    payee: cheque.payee,
-    amount: cheque.amount,
-    through: waiver_date(account),
-    except: share,
+  payments = final_payments(job, today)
+  List.filled_by(payments.size, at => Draft {
+    contractor: contractors[at],
+    payment: payments[at],
+    left: payments[at].balance,
   })
 }
 
-fn Branch.pay(edit self, cheque: Check) {
-  @unpaid -= cheque.amount
-  @last_check = cheque
+fn Draft.add(edit self, take step: Step) {
+  if step is :joint_check(cheque) { @left -= cheque.amount }
+  @steps.push(step)
 }
 
-// Holds back what those below could still file for, and gives the contractor the rest.
-fn finish(draft: Draft, standing: Standing, contractor: Size, work_count: Size) -> Plan {
+fn finish(draft: Draft, after_steps: Standing, work_count: Size) -> Plan {
   claim result.payment == draft.payment and if draft.adds_up() { result.adds_up() }
 
-  risk = risk_below(standing, contractor, work_count)
+  // 2. What those below could still file for is held back, as far as the money goes.
+  risk = risk_below(after_steps, draft.contractor, work_count)
   needed = risk?.total_cents() else 0
   holdback = Amount.units(Int(min(needed, i128(draft.left.units))))
-  account = standing.accounts[contractor]
+
+  // 3. The contractor gets the rest.
+  contractor = after_steps.accounts[draft.contractor]
+  contractors_check = check_to(contractor, draft.left - holdback, due: contractor.claimable())
   Plan {
     payment: draft.payment,
     steps: draft.steps,
     still_open: risk?.parties else [],
     holdback,
     shortfall_cents: needed - holdback.units,
-    contractors_check: check_to(account, draft.left - holdback, due: account.claimable()),
+    contractors_check,
   }
 }
 
