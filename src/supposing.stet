@@ -24,7 +24,9 @@ internal fn Job.suppose_check_clears(edit self, payee: Size, amount: Amount, tod
   @parties[payee].payments.push(cleared_check(amount, today))
 }
 
-// Adds a conditional waiver that names such a check, and states its amount.
+// Adds a conditional waiver that names such a check, and states its amount. It's never short of
+// that check because of an earlier waiver: the check is new, so no waiver in the history names it,
+// and a plan asks each party for at most one.
 internal fn Job.suppose_waiver(
   edit self,
   signer: Size,
@@ -42,6 +44,9 @@ internal fn Job.suppose_waiver(
   })
 }
 
+// It needs no id. Ids are read only while a job is built, to find a waiver's payment, to tell which
+// waivers share one, and to put a day's payments in order. A supposed waiver is given its own copy
+// of its check, and a supposed check goes after all of its payee's other payments.
 fn cleared_check(amount: Amount, today: Date) -> Payment {
   Payment { id: "", date: today, amount, payer_level: 0, cleared: today, bounced: none }
 }
