@@ -44,7 +44,7 @@ pub fn Job.new(records: Records) -> Job {
     job.add_party(hire) catch reason { fail Problem { place: :party(at), reason } }
   }
 
-  job.bills = job.add_events(records.history)
+  job.add_independent_events(records.history)
   job.add_work(job.bills)
   for edit party in job.parties {
     party.payments.sort_by(payment => (payment.date, payment.id[..]))
@@ -73,11 +73,13 @@ fn Job.find_party(self, name: Str) -> Size {
   @party_by_name.get(name) else fail Reason.unknown_party(name)
 }
 
-// Returns the work, to be added once it can be put in order.
-fn Job.add_events(edit self, history: [Event]) -> List<Bill> {
+// Adds the bills, the parties' notices, the payments and the completions, none of which refers to
+// another event. The work comes later from the bills, once they can be put in order.
+fn Job.add_independent_events(edit self, history: [Event]) {
   proved require @has_payments([])
     and @has_estimates([])
     and @payment_by_id.is_empty()
+    and @bills.is_empty()
     and @has_only_completions_from(history)
 
   claim if succeeds { @has_payments(history) and @finds_payments_in(history) }
@@ -85,27 +87,24 @@ fn Job.add_events(edit self, history: [Event]) -> List<Bill> {
     @has_notices(history) and @has_only_completions_from(history)
   }
 
-  claim if succeeds { @has_completions(history) and @has_bills(result, history) }
+  claim if succeeds { @has_completions(history) and @has_bills(history) }
   claim if succeeds { @has_estimates(history) }
 
-  var bills = List<Bill>()
   for at, event in history {
     // The job so far matches the events so far.
     invariant @has_payments(history[..at])
-    invariant @has_bills(bills, history[..at])
+    invariant @has_bills(history[..at])
 
     invariant @has_notices(history[..at])
     invariant @has_estimates(history[..at])
 
-    @add_event(at, event, edit bills) catch reason { fail Problem { place: :event(at), reason } }
+    @add_independent_event(at, event) catch reason { fail Problem { place: :event(at), reason } }
   }
-
-  bills
 }
 
-fn Job.add_event(edit self, at: Size, event: Event, edit bills: List<Bill>) {
+fn Job.add_independent_event(edit self, at: Size, event: Event) {
   match event {
-    :work(entry) | :delivery(entry) => bills.push(@bill(at, entry))
+    :work(entry) | :delivery(entry) => @bills.push(@bill(at, entry))
     :notice(notice) => {
       edit party = @parties[@find_party(notice.party)]
       if notice.date <= (party.first_notice else notice.date) { party.first_notice = notice.date }
@@ -117,7 +116,8 @@ fn Job.add_event(edit self, at: Size, event: Event, edit bills: List<Bill>) {
   }
 }
 
-// These events refer to others, which may come later in the history, so they're added last.
+// Adds the waivers and the notices of completion. They refer to other events, which may come later
+// in the history, so they're added last.
 fn Job.add_dependent_events(edit self, history: [Event]) {
   proved require @finds_payments_in(history)
     and @has_only_waivers_from(history)

@@ -196,19 +196,19 @@ spec fn included_by(party: Int, bills: [Bill]) -> Usd {
   bills.sum(bill => if bill.party == party { bill.includes } else { 0 })
 }
 
-spec fn Job.has_bills(self, bills: [Bill], history: [Event]) -> Bool {
-  bills.sum(bill => bill.own) == history.sum(event => own_amount(event))
+spec fn Job.has_bills(self, history: [Event]) -> Bool {
+  @bills.sum(bill => bill.own) == history.sum(event => own_amount(event))
     and (every at, party in @parties {
-      included_by(at, bills) == history.sum(event => included_amount(event, party.name))
+      included_by(at, @bills) == history.sum(event => included_amount(event, party.name))
     })
     and (every at, party in @parties {
       every day: Date {
-        billed_by(at, day, bills) == history.sum(event => billed_amount(event, party.name, day))
+        billed_by(at, day, @bills) == history.sum(event => billed_amount(event, party.name, day))
       }
     })
     and every event in history {
       if work_entry(event) is some(entry) {
-        any bill in bills {
+        any bill in @bills {
           @party_by_name.get(entry.party) == bill.party
             and bill.date == entry.date
             and bill.own == own_amount(event)
