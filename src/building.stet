@@ -51,7 +51,6 @@ pub fn Job.new(records: Records) -> Job {
   }
 
   job.add_dependent_events(records.history)
-  for edit party in job.parties { party.waivers = with_earlier_cents(party.waivers) }
   job
 }
 
@@ -124,39 +123,57 @@ fn Job.add_dependent_events(edit self, history: [Event]) {
     and @has_only_completions_from(history)
 
   claim @has_only_waivers_from(history) and @has_only_completions_from(history)
-
-  for at, event in history {
-    @add_dependent_event(event) catch reason { fail Problem { place: :event(at), reason } }
+  claim if succeeds {
+    every party in @parties {
+      every waiver in party.waivers {
+        waiver.earlier_cents == waiver.cents_stated_earlier(party.waivers)
+      }
+    }
   }
+
+  // What each party has signed.
+  var signings = List<List<Signing>>.filled(@parties.size, [])
+  for at, event in history {
+    invariant @has_only_signings_from(signings, history)
+
+    @add_dependent_event(event, edit signings) catch reason {
+      fail Problem { place: :event(at), reason }
+    }
+  }
+
+  for at, edit party in @parties { party.waivers = waivers_from(signings[at]) }
 }
 
-fn Job.add_dependent_event(edit self, event: Event) {
+fn Job.add_dependent_event(edit self, event: Event, edit signings: List<List<Signing>>) {
   match event {
     :completion_notice(notice) => {
       if @completions.all(date => date > notice.date) { fail Reason.notice_before_completion }
       @completion_notices.push(notice.date)
     }
-    :conditional_waiver(entry) => @add_waiver(entry, @condition(entry))
+    :conditional_waiver(entry) => @add_signing(entry, @condition(entry), edit signings)
     :unconditional_waiver(entry) => {
       if entry.payment is not none { fail Reason.unconditional_waiver_has_payment }
       if entry.amount is not none { fail Reason.unconditional_waiver_has_amount }
-      @add_waiver(entry, :unconditional)
+      @add_signing(entry, :unconditional, edit signings)
     }
     :work(_) | :delivery(_) | :notice(_) | :payment(_) | :completion(_) => {}
   }
 }
 
-fn Job.add_waiver(edit self, entry: WaiverEntry, condition: Condition) {
-  waiver = Waiver {
+fn Job.add_signing(
+  self,
+  entry: WaiverEntry,
+  condition: Condition,
+  edit signings: List<List<Signing>>,
+) {
+  signings[@find_party(entry.party)].push(Signing {
     signed: entry.date,
     through: entry.through,
     except: entry.except,
     amount: entry.amount,
     condition,
     final: entry.final,
-  }
-
-  @parties[@find_party(entry.party)].waivers.push(waiver)
+  })
 }
 
 // The payment has to reach the signer, as its payee or as a contractor between payer and payee.

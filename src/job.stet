@@ -10,7 +10,7 @@ import ./money { Amount, Usd }
 import ./payments { Payment }
 import ./problems { Problem, Reason }
 import ./records { Event, Hire, Name, PaymentEntry, Records, WaiverEntry, WorkEntry, owner }
-import ./waivers { Condition, Waiver, spends_each_payment_once, with_earlier_cents }
+import ./waivers { Condition, Signing, Waiver, spends_each_payment_once, waivers_from }
 
 pub type Job {
   pub readonly rules: Rules,
@@ -23,6 +23,7 @@ pub type Job {
   // For each entry of the history, the last day on which it can change a claim.
   last_dates: List<Date>,
   bills: List<Bill> = [],
+  // This and the next are only read while the job is built.
   party_by_name: Map<Text, Size> = Map(),
   // Each payment, with the position of its payee.
   payment_by_id: Map<Text, (Size, Payment)> = Map(),

@@ -192,6 +192,14 @@ spec fn Job.finds_payments_in(self, history: [Event]) -> Bool {
   }
 }
 
+spec fn Job.has_only_signings_from(self, signings: [List<Signing>], history: [Event]) -> Bool {
+  signings.size == @parties.size and every at, party in @parties {
+    every signing in signings[at] {
+      any event in history { is_waiver(event, party.name, signing.waiver(0), history) }
+    }
+  }
+}
+
 spec fn included_by(party: Int, bills: [Bill]) -> Usd {
   bills.sum(bill => if bill.party == party { bill.includes } else { 0 })
 }

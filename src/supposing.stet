@@ -24,9 +24,7 @@ internal fn Job.suppose_check_clears(edit self, payee: Size, amount: Amount, tod
   @parties[payee].payments.push(cleared_check(amount, today))
 }
 
-// Adds a conditional waiver that names such a check, and states its amount. It's never short of
-// that check because of an earlier waiver: the check is new, so no waiver in the history names it,
-// and a plan asks each party for at most one.
+// Adds a conditional waiver that names such a check, and states its amount.
 internal fn Job.suppose_waiver(
   edit self,
   signer: Size,
@@ -41,6 +39,9 @@ internal fn Job.suppose_waiver(
     except,
     amount,
     condition: :on_payment(cleared_check(amount, today)),
+    // No earlier waiver can have used any of the check. It's new, so none in the history names it,
+    // and a plan asks each party for at most one.
+    earlier_cents: 0,
   })
 }
 

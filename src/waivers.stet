@@ -15,13 +15,24 @@ pub data Waiver {
   // Whether its signer is finished with the job.
   final: Bool = false,
   // What its signer's earlier waivers ask of the same payment. `amount` comes on top of that.
-  earlier_cents: Cents = 0,
+  earlier_cents: Cents,
 }
 
 pub type Condition =
   | unconditional
   | on_payment(Payment)
   | on_future_payment  // It's conditional, and its payment isn't in the history yet.
+
+// What one waiver says on its face. It takes all of a signer's to make a Waiver from it, since they
+// may share a payment.
+pub data Signing {
+  signed: Date,
+  through: Date,
+  except: Amount,
+  amount: Amount?,
+  condition: Condition,
+  final: Bool,
+}
 
 // The unpaid part of one piece of work.
 pub data Debt { date: Date, amount: Amount }
@@ -52,26 +63,32 @@ fn Waiver.is_met_by(self, payment: Payment) -> Bool {
   (payment.amount - stated).units >= @earlier_cents
 }
 
-// Returns one party's waivers, each with its `earlier_cents`.
-pub fn with_earlier_cents(waivers: [Waiver]) -> List<Waiver> {
-  claim result.size == waivers.size
+// Returns one party's waivers, given all that it has signed.
+pub fn waivers_from(signings: [Signing]) -> List<Waiver> {
+  claim result.size == signings.size
   claim every at, waiver in result {
-    waiver == Waiver { ..waivers[at], earlier_cents: waiver.earlier_cents }
+    waiver == signings[at].waiver(waiver.earlier_cents)
       and waiver.earlier_cents == waiver.cents_stated_earlier(result)
   }
 
-  waivers.map(waiver => Waiver {
-    ..waiver,
-    earlier_cents: waivers.sum(other => if other.is_paid_before(waiver) {
-      i128((other.amount else 0).units)
-    } else {
-      0
-    }),
+  signings.map(signing => signing.waiver(signing.earlier_cents(signings)))
+}
+
+pub fn Signing.waiver(self, earlier_cents: Cents) -> Waiver {
+  Signing { signed, through, except, amount, condition, final } = self
+  Waiver { signed, through, except, amount, condition, final, earlier_cents }
+}
+
+fn Signing.earlier_cents(self, signings: [Signing]) -> Cents {
+  signings.sum(other => if other.is_earlier_on_same_payment(self) {
+    i128((other.amount else 0).units)
+  } else {
+    0
   })
 }
 
-// One that was signed later is never paid first, or it would change an earlier day's report.
-fn Waiver.is_paid_before(self, other: Waiver) -> Bool {
+// One that was signed later is never earlier, or it would change the report for a day before that.
+fn Signing.is_earlier_on_same_payment(self, other: Signing) -> Bool {
   @through < other.through
     and @signed <= other.signed
     and @condition is :on_payment(own)
