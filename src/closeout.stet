@@ -4,8 +4,8 @@ import time { Date }
 import ./accounts { Account }
 import ./exposure { total_exposure }
 import ./job { Job, is_within }
-import ./money { Amount, Cents, Usd }
-import ./payments { Payment }
+import ./money { Amount, Cents, Usd, in_cents, left_after }
+import ./payments { Payment, cents_of }
 import ./standing { Standing }
 
 pub data FinalPayment {
@@ -35,7 +35,7 @@ pub data Risk {
 }
 
 // All that they could file for.
-pub fn Risk.total_cents(self) -> Cents { i128(@exposure.units) + @estimated_cents }
+pub fn Risk.total_cents(self) -> Cents { in_cents(@exposure) + @estimated_cents }
 
 // Returns one for each party that the owner hired.
 pub fn final_payments(job: Job, today: Date) -> List<FinalPayment> {
@@ -104,7 +104,7 @@ fn final_payment(job: Job, standing: Standing, contractor: Size) -> FinalPayment
   }
 }
 
-// Takes the owner's payments off one at a time, since their total may be too large for an Amount.
+// What's left of `billed` after some of the owner's payments to a contractor and those below it.
 fn left_to_pay(
   billed: Amount,
   job: Job,
@@ -113,15 +113,13 @@ fn left_to_pay(
 ) -> Amount {
   claim result == max(billed - owners_total(job, contractor, is_counted), 0)
 
-  var left = billed
+  var cents: Cents = 0
   for at, payee in job.parties {
     if at != contractor and not payee.above.has(contractor) { continue }
-    for payment in payee.payments {
-      if payment.payer_level == 0 and is_counted(payment) { left = max(left - payment.amount, 0) }
-    }
+    cents += cents_of(payee.payments, payment => payment.payer_level == 0 and is_counted(payment))
   }
 
-  left
+  left_after(billed, cents)
 }
 
 fn verdict(standing: Standing, contractor: Size, work_count: Size) -> Verdict {

@@ -3,7 +3,7 @@
 import time { Date }
 import ./deadlines { Completion, Rules, has_passed }
 import ./job { Party }
-import ./money { Amount, Cents, Usd }
+import ./money { Amount, Cents, Usd, in_cents, left_after }
 import ./waivers { Waiver }
 
 pub data Estimate {
@@ -35,7 +35,7 @@ pub fn estimate_of(
   if has_passed(deadline, today) { return Estimate { amount, open: 0, cut_off, deadline } }
 
   worked = party.work_through(today).sum(work => work.amount)
-  var open: Amount = Usd.units(Int(max(i128(amount.units) - worked.units - surplus, 0)))
+  var open = left_after(amount, in_cents(worked) + surplus)
   for waiver in party.waivers {
     if waiver.is_in_effect(today) and (waiver.covers(cut_off) or waiver.is_final_for(given)) {
       open = min(open, waiver.except)

@@ -2,7 +2,7 @@
 
 import ./accounts { Account, Line }
 import ./job { is_in_order }
-import ./money { Amount, Cents }
+import ./money { Amount, Cents, in_cents }
 
 // The most that liens by these parties could come to.
 pub fn total_exposure(accounts: [Account], work_count: Size) -> Amount {
@@ -119,7 +119,7 @@ pub fn sum_estimates_below(accounts: [Account]) -> List<Cents> {
       and every hirer, sum in sums { sum == sum_for_hired(hirer, accounts[at..], sums[at..]) }
 
     hirer = account.above.last() else continue
-    sums[hirer] += max(i128(account.open_estimate().units), sums[at])
+    sums[hirer] += max(in_cents(account.open_estimate()), sums[at])
   }
 
   sums

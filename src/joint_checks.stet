@@ -119,15 +119,11 @@ fn has_claim_below(accounts: [Account]) -> List<Bool> {
 fn unpaid_bills(job: Job, party: Size, today: Date) -> Amount {
   claim result == max(job.billed(party, today) - received(job.parties[party], today), 0)
 
-  // They come off one at a time, since their total may be too large for an Amount.
-  var left = job.billed(party, today)
-  for payment in job.parties[party].payments {
-    if payment.status(today) is :cleared or payment.is_owners_and_pending(today) {
-      left = max(left - payment.amount, 0)
-    }
-  }
-
-  left
+  received_cents = cents_of(
+    job.parties[party].payments,
+    payment => payment.status(today) is :cleared or payment.is_owners_and_pending(today),
+  )
+  left_after(job.billed(party, today), received_cents)
 }
 
 fn Forecast.new(job: Job, today: Date) -> Forecast {

@@ -4,7 +4,7 @@ part proofs/payments
 
 import time { Date }
 import ./job { Job, Party, Work, is_in_order }
-import ./money { Amount, Cents, Usd }
+import ./money { Amount, Cents, Usd, in_cents }
 
 pub data Payment {
   id: Text,
@@ -29,6 +29,11 @@ pub fn Payment.status(self, today: Date) -> Status {
 // A plan supposes that these clear.
 pub fn Payment.is_owners_and_pending(self, today: Date) -> Bool {
   @payer_level == 0 and @status(today) is :pending
+}
+
+// Adds up the payments that count.
+pub fn cents_of(payments: [Payment], is_counted: fn(Payment) -> Bool) -> Cents {
+  payments.sum(payment => if is_counted(payment) { in_cents(payment.amount) } else { 0 })
 }
 
 // A payment that bounces after it has cleared stops counting from that day.
@@ -156,7 +161,7 @@ fn pay(party: Party, today: Date, edit credits: List<List<Credit>>) -> Paid {
 
     if payment.status(today) is not :cleared { continue }
     left = apply(payment, work, edit oldest_unpaid, edit paid, edit credits)
-    surplus += left.units
+    surplus += in_cents(left)
   }
 
   Paid { by_work: paid, surplus }

@@ -7,7 +7,8 @@ import ./accounts { Account }
 import ./closeout { FinalPayment, final_payments, risk_below }
 import ./exposure { exposure_by_branch }
 import ./job { Job, Party }
-import ./money { Amount, Cents, Usd }
+import ./money { Amount, Cents, Usd, in_cents, left_after }
+import ./payments { cents_of }
 import ./standing { Standing }
 
 pub data Plan {
@@ -75,18 +76,19 @@ fn finish(draft: Draft, after_steps: Standing, work_count: Size) -> Plan {
 
   // 2. What those below could still file for is held back, as far as the money goes.
   risk = risk_below(after_steps, draft.contractor, work_count)
-  needed = risk?.total_cents() else 0
-  holdback = Amount.units(Int(min(needed, i128(draft.left.units))))
+  needed_cents = risk?.total_cents() else 0
+  rest = left_after(draft.left, needed_cents)
+  holdback = draft.left - rest
 
   // 3. The contractor gets the rest.
   contractor = after_steps.accounts[draft.contractor]
-  contractors_check = check_to(contractor, draft.left - holdback, due: contractor.claimable())
+  contractors_check = check_to(contractor, rest, due: contractor.claimable())
   Plan {
     payment: draft.payment,
     steps: draft.steps,
     still_open: risk?.parties else [],
     holdback,
-    shortfall_cents: needed - holdback.units,
+    shortfall_cents: needed_cents - in_cents(holdback),
     contractors_check,
   }
 }

@@ -1,7 +1,7 @@
 // Signed waivers, and how much of a party's unpaid work they release.
 
 import time { Date }
-import ./money { Amount, Cents }
+import ./money { Amount, Cents, in_cents }
 import ./payments { Payment }
 
 pub data Waiver {
@@ -60,7 +60,7 @@ pub fn Waiver.is_waiting(self, today: Date) -> Bool {
 
 fn Waiver.is_met_by(self, payment: Payment) -> Bool {
   stated = @amount else return true
-  (payment.amount - stated).units >= @earlier_cents
+  in_cents(payment.amount) >= in_cents(stated) + @earlier_cents
 }
 
 // Returns one party's waivers, given all that it has signed.
@@ -81,7 +81,7 @@ pub fn Signing.waiver(self, earlier_cents: Cents) -> Waiver {
 
 fn Signing.earlier_cents(self, signings: [Signing]) -> Cents {
   signings.sum(other => if other.is_earlier_on_same_payment(self) {
-    i128((other.amount else 0).units)
+    in_cents(other.amount else 0)
   } else {
     0
   })
