@@ -114,7 +114,7 @@ pub fn Account.new(
   today: Date,
 ) -> Account {
   claim result.name == party.name and result.above == party.above
-  claim result.surplus_cents == paid.surplus
+  claim result.surplus_cents == paid.surplus_cents
   claim result.lines.size == party.work_through(today).size
   claim every at, line in result.lines {
     line.work == party.work_through(today)[at] and line.paid == paid.by_work[at]
@@ -122,7 +122,9 @@ pub fn Account.new(
 
   claim result.respects(party.waivers, today)
   claim result.keeps_time(party, rules, completion, today)
-  claim is_right_estimate(result.estimate, party, paid.surplus, rules, completion, cut_off, today)
+  claim is_right_estimate(
+    result.estimate, party, paid.surplus_cents, rules, completion, cut_off, today,
+  )
 
   work = party.work_through(today)
   debts = List.filled_by(work.size, at => Debt {
@@ -166,10 +168,10 @@ pub fn Account.new(
     name: party.name,
     above: party.above,
     lines,
-    surplus_cents: paid.surplus,
+    surplus_cents: paid.surplus_cents,
     filing_deadline,
     notice_due,
-    estimate: estimate_of(party, paid.surplus, rules, completion, cut_off, today),
+    estimate: estimate_of(party, paid.surplus_cents, rules, completion, cut_off, today),
   }
 }
 

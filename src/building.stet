@@ -210,7 +210,7 @@ fn Job.add_payment(edit self, entry: PaymentEntry) {
 
 fn Job.payer_level(self, payer: Name?, payee: Party) -> Size {
   name = payer else return payee.level() - 1
-  if name == owner { return 0 }
+  if name == owner { return owner_level }
 
   contractor = @find_party(name)
   if not payee.above.has(contractor) { fail Reason.payer_is_not_above(name) }

@@ -116,7 +116,7 @@ fn left_to_pay(
   var cents: Cents = 0
   for at, payee in job.parties {
     if at != contractor and not payee.above.has(contractor) { continue }
-    cents += cents_of(payee.payments, payment => payment.payer_level == 0 and is_counted(payment))
+    cents += cents_of(payee.payments, payment => payment.is_from_owner() and is_counted(payment))
   }
 
   left_after(billed, cents)
@@ -185,7 +185,7 @@ spec fn sent(job: Job, contractor: Size, today: Date) -> Usd {
 // Adds up some of the owner's payments to a contractor, and to anyone below it.
 spec fn owners_total(job: Job, contractor: Size, is_counted: fn(Payment) -> Bool) -> Usd {
   range_list(0, job.parties.size).sum(at => if is_within(job.parties, at, contractor) {
-    job.parties[at].payments.sum(payment => if payment.payer_level == 0 and is_counted(payment) {
+    job.parties[at].payments.sum(payment => if payment.was_sent_by_owner() and is_counted(payment) {
       payment.amount
     } else {
       0

@@ -17,17 +17,17 @@ pub data Estimate {
   deadline: Date?,
 }
 
-// Returns none unless the party has an estimate that counts. `surplus` is what it has been paid
-// beyond its work.
+// Returns none unless the party has an estimate that counts. `surplus_cents` is what it has been
+// paid beyond its work.
 pub fn estimate_of(
   party: Party,
-  surplus: Cents,
+  surplus_cents: Cents,
   rules: Rules,
   completion: Completion?,
   cut_off: Date,
   today: Date,
 ) -> Estimate? {
-  claim is_right_estimate(result, party, surplus, rules, completion, cut_off, today)
+  claim is_right_estimate(result, party, surplus_cents, rules, completion, cut_off, today)
 
   (given, amount) = try party.estimate(today)
   deadline =
@@ -35,7 +35,7 @@ pub fn estimate_of(
   if has_passed(deadline, today) { return Estimate { amount, open: 0, cut_off, deadline } }
 
   worked = party.work_through(today).sum(work => work.amount)
-  var open = left_after(amount, in_cents(worked) + surplus)
+  var open = left_after(amount, in_cents(worked) + surplus_cents)
   for waiver in party.waivers {
     if waiver.is_in_effect(today) and (waiver.covers(cut_off) or waiver.is_final_for(given)) {
       open = min(open, waiver.except)
@@ -48,7 +48,7 @@ pub fn estimate_of(
 pub spec fn is_right_estimate(
   found: Estimate?,
   party: Party,
-  surplus: Cents,
+  surplus_cents: Cents,
   rules: Rules,
   completion: Completion?,
   cut_off: Date,
@@ -59,7 +59,7 @@ pub spec fn is_right_estimate(
   estimate.amount == amount
     and estimate.cut_off == cut_off
     and estimate.keeps_time(rules, completion)
-    and estimate.is_rightly_open(party, given, surplus, today)
+    and estimate.is_rightly_open(party, given, surplus_cents, today)
 }
 
 pub spec fn Estimate.is_too_late_on(self, day: Date) -> Bool {
@@ -80,12 +80,13 @@ spec fn Estimate.is_rightly_open(
   self,
   party: Party,
   given: Date,
-  surplus: Cents,
+  surplus_cents: Cents,
   today: Date,
 ) -> Bool {
   if @is_too_late_on(today) { return @open == 0 }
 
-  rest = max(@amount - party.work_through(today).sum(work => work.amount) - Usd.units(surplus), 0)
+  rest =
+    max(@amount - party.work_through(today).sum(work => work.amount) - Usd.units(surplus_cents), 0)
   @open <= rest
     and (every waiver in party.waivers {
       if @is_limited_by(waiver, given, today) { @open <= waiver.except }

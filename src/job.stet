@@ -7,7 +7,7 @@ import json
 import time { Date }
 import ./deadlines { Completion, Rules }
 import ./money { Amount, Usd }
-import ./payments { Payment }
+import ./payments { Payment, owner_level }
 import ./problems { Problem, Reason }
 import ./records { Event, Hire, Name, PaymentEntry, Records, WaiverEntry, WorkEntry, owner }
 import ./waivers { Condition, Signing, Waiver, spends_each_payment_once, waivers_from }

@@ -92,7 +92,7 @@ fn passed_over(job: Job, standing: Standing) -> List<Bool> {
   // that it goes to or skips.
   for at, payee in job.parties {
     for payment in payee.payments {
-      if payment.payer_level > 0 and payment.status(standing.date) is :pending {
+      if not payment.is_from_owner() and payment.status(standing.date) is :pending {
         is_passed_over[at] = true
         for skipped in payee.above[payment.payer_level..] { is_passed_over[skipped] = true }
       }

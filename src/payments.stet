@@ -6,11 +6,14 @@ import time { Date }
 import ./job { Job, Party, Work, is_in_order }
 import ./money { Amount, Cents, Usd, in_cents }
 
+// The owner is at the top of every chain of hiring.
+pub const owner_level: Size = 0
+
 pub data Payment {
   id: Text,
   date: Date,
   amount: Amount,
-  // The payer's level in the chain of hiring, where the owner's is 0.
+  // The payer's level in the chain of hiring.
   payer_level: Size,
   cleared: Date?,
   bounced: Date?,
@@ -26,15 +29,20 @@ pub fn Payment.status(self, today: Date) -> Status {
   if @date <= today { :pending } else { :unsent }
 }
 
+pub fn Payment.is_from_owner(self) -> Bool { @payer_level == owner_level }
+
 // A plan supposes that these clear.
 pub fn Payment.is_owners_and_pending(self, today: Date) -> Bool {
-  @payer_level == 0 and @status(today) is :pending
+  @is_from_owner() and @status(today) is :pending
 }
 
 // Adds up the payments that count.
 pub fn cents_of(payments: [Payment], is_counted: fn(Payment) -> Bool) -> Cents {
   payments.sum(payment => if is_counted(payment) { in_cents(payment.amount) } else { 0 })
 }
+
+// This is apart from `is_from_owner`, so that the claims check that.
+pub spec fn Payment.was_sent_by_owner(self) -> Bool { @payer_level == 0 }
 
 // A payment that bounces after it has cleared stops counting from that day.
 pub spec fn Payment.has_cleared(self, today: Date) -> Bool {
@@ -47,16 +55,22 @@ pub spec fn Payment.may_yet_clear(self, today: Date) -> Bool {
     and not (@bounced is some(bounced) and today >= bounced)
 }
 
-// Whether `paid` and `surplus` are fair totals for the party at `at`, given the cleared payments.
-// Together they have all of its own. Beyond those they have only what went past it to those below
-// it, so what a contractor is paid can never come off a supplier's claim. Nothing is a surplus
-// until all of its work is paid.
-pub spec fn is_accounted_for(paid: Usd, surplus: Cents, job: Job, at: Int, today: Date) -> Bool {
+// Whether `paid` and `surplus_cents` are fair totals for the party at `at`, given the cleared
+// payments. Together they have all of its own. Beyond those they have only what went past it to
+// those below it, so what a contractor is paid can never come off a supplier's claim. Nothing is a
+// surplus until all of its work is paid.
+pub spec fn is_accounted_for(
+  paid: Usd,
+  surplus_cents: Cents,
+  job: Job,
+  at: Int,
+  today: Date,
+) -> Bool {
   party = job.parties.get(at) else return false
   own = total(party.payments, today)
   worked = party.work_through(today).sum(work => work.amount)
-  own <= paid + Usd.units(surplus) <= own + sent_past(job.parties, at, today)
-    and (surplus == 0 or paid == worked)
+  own <= paid + Usd.units(surplus_cents) <= own + sent_past(job.parties, at, today)
+    and (surplus_cents == 0 or paid == worked)
 }
 
 spec fn total(payments: [Payment], today: Date) -> Usd {
@@ -88,7 +102,7 @@ spec fn Payment.amount_from_above(self, level: Int) -> Usd {
 data Credit { payer_level: Size, amount: Amount }
 
 // What a party has been paid for each piece of its work up to today, and what's left over.
-pub data Paid { by_work: List<Amount> = [], surplus: Cents = 0 }
+pub data Paid { by_work: List<Amount> = [], surplus_cents: Cents = 0 }
 
 // Returns one for each party. Only cleared payments count.
 //
@@ -98,7 +112,7 @@ pub fn paid_amounts(job: Job, today: Date) -> List<Paid> {
   claim result.size == job.parties.size
   claim every at, party in job.parties { result[at].by_work.size == party.work_through(today).size }
   claim every at, paid in result {
-    is_accounted_for(paid.by_work.sum(), paid.surplus, job, at, today)
+    is_accounted_for(paid.by_work.sum(), paid.surplus_cents, job, at, today)
   }
 
   var credits = List<List<Credit>>.filled(job.work.size, [])
@@ -109,7 +123,7 @@ pub fn paid_amounts(job: Job, today: Date) -> List<Paid> {
     invariant every done in at..job.parties.size {
       is_accounted_for(
         paid_by_party[done].by_work.sum(),
-        paid_by_party[done].surplus,
+        paid_by_party[done].surplus_cents,
         job,
         done,
         today,
@@ -137,9 +151,9 @@ fn pay(party: Party, today: Date, edit credits: List<List<Credit>>) -> Paid {
   spec own = total(party.payments, today)
   claim result.by_work.size == party.work_through(today).size
   claim own
-    <= result.by_work.sum() + Usd.units(result.surplus)
+    <= result.by_work.sum() + Usd.units(result.surplus_cents)
     <= own + credit_for(party, old credits)
-  claim result.surplus == 0
+  claim result.surplus_cents == 0
     or result.by_work.sum() == party.work_through(today).sum(work => work.amount)
   claim changes_only(party.work, old credits, credits)
   claim every level: Size {
@@ -148,23 +162,23 @@ fn pay(party: Party, today: Date, edit credits: List<List<Credit>>) -> Paid {
 
   work = party.work_through(today)
   var paid = work.map(each => paid_from_above(credits[each.id], party.level()))
-  var oldest_unpaid: Size = 0, surplus: Cents = 0
+  var oldest_unpaid: Size = 0, surplus_cents: Cents = 0
   prove paid.sum() == credit_on_all(work, credits, party.above.size + 1)
   prove paid.sum() <= credit_for(party, credits)
   for at, payment in party.payments {
     invariant paid.size == work.size and is_paid_up_to(oldest_unpaid, work, paid)
-    invariant surplus == 0 or oldest_unpaid >= work.size
+    invariant surplus_cents == 0 or oldest_unpaid >= work.size
     invariant 0
-      <= paid.sum() + Usd.units(surplus) - total(party.payments[..at], today)
+      <= paid.sum() + Usd.units(surplus_cents) - total(party.payments[..at], today)
       <= credit_for(party, old credits)
     invariant changes_only(party.work, old credits, credits)
 
     if payment.status(today) is not :cleared { continue }
     left = apply(payment, work, edit oldest_unpaid, edit paid, edit credits)
-    surplus += in_cents(left)
+    surplus_cents += in_cents(left)
   }
 
-  Paid { by_work: paid, surplus }
+  Paid { by_work: paid, surplus_cents }
 }
 
 fn paid_from_above(credits: [Credit], level: Size) -> Amount {

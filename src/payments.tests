@@ -79,5 +79,5 @@ test "a deposit is a surplus from the day it clears until work uses it up" {
     work("03-04", "painter", 30),
   ])
   (date, cents) = each(("03-01", 0), ("03-02", 5000), ("03-03", 2000), ("03-04", 0))
-  expect paid_amounts(job, day(date))[4].surplus == cents
+  expect paid_amounts(job, day(date))[4].surplus_cents == cents
 }

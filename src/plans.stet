@@ -141,7 +141,9 @@ spec fn Step.keeps_to_bills(self, job: Job, today: Date) -> Bool {
 spec fn received(party: Party, today: Date) -> Usd {
   party.payments.sum(
     payment => if payment.has_cleared(today)
-        or (payment.payer_level == 0 and payment.date <= today and payment.may_yet_clear(today)) {
+        or (payment.was_sent_by_owner()
+          and payment.date <= today
+          and payment.may_yet_clear(today)) {
       payment.amount
     } else {
       0

@@ -49,5 +49,5 @@ internal fn Job.suppose_waiver(
 // waivers share one, and to put a day's payments in order. A supposed waiver is given its own copy
 // of its check, and a supposed check goes after all of its payee's other payments.
 fn cleared_check(amount: Amount, today: Date) -> Payment {
-  Payment { id: "", date: today, amount, payer_level: 0, cleared: today, bounced: none }
+  Payment { id: "", date: today, amount, payer_level: owner_level, cleared: today, bounced: none }
 }
