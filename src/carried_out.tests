@@ -69,8 +69,7 @@ fn all_checks(plan: Plan) -> List<Check> {
 }
 
 fn risk_in(records: Records, contractor: Who, today: Date) -> Risk? {
-  job = Job(records)
-  risk_below(Standing(job, today), Int(contractor), job.work.size)
+  risk_below(Standing(Job(records), today), Int(contractor))
 }
 
 test "a plan's checks and holdback add up to just what's left to pay" (story: Story) {

@@ -100,7 +100,7 @@ fn final_payment(job: Job, standing: Standing, contractor: Size) -> FinalPayment
     balance,
     uncleared: still_owed - balance,
     unbilled: account.worked() - billed,
-    verdict: verdict(standing, contractor, job.work.size),
+    verdict: verdict(standing, contractor),
   }
 }
 
@@ -122,15 +122,15 @@ fn left_to_pay(
   left_after(billed, cents)
 }
 
-fn verdict(standing: Standing, contractor: Size, work_count: Size) -> Verdict {
+fn verdict(standing: Standing, contractor: Size) -> Verdict {
   claim result.is_right(standing, contractor)
 
   if standing.completion is none { return :job_is_unfinished }
-  if risk_below(standing, contractor, work_count) is some(risk) { :wait(risk) } else { :safe }
+  if risk_below(standing, contractor) is some(risk) { :wait(risk) } else { :safe }
 }
 
 // Returns none if nobody below the contractor could still file.
-pub fn risk_below(standing: Standing, contractor: Size, work_count: Size) -> Risk? {
+pub fn risk_below(standing: Standing, contractor: Size) -> Risk? {
   claimants = standing.accounts.filter(
     account => account.above.has(contractor)
       and (account.claimable() > 0 or account.open_estimate() > 0)
@@ -139,7 +139,7 @@ pub fn risk_below(standing: Standing, contractor: Size, work_count: Size) -> Ris
 
   Risk {
     parties: claimants.map(account => account.name),
-    exposure: total_exposure(claimants, work_count),
+    exposure: total_exposure(claimants, standing.work_count),
     estimated_cents: standing.estimated_cents_below[contractor],
     safe_from: day_after_deadlines(claimants),
   }

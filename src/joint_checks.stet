@@ -131,7 +131,8 @@ fn Forecast.new(job: Job, today: Date) -> Forecast {
   supposed.suppose_owners_payments_clear(today)
 
   standing = Standing(supposed, today)
-  branches = exposure_by_branch(standing.accounts, job.work.size).map(unpaid => Branch { unpaid })
+  branches =
+    exposure_by_branch(standing.accounts, standing.work_count).map(unpaid => Branch { unpaid })
   Forecast { job: supposed, standing, branches }
 }
 

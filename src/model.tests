@@ -425,7 +425,7 @@ test "the risk below each contractor matches the model on every day" (story: Sto
   for today in 0..=last_event_day {
     standing = Standing(job, date_of(today))
     for who in Who.all.filter(who => story.is_direct(who)) {
-      expect risk_below(standing, Int(who), job.work.size) == risk(story, who, today)
+      expect risk_below(standing, Int(who)) == risk(story, who, today)
     }
   }
 }

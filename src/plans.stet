@@ -53,7 +53,7 @@ pub fn payment_plans(job: Job, today: Date) -> List<Plan> {
   // 1. Those below each contractor get joint checks.
   var drafts = empty_drafts(job, today)
   after_steps = write_joint_checks(edit drafts, job, today)
-  drafts.map(draft => finish(draft, after_steps, job.work.size))
+  drafts.map(draft => finish(draft, after_steps))
 }
 
 fn empty_drafts(job: Job, today: Date) -> List<Draft> {
@@ -71,11 +71,11 @@ fn Draft.add(edit self, take step: Step) {
   @steps.push(step)
 }
 
-fn finish(draft: Draft, after_steps: Standing, work_count: Size) -> Plan {
+fn finish(draft: Draft, after_steps: Standing) -> Plan {
   claim result.payment == draft.payment and if draft.adds_up() { result.adds_up() }
 
   // 2. What those below could still file for is held back, as far as the money goes.
-  risk = risk_below(after_steps, draft.contractor, work_count)
+  risk = risk_below(after_steps, draft.contractor)
   needed_cents = risk?.total_cents() else 0
   rest = left_after(draft.left, needed_cents)
   holdback = draft.left - rest

@@ -14,6 +14,8 @@ pub data Standing {
   completion: Completion?,
   // One for each party, in the job's order.
   accounts: List<Account>,
+  // How many pieces of work have been done so far. Their ids are the numbers below this.
+  work_count: Size,
   // The most that liens could come to, with each piece of work counted once.
   exposure: Amount,
   // For each party, the sum of the open estimates below it. These are no part of the exposure.
@@ -109,6 +111,7 @@ pub fn Standing.new(job: Job, today: Date) -> Standing {
     date: today,
     completion,
     accounts,
+    work_count: job.work.partition_point(work => work.date <= today),
     exposure,
     estimated_cents_below: sum_estimates_below(accounts),
   }
