@@ -31,11 +31,14 @@ fn settled(story: Story, today: Date, cleared: Date) -> Records {
   records
 }
 
-// Enters a check with its waiver. Its id sorts after those of the story's checks.
-fn write(edit records: Records, cheque: Check, today: Date, cleared: Date) {
+// It sorts after the ids of the story's checks.
+fn check_id(payee: Str) -> Text { "to {payee}" }
+
+// Enters a check with its payee's waiver.
+fn enter_check(edit records: Records, cheque: Check, today: Date, cleared: Date) {
   Check { payee, amount, through, except } = cheque
   records.history.push(:payment(PaymentEntry {
-    id: "to {payee}",
+    id: check_id(payee),
     date: today,
     from: owner,
     to: payee,
@@ -43,24 +46,31 @@ fn write(edit records: Records, cheque: Check, today: Date, cleared: Date) {
     cleared,
   }))
 
-  sign(edit records, HirersWaiver { signer: payee, payee, amount, through, except }, today)
+  records.history.push(:conditional_waiver(WaiverEntry {
+    date: today,
+    party: payee,
+    through,
+    except,
+    amount,
+    payment: check_id(payee),
+  }))
 }
 
-fn sign(edit records: Records, waiver: HirersWaiver, today: Date) {
+fn enter_hirers_waiver(edit records: Records, waiver: HirersWaiver, today: Date) {
   records.history.push(:conditional_waiver(WaiverEntry {
     date: today,
     party: waiver.signer,
     through: waiver.through,
     except: waiver.except,
     amount: waiver.amount,
-    payment: "to {waiver.payee}",
+    payment: check_id(waiver.payee),
   }))
 }
 
 fn carry_out(edit records: Records, step: Step, today: Date, cleared: Date) {
   match step {
-    :joint_check(cheque) => write(edit records, cheque, today, cleared)
-    :waiver(waiver) => sign(edit records, waiver, today)
+    :joint_check(cheque) => enter_check(edit records, cheque, today, cleared)
+    :waiver(waiver) => enter_hirers_waiver(edit records, waiver, today)
   }
 }
 
@@ -112,7 +122,9 @@ test "once her checks clear and the others bounce, the holdback and shortfall co
     var records = settled(story, today, cleared)
     for plan in plans {
       for step in plan.steps { carry_out(edit records, step, today, cleared) }
-      if plan.contractors_check is some(cheque) { write(edit records, cheque, today, cleared) }
+      if plan.contractors_check is some(cheque) {
+        enter_check(edit records, cheque, today, cleared)
+      }
     }
 
     for at, contractor in Who.all.filter(who => story.is_direct(who)) {
@@ -137,11 +149,13 @@ test "nobody who gets a joint check has anyone below it who's left with a claim"
   }
 }
 
-// Takes the ticket's steps one check at a time, and reads the records afresh after each.
+data WrittenCheck { to: Who, cheque: Check }
+
+// Takes README.md's three steps one check at a time, and reads the records afresh after each.
 fn slow_plan(story: Story, contractor: Who, payment: FinalPayment, number: Int) -> Plan {
   today = date_of(number)
   var records = settled(story, today, today), left = payment.balance
-  var steps = List<Step>(), written = List<(Who, Check)>()
+  var steps = List<Step>(), written = List<WrittenCheck>()
   job = Job(records)
   before = Standing(job, today).accounts
 
@@ -156,7 +170,7 @@ fn slow_plan(story: Story, contractor: Who, payment: FinalPayment, number: Int) 
     claims = Standing(Job(records), today).accounts.map(account => account.claimable())
     claimed = claims[Int(who)]
     branch = Who.all.filter(other => story.chain(other).has(who)).map(other => before[Int(other)])
-    below = written.filter(((payee, _)) => story.is_below(payee, who)).map(each => each.1)
+    below = written.filter(each => story.is_below(each.to, who)).map(each => each.cheque)
     share = min(total_exposure(branch, job.work.size) - below.sum(each => each.amount), claimed)
     received = records.history.sum(event => cleared_amount(event, who))
     unpaid_bills = Usd(story.billed(who, number)) - received
@@ -164,12 +178,12 @@ fn slow_plan(story: Story, contractor: Who, payment: FinalPayment, number: Int) 
       or Who.all.any(other => story.is_below(other, who) and claims[Int(other)] > 0)
     amount = if is_passed_over { 0 } else { min(min(left, share), max(unpaid_bills, 0)) }
     if slow_check(story, who, share, amount, number) is some(cheque) {
-      write(edit records, cheque, today, today)
+      enter_check(edit records, cheque, today, today)
       left -= cheque.amount
-      written.push((who, cheque))
+      written.push(WrittenCheck { to: who, cheque })
       steps.push(:joint_check(cheque))
     } else if claimed > share {
-      last = below.last() else panic("the ticket takes it that there's one")
+      last = below.last() else panic("only a check below makes a share less than a claim")
       waiver = HirersWaiver {
         signer: who.name,
         payee: last.payee,
@@ -178,7 +192,7 @@ fn slow_plan(story: Story, contractor: Who, payment: FinalPayment, number: Int) 
         except: share,
       }
 
-      sign(edit records, waiver, today)
+      enter_hirers_waiver(edit records, waiver, today)
       steps.push(:waiver(waiver))
     }
   }
@@ -215,12 +229,12 @@ fn slow_check(story: Story, who: Who, due: Amount, amount: Amount, today: Int) -
 fn slow_waiver_date(story: Story, who: Who, today: Int) -> Date {
   has_estimate = not story.is_direct(who)
     and story.notices.any(
-      ((sender, given, dollars)) => sender == who and given <= today and dollars is not none
+      notice => notice.who == who and notice.day <= today and notice.estimate is not none
     )
   var days = story.work
     .filter(each => has_estimate or story.chain(each.who).has(who))
     .map(each => Int(each.day))
-  if has_estimate { days += story.completions.map(each => Int(each.0)) }
+  if has_estimate { days += story.completions.map(each => Int(each.day)) }
   date_of(days.filter(day => day <= today).max() else panic("a waiver is for some work"))
 }
 

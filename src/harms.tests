@@ -9,7 +9,9 @@ import ./records { Event, PaymentEntry, Records }
 import ./report { status_report }
 import ./requests { waivers_to_collect }
 import ./standing { Standing }
-import ./stories { Day, Dollars, Estimated, Release, Story, Who, date_of, last_day, last_event_day }
+import ./stories {
+  Day, Dollars, Estimated, Release, Story, StoryNotice, Who, date_of, last_day, last_event_day,
+}
 import ./timeline { timeline }
 
 test "exposure hides no claim, and is never more than the work or the claims" (
@@ -194,7 +196,8 @@ test "a claim never rises for a reason that could only lower it, or the other wa
 
 test "estimates change neither the exposure nor the timeline" (story: Story, today: Day) {
   job = story.job()
-  without = Story { ..story, notices: story.notices.map(each => (each.0, each.1, none)) }.job()
+  notices = story.notices.map(notice => StoryNotice { ..notice, estimate: none })
+  without = Story { ..story, notices }.job()
   expect Standing(job, date_of(today)).exposure == Standing(without, date_of(today)).exposure
   expect timeline(job, date_of(last_day)) == timeline(without, date_of(last_day))
 }
@@ -205,7 +208,7 @@ fn finished_by(story: Story, who: Who, signed: Day, except: Dollars) -> Story {
   Story {
     ..story,
     work: story.work.filter(each => each.day <= signed or not story.chain(each.who).has(who)),
-    notices: story.notices.filter(((sender, given, _)) => given <= signed or sender != who),
+    notices: story.notices.filter(notice => notice.day <= signed or notice.who != who),
     waivers: story.waivers + [waiver],
   }
 }
@@ -273,16 +276,16 @@ test "the order of the history doesn't matter" (story: Story, today: Day) {
 
 // The last day that's written in each entry, apart from what a waiver runs through.
 fn last_days(story: Story) -> List<Int> {
-  var days = story.work.map(each => Int(each.day)) + story.notices.map(each => Int(each.1))
+  var days = story.work.map(each => Int(each.day)) + story.notices.map(each => Int(each.day))
   days += (story.waivers + story.promises).map(each => Int(each.signed))
   for cheque in story.checks {
     days.push(cheque.bounced() else cheque.cleared() else cheque.day)
     for waiver in story.waivers_naming(cheque) { days.push(waiver.signed) }
   }
 
-  for (done, delay) in story.completions {
-    days.push(done)
-    if delay is some(later) { days.push(done + later) }
+  for done in story.completions {
+    days.push(done.day)
+    if done.noticed() is some(noticed) { days.push(noticed) }
   }
 
   days

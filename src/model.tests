@@ -9,18 +9,20 @@ import ./problems { Problem }
 import ./report { status_report }
 import ./requests { Request, waivers_to_collect }
 import ./standing { Standing }
-import ./stories { Check, Day, Labor, Law, Release, Story, Who, date_of, last_day, last_event_day }
+import ./stories {
+  StoryCheck, Day, Labor, Law, Release, Story, Who, date_of, last_day, last_event_day,
+}
 import ./timeline { Cause, timeline }
 
 // `labor` is its position among the story's work, oldest first. `earned_by` has whoever did it, and
 // the contractors above them.
 data Dollar { labor: Int, earned_by: List<Who>, day: Int, paid_to: List<Who> = [] }
 
-fn has_cleared(cheque: Check, today: Int) -> Bool {
+fn has_cleared(cheque: StoryCheck, today: Int) -> Bool {
   (cheque.cleared() else last_day + 1) <= today < (cheque.bounced() else last_day + 1)
 }
 
-fn is_too_small(cheque: Check, waiver: Release) -> Bool {
+fn is_too_small(cheque: StoryCheck, waiver: Release) -> Bool {
   stated = waiver.amount else return false
   earlier = cheque.waivers.filter(
     other => other.who == waiver.who
@@ -88,7 +90,7 @@ fn notice_deadline(story: Story, who: Who, worked: Int, today: Int) -> Int? {
 }
 
 fn has_given_notice(story: Story, who: Who, by_day: Int) -> Bool {
-  story.notices.any(((sender, given, _)) => sender == who and given <= by_day)
+  story.notices.any(notice => notice.who == who and notice.day <= by_day)
 }
 
 fn missed_notice(story: Story, who: Who, worked: Int, today: Int) -> Bool {
@@ -97,7 +99,7 @@ fn missed_notice(story: Story, who: Who, worked: Int, today: Int) -> Bool {
 }
 
 fn finished_on(story: Story, today: Int) -> Int? {
-  done = try story.completions.map(each => Int(each.0)).filter(day => day <= today).max()
+  done = try story.completions.map(each => Int(each.day)).filter(day => day <= today).max()
   if story.work.any(each => done < each.day <= today) { none } else { done }
 }
 
@@ -115,7 +117,7 @@ fn deadline_for_work(story: Story, who: Who, last_work: Int, today: Int) -> Int?
   if law.filing_after is :completion { deadlines.push(due(law, done, law.filing_days)) }
 
   (within_days, direct_days, other_days) = law.completion_notice else return deadlines.min()
-  for noticed in story.completions.filter_map(((day, delay)) => delay.map(later => day + later)) {
+  for noticed in story.completions.filter_map(each => each.noticed()) {
     if done <= noticed <= min(today, due(law, done, within_days)) {
       deadlines.push(due(law, noticed, if story.is_direct(who) { direct_days } else { other_days }))
     }
@@ -314,15 +316,15 @@ test "the report shows every cleared dollar that paid for no work" (story: Story
 fn stated_estimate(story: Story, who: Who, today: Int) -> Int? {
   if story.is_direct(who) { return none }
   for day in reverse 0..=today {
-    on_the_day = story.notices.filter(((sender, given, _)) => sender == who and given == day)
-    if on_the_day.filter_map(each => each.2).max() is some(largest) { return largest }
+    on_the_day = story.notices.filter(notice => notice.who == who and notice.day == day)
+    if on_the_day.filter_map(notice => notice.estimate).max() is some(largest) { return largest }
   }
 
   none
 }
 
 fn cut_off(story: Story, today: Int) -> Int {
-  days = story.work.map(each => Int(each.day)) + story.completions.map(each => Int(each.0))
+  days = story.work.map(each => Int(each.day)) + story.completions.map(each => Int(each.day))
   days.filter(day => day <= today).max() else today
 }
 
@@ -338,9 +340,9 @@ fn open_estimate(story: Story, who: Who, today: Int) -> Int {
   var open = max(stated - worked - paid_beyond_work(story, who, today), 0)
   for waiver in waivers_in_effect(story, who, today) {
     has_new_order = story.notices.any(
-      ((sender, given, dollars)) => sender == who
-        and dollars is not none
-        and waiver.signed < given <= today
+      notice => notice.who == who
+        and notice.estimate is not none
+        and waiver.signed < notice.day <= today
     )
     is_finished = waiver.final and not has_new_order
     if is_finished or waiver.reaches(cut_off(story, today)) { open = min(open, waiver.except) }

@@ -25,14 +25,13 @@ pub data Story {
   // One for each party.
   terms: [Terms; 5],
   work: List<Labor>,
-  notices: List<(Who, Day, Estimated?)>,
-  checks: List<Check>,
+  notices: List<StoryNotice>,
+  checks: List<StoryCheck>,
   // These are unconditional. A conditional one comes with its check, or is among the promises.
   waivers: List<Release>,
   // Conditional waivers that name no payment.
   promises: List<Release>,
-  // Each is a day, and how much later a notice of it was recorded.
-  completions: List<(Day, Delay?)>,
+  completions: List<StoryCompletion>,
 }
 
 pub data Law {
@@ -52,6 +51,11 @@ pub data Terms { passes_over: Delay, needs_notice: Bool? }
 // The bill is for the party's own `dollars`, and for what it `includes` of others' work.
 pub data Labor { who: Who, day: Day, dollars: Dollars, includes: Dollars, is_delivery: Bool }
 
+pub data StoryNotice { who: Who, day: Day, estimate: Estimated? }
+
+// `noticed_after` is how much later a notice of it was recorded.
+pub data StoryCompletion { day: Day, noticed_after: Delay? }
+
 // `amount` is left out of the job if the waiver is unconditional.
 pub data Release {
   who: Who,
@@ -62,7 +66,7 @@ pub data Release {
   final: Bool,
 }
 
-pub data Check {
+pub data StoryCheck {
   to: Who,
   day: Day,
   dollars: Dollars,
@@ -85,11 +89,11 @@ pub fn Story.is_direct(self, who: Who) -> Bool { @chain(who).size == 1 }
 pub fn Story.is_below(self, who: Who, contractor: Who) -> Bool { @chain(who)[1..].has(contractor) }
 
 // Returns those whom a check pays, from its payee up.
-pub fn Story.reached_by(self, cheque: Check) -> List<Who> {
+pub fn Story.reached_by(self, cheque: StoryCheck) -> List<Who> {
   copy @chain(cheque.to).first_items(cheque.skips + 1)
 }
 
-pub fn Story.waivers_naming(self, cheque: Check) -> List<Release> {
+pub fn Story.waivers_naming(self, cheque: StoryCheck) -> List<Release> {
   cheque.waivers.filter(waiver => @reached_by(cheque).has(waiver.who))
 }
 
@@ -101,7 +105,7 @@ pub fn Story.billed(self, who: Who, today: Int) -> Int {
 }
 
 // The owner's checks so far to a contractor and those below it, apart from any that have bounced.
-pub fn Story.sent_by_owner(self, contractor: Who, today: Int) -> List<Check> {
+pub fn Story.sent_by_owner(self, contractor: Who, today: Int) -> List<StoryCheck> {
   @checks
     .filter(
       cheque => @reached_by(cheque) == @chain(cheque.to) and @chain(cheque.to).has(contractor)
@@ -109,8 +113,10 @@ pub fn Story.sent_by_owner(self, contractor: Who, today: Int) -> List<Check> {
     .filter(cheque => cheque.day <= today < (cheque.bounced() else today + 1))
 }
 
-pub fn Check.cleared(self) -> Int? { @day + (try @clears_after) }
-pub fn Check.bounced(self) -> Int? { (@cleared() else @day) + (try @bounces_after) }
+pub fn StoryCheck.cleared(self) -> Int? { @day + (try @clears_after) }
+pub fn StoryCheck.bounced(self) -> Int? { (@cleared() else @day) + (try @bounces_after) }
+
+pub fn StoryCompletion.noticed(self) -> Int? { @day + (try @noticed_after) }
 
 // Every event is over by this day, and every deadline by `last_day`.
 pub const last_event_day = 17
@@ -207,9 +213,13 @@ fn Story.history(self) -> List<Event> {
     events.push(if labor.is_delivery { :delivery(entry) } else { :work(entry) })
   }
 
-  for (who, given, dollars) in @notices {
-    estimate = dollars.map(each => Usd(each))
-    events.push(:notice(NoticeEntry { date: date_of(given), party: who.name, estimate }))
+  for notice in @notices {
+    estimate = notice.estimate.map(dollars => Usd(dollars))
+    events.push(:notice(NoticeEntry {
+      date: date_of(notice.day),
+      party: notice.who.name,
+      estimate,
+    }))
   }
 
   for waiver in @waivers {
@@ -225,10 +235,10 @@ fn Story.history(self) -> List<Event> {
     }
   }
 
-  for (done, delay) in @completions {
-    events.push(:completion(Milestone { date: date_of(done) }))
-    if delay is some(days) {
-      events.push(:completion_notice(Milestone { date: date_of(done + days) }))
+  for done in @completions {
+    events.push(:completion(Milestone { date: date_of(done.day) }))
+    if done.noticed() is some(noticed) {
+      events.push(:completion_notice(Milestone { date: date_of(noticed) }))
     }
   }
 
@@ -246,7 +256,7 @@ fn Release.entry(self) -> WaiverEntry {
   }
 }
 
-fn Story.payment(self, cheque: Check, id: Str) -> PaymentEntry {
+fn Story.payment(self, cheque: StoryCheck, id: Str) -> PaymentEntry {
   payer = @chain(cheque.to).get(cheque.skips + 1)?.name else owner
   PaymentEntry {
     id,
