@@ -16,26 +16,26 @@ const last_line: Str =
 
 pub fn status_report(job: Job, today: Date) -> Text {
   standing = Standing(job, today)
-  [
+  page([
     "Exposure on {today}: {dollars(standing.exposure)}, counting each piece of work once\n"
       + later_entries_line(job, today),
-    section("Who could still file", claimants_table(standing.accounts))
-      + estimates_section(standing.accounts),
-    section("Where the rest went", accounts_table(standing.accounts))
-      + surplus_section(standing.accounts),
+    section("Who could still file", claimants_table(standing.accounts)),
+    optional_section("Could also file, by their estimates", estimates_table(standing.accounts)),
+    section("Where the rest went", accounts_table(standing.accounts)),
+    optional_section("Paid beyond the work", surplus_table(standing.accounts)),
     section("Waivers to collect", requests_table(waivers_to_collect(job, today))),
     section("Final payment", final_payments(job, today).map(each => advice(each)).join("")),
     last_line,
-  ].join("\n")
+  ])
 }
 
 pub fn plan_report(job: Job, today: Date) -> Text {
   plans = payment_plans(job, today).map(plan => plan_text(plan))
-  [
+  page([
     "Checks to write on {today}\n" + later_entries_line(job, today),
-    if plans.is_empty() { "None.\n" } else { plans.join("\n") },
+    or_none(page(plans)),
     last_line,
-  ].join("\n")
+  ])
 }
 
 pub fn timeline_report(job: Job, last: Date) -> Text {
@@ -72,14 +72,24 @@ fn later_entries_line(job: Job, today: Date) -> Text {
   "Not counted yet: later dates in {entries}, up to {later.latest}.\n"
 }
 
-fn section(title: Str, body: Str) -> Text {
-  if body.is_empty() { return "{title}\n  None.\n" }
-  "{title}\n" + body.lines().map(line => "  {line}\n").join("")
+// Puts a blank line between the paragraphs, and leaves out any that's empty.
+fn page(paragraphs: [Text]) -> Text { paragraphs.filter(each => not each.is_empty()).join("\n") }
+
+// A heading, with the lines of `body` indented under it.
+fn outline(heading: Str, body: Str) -> Text {
+  var text = "{heading}\n"
+  for line in body.lines() { text += "  {line}\n" }
+  text
 }
 
-// It's left out if it's empty, so it brings its own blank line.
+fn section(title: Str, body: Str) -> Text { outline(title, or_none(body)) }
+
 fn optional_section(title: Str, body: Str) -> Text {
-  if body.is_empty() { "" } else { "\n" + section(title, body) }
+  if body.is_empty() { "" } else { outline(title, body) }
+}
+
+fn or_none(text: Str) -> Str {
+  if text.is_empty() { "None.\n" } else { text }
 }
 
 fn claimants_table(accounts: [Account]) -> Text {
@@ -99,7 +109,7 @@ fn deadline_text(deadline: Date?) -> Text {
   if deadline is some(day) { "through {day}" } else { "no deadline yet" }
 }
 
-fn estimates_section(accounts: [Account]) -> Text {
+fn estimates_table(accounts: [Account]) -> Text {
   var rows = List<List<Text>>()
   for account in accounts {
     if account.estimate is some(estimate) and estimate.open > 0 {
@@ -107,11 +117,7 @@ fn estimates_section(accounts: [Account]) -> Text {
     }
   }
 
-  optional_section("Could also file, by their estimates", unicode.format_table(rows, [
-    :left,
-    :right,
-    :left,
-  ]))
+  unicode.format_table(rows, [:left, :right, :left])
 }
 
 fn accounts_table(accounts: [Account]) -> Text {
@@ -132,11 +138,11 @@ fn accounts_table(accounts: [Account]) -> Text {
   unicode.format_table(rows, [:left, :right, :right, :right, :right, :right])
 }
 
-fn surplus_section(accounts: [Account]) -> Text {
+fn surplus_table(accounts: [Account]) -> Text {
   rows: List<List<Text>> = accounts
     .filter(account => account.surplus_cents > 0)
     .map(account => [account.name, cents_as_dollars(account.surplus_cents)])
-  optional_section("Paid beyond the work", unicode.format_table(rows, [:left, :right]))
+  unicode.format_table(rows, [:left, :right])
 }
 
 fn requests_table(requests: [Request]) -> Text {
@@ -153,17 +159,19 @@ fn request_text(request: Request) -> Text {
   }
 }
 
-fn balance_lines(payment: FinalPayment) -> Text {
-  var text = "{payment.contractor}: {dollars(payment.balance)} left to pay"
+// What's left to pay a contractor, as a heading for what to do about it.
+fn under_balance(payment: FinalPayment, body: Str) -> Text {
+  var heading = "{payment.contractor}: {dollars(payment.balance)} left to pay"
   if payment.uncleared > 0 {
-    text += ", if the {dollars(payment.uncleared)} that you sent clears"
+    heading += ", if the {dollars(payment.uncleared)} that you sent clears"
   }
 
-  if payment.unbilled > 0 {
-    text += "\n  Their bills leave out {dollars(payment.unbilled)} of the work below them."
-  }
+  outline(heading, unbilled_line(payment) + body)
+}
 
-  text + "\n"
+fn unbilled_line(payment: FinalPayment) -> Text {
+  if payment.unbilled == 0 { return "" }
+  "Their bills leave out {dollars(payment.unbilled)} of the work below them.\n"
 }
 
 fn advice(payment: FinalPayment) -> Text {
@@ -174,7 +182,7 @@ fn advice(payment: FinalPayment) -> Text {
     :wait(risk) => warning(risk)
   }
 
-  balance_lines(payment) + verdict.lines().map(line => "  {line}\n").join("")
+  under_balance(payment, verdict)
 }
 
 fn warning(risk: Risk) -> Text {
@@ -186,17 +194,15 @@ fn warning(risk: Risk) -> Text {
 }
 
 fn plan_text(plan: Plan) -> Text {
-  var text = balance_lines(plan.payment)
-  for step in plan.steps { text += "  {step_text(step)}\n" }
-
+  var lines = plan.steps.map(step => step_text(step))
   names = plan.still_open.join(", ")
-  if plan.holdback > 0 { text += "  Hold back {dollars(plan.holdback)} for {names}\n" }
+  if plan.holdback > 0 { lines.push("Hold back {dollars(plan.holdback)} for {names}") }
   if plan.shortfall_cents > 0 {
-    text += "  Short by {cents_as_dollars(plan.shortfall_cents)} for {names}\n"
+    lines.push("Short by {cents_as_dollars(plan.shortfall_cents)} for {names}")
   }
 
-  if plan.contractors_check is some(cheque) { text += "  Check to {check_text(cheque)}\n" }
-  text
+  if plan.contractors_check is some(cheque) { lines.push("Check to {check_text(cheque)}") }
+  under_balance(plan.payment, lines.join("\n"))
 }
 
 fn step_text(step: Step) -> Text {
