@@ -1,20 +1,22 @@
 # Who Could Still File
 
-You can pay your contractor and still face a lien from a supplier that it didn't pay. Give this
-library your local deadlines, who hired whom and the job's history. It shows who could still file
-and for how much, which waivers to collect, which checks to write today, and when the final payment
-can safely go out.
+If you're having a home built, you can pay your contractor and still face a *lien*, which is a legal
+claim on your property, from a supplier that it didn't pay. A *waiver* is a signed paper that gives
+up that right. A conditional one takes effect only once its payment clears.
 
-It knows only the rules and the parties that you give it, and isn't legal advice.
+This is a library, with a small command that drives it. You give it your local deadlines, who hired
+whom and the job's history. It shows who could still file and for how much, which waivers to
+collect, which checks to write today, and when the final payment can safely go out.
+
+It knows only the rules and the parties that you give it, and isn't legal advice. Read
+[its limits](#its-limits) before you rely on an answer.
 
 ## Run it
 
-    stet build
-    tmp/main examples/cottage.json --on 2026-07-06
+Run `stet build` in this folder, which writes the command to tmp/main. Then give it a job file and a
+day. In this sample, Oak Builders' check to Ridge Lumber bounced.
 
-Leave out `--on` for today. Add `--timeline` to see each right arise, shrink and expire, up to that
-day. A mistake in the job file exits with 1, one in the command with 2, and lost output with 3.
-
+    $ tmp/main examples/cottage.json --on 2026-07-06
     Exposure on 2026-07-06: $45,200.00, counting each piece of work once
 
     Who could still file
@@ -40,10 +42,18 @@ day. A mistake in the job file exits with 1, one in the command with 2, and lost
 
     This covers only the parties that you listed. Before you pay, check that no lien is on record.
 
+Your *exposure* is the most that liens could come to for the work that's entered.
+
+Leave out `--on` to report on today. Add `--plan` to see [which checks to write](#the-plan), or
+`--timeline` to see each right arise, shrink and expire, up to that day. The command exits with 1
+for a mistake in the job file, with 2 for one in the command, and with 3 if its output is lost.
+
 A report leaves out whatever is dated after its day. If any entry's `date`, `cleared` or `bounced`
 is, the second line says so. Check it for a mistyped year, since the verdict doesn't heed it.
 
-    Not counted yet: later dates in 2 entries, up to 2062-06-01.
+    $ tmp/main examples/cottage.json --on 2026-06-12 | head -n 2
+    Exposure on 2026-06-12: $23,200.00, counting each piece of work once
+    Not counted yet: later dates in 3 entries, up to 2026-07-01.
 
 What's "left to pay" a contractor is what it has billed so far, less all that you've sent to it or
 to anyone below it that hasn't bounced, and never below $0.00. If its bills leave out some of the
@@ -52,11 +62,45 @@ work below it, a line under the balance says how much. It can still claim for th
 A section "Paid beyond the work" lists anyone whose cleared payments leave something over after all
 of its work so far is paid. A deposit shows there until work uses it up.
 
+## The job file
+
+A job file is JSON with `rules`, `parties` and `history`. To write yours, start from
+[the sample](examples/cottage.json). Amounts are in dollars, and dates are written as `2026-03-09`.
+In the tables below, a `?` marks what can be left out.
+
+| Rule | What it says |
+|-|-|
+| `filing` | A lien is due within `days`, `after` the job's `completion` or the party's `last_work`. |
+| `notice`? | A party has `days` to give notice. `if_late` is `reaches_back`, if a late notice still protects work from that many days before it, or `forfeits`, if one that's late for the first work protects nothing. |
+| `completion_notice`? | If you record one `within_days` of completion, those you hired have at most `direct_days` from then, and the rest `other_days`. |
+| `holidays`?, `weekends_extend`? | A deadline moves past these dates, and past weekends unless that's `false`. |
+
+Each party has a `name`, and is `hired_by` the `owner` or a party that's listed earlier. Everyone
+has to give notice except those you hired, unless a party's `needs_notice` says otherwise.
+
+Each event in the history has a `type` and a `date`, and the events can be in any order. Enter each
+piece of work once, under whoever did it. Every contractor above that party can claim it too.
+
+| Type | Its other fields |
+|-|-|
+| `work`, `delivery` | `party` and `amount`. Date it by the last day of the work, and not by the bill. A party that hired others also needs `includes`: how much of the amount is their work, which you've entered under their names. Its bills can't include more than is entered below it by their dates. |
+| `notice` | `party` and `estimate`? |
+| `payment` | `id`, `to`, `amount`, and the dates when it `cleared`? and `bounced`?. It's `from`? the payee's hirer, unless you name someone higher. Enter a joint check as from `owner` to the supplier. |
+| `conditional_waiver` | `party`, the date that it runs `through`, all that it leaves out as `except`? (earlier retention too), whether it's `final`?, the `amount`? that's printed on it, and the id of its `payment`?, without which it never takes effect. If that payment is less than `amount`, the payment counts, but the waiver never takes effect and isn't "already signed". |
+| `unconditional_waiver` | `party`, `through`, `except`? and `final`? |
+| `completion`, `completion_notice` | None |
+
+Several waivers can name one payment. It then has to cover a waiver's `amount` plus those of the
+signer's *earlier* waivers, or it's too small for that one. Those are the ones that name it, run
+through an earlier date, and were signed no later.
+
 ## Estimates
 
 A notice may give an `estimate` of the party's whole work, including that below it. The latest
-counts, or the largest on one day. Those of the parties that you hired are ignored.
+counts, or the largest on one day. Those of the parties that you hired are ignored. In
+[a second sample](examples/garage.json), Ridge Lumber is known only by its estimate.
 
+    $ tmp/main examples/garage.json --on 2026-07-06 | grep -A 1 'by their estimates'
     Could also file, by their estimates
       Ridge Lumber  $8,000.00  through 2026-09-24
 
@@ -86,10 +130,16 @@ wherever the cut-off moves.
 `--plan` prints how to split what's left to pay each contractor, even on an unfinished job. It
 takes the place of the report, and can't be used with `--timeline`.
 
-    Oak Builders: $30,000.00 left to pay
-      Joint check to Vega Plumbing: $9,000.00, for a conditional waiver through 2026-05-15
-      Hold back $8,000.00 for Ridge Lumber
-      Check to Oak Builders: $13,000.00, for a conditional waiver through 2026-06-26, except $8,000.00
+    $ tmp/main examples/cottage.json --on 2026-07-06 --plan
+    Checks to write on 2026-07-06
+
+    Oak Builders: $31,000.00 left to pay
+      Joint check to Ridge Lumber: $14,200.00, for a conditional waiver through 2026-03-09
+      Check to Oak Builders: $16,800.00, for a conditional waiver through 2026-06-26
+
+    This covers only the parties that you listed. Before you pay, check that no lien is on record.
+
+A plan is made in three steps:
 
 1. Those below the contractor get joint checks for their shares, deepest first, as far as the money
    goes. Anyone that someone else's uncleared payment goes to or skips is passed over. So is
@@ -101,45 +151,26 @@ For a party's *share*, take what it and those below it could file for before the
 counting each piece of work once and no estimates. Subtract the plan's checks below it. The share is
 that, or its claim at its turn if that's less. A joint check's waiver excepts what the check leaves
 of the share. The check is also for no more than its payee has billed so far, less the cleared
-payments to that payee itself.
+payments to that payee itself. A party with an estimate and no claim gets no joint check.
 
 A party that gets no check, and whose claim is more than its share, is asked to waive all but the
-share. That waiver names the plan's last joint check below it.
+share. That waiver names the plan's last joint check below it. In the second sample, Vega Plumbing
+is passed over because Oak Builders' check to it hasn't cleared. Its claim is for $3,000, but $2,000
+of that is for the pipe that you're paying for.
 
-    Waiver from Vega: conditional on the joint check to Bay, through 2026-05-20, except $1,000.00
+    $ tmp/main examples/garage.json --on 2026-07-06 --plan
+    Checks to write on 2026-07-06
+
+    Oak Builders: $30,000.00 left to pay
+      Joint check to Bay Pipe: $2,000.00, for a conditional waiver through 2026-05-05
+      Waiver from Vega Plumbing: conditional on the joint check to Bay Pipe, through 2026-05-20, except $1,000.00
+      Hold back $9,000.00 for Ridge Lumber, Vega Plumbing
+      Check to Oak Builders: $19,000.00, for a conditional waiver through 2026-06-26, except $9,000.00
+
+    This covers only the parties that you listed. Before you pay, check that no lien is on record.
 
 Each step supposes that your uncleared payments and the checks above it have cleared, with all the
 waivers above it, which are ordinary ones. Have each waiver state the amount of the check it names.
-
-## The job file
-
-It's JSON with `rules`, `parties` and `history`. Start from [the sample](examples/cottage.json).
-Amounts are in dollars, and dates are written as `2026-03-09`. A `?` marks what can be left out.
-
-| Rule | What it says |
-|-|-|
-| `filing` | A lien is due within `days`, `after` the job's `completion` or the party's `last_work`. |
-| `notice`? | A party has `days` to give notice. `if_late` is `reaches_back`, if a late notice still protects work from that many days before it, or `forfeits`, if one that's late for the first work protects nothing. |
-| `completion_notice`? | If you record one `within_days` of completion, those you hired have at most `direct_days` from then, and the rest `other_days`. |
-| `holidays`?, `weekends_extend`? | A deadline moves past these dates, and past weekends unless that's `false`. |
-
-Each party has a `name`, and is `hired_by` the `owner` or a party that's listed earlier. Everyone
-has to give notice except those you hired, unless a party's `needs_notice` says otherwise.
-
-Each event has a `type` and a `date`. They can be in any order.
-
-| Type | Its other fields |
-|-|-|
-| `work`, `delivery` | `party` and `amount`. Date it by the last day of the work, and not by the bill. A party that hired others also needs `includes`: how much of the amount is their work, which you've entered under their names. |
-| `notice` | `party` and `estimate`? |
-| `payment` | `id`, `to`, `amount`, and the dates when it `cleared`? and `bounced`?. It's `from`? the payee's hirer, unless you name someone higher. Enter a joint check as from `owner` to the supplier. |
-| `conditional_waiver` | `party`, the date that it runs `through`, all that it leaves out as `except`? (earlier retention too), whether it's `final`?, the `amount`? that's printed on it, and the id of its `payment`?, without which it never takes effect. If that payment is less than `amount`, the payment counts, but the waiver never takes effect and isn't "already signed". |
-| `unconditional_waiver` | `party`, `through`, `except`? and `final`? |
-| `completion`, `completion_notice` | None |
-
-Several waivers can name one payment. It then has to cover a waiver's `amount` plus those of the
-signer's *earlier* waivers, or it's too small for that one. Those are the ones that name it, run
-through an earlier date, and were signed no later.
 
 ## Its limits
 
@@ -183,7 +214,8 @@ through an earlier date, and were signed no later.
 
 ## The library
 
-The modules in src/, apart from main.stet, read no files and no clock. For a file beside them:
+The modules in src/, apart from main.stet, read no files and no clock. This example uses them from a
+file in that folder:
 
 ```stet
 import time { Date }
