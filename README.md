@@ -174,41 +174,61 @@ waivers above it, which are ordinary ones. Have each waiver state the amount of 
 
 ## Its limits
 
+### You can wrongly be told "Safe to pay now"
+
+- **Liens that are already filed aren't tracked.** A final payment is only safe if none is on record.
+- **A year that's typed too early gets no warning.** A delivery that's dated 2025 for 2026 can show
+  under "No notice" or "Expired" while its supplier can still file. So check those columns.
+- **A check for a delivery that you never entered pays for the next one.** That one is then listed
+  as "already paid", and you can be told "Safe to pay now". So enter every delivery.
 - **A conditional waiver with no `amount` takes effect on any cleared payment** that it names,
   however small. So always enter the amount.
 - **A waiver that's dated ahead may not use up its check.** A second waiver, through the same date
   or an earlier one, can use that check in full, even if it was signed after more work. So have each
   waiver run through the last work that it's for.
-- **A check for a delivery that you never entered pays for the next one.** That one is then listed
-  as "already paid", and you can be told "Safe to pay now". So enter every delivery.
-- **A bill that's entered twice counts twice,** with no warning. It raises what's left to pay, and
-  the plan's checks with it.
-- **A payment goes to its payee's oldest unpaid work,** and can't name a bill. If it was meant for
-  newer work, the exposure can be too high or too low. And paying a supplier just what it could file
-  for doesn't end its claim if it has older work that's waived or lapsed but unpaid.
 - **A supplier's delivery starts its hirer's time for notice.** Where a late notice forfeits, an
   early delivery of pipe can forfeit all of a plumber's claim here, though your law may count from
   the plumber's own start.
 - **A notice with no estimate and no work counts for nothing.** You can be told "Safe to pay now"
   while that party is unpaid, so ask it for an estimate or its deliveries.
-- **An estimate can overlap its hirer's bill.** If that bill has a supplier's work that you haven't
-  entered under the supplier's name, a verdict or a holdback can count the work twice: in the
-  hirer's claim, and in the estimate.
-- **A final waiver doesn't release later work.** Its signer can still file for work after its stated
-  date, including that of those it hired. So have it run through the last of that work.
 - **A new order after a final waiver is hidden if its notice gives just that order's size.** An
   estimate is for the party's whole work, so after $14,200 of deliveries, one for $3,000 opens
   nothing, and you can be told "Safe to pay now". Enter it as $17,200.
-- **What a final waiver excepts can count twice,** as a claim and as an open estimate. So $1,000 of
-  retention can hold up $2,000. Even once it's paid and waived, newer work by anyone can reopen that
-  much of the estimate, and its signer is asked to sign again.
+- **A final waiver closes an order that's placed after its stated date, but by the day it's
+  signed.** If Ridge gives an estimate on April 5, and on April 10 signs through March 31, the rest
+  of that estimate shows nowhere.
+- **A new order is closed from the start if an older waiver covers the cut-off.** If the job ended
+  on May 31 and Ridge has signed through that day, its estimate of June 10 never shows.
+- **A party's return doesn't reopen an estimate that its final waiver closed.** Its new work counts,
+  but nothing is held back for the rest of the estimate.
+
+### You can pay too much, or hold back too little
+
+- **A bill that's entered twice counts twice,** with no warning. It raises what's left to pay, and
+  the plan's checks with it.
+- **A holdback leaves out what an estimate would revive.** Where the clock runs from the last work,
+  delivering the $8,000 that's held back can also bring back an expired claim for $12,000.
 - **A plan doesn't foresee a supplier being paid twice.** If you've paid one that also holds its
   hirer's older, uncleared check, the hirer's claim comes back when that clears.
 - **A hirer's whole claim can outlast your check to its supplier,** until you enter the hirer's
   waiver. If Vega's older work was waived or has lapsed, or it waived all but Bay's delivery, your
   check to Bay can go to work that Vega had no claim on. Until Vega's waiver is in, the report shows
   Vega's whole claim, and a new plan can pay it.
-- **Liens that are already filed aren't tracked.** A final payment is only safe if none is on record.
+
+### A figure can mislead, or a claim can stay when you expect it to end
+
+- **A payment goes to its payee's oldest unpaid work,** and can't name a bill. If it was meant for
+  newer work, the exposure can be too high or too low. If you hold back $8,000 for a supplier and
+  pay its contractor the rest, their two claims can show as $16,000. And paying a supplier just what
+  it could file for doesn't end its claim if it has older work that's waived or lapsed but unpaid.
+- **An estimate can overlap its hirer's bill.** If that bill has a supplier's work that you haven't
+  entered under the supplier's name, a verdict or a holdback can count the work twice: in the
+  hirer's claim, and in the estimate.
+- **What a final waiver excepts can count twice,** as a claim and as an open estimate. So $1,000 of
+  retention can hold up $2,000. Even once it's paid and waived, newer work by anyone can reopen that
+  much of the estimate, and its signer is asked to sign again.
+- **A final waiver doesn't release later work.** Its signer can still file for work after its stated
+  date, including that of those it hired. So have it run through the last of that work.
 
 [NOTES.md](NOTES.md) has the rules that must always hold, and the finer ones.
 
