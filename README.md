@@ -269,70 +269,83 @@ enter a final waiver, give its `WaiverEntry` the field `final: true`. `Plan.step
 joint checks and the waivers that come with no check, in order. `Plan.joint_checks()` has just the
 checks.
 
-## What's proved, and what's tested
+## What's proved
 
-The proofs start from the records that were read from the file, and stop at what `Job`, `Standing`,
-`waivers_to_collect`, `final_payments` and `payment_plans` return. They hold for any call that
-returns.
+`stet prove` proves these rules for every job. The proofs start from the records that were read from
+the file, and stop at what `Job`, `Standing`, `waivers_to_collect`, `final_payments` and
+`payment_plans` return. They hold for any call that returns. All of them rest on the first four
+items under [What's only tested](#whats-only-tested).
 
-All of the rules below rest on some things that are only tested:
-- Reading the JSON, and which records are refused.
-- That none of your waivers or notices of completion is left out, that no party's notice is made up,
-  and that a repeated work entry keeps its party and date.
-- Who made each payment, and so which ones are yours.
-- Which piece of work a payment goes to, and how much a waiver releases, whether it's final or not.
-
-Proved:
 - **The job matches your records.** Each party is under its hirer, and the work and each party's
   bills add up as entered. No work, payment, party's notice or completion is left out. No payment,
-  waiver, completion or notice of completion is made up. A party's bills never include more than
-  was done below it. That it was done by each bill's date is only tested.
-- **Everyone has all of their work:** their own so far, and that of everyone below them. Each piece
-  stays claimable until it's paid, waived or too late.
+  waiver, completion or notice of completion is made up. A waiver is final just if its record says
+  so. In all, a party's bills never include more than was done below it.
+- **Everyone has all of their work,** which is their own so far and that of everyone below them.
+  Each piece stays claimable until it's paid, waived or too late.
 - **A waiver waits for its payment, and stops at its date.** It releases only its signer's claim,
   and only for work that was done by both its stated date and its signing. A conditional one
   releases nothing unless the payment that it names has cleared and hasn't bounced. If it states an
-  `amount`, that payment has to cover it, plus those of the signer's earlier waivers. That this
-  payment reached the signer is only tested.
+  `amount`, that payment has to cover it, plus those of the signer's earlier waivers.
 - **Paying a contractor never hides a supplier, and no cleared money vanishes.** A party's cleared
   payments all go to its work, or count as beyond it once all of that is paid. The only other money
-  that can count for it is what skipped it, as a joint check to its supplier does. That such a check
-  does count for it, and for how much, is only tested.
+  that can count for it is what skipped it, as a joint check to its supplier does.
 - **Each piece of work counts once in the exposure,** at the largest claim on it. The exposure is
-  never less than one party's claim, or more than the work that has been done. It can still be too
-  high or too low, since a payment goes to the oldest work. If you hold back $8,000 for a supplier
-  and pay its contractor the rest, their two claims can show as $16,000.
+  never less than one party's claim, or more than the work that has been done.
 - **Nobody is too late while they still have time,** by the rules that you gave. A right lapses just
   when the time for its notice or its filing has run out, counting weekends and holidays. The filing
-  deadline that's shown is the last day of that time. The day shown for notice is only tested.
+  deadline that's shown is the last day of that time.
 - **An estimate is open by just the rules above.** The right one of the party's estimates counts.
   Its cut-off, deadline and open amount are exact, given what the party was paid beyond its work.
 - **Work elsewhere, or a completion, never reopens an estimate that a final waiver has closed.**
   While that waiver is in effect and its signer gives no newer estimate, no more of the estimate is
-  open than the waiver excepts. That much can stay open even after it's paid. A waiver is final just
-  if its record says so. That being final changes no claim or timeline is only tested.
+  open than the waiver excepts.
+- **Everyone who could still file is on the list of waivers,** for their whole claim, and through
+  the cut-off for an open estimate. It says "already signed" just when a waiver that's waiting for
+  its payment would release all of their work. But if that payment is too small, this shows only
+  from the payment's date. An unconditional waiver is never asked for over unpaid work.
 - **A final payment is safe just when** the job is finished and nobody under that contractor has a
   claim or an open estimate. On a finished job, all who do are named, their estimates are summed as
-  above, and any day that's promised is after all of their deadlines. Only tested: the total that
-  they could file for, that nobody else is named, and that the first such day is promised.
-- **A plan's checks and holdback add up to just what's left to pay.** No check is for $0.00, and
-  the contractor gets none if the plan is short. Only tested: who gets how much, each waiver's
-  terms, that the joint checks come to no more than those below could file for, and that the
-  holdback and shortfall cover the rest.
-- **No joint check takes its payee past its bills,** counting the cleared payments to that payee,
-  and those that you've sent it and have yet to clear.
+  above, and any day that's promised is after all of their deadlines.
 - **Paying what's left never takes you past the bills.** The balance is just what that contractor
   has billed, less what you've sent to it or below it that hasn't bounced, or else $0.00. A check
   that's dated after the report's day doesn't count as sent. The sum in "if the $… that you sent
   clears" is just how much your uncleared checks lower the balance, so it can be less than you sent.
-  What the bills leave out is only tested.
-- **Everyone who could still file is on the list of waivers,** for their whole claim, and through
-  the cut-off for an open estimate. It says "already signed" just when a waiver that's waiting for
-  its payment would release all of their work. But if that payment is too small, this shows only
-  from the payment's date. An unconditional waiver is never asked for over unpaid work. Only tested:
-  which paid work needs one, and that a claim's waiver is asked for no further than the last work.
+- **A plan's checks and holdback add up to just what's left to pay.** No check is for $0.00, and
+  the contractor gets none if the plan is short.
+- **No joint check takes its payee past its bills,** counting the cleared payments to that payee,
+  and those that you've sent it and have yet to clear.
 
-Counting the later entries, the timeline, the printed reports and the command are only tested too.
+Two more rules aren't proved, but are checked as the program runs. No piece of work is paid and
+waived for more than it's worth, and no amount is negative or overflows.
+
+## What's only tested
+
+`stet test --scripts` runs the tests. The proved rules rest on these four things:
+
+1. The JSON is read correctly, and the right records are refused.
+2. None of your waivers or notices of completion is left out, no party's notice is made up, and a
+   repeated work entry keeps its party and date.
+3. Each payment has the right payer, and so the right ones count as yours.
+4. A payment goes to the right piece of work, and a waiver releases the right amount, whether it's
+   final or not.
+
+These are only tested too:
+
+- **Bills.** What a bill includes was done by its date, and the right sum is shown as left out of a
+  contractor's bills.
+- **Payments.** A check that skips a contractor does count for it, and for the right amount.
+- **Waivers.** A conditional waiver's payment reached its signer. That a waiver is final changes no
+  claim or timeline.
+- **Notices.** The right day is shown for giving notice.
+- **The list of waivers.** The right paid work is listed, and a claim's waiver is asked for no
+  further than the last work.
+- **A verdict.** It gives the right total for those who could still file, names nobody else, and
+  promises the first day that's safe.
+- **A plan.** Each party gets the right amount, and each waiver has the right terms. The joint
+  checks come to no more than those below could file for, and the holdback and shortfall cover the
+  rest.
+- **What's printed.** This covers the count of later entries, the timeline, the text of the reports,
+  the command, and this page's examples of it.
 
 The tests generate small jobs of five parties, with any chain of hiring. On each day of each job
 they compare the claims, the exposure, the deadlines, the estimates, the waivers to collect, the
@@ -348,6 +361,3 @@ Each day's plan is compared with one that's made a check at a time. It's also ca
 everyone else's uncleared payments bouncing, to test that those below the contractor can then file
 for no more than the holdback and shortfall. Its joint checks are added up, and compared with what
 those below could file for before them.
-
-Checked at run time: no piece of work is paid and waived for more than it's worth, and no amount is
-negative or overflows.
