@@ -176,7 +176,8 @@ waivers above it, which are ordinary ones. Have each waiver state the amount of 
 
 ### You can wrongly be told "Safe to pay now"
 
-- **Liens that are already filed aren't tracked.** A final payment is only safe if none is on record.
+- **Liens that are already filed aren't tracked.** A final payment is only safe if none is on
+  record.
 - **A year that's typed too early gets no warning.** A delivery that's dated 2025 for 2026 can show
   under "No notice" or "Expired" while its supplier can still file. So check those columns.
 - **A check for a delivery that you never entered pays for the next one.** That one is then listed
