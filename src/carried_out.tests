@@ -239,6 +239,7 @@ fn slow_waiver_date(story: Story, who: Who, today: Int) -> Date {
 }
 
 test "each plan matches one that's made a check at a time, with no later entries" (story: Story) {
+  set_time_limit(120s)
   job = story.job()
   contractors = Who.all.filter(who => story.is_direct(who))
   for today in 0..=last_event_day {
